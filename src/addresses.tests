@@ -1,0 +1,69 @@
+fn key(address: Str) -> Text { page_key(address, ["utm_*", "fbclid"]) }
+
+test "variants of an address share a key" {
+  variant = each(
+    "https://ann.example/~ann/bread",
+    "http://ann.example/~ann/bread",
+    "HTTPS://WWW.Ann.Example./~ann/bread",
+    "https://ann.example:443/~ann/bread/",
+    "http://ann.example:80/%7eann/bread/index.html",
+    "https://ann.example//~ann/cake/../bread#crust",
+    "https://ann.example/~ann/bread?utm_source=feed&fbclid=1",
+    "https://ann.example/~ann/bread?",
+  )
+  expect key(variant) == "https://ann.example/~ann/bread"
+}
+
+test "different pages keep different keys" {
+  addresses = [
+    "https://ann.example/a/b",
+    "https://ann.example/a/B",
+    "https://ann.example/a%2Fb",
+    "https://ann.example/a/b.html",
+    "https://ann.example/a/b?p=1",
+    "https://ann.example/a/b%3Fp=1",
+    "https://ann.example/a/b?p=1&p=2",
+    "https://ann.example/a/b?p=2&p=1",
+    "https://ann.example/a/b?fbclid2=1",
+    "https://ann.example/a/b#/about",
+    "https://ann.example:8080/a/b",
+    "http://ann.example:443/a/b",
+    "https://blog.ann.example/a/b",
+    "gemini://ann.example/a/b",
+  ]
+  expect Set.of(addresses.map(address => key(address))).size == addresses.size
+}
+
+test key {
+  "http://ann.example"           => "https://ann.example/"
+  "https://ann.example/?b=2&a=1" => "https://ann.example/?a=1&b=2"
+  "https://münchen.example/café" => "https://xn--mnchen-3ya.example/caf%C3%A9"
+  "https://ann.example/caf%e9"   => "https://ann.example/caf%E9"
+  "not an address"               => "not an address"
+  ""                             => ""
+}
+
+test "a key is its own key" (path: Text) {
+  once = key("http://ann.example/{path}")
+  expect key(once) == once
+}
+
+test "a preferred host comes first, then https, then no query, then the shortest" {
+  best_first = [
+    "http://www.ann.example/a/long/path",
+    "https://bob.example/",
+    "https://c.example/a",
+    "https://c.example/a/longer/one",
+    "https://c.example/?a",
+    "http://c.example/",
+  ]
+  ranks = best_first.map(address => rank(address, ["Ann.example", "www.bob.example"]))
+  for i in 1..ranks.size { expect ranks[i - 1] < ranks[i] }
+}
+
+test is_host {
+  "ann.example"         => true
+  "https://ann.example" => false
+  "*.example"           => false
+  ""                    => false
+}
