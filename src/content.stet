@@ -1,0 +1,75 @@
+// Turns a page's HTML into the words that are indexed, and recognizes mirrors by those words.
+import html
+import sha256
+import unicode
+import html/appearance
+
+pub data Content { title: Text, text: Text }
+
+// Pages with the same fingerprint are duplicates. It's also the id of their entry in the index.
+pub type Fingerprint = [u8; 32]
+
+const never_shown: List<Text> = ["script", "style", "template", "svg", "iframe", "noframes"]
+
+// Returns the page's title and visible words, without what's inside `skipped_elements`.
+pub fn extract(source: Str, skipped_elements: [Text]) -> Content {
+  var title = "", text = "", open = OpenElements {}
+  for token in html.tokenizer(source) {
+    match token {
+      :start(tag) => {
+        if appearance.separates_words(tag.name) { text.add(" ") }
+        if has_contents(tag) {
+          open.push(tag.name, never_shown.has(tag.name) or skipped_elements.has(tag.name))
+        }
+      }
+      :end(name) => {
+        if appearance.separates_words(name) { text.add(" ") }
+        open.close(name)
+      }
+      :text(words) => match open.destination() {
+        :title => title.add(words)
+        :text => text.add(words)
+        :nowhere => {}
+      }
+      :comment(_) => {}
+    }
+  }
+
+  Content { title: unicode.words(title).join(" "), text: unicode.words(text).join(" ") }
+}
+
+// Unrelated sites often say the same few words, such as "Under construction". So a short page's
+// fingerprint includes its `page_key`, and only its own variants can share it.
+pub fn Content.fingerprint(self, page_key: Str, min_mirror_chars: Int) -> Fingerprint {
+  scope = if @text.char_count() < min_mirror_chars { "page {page_key}" } else { "anywhere" }
+  sha256.sha256("{@title}\n{@text}\n{scope}")
+}
+
+fn has_contents(tag: html.Tag) -> Bool {
+  closes_itself = tag.is_self_closing and (tag.foreign or tag.name is "svg" | "math")
+  not closes_itself and not html.is_void(tag.name)
+}
+
+type Destination = title | text | nowhere
+type Element { name: Text, destination: Destination }
+
+// `counts` says how often each name is in `stack`, so that a stray end tag costs no search.
+type OpenElements { stack: List<Element> = [], counts: Map<Text, Int> = Map() }
+
+fn OpenElements.destination(self) -> Destination { @stack.last()?.destination else :text }
+
+fn OpenElements.push(edit self, name: Str, is_skipped: Bool) {
+  var destination = if is_skipped { Destination.nowhere } else { @destination() }
+  if name == "title" and destination is :text { destination = :title }
+  @stack.push(Element { name, destination })
+  @counts.increment(name)
+}
+
+// Hand-written pages leave elements open, so this also closes all that's open inside `name`.
+fn OpenElements.close(edit self, name: Str) {
+  if (@counts.get(name) else 0) == 0 { return }
+  while @stack.pop() is some(closed) {
+    @counts[closed.name] -= 1
+    if closed.name == name { return }
+  }
+}

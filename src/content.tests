@@ -1,0 +1,46 @@
+fn text_of(source: Str) -> Text { extract(source, ["nav", "hr"]).text }
+
+test text_of {
+  "<p>one</p><p>two<br>three"             => "one two three"
+  "<b>S</b>ourdough &amp;\n\n rye"        => "Sourdough & rye"
+  "a <script>x()</script><style>p</style><!--c-->" => "a"
+  "<nav>a<nav>b</nav>c</nav>kept"         => "kept"
+  "<div><nav>never closed</div>kept"      => "kept"
+  "</nav></p>kept<hr>too"                 => "kept too"
+  "<svg/>kept <svg><text>no</text></svg>" => "kept"
+  ""                                      => ""
+}
+
+test "the title is kept apart, and a picture's title isn't the page's" {
+  page = extract("<title> Ann's\n bread </title><svg><title>icon</title></svg>Rye", [])
+  expect page == Content { title: "Ann's bread", text: "Rye" }
+}
+
+test "mirrors match whatever their markup and skipped parts" {
+  original = extract("<nav>Ann</nav><p>How to bake rye", ["nav"]).fingerprint("a", 15)
+  expect extract("<nav>Bob</nav>How to <i>bake</i>  rye", ["nav"]).fingerprint("b", 15) == original
+  expect extract("How to bake pie", []).fingerprint("a", 15) != original
+  expect extract("<title>Rye</title>How to bake rye", []).fingerprint("a", 15) != original
+}
+
+test "a short page has no mirrors" {
+  page = extract("Coming soon", [])
+  expect page.fingerprint("a", 12) != page.fingerprint("b", 12)
+  expect page.fingerprint("a", 11) == page.fingerprint("b", 11)
+}
+
+table Piece   | source: Str {
+  open_nav    | "<nav>"
+  close_nav   | "</nav>"
+  open_title  | "<title>"
+  close_title | "</title>"
+  open_svg    | "<svg>"
+  half_a_tag  | "<a href='"
+  words       | "rye\n bread"
+}
+
+// A fingerprint parts the title from the text by a line break, so neither may hold one.
+test "any markup gives words on one line" (pieces: List<Piece>) {
+  page = extract(pieces.map(piece => piece.source).join(""), ["nav"])
+  expect not page.title.has('\n') and not page.text.has('\n')
+}
