@@ -1,0 +1,69 @@
+// The newest thing that the crawler has said about each address. The copy and the replay overlap,
+// so records arrive twice and out of order.
+import ./addresses { Rank }
+import ./content { Fingerprint }
+
+// The crawler numbers all of its changes in one rising sequence.
+pub type Version = Int where it >= 0
+
+// One address's copy of a page. `key` is what the address shares with its variants.
+pub data Page { url: Text, version: Version, key: Text, fingerprint: Fingerprint, rank: Rank }
+
+// A removal is remembered, so that an older copy can't bring the page back.
+pub type Record = live(Frozen<Page>) | removed(url: Text, version: Version)
+
+pub fn Record.url(self) -> Str {
+  match self {
+    :live(page) => page.url
+    :removed(url, _) => url
+  }
+}
+
+pub fn Record.version(self) -> Version {
+  match self {
+    :live(page) => page.version
+    :removed(_, version) => version
+  }
+}
+
+pub type Catalog { pub readonly records: Map<Text, Record> }
+  claim every url, record in @records { record.url() == url }
+  // **Rule 2.** No address is forgotten, and a copy or a removal only gives way to a newer one.
+  claim every method {
+    every url, before in old @records {
+      @records.get(url) is some(after) and (after == before or after.version() > before.version())
+    }
+  }
+
+pub fn Catalog.new() -> Catalog { Catalog { records: Map() } }
+
+pub fn Catalog.apply(edit self, record: Record) {
+  // A newer record is always taken, and other addresses are left alone.
+  claim if (old @records).get(record.url()) is some(known) and known.version() >= record.version() {
+    @records.get(record.url()) == known
+  } else {
+    @records.get(record.url()) == record
+  }
+
+  claim every url: Text {
+    url == record.url() or @records.get(url) == (old @records).get(url)
+  }
+
+  if @records.get(record.url()) is some(known) and known.version() >= record.version() { return }
+  @records[record.url()] = record
+}
+
+pub fn Catalog.live_pages(self) -> List<Frozen<Page>> {
+  // These are all the pages that haven't been replaced or removed, and no others.
+  claim every page in result { @records.get(page.url) == :live(page) }
+  claim every _, record in @records {
+    if record is :live(page) { result.has(page) }
+  }
+
+  var pages = List<Frozen<Page>>()
+  for _, record in @records {
+    if record is :live(page) { pages.push(page) }
+  }
+
+  pages
+}
