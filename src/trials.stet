@@ -1,0 +1,52 @@
+// Compares what a saved search finds in the live index and in the fresh one.
+import json { Json }
+import ./addresses
+import ./content { Fingerprint }
+import ./groups { Groups }
+
+pub type Query = Text where not it.is_blank(), "can't be blank"
+pub type ResultCount = Int where it >= 1
+
+// `essential` has the addresses that must be among the first `top` results.
+pub data Trial { query: Query, top: ResultCount = 10, essential: List<Text> = [] }
+pub Trial is Json
+
+// Results are compared by this, so that a page isn't lost just because its address has changed.
+pub type Identity = group(Fingerprint) | not_crawled(key: Text)
+
+pub data Hit { url: Text, identity: Identity }
+
+pub fn identify(url: Str, groups: Groups, ignored_parameters: [Text]) -> Hit {
+  key = addresses.page_key(url, ignored_parameters)
+  Hit {
+    url,
+    identity: if groups.group_of(key) is some(id) { :group(id) } else { :not_crawled(key) },
+  }
+}
+
+pub data Outcome { query: Text, essential: List<Hit>, live: List<Hit>, fresh: List<Hit> }
+
+pub fn Outcome.gained(self) -> List<Hit> { without(@fresh, @live) }
+pub fn Outcome.lost(self) -> List<Hit> { without(@live, @fresh) }
+pub fn Outcome.missing_essentials(self) -> List<Hit> { without(@essential, @fresh) }
+
+// Returns the old and the new address of each result that's now found under another.
+pub fn Outcome.moved(self) -> List<(Text, Text)> {
+  @live.filter_map(before => {
+    after = try @fresh.first_where(hit => hit.identity == before.identity and hit.url != before.url)
+    (copy before.url, copy after.url)
+  })
+}
+
+pub fn all_pass(outcomes: [Outcome]) -> Bool {
+  // **Rule 4.** The trials pass just if each finds all of its essential pages in the fresh index.
+  claim result == every outcome in outcomes {
+    every needed in outcome.essential { outcome.fresh.any(hit => hit.identity == needed.identity) }
+  }
+
+  outcomes.all(outcome => outcome.missing_essentials().is_empty())
+}
+
+fn without(hits: [Hit], others: [Hit]) -> List<Hit> {
+  hits.filter(hit => not others.any(other => other.identity == hit.identity))
+}

@@ -1,0 +1,39 @@
+import ./catalog { Page }
+
+// The crawler holds Ann's page, a mirror of it, and Bob's page.
+fn hits(urls: [Str]) -> List<Hit> {
+  var pages = List<Frozen<Page>>()
+  for (site, says) in [("ann", u8(1)), ("mirror", u8(1)), ("bob", u8(2))] {
+    url = "https://{site}.example/"
+    rank = addresses.rank(url, [])
+    pages.push(Frozen.of(Page { url, version: 1, key: url, fingerprint: [says; 32], rank }))
+  }
+
+  collapsed = groups.collapse(pages)
+  urls.map(url => identify(url, collapsed, []))
+}
+
+fn outcome(essential: [Str], live: [Str], fresh: [Str]) -> Outcome {
+  Outcome { query: "rye", essential: hits(essential), live: hits(live), fresh: hits(fresh) }
+}
+
+test "a page that's found under a variant or a mirror has only moved" {
+  before = each("http://www.ann.example/index.html", "https://mirror.example/")
+  found = outcome([before], live: [before], fresh: ["https://ann.example/"])
+  expect all_pass([found]) and found.lost().is_empty() and found.gained().is_empty()
+  expect found.moved() == [(before, "https://ann.example/")]
+}
+
+test "an ordinary result may be lost" {
+  found = outcome([], live: ["https://gone.example/"], fresh: ["https://bob.example/"])
+  expect all_pass([found]) and found.moved().is_empty()
+  expect found.lost() == hits(["https://gone.example/"])
+  expect found.gained() == hits(["https://bob.example/"])
+}
+
+test "an essential result has to be found by its own trial, whatever the live index finds" {
+  ann = "https://ann.example/"
+  passing = outcome([ann], live: [ann], fresh: [ann])
+  expect not all_pass([passing, outcome([ann], live: [ann], fresh: ["https://bob.example/"])])
+  expect not all_pass([passing, outcome([ann], live: [], fresh: [])])
+}
