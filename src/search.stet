@@ -1,0 +1,147 @@
+// The search server, which speaks Elasticsearch's API.
+import json { Json }
+import settings
+import system
+import tasks
+import web
+import ./service { Problem }
+
+pub type Server { api: web.Client }
+
+pub fn Server.new(url: Url, take auth: web.Auth? = none) -> Server {
+  Server { api: service.client(url, auth) }
+}
+
+pub fn from_settings() -> Server {
+  url = settings.url("SEARCH_URL") else fail settings.invalid("SEARCH_URL", "isn't set")
+  if not settings.has("SEARCH_USER") and not settings.has("SEARCH_PASSWORD") { return Server(url) }
+  user = settings.text("SEARCH_USER") else fail settings.invalid("SEARCH_USER", "isn't set")
+  Server(url, web.basic_from_env(user, "SEARCH_PASSWORD", url))
+}
+
+// An index that this run created. Every write takes one, so none can go to the live index.
+pub type FreshIndex { pub readonly name: Text }
+
+// `name` has to be unique, because an index that already has it is taken to be from an earlier
+// attempt whose reply was lost.
+pub fn Server.create_index(self, name: Str, definition: json.RawJson) -> FreshIndex {
+  sent = @send("/{name}", web.Request { method: "PUT", body: :json(definition.text()) })
+  if explanation(sent)?.kind != "resource_already_exists_exception" {
+    _ = reply<json.RawJson>("create {name}", sent)
+  }
+
+  // By default, the server forgets a deleted entry's version after a minute. A write that timed
+  // out and arrived after that would revive the entry.
+  setting = web.Request { method: "PUT", body: :json(`{"index.gc_deletes":"1h"}`) }
+  _ = reply<json.RawJson>("configure {name}", @send("/{name}/_settings", setting))
+  FreshIndex { name }
+}
+
+pub data Document { url: Text, title: Text, text: Text }
+pub Document is Json
+
+// Writes to send in one call. The server only takes one whose version is above the entry's, so a
+// batch that's repeated or arrives late does no harm.
+pub type Batch { lines: Text, writes: Int }
+
+pub fn Batch.new() -> Batch { Batch { lines: "", writes: 0 } }
+pub fn Batch.is_full(self) -> Bool { @lines.size >= 4 << 20 }
+
+pub fn Batch.put(edit self, id: Str, version: Int, document: Document) {
+  @add_action("index", id, version)
+  @lines.add("{json.encode(document)}\n")
+}
+
+pub fn Batch.delete(edit self, id: Str, version: Int) { @add_action("delete", id, version) }
+
+fn Batch.add_action(edit self, action: Str, id: Str, version: Int) {
+  target = json.object().text("_id", id).int("version", version).text("version_type", "external")
+  @lines.add("{json.object().object(action, target).finish()}\n")
+  @writes += 1
+}
+
+data BulkReply is Json { items: List<Map<Text, WriteReply>> }
+data WriteReply { status: Int, error: Explanation? = none }
+
+const max_busy_waits = 12
+const busy_wait = 5s
+
+// Fails unless the server has every write in the batch.
+pub fn Server.write(self, index: FreshIndex, batch: Batch) {
+  if batch.writes == 0 { return }
+  goal = "write to {index.name}"
+  body: web.Body = :bytes("application/x-ndjson", batch.lines)
+  call = web.Request { method: "POST", body, effect: :repeatable }
+  var waits = 0
+  loop {
+    items = reply<BulkReply>(goal, @send("/{index.name}/_bulk", call)).items
+    replies = items.flat_map(item => item.values())
+    if replies.size != batch.writes { fail cannot(goal, "the server didn't confirm every write") }
+
+    // A 409 means that the entry already has this version or a later one.
+    failed = replies.first_where(each => each.error is not none and each.status != 409) else return
+    if failed.status is not 429 | 503 or waits == max_busy_waits {
+      fail cannot(goal, "{failed.error else panic("this write has an error")}")
+    }
+
+    if tasks.sleep(busy_wait) is not :woke { fail cannot(goal, "interrupted") }
+    waits += 1
+  }
+}
+
+data Shards { failed: Int }
+data RefreshReply { shards: Shards }
+data CountReply { count: Int, shards: Shards }
+RefreshReply is Json { shards as "_shards" }
+CountReply is Json { shards as "_shards" }
+
+fn Shards.require_all(self, goal: Str) {
+  if @failed > 0 { fail cannot(goal, "part of the index didn't answer") }
+}
+
+// Makes what's been written visible to searches and counts.
+pub fn Server.refresh(self, index: FreshIndex) {
+  goal = "refresh {index.name}"
+  call = web.Request { method: "POST", effect: :repeatable }
+  reply<RefreshReply>(goal, @send("/{index.name}/_refresh", call)).shards.require_all(goal)
+}
+
+pub fn Server.count(self, index: Str) -> Int {
+  goal = "count the entries in {index}"
+  counted = reply<CountReply>(goal, @send("/{index}/_count", web.Request {}))
+  counted.shards.require_all(goal)
+  counted.count
+}
+
+// ## Replies
+
+fn Server.send(self, path: Url, call: web.Request) -> web.SendResult {
+  @api.send(path, web.Request { ..call, max_body: system.no_limit })
+}
+
+// Reads a successful reply, or else fails with the server's own explanation if it gave one.
+fn reply<T: Json + Owned>(goal: Str, sent: web.SendResult) -> T {
+  if sent is :response(response) and response.ok() {
+    return response.parse_json<T>() catch e { fail cannot(goal, e.operator_message()) }
+  }
+
+  if explanation(sent) is some(reason) { fail cannot(goal, "{reason}") }
+  fail cannot(goal, sent.describe())
+}
+
+data ErrorReply is Json { error: Explanation }
+data Explanation { kind: Text, reason: Text? = none }
+Explanation is Json { kind as "type" }
+
+Explanation is Shown {
+  fn text(self) -> Text {
+    if @reason is some(reason) { "{@kind}: {reason}" } else { @kind }
+  }
+}
+
+fn explanation(sent: web.SendResult) -> Explanation? {
+  :response(response) = sent else return none
+  (try json.try_decode<ErrorReply>(response.lossy_text())).error
+}
+
+fn cannot(goal: Str, reason: Str) -> Problem { Problem { message: "can't {goal}: {reason}" } }

@@ -1,0 +1,69 @@
+import web { FakeHttp }
+
+fn server() -> Server {
+  Server("https://search.example") catch e { panic("{e}") }
+}
+
+fn fresh() -> FreshIndex { FreshIndex { name: "fresh" } }
+
+// Makes the calls against these replies, which have to be used up, and says how they ended.
+fn ending(replies: [(u16, Str)], calls: fn() fails Problem) -> Text {
+  Http.replies = replies.map(((status, body)) => web.reply(status, body))
+  calls() catch e { return e.message }
+  expect Http.replies.is_empty()
+  "ok"
+}
+
+with Http = FakeHttp {}
+
+fn create() {
+  _ = server().create_index("fresh", json.object().finish_raw())
+}
+
+test "an index that an earlier attempt created is accepted, and a refusal is explained" {
+  exists = `{"error":{"type":"resource_already_exists_exception"}}`
+  expect ending([(502, ""), (400, exists), (200, `{}`)], create) == "ok"
+  expect ending([(400, `{"error":{"type":"bad_mapping","reason":"no such analyzer"}}`)], create)
+    == "can't create fresh: bad_mapping: no such analyzer"
+}
+
+fn write_two() {
+  var batch = Batch()
+  batch.put("a", 7, Document { url: "u", title: "t", text: "two\nlines" })
+  batch.delete("b", 7)
+  server().write(fresh(), batch)
+}
+
+// The delete finds nothing to delete, which isn't an error.
+fn put_fails_with(status: Int) -> Text {
+  `{"items":[{"index":{"status":N,"error":{"type":"no"}}},{"delete":{"status":404}}]}`.replace(
+    "N",
+    "{status}",
+  )
+}
+
+test "each write has a version, so one that's already there counts as done" {
+  expect ending([(200, put_fails_with(409))], write_two) == "ok"
+  expect Http.sent[0].body.utf8_lossy().lines() == [
+    `{"index":{"_id":"a","version":7,"version_type":"external"}}`,
+    `{"url":"u","title":"t","text":"two\nlines"}`,
+    `{"delete":{"_id":"b","version":7,"version_type":"external"}}`,
+  ]
+}
+
+test "a write that fails inside a 200 is noticed" {
+  expect ending([(200, put_fails_with(400))], write_two) == "can't write to fresh: no"
+  expect ending([(200, `{"items":[]}`)], write_two)
+    == "can't write to fresh: the server didn't confirm every write"
+}
+
+test "a busy server is given time, but not for ever" {
+  busy = put_fails_with(429)
+  expect ending([(200, busy), (200, put_fails_with(409))], write_two) == "ok"
+  expect ending(List.filled(20, (u16(200), busy[..])), write_two) == "can't write to fresh: no"
+}
+
+test "a count of part of an index is refused" {
+  expect ending([(200, `{"count":3,"_shards":{"failed":1}}`)], () => { _ = server().count("live") })
+    == "can't count the entries in live: part of the index didn't answer"
+}
