@@ -1,0 +1,47 @@
+// The user's plan for a changeover, which README.md describes.
+import json { Json }
+import ./addresses
+import ./trials { Trial }
+
+pub data Config {
+  public_name: PublicName,
+  trials: Trials,
+  search_fields: Fields = ["title^2", "text"],
+  processing: Processing = Processing {},
+  index: json.RawJson? = none,
+}
+
+pub Config is Json
+
+pub data Processing {
+  skipped_elements: List<Text> = ["nav", "footer"],
+  ignored_parameters: List<Text> = ["utm_*", "fbclid", "gclid"],
+  preferred_hosts: List<Text> = [],
+  min_mirror_chars: Size = 100,
+}
+  where skipped_elements.all(name => is_plain_name(name) and not name.has('.')),
+    "skipped_elements takes lowercase names such as nav",
+    preferred_hosts.all(host => addresses.is_host(host)),
+    "preferred_hosts takes names such as ann.example"
+
+// A comma or a star would make the name stand for several indexes.
+pub type PublicName = Text
+  where is_plain_name(it), "must be a lowercase letter, then letters, digits, -, _ or ."
+
+pub type Trials = List<Trial> where not it.is_empty(), "needs at least one search"
+pub type Fields = List<Text> where not it.is_empty(), "needs at least one field"
+
+fn is_plain_name(name: Str) -> Bool {
+  name.get(0) is some('a'..='z')
+    and name.bytes.all(c => c is 'a'..='z' | '0'..='9' | '-' | '_' | '.')
+}
+
+// The settings and mappings with which the fresh index is created.
+pub fn Config.index_definition(self) -> json.RawJson {
+  if @index is some(given) { return given }
+  properties = json.object()
+    .raw("url", `{"type":"keyword","ignore_above":2048}`)
+    .raw("title", `{"type":"text"}`)
+    .raw("text", `{"type":"text"}`)
+  json.object().object("mappings", json.object().object("properties", properties)).finish_raw()
+}
