@@ -1,10 +1,12 @@
 // Turns a page's HTML into the words that are indexed, and recognizes mirrors by those words.
+import bytes { Bytes }
 import html
 import sha256
 import unicode
 import html/appearance
 
 pub data Content { title: Text, text: Text }
+pub Content is Bytes
 
 // Pages with the same fingerprint are duplicates. It's also the id of their entry in the index.
 pub type Fingerprint = [u8; 32]
