@@ -1,0 +1,48 @@
+// The steps of a changeover, in order.
+import codec
+import time
+import ./config { Config }
+import ./crawler { Crawler }
+import ./rebuild { Rebuild }
+import ./search { Server }
+import ./service { Problem }
+
+// Each replay is shorter than the last, but a busy crawler may never leave one empty.
+const max_replays = 3
+
+pub fn run(config: Config, crawler: Crawler, server: Server) { _ = build(config, crawler, server) }
+
+fn build(config: Config, crawler: Crawler, server: Server) -> Rebuild {
+  name = fresh_name(config.public_name)
+  Console.print("Building {name}.")
+  index = server.create_index(name, config.index_definition())
+  var fresh = rebuild.start(crawler, server, index, config.processing)
+  Console.print("Copied {fresh.page_count().with_noun("page", "pages")}.")
+
+  var replayed = 0
+  for _ in 0..max_replays {
+    count = fresh.catch_up(crawler)
+    if count == 0 { break }
+    replayed += count
+  }
+
+  Console.print("Replayed {replayed.with_noun("change", "changes")}.")
+
+  expected = fresh.groups.entries.size
+  actual = server.count(name)
+  if actual != expected {
+    fail Problem { message: "{name} has {entries(actual)}, but should have {expected}" }
+  }
+
+  duplicates = (fresh.page_count() - expected).with_noun("duplicate", "duplicates")
+  Console.print("The new index has {entries(expected)}, after collapsing {duplicates}.")
+  fresh
+}
+
+// The time makes the names sort by age, and the random part keeps two runs apart.
+fn fresh_name(public_name: Str) -> Text {
+  stamp = time.format(Clock.now()).cut('.').0.replace("-", "").replace(":", "").replace("T", "-")
+  "{public_name}-{stamp}-{codec.hex(Random.bytes(4))}"
+}
+
+fn entries(count: Int) -> Text { count.with_noun("entry", "entries") }

@@ -1,0 +1,32 @@
+// A crawler's store on a good day. It answers two records at a time, so that every list is paged.
+import json
+import server/scenarios { FakeResponse, PeerRequest }
+import ./crawler { Change }
+
+pub data FakeCrawler { pages: Map<Text, Change> = Map(), log: List<Change> = [] }
+
+// Stores a page, or removes it if `html` is none.
+pub fn FakeCrawler.crawl(edit self, url: Str, html: Text?) {
+  change = Change { url, version: @log.size + 1, html, removed: html is none }
+  if change.removed { _ = @pages.swap_remove(url) } else { @pages[url] = change }
+  @log.push(change)
+}
+
+pub fn FakeCrawler.respond(self, request: PeerRequest) -> FakeResponse {
+  after = request.query.get("after") else ""
+  reply = match request.route {
+    ["GET", "head"] => json.object().int("version", @log.size)
+    ["GET", "pages"] => {
+      rest = @pages.values().filter(page => page.url > after).sorted_by(page => page.url[..])
+      next: Text? = if rest.size > 2 { rest[1].url } else { none }
+      json.object().put("pages", copy rest.first_items(2)).opt_text("next", next)
+    }
+    ["GET", "changes"] => {
+      position = after.to_int() else panic("`after` is a version")
+      json.object().put("changes", copy @log[position..].first_items(2))
+    }
+    else => panic("unexpected call: {request.route}")
+  }
+
+  FakeResponse { body: reply.finish() }
+}

@@ -1,0 +1,79 @@
+// A search server on a good day. It starts with the index "live", under the public name "pages".
+import json
+import server/scenarios { FakeResponse, PeerRequest }
+import ./search { Document }
+
+pub data Index {
+  documents: Map<Text, Document> = Map(),
+  versions: Map<Text, Int> = Map(),  // of deleted entries too
+  searchable: List<Document> = [],   // as of the last refresh
+}
+
+pub data FakeSearch {
+  indexes: Map<Text, Index> = Map.of_pairs([("live", Index {})]),
+  loses_writes: Bool = false,
+}
+
+const all_shards = `"_shards":{"failed":0}`
+
+pub fn FakeSearch.respond(edit self, request: PeerRequest) -> FakeResponse {
+  match request.route {
+    ["PUT", name] => {
+      if @indexes.has(name) { return refusal(400, "resource_already_exists_exception") }
+      @indexes[name] = Index {}
+      FakeResponse {}
+    }
+    [_, name, _] if not @indexes.has(name) => refusal(404, "index_not_found_exception")
+    ["GET", name, "_count"] => FakeResponse {
+      body: "\{\"count\":{@indexes[name].searchable.size},{all_shards}\}",
+    }
+    [_, "live", ..] => panic("rule 5: the live index is only read")
+    ["PUT", _, "_settings"] => FakeResponse {}
+    ["POST", name, "_refresh"] => {
+      @indexes[name].searchable = @indexes[name].documents.values()
+      FakeResponse { body: "\{{all_shards}\}" }
+    }
+    ["POST", name, "_bulk"] => @bulk(name, request.body) catch e { panic("bad bulk body: {e}") }
+    else => panic("unexpected call: {request.route}")
+  }
+}
+
+fn FakeSearch.bulk(edit self, name: Str, body: Str) -> FakeResponse {
+  expect body.ends_with("\n")
+  var lines = body.lines().reversed(), items = List<Text>()
+  while lines.pop() is some(line) {
+    parsed = json.parse(line)
+    action = if parsed.at("index").has_value() { "index" } else { "delete" }
+    var document: Document? = none
+    if action == "index" { document = json.decode<Document>(lines.pop() else "") }
+
+    target = parsed.at(action)
+    expect target.at("version_type").text() == "external"
+    answer = @write(name, target.at("_id").text(), target.at("version").int(), document)
+    items.push(json.object().raw(action, answer).finish())
+  }
+
+  FakeResponse { body: json.object().raw_list("items", items).finish() }
+}
+
+fn FakeSearch.write(edit self, name: Str, id: Str, version: Int, document: Document?) -> Text {
+  if @loses_writes { return `{"status":200}` }
+  edit index = @indexes[name]
+  if index.versions.get(id) is some(known) and known >= version {
+    return refusal(409, "version_conflict_engine_exception").body
+  }
+
+  index.versions[id] = version
+  if document is some(written) {
+    index.documents[id] = written
+  } else if index.documents.swap_remove(id) is none {
+    return `{"status":404,"result":"not_found"}`
+  }
+
+  `{"status":200}`
+}
+
+fn refusal(status: Int, kind: Str) -> FakeResponse {
+  error = json.object().text("type", kind).text("reason", "no")
+  FakeResponse { status, body: json.object().object("error", error).int("status", status).finish() }
+}
