@@ -4,13 +4,26 @@ import time
 import ./config { Config }
 import ./crawler { Crawler }
 import ./rebuild { Rebuild }
+import ./report
 import ./search { Server }
 import ./service { Problem }
+import ./trials { Outcome, Trial }
 
 // Each replay is shorter than the last, but a busy crawler may never leave one empty.
 const max_replays = 3
 
-pub fn run(config: Config, crawler: Crawler, server: Server) { _ = build(config, crawler, server) }
+// The ways in which a changeover can fall short, apart from a Problem.
+pub type Setback = refused
+
+pub fn run(config: Config, crawler: Crawler, server: Server) {
+  live = server.live_index(config.public_name)
+  Console.print("{config.public_name} points at {live}, which has {entries(server.count(live))}.")
+  fresh = build(config, crawler, server)
+
+  outcomes = config.trials.map(trial => compare(trial, config, server, live, fresh))
+  for line in report.lines(outcomes) { Console.print(line) }
+  if not trials.all_pass(outcomes) { fail Setback.refused }
+}
 
 fn build(config: Config, crawler: Crawler, server: Server) -> Rebuild {
   name = fresh_name(config.public_name)
@@ -37,6 +50,18 @@ fn build(config: Config, crawler: Crawler, server: Server) -> Rebuild {
   duplicates = (fresh.page_count() - expected).with_noun("duplicate", "duplicates")
   Console.print("The new index has {entries(expected)}, after collapsing {duplicates}.")
   fresh
+}
+
+fn compare(trial: Trial, config: Config, server: Server, live: Str, fresh: Rebuild) -> Outcome {
+  before = server.find(live, trial.query, config.search_fields, trial.top)
+  after = server.find(fresh.index.name, trial.query, config.search_fields, trial.top)
+  ignored = config.processing.ignored_parameters
+  Outcome {
+    query: trial.query,
+    essential: trial.essential.map(url => trials.identify(url, fresh.groups, ignored)),
+    live: before.map(url => trials.identify(url, fresh.groups, ignored)),
+    fresh: after.map(url => trials.identify(url, fresh.groups, ignored)),
+  }
 }
 
 // The time makes the names sort by age, and the random part keeps two runs apart.

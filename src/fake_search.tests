@@ -11,6 +11,7 @@ pub data Index {
 
 pub data FakeSearch {
   indexes: Map<Text, Index> = Map.of_pairs([("live", Index {})]),
+  public_index: Text = "live",
   loses_writes: Bool = false,
 }
 
@@ -18,6 +19,9 @@ const all_shards = `"_shards":{"failed":0}`
 
 pub fn FakeSearch.respond(edit self, request: PeerRequest) -> FakeResponse {
   match request.route {
+    ["GET", "_alias", "pages"] => FakeResponse {
+      body: json.object().raw(@public_index, `{"aliases":{"pages":{}}}`).finish(),
+    }
     ["PUT", name] => {
       if @indexes.has(name) { return refusal(400, "resource_already_exists_exception") }
       @indexes[name] = Index {}
@@ -27,6 +31,7 @@ pub fn FakeSearch.respond(edit self, request: PeerRequest) -> FakeResponse {
     ["GET", name, "_count"] => FakeResponse {
       body: "\{\"count\":{@indexes[name].searchable.size},{all_shards}\}",
     }
+    ["POST", name, "_search"] => @indexes[name].search(request)
     [_, "live", ..] => panic("rule 5: the live index is only read")
     ["PUT", _, "_settings"] => FakeResponse {}
     ["POST", name, "_refresh"] => {
@@ -36,6 +41,16 @@ pub fn FakeSearch.respond(edit self, request: PeerRequest) -> FakeResponse {
     ["POST", name, "_bulk"] => @bulk(name, request.body) catch e { panic("bad bulk body: {e}") }
     else => panic("unexpected call: {request.route}")
   }
+}
+
+// Results are in the order of their addresses.
+fn Index.search(self, request: PeerRequest) -> FakeResponse {
+  query = request.text_at("query.simple_query_string.query")
+  found = @searchable.filter(entry => entry.text.contains(query)).sorted_by(entry => entry.url[..])
+  hits = found.first_items(request.int_at("size"))
+    .map(entry => json.object().put("_source", entry).finish())
+  list = json.object().raw_list("hits", hits).finish()
+  FakeResponse { body: "\{\"timed_out\":false,{all_shards},\"hits\":{list}\}" }
 }
 
 fn FakeSearch.bulk(edit self, name: Str, body: Str) -> FakeResponse {

@@ -9,6 +9,7 @@ import ./changeover
 import ./config { Config }
 import ./crawler
 import ./search
+import ./service
 
 // Rebuilds the search index beside the live one, and switches to it if the trial searches pass.
 data Options {
@@ -33,6 +34,12 @@ fn main() -> u8 {
     return io.report(2, "changeover: {e}")
   }
 
-  changeover.run(config, store, server) catch problem { return complain(3, problem.message) }
+  changeover.run(config, store, server) catch e {
+    return match e {
+      service.Problem(problem) => complain(3, "not switched: {problem.message}")
+      changeover.Setback(:refused) => complain(1, "not switched: an essential result is missing")
+    }
+  }
+
   0
 }

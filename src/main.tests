@@ -7,7 +7,7 @@ import ./fake_search { FakeSearch }
 
 // ## The servers
 
-// A change that the crawler makes right after a call whose path ends in `after`.
+// A change that the crawler makes right after a call whose method and path end in `after`.
 data Later { after: Text, url: Text, html: Text? = none }
 
 shared type Servers {
@@ -43,6 +43,7 @@ const anns_variant = "http://www.ann.example/rye/?utm_source=feed"
 const mirror = "https://mirror.example/ann/rye"
 const bob = "https://bob.example/"
 const cat = "https://cat.example/"
+const gone = "https://gone.example/"
 
 const plan = """
   \{
@@ -57,6 +58,9 @@ fn with_servers(story: fn()) {
   Peers.crawler.crawl(anns_variant, "<nav>Home</nav>rye bread")
   Peers.crawler.crawl(mirror, "<p>rye bread<footer>A mirror</footer>")
   Peers.crawler.crawl(bob, "rye whisky")
+  Peers.search.indexes["live"].searchable =
+    [mirror, bob, gone].map(url => { search.Document { url, title: "", text: "rye" } })
+
   variables: [Str] = [
     "CRAWLER_URL={peer_address("crawler")}",
     "SEARCH_URL={peer_address("search")}",
@@ -81,8 +85,8 @@ test "each group of duplicates gets one entry" {
 test "changes behind the copy's cursor are replayed" {
   with_servers(() => {
     Peers.later = [
-      Later { after: "pages", url: ann, html: "rye rolls" },
-      Later { after: "pages", url: cat, html: "rye grass" },
+      Later { after: "GET/pages", url: ann, html: "rye rolls" },
+      Later { after: "GET/pages", url: cat, html: "rye grass" },
     ]
     expect run_command("plan.json").stdout.contains("Replayed 2 changes.")
     expect indexed()
@@ -92,7 +96,10 @@ test "changes behind the copy's cursor are replayed" {
 
 test "removing a page that's been copied promotes its mirror" {
   with_servers(() => {
-    Peers.later = [Later { after: "pages", url: ann }, Later { after: "_bulk", url: anns_variant }]
+    Peers.later = [
+      Later { after: "GET/pages", url: ann },
+      Later { after: "_bulk", url: anns_variant },
+    ]
     expect run_command("plan.json").exit_code == 0
     expect indexed() == ["{bob} rye whisky", "{mirror} rye bread"]
   })
@@ -108,9 +115,34 @@ test "an index with the wrong number of entries is an error" {
 
 test "a crawler that has forgotten its changes is an error" {
   with_servers(() => {
-    Peers.later = [Later { after: "pages", url: ann }]
+    Peers.later = [Later { after: "GET/pages", url: ann }]
     set_peer_behavior("crawler", Behavior { path: "/changes", response: :status(410) })
     run = run_command("plan.json")
     expect run.exit_code == 3 and run.stderr.contains("410")
+  })
+}
+
+// ## Trials
+
+test "losing an essential result is refused, however it's lost" {
+  with_servers(() => {
+    match each("removed", "reworded", "outranked") {
+      "removed" => Peers.later = [Later { after: "_bulk", url: bob }]
+      "reworded" => Peers.crawler.crawl(bob, "<nav>rye</nav>whisky")
+      else => for n in 0..9 { Peers.crawler.crawl("https://a{n}.example/", "rye {n}") }
+    }
+
+    run = run_command("plan.json")
+    expect run.exit_code == 1
+    expect run.stdout.contains("  lost    {bob}\n") and run.stdout.contains("  FAILED  {bob} is")
+    expect run.stderr == "changeover: not switched: an essential result is missing\n"
+    expect Peers.search.public_index == "live"
+  })
+}
+
+test "an essential result is still found under the address that it was collapsed into" {
+  with_servers(() => {
+    scenarios.write_file("plan.json", plan.replace(bob, each(mirror, anns_variant)))
+    expect run_command("plan.json").exit_code == 0
   })
 }

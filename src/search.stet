@@ -19,6 +19,8 @@ pub fn from_settings() -> Server {
   Server(url, web.basic_from_env(user, "SEARCH_PASSWORD", url))
 }
 
+// ## Building an index
+
 // An index that this run created. Every write takes one, so none can go to the live index.
 pub type FreshIndex { pub readonly name: Text }
 
@@ -111,6 +113,54 @@ pub fn Server.count(self, index: Str) -> Int {
   counted = reply<CountReply>(goal, @send("/{index}/_count", web.Request {}))
   counted.shards.require_all(goal)
   counted.count
+}
+
+// ## Searching
+
+data SearchReply { timed_out: Bool, shards: Shards, hits: Hits }
+data Hits { hits: List<Hit> }
+data Hit { source: Source }
+data Source { url: Text }
+SearchReply is Json { shards as "_shards" }
+Hit is Json { source as "_source" }
+
+// Returns the addresses of the first `top` results. A partial answer would hide what's lost or
+// invent a loss, so it's a failure.
+pub fn Server.find(self, index: Str, query: Str, fields: [Text], top: Int) -> List<Text> {
+  goal = "search {index}"
+  words = json.object().text("query", query).texts("fields", fields).text("default_operator", "and")
+  body = json.object()
+    .int("size", top)
+    .texts("_source", ["url"])
+    .object("query", json.object().object("simple_query_string", words))
+    .finish()
+  call = web.Request { method: "POST", body: :json(body), effect: :reads }
+  found = reply<SearchReply>(goal, @send("/{index}/_search", call))
+  found.shards.require_all(goal)
+  if found.timed_out { fail cannot(goal, "the server ran out of time") }
+  found.hits.hits.map(hit => copy hit.source.url)
+}
+
+// ## The public name
+
+data AliasedIndex is Json { aliases: Map<Text, Map<Text, json.RawJson>> }
+
+// Returns the one index that the public name stands for.
+pub fn Server.live_index(self, public_name: Str) -> Text {
+  goal = "find the live index"
+  sent = @send("/_alias/{public_name}", web.Request {})
+  if sent.status() == 404 { fail cannot(goal, "there's no alias called {public_name}") }
+  [index] = reply<Map<Text, AliasedIndex>>(goal, sent).entry_list()
+    else fail cannot(goal, "{public_name} has to stand for exactly one index")
+
+  // The trials wouldn't see what the public sees, and the switch would uncover what's hidden.
+  for _, options in index.value.aliases {
+    if options.has("filter") or options.has("search_routing") or options.has("index_routing") {
+      fail cannot(goal, "{public_name} has a filter or routing, which a switch would drop")
+    }
+  }
+
+  index.key
 }
 
 // ## Replies

@@ -67,3 +67,21 @@ test "a count of part of an index is refused" {
   expect ending([(200, `{"count":3,"_shards":{"failed":1}}`)], () => { _ = server().count("live") })
     == "can't count the entries in live: part of the index didn't answer"
 }
+
+test "a partial answer to a search is refused" {
+  partial = each(
+    `{"timed_out":true,"_shards":{"failed":0},"hits":{"hits":[]}}`,
+    `{"timed_out":false,"_shards":{"failed":1},"hits":{"hits":[]}}`,
+  )
+  message = ending([(200, partial)], () => { _ = server().find("live", "rye", ["text"], 10) })
+  expect message.starts_with("can't search live: ")
+}
+
+test "the public name has to be a plain alias of one index" {
+  (status, body, reason) = each(
+    (404, `{"error":"alias [pages] missing"}`, "there's no alias called pages"),
+    (200, `{"a":{"aliases":{"pages":{}}},"b":{"aliases":{"pages":{}}}}`, "exactly one index"),
+    (200, `{"a":{"aliases":{"pages":{"filter":{}}}}}`, "has a filter or routing"),
+  )
+  expect ending([(u16(status), body)], () => { _ = server().live_index("pages") }).contains(reason)
+}
