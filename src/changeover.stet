@@ -12,17 +12,44 @@ import ./trials { Outcome, Trial }
 // Each replay is shorter than the last, but a busy crawler may never leave one empty.
 const max_replays = 3
 
-// The ways in which a changeover can fall short, apart from a Problem.
-pub type Setback = refused
+// The ways in which a changeover can fall short. A bare Problem means that nothing was switched.
+pub type Setback = essential_missing | empty_index | switched_but_behind(Problem)
 
-pub fn run(config: Config, crawler: Crawler, server: Server) {
+pub fn run(config: Config, crawler: Crawler, server: Server, is_dry_run: Bool) {
+  // **Rule 4.** The switch is only asked for once the trials have passed.
+  claim before Server.switch(_, _, _, _) { last trials.all_pass returned true }
+
+  // Every saved trial is judged, with all of its essential addresses.
+  claim before trials.all_pass(outcomes) {
+    outcomes.size == config.trials.size and every at, trial in config.trials {
+      outcomes[at].essential.map(hit => hit.url) == trial.essential
+    }
+  }
+
+  claim if is_dry_run { Server.switch never called }
+
+  // **Rule 6.** Success means a switch, and no failure after one passes for a failure before it.
+  claim if succeeds and not is_dry_run { Server.switch returned _ }
+  claim if fails Problem(_) { Server.switch never returned _ }
+
   live = server.live_index(config.public_name)
   Console.print("{config.public_name} points at {live}, which has {entries(server.count(live))}.")
-  fresh = build(config, crawler, server)
+  var fresh = build(config, crawler, server)
 
   outcomes = config.trials.map(trial => compare(trial, config, server, live, fresh))
   for line in report.lines(outcomes) { Console.print(line) }
-  if not trials.all_pass(outcomes) { fail Setback.refused }
+  if not trials.all_pass(outcomes) { fail Setback.essential_missing }
+  if fresh.groups.entries.is_empty() { fail Setback.empty_index }
+  if is_dry_run {
+    return Console.print("The trials passed. This is a dry run, so nothing was switched.")
+  }
+
+  server.switch(config.public_name, live, fresh.index)
+  Console.print("Switched {config.public_name} to {fresh.index.name}, and kept {live}.")
+
+  // Whatever the crawler changed during the trials can only have reached the old index.
+  _ = fresh.catch_up(crawler) catch problem { fail Setback.switched_but_behind(problem) }
+  Console.print("It's up to date with the crawler's version {fresh.position}.")
 }
 
 fn build(config: Config, crawler: Crawler, server: Server) -> Rebuild {
@@ -53,6 +80,8 @@ fn build(config: Config, crawler: Crawler, server: Server) -> Rebuild {
 }
 
 fn compare(trial: Trial, config: Config, server: Server, live: Str, fresh: Rebuild) -> Outcome {
+  claim if succeeds { result.essential.map(hit => hit.url) == trial.essential }
+
   before = server.find(live, trial.query, config.search_fields, trial.top)
   after = server.find(fresh.index.name, trial.query, config.search_fields, trial.top)
   ignored = config.processing.ignored_parameters

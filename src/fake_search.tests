@@ -22,6 +22,7 @@ pub fn FakeSearch.respond(edit self, request: PeerRequest) -> FakeResponse {
     ["GET", "_alias", "pages"] => FakeResponse {
       body: json.object().raw(@public_index, `{"aliases":{"pages":{}}}`).finish(),
     }
+    ["POST", "_aliases"] => @switch(request.body) catch e { panic("bad actions: {e}") }
     ["PUT", name] => {
       if @indexes.has(name) { return refusal(400, "resource_already_exists_exception") }
       @indexes[name] = Index {}
@@ -51,6 +52,21 @@ fn Index.search(self, request: PeerRequest) -> FakeResponse {
     .map(entry => json.object().put("_source", entry).finish())
   list = json.object().raw_list("hits", hits).finish()
   FakeResponse { body: "\{\"timed_out\":false,{all_shards},\"hits\":{list}\}" }
+}
+
+fn FakeSearch.switch(edit self, body: Str) -> FakeResponse {
+  parsed = json.parse(body)
+  remove = parsed.at("actions").item(0).at("remove")
+  add = parsed.at("actions").item(1).at("add")
+  expect remove.at("must_exist").bool()
+  expect remove.at("alias").text() == "pages" and add.at("alias").text() == "pages"
+  if remove.at("index").text() != @public_index {
+    return refusal(404, "aliases_not_found_exception")
+  }
+
+  @public_index = add.at("index").text()
+  expect not @indexes[@public_index].searchable.is_empty()  // Rule 5.
+  FakeResponse { body: `{"acknowledged":true}` }
 }
 
 fn FakeSearch.bulk(edit self, name: Str, body: Str) -> FakeResponse {

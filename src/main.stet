@@ -1,4 +1,4 @@
-// changeover PLAN
+// changeover PLAN [--dry-run]
 //
 // CRAWLER_URL and SEARCH_URL say where the two servers are.
 import cli
@@ -14,6 +14,7 @@ import ./service
 // Rebuilds the search index beside the live one, and switches to it if the trial searches pass.
 data Options {
   plan: cli.File,  // a JSON file with the public name and the trial searches
+  dry_run: Bool,   // build the index and compare it, but don't switch
 }
 
 Options is cli.Cli { plan as "PLAN" }
@@ -34,10 +35,16 @@ fn main() -> u8 {
     return io.report(2, "changeover: {e}")
   }
 
-  changeover.run(config, store, server) catch e {
+  changeover.run(config, store, server, options.dry_run) catch e {
     return match e {
+      changeover.Setback(:essential_missing) =>
+        complain(1, "not switched: an essential result is missing")
+      changeover.Setback(:empty_index) => complain(1, "not switched: the new index is empty")
       service.Problem(problem) => complain(3, "not switched: {problem.message}")
-      changeover.Setback(:refused) => complain(1, "not switched: an essential result is missing")
+      search.Unconfirmed(doubt) =>
+        complain(4, "perhaps switched, so check the alias: {doubt.message}")
+      changeover.Setback(:switched_but_behind(problem)) =>
+        complain(5, "switched, but behind the crawler: {problem.message}")
     }
   }
 

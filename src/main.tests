@@ -68,8 +68,9 @@ fn with_servers(story: fn()) {
   scenarios.run(main, autostart: false, settings: variables, files: [("plan.json", plan)], story)
 }
 
+// What the public can find.
 fn indexed() -> List<Text> {
-  name = Peers.search.indexes.keys().last() else panic("there's always an index")
+  name = Peers.search.public_index
   Peers.search.indexes[name].searchable.map(entry => "{entry.url} {entry.text}").sorted()
 }
 
@@ -144,5 +145,77 @@ test "an essential result is still found under the address that it was collapsed
   with_servers(() => {
     scenarios.write_file("plan.json", plan.replace(bob, each(mirror, anns_variant)))
     expect run_command("plan.json").exit_code == 0
+  })
+}
+
+// ## Switching
+
+test "it switches, and reports what was gained and lost" {
+  with_servers(() => {
+    Peers.later = [Later { after: "_bulk", url: cat, html: "rye grass" }]
+    run = run_command("plan.json")
+    expect run.exit_code == 0 and run.stderr == ""
+    expect run.stdout.replace(Peers.search.public_index, "NEW").lines() == [
+      "pages points at live, which has 3 entries.",
+      "Building NEW.",
+      "Copied 4 pages.",
+      "Replayed 1 change.",
+      "The new index has 3 entries, after collapsing 2 duplicates.",
+      "Trial \"rye\": 3 found before, 3 now",
+      "  gained  {cat}",
+      "  lost    {gone}",
+      "  moved   {mirror} -> {ann}",
+      "In all: 1 gained, 1 lost, 1 moved.",
+      "Switched pages to NEW, and kept live.",
+      "It's up to date with the crawler's version 5.",
+    ]
+  })
+}
+
+test "a page that's removed during the trials doesn't stay in the new index" {
+  with_servers(() => {
+    Peers.crawler.crawl(cat, "rye grass")
+    Peers.later = [Later { after: "_search", url: cat }]
+    expect run_command("plan.json").exit_code == 0
+    expect indexed() == ["{ann} rye bread", "{bob} rye whisky"]
+  })
+}
+
+test "a dry run doesn't switch" {
+  with_servers(() => {
+    expect run_command("plan.json --dry-run").exit_code == 0
+    expect Peers.search.public_index == "live"
+  })
+}
+
+test "an empty index is refused, even if nothing is essential" {
+  with_servers(() => {
+    Peers.crawler = FakeCrawler {}
+    scenarios.write_file("plan.json", plan.replace("\"{bob}\"", ""))
+    run = run_command("plan.json")
+    expect run.exit_code == 1 and run.stderr.contains("the new index is empty")
+  })
+}
+
+test "the exit code tells what's known about a switch that went badly" {
+  (response, exit_code, is_switched) = each(
+    (scenarios.PeerResponse.status(403), 3, false),
+    (scenarios.PeerResponse.drop, 4, false),
+    (scenarios.PeerResponse.late(1ms), 0, true),
+  )
+  with_servers(() => {
+    set_peer_behavior("search", Behavior { path: "/_aliases", response })
+    expect run_command("plan.json").exit_code == exit_code
+    expect (Peers.search.public_index != "live") == is_switched
+  })
+}
+
+test "a failure after the switch says that it switched" {
+  with_servers(() => {
+    Peers.later = [Later { after: "_search", url: ann }]
+    set_peer_behavior("crawler", Behavior { path: "/changes", response: :status(503) })
+    run = run_command("plan.json")
+    expect run.exit_code == 5 and run.stderr.contains("changeover: switched, but behind")
+    expect Peers.search.public_index != "live"
   })
 }

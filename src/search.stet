@@ -163,6 +163,40 @@ pub fn Server.live_index(self, public_name: Str) -> Text {
   index.key
 }
 
+// The server may have made the switch, or may yet make it.
+pub data Unconfirmed { message: Text }
+
+data SwitchReply is Json { acknowledged: Bool, errors: Bool = false }
+
+// Moves the public name in one step. `must_exist` makes the server refuse all of it unless the name
+// is still on `live`, so it's safe to repeat, and only one of two runs can win. If this fails with
+// a Problem, the name wasn't moved.
+pub fn Server.switch(self, public_name: Str, live: Str, fresh: FreshIndex) {
+  remove = json.object().text("index", live).text("alias", public_name).bool("must_exist", true)
+  add = json.object().text("index", fresh.name).text("alias", public_name)
+  actions = [
+    json.object().object("remove", remove).finish(),
+    json.object().object("add", add).finish(),
+  ]
+  body = json.object().raw_list("actions", actions).finish()
+  sent = @send("/_aliases", web.Request { method: "POST", body: :json(body), effect: :repeatable })
+
+  require_acknowledged("move {public_name}", sent) catch problem {
+    if sent.shows_not_done() { fail problem }
+
+    // Perhaps it's only the reply that was lost.
+    current = @live_index(public_name) catch _ { fail Unconfirmed { message: problem.message } }
+    if current != fresh.name { fail Unconfirmed { message: problem.message } }
+  }
+}
+
+fn require_acknowledged(goal: Str, sent: web.SendResult) {
+  answer = reply<SwitchReply>(goal, sent)
+  if not answer.acknowledged or answer.errors {
+    fail cannot(goal, "the server didn't acknowledge it")
+  }
+}
+
 // ## Replies
 
 fn Server.send(self, path: Url, call: web.Request) -> web.SendResult {

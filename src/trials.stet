@@ -17,6 +17,8 @@ pub type Identity = group(Fingerprint) | not_crawled(key: Text)
 pub data Hit { url: Text, identity: Identity }
 
 pub fn identify(url: Str, groups: Groups, ignored_parameters: [Text]) -> Hit {
+  claim result.url == url
+
   key = addresses.page_key(url, ignored_parameters)
   Hit {
     url,
