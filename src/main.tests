@@ -1,6 +1,8 @@
 // These tests run the real main against a fake crawler and a fake search server.
+import tasks
 import server/scenarios {
-  Behavior, FakeResponse, PeerRequest, Peers, peer_address, run_command, set_peer_behavior,
+  Behavior, FakeResponse, PeerRequest, Peers, peer_address, run_command, set_peer,
+  set_peer_behavior,
 }
 import ./fake_crawler { FakeCrawler }
 import ./fake_search { FakeSearch }
@@ -14,10 +16,15 @@ shared type Servers {
   crawler: FakeCrawler = FakeCrawler {},
   search: FakeSearch = FakeSearch {},
   later: List<Later> = [],
+  writes: List<PeerRequest> = [],
+  version_at_switch: Int = 0,
 }
 
 Servers is Peers {
   fn respond(edit self, request: PeerRequest) -> FakeResponse {
+    if request.route is [_, _, "_bulk"] { @writes.push(request) }
+    if request.route is [_, "_aliases"] { @version_at_switch = @crawler.log.size }
+
     response = if request.peer == "crawler" {
       @crawler.respond(request)
     } else {
@@ -217,5 +224,132 @@ test "a failure after the switch says that it switched" {
     run = run_command("plan.json")
     expect run.exit_code == 5 and run.stderr.contains("changeover: switched, but behind")
     expect Peers.search.public_index != "live"
+  })
+}
+
+test "each credential goes only to its own server" {
+  with_servers(() => {
+    since = scenarios.checkpoint()
+    run = run_command("CRAWLER_TOKEN=placeholder SEARCH_USER=ann SEARCH_PASSWORD=example plan.json")
+    expect run.exit_code == 0
+    for (route, own, other) in [
+      ("GET /head", "Bearer ", "Basic "),
+      ("POST /_aliases", "Basic ", "Bearer "),
+    ] {
+      calls = since.outgoing_calls(route)
+      expect not calls.is_empty()
+        and calls.all(call => call.contains(own) and not call.contains(other))
+    }
+  })
+}
+
+// ## A crawler that never rests
+
+// Three pages with two addresses each, from the best address to the worst.
+table Address | url: Str                      | page: Int {
+  a_secure    | "https://a.example/"          | 1
+  b_secure    | "https://b.example/x"         | 2
+  c_secure    | "https://www.c.example/"      | 3
+  c_plain     | "http://c.example"            | 3
+  b_plain     | "http://b.example/x/"         | 2
+  a_plain     | "http://a.example/index.html" | 1
+}
+
+type Grain = oats | spelt | wheat
+data Crawl { address: Address, grain: Grain? }
+
+// Works out the entries from the crawler's whole history, with none of the program's code.
+fn model(history: [Crawl]) -> List<Text> {
+  var store = List<Crawl>()
+  for crawl in history {
+    store.retain(earlier => earlier.address != crawl.address)
+    if crawl.grain is not none { store.push(crawl) }
+  }
+
+  current = store.filter(crawl => {
+    store.last_where(other => other.address.page == crawl.address.page) is some(newest)
+      and newest.grain == crawl.grain
+  })
+
+  Grain.all.filter_map(grain => {
+    best = try Address.all.first_where(address => current.has(Crawl { address, grain }))
+    "{best.url} {grain.name}"
+  })
+}
+
+test "with a change after every call, the index matches a model" (
+  before: List<Crawl>,
+  during: List<Crawl>,
+) {
+  with_servers(() => {
+    first_version = Peers.crawler.log.size
+    for crawl in before { Peers.crawler.crawl(crawl.address.url, crawl.grain?.name) }
+    Peers.later =
+      during.map(crawl => Later { after: "", url: crawl.address.url, html: crawl.grain?.name })
+
+    run = run_command("plan.json")
+    expect run.exit_code == 0
+    reported = run.stdout.words().last() else panic("there's a report")
+    reached = reported.trim_suffix(".").to_int() else panic("the report ends with a version")
+    expect reached >= Peers.version_at_switch
+
+    history = before + during
+    expected = model(history[..reached - first_version]) + ["{ann} rye bread", "{bob} rye whisky"]
+    expect indexed() == expected.sorted()
+  })
+}
+
+// ## Failures
+
+test "a write that arrives after the run doesn't revive a page or undo a promotion" {
+  with_servers(() => {
+    Peers.crawler.crawl(cat, "rye grass")
+    Peers.later = [Later { after: "_bulk", url: cat }, Later { after: "", url: ann }]
+    expect run_command("plan.json").exit_code == 0
+
+    var server = copy Peers.search
+    first_write = copy Peers.writes[0]
+    _ = server.respond(first_write)
+    documents = server.indexes[server.public_index].documents.values()
+    expect documents.map(entry => copy entry.url).sorted() == [bob, mirror]
+  })
+}
+
+test "whatever fails, the public sees a whole index and the exit code is true" {
+  with_servers(() => {
+    Peers.later = [Later { after: "_bulk", url: ann }]
+    run = simulate(() => run_command("plan.json"))
+    scenarios.wait(1m)  // Calls may still take effect.
+
+    is_switched = Peers.search.public_index != "live"
+    if run.exit_code is 0 | 5 { expect is_switched }
+    if run.exit_code is 1 | 2 | 3 { expect not is_switched }
+    whole = ["{bob} rye whisky", "{mirror} rye bread"]
+    if is_switched { expect indexed() == whole }
+
+    expect run_command("plan.json").exit_code == 0
+    expect indexed() == whole
+  })
+}
+
+test "flaky servers don't let a failed trial through" {
+  with_servers(() => {
+    Peers.later = [Later { after: "_bulk", url: bob }]
+    set_peer("crawler", :flaky(30))
+    set_peer("search", :flaky(30))
+    expect simulate(only: [], () => run_command("plan.json")).exit_code is 1 | 3
+    expect Peers.search.public_index == "live"
+  })
+}
+
+test "of two runs at once, one switches and the other says that it didn't" {
+  with_servers(() => {
+    // The delay makes sure that both have looked up the live index before either switches.
+    set_peer_behavior("crawler", Behavior { path: "/head", response: :slow(10s) })
+    runs = simulate(only: [], () => tasks.map_index(2, _ => run_command("plan.json")))
+    expect runs.map(run => run.exit_code).sorted() == [0, 3]
+    for run in runs {
+      expect run.stdout.contains("Building {Peers.search.public_index}.") == (run.exit_code == 0)
+    }
   })
 }
