@@ -43,23 +43,26 @@ pub data Document { url: Text, title: Text, text: Text }
 pub Document is Json
 
 // Writes to send in one call. The server only takes one whose version is above the entry's, so a
-// batch that's repeated or arrives late does no harm.
-pub type Batch { lines: Text, writes: Int }
+// batch that's repeated or arrives late does no harm. `subjects` names each write for the user.
+pub type Batch { lines: Text, subjects: List<Text> }
 
-pub fn Batch.new() -> Batch { Batch { lines: "", writes: 0 } }
+pub fn Batch.new() -> Batch { Batch { lines: "", subjects: [] } }
 pub fn Batch.is_full(self) -> Bool { @lines.size >= 4 << 20 }
 
 pub fn Batch.put(edit self, id: Str, version: Int, document: Document) {
   @add_action("index", id, version)
   @lines.add("{json.encode(document)}\n")
+  @subjects.push(document.url)
 }
 
-pub fn Batch.delete(edit self, id: Str, version: Int) { @add_action("delete", id, version) }
+pub fn Batch.delete(edit self, id: Str, version: Int) {
+  @add_action("delete", id, version)
+  @subjects.push("entry {id}")
+}
 
 fn Batch.add_action(edit self, action: Str, id: Str, version: Int) {
   target = json.object().text("_id", id).int("version", version).text("version_type", "external")
   @lines.add("{json.object().object(action, target).finish()}\n")
-  @writes += 1
 }
 
 data BulkReply is Json { items: List<Map<Text, WriteReply>> }
@@ -70,7 +73,7 @@ const busy_wait = 5s
 
 // Fails unless the server has every write in the batch.
 pub fn Server.write(self, index: FreshIndex, batch: Batch) {
-  if batch.writes == 0 { return }
+  if batch.subjects.is_empty() { return }
   goal = "write to {index.name}"
   body: web.Body = :bytes("application/x-ndjson", batch.lines)
   call = web.Request { method: "POST", body, effect: :repeatable }
@@ -78,12 +81,15 @@ pub fn Server.write(self, index: FreshIndex, batch: Batch) {
   loop {
     items = reply<BulkReply>(goal, @send("/{index.name}/_bulk", call)).items
     replies = items.flat_map(item => item.values())
-    if replies.size != batch.writes { fail cannot(goal, "the server didn't confirm every write") }
+    if replies.size != batch.subjects.size {
+      fail cannot(goal, "the server didn't confirm every write")
+    }
 
     // A 409 means that the entry already has this version or a later one.
-    failed = replies.first_where(each => each.error is not none and each.status != 409) else return
-    if failed.status is not 429 | 503 or waits == max_busy_waits {
-      fail cannot(goal, "{failed.error else panic("this write has an error")}")
+    at = replies.find_where(each => each.error is not none and each.status != 409) else return
+    if replies[at].status is not 429 | 503 or waits == max_busy_waits {
+      reason = replies[at].error else panic("this write has an error")
+      fail cannot(goal, "{batch.subjects[at]}: {reason}")
     }
 
     if tasks.sleep(busy_wait) is not :woke { fail cannot(goal, "interrupted") }

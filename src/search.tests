@@ -52,7 +52,7 @@ test "each write has a version, so one that's already there counts as done" {
 }
 
 test "a write that fails inside a 200 is noticed" {
-  expect ending([(200, put_fails_with(400))], write_two) == "can't write to fresh: no"
+  expect ending([(200, put_fails_with(400))], write_two) == "can't write to fresh: u: no"
   expect ending([(200, `{"items":[]}`)], write_two)
     == "can't write to fresh: the server didn't confirm every write"
 }
@@ -60,7 +60,7 @@ test "a write that fails inside a 200 is noticed" {
 test "a busy server is given time, but not for ever" {
   busy = put_fails_with(429)
   expect ending([(200, busy), (200, put_fails_with(409))], write_two) == "ok"
-  expect ending(List.filled(20, (u16(200), busy[..])), write_two) == "can't write to fresh: no"
+  expect ending(List.filled(20, (u16(200), busy[..])), write_two) == "can't write to fresh: u: no"
 }
 
 test "a count of part of an index is refused" {
