@@ -58,6 +58,10 @@ pub fn Crawler.each_change(
 ) -> Version {
   claim if succeeds { result >= until and result >= after }
 
+  if until < after {
+    fail Problem { message: "the crawler's version went back from {after} to {until}" }
+  }
+
   var position = after
   while position < until {
     log = @get<ChangeLog>("/changes?limit={batch_size}&after={position}")

@@ -57,3 +57,7 @@ test "changes are read as far as the head, and may skip versions but not go back
   expect replayed([first, `{"changes":[]}`])
     == "the crawler's changes stop at version 3, short of 5"
 }
+
+test "a store that was reset isn't taken to have no changes" {
+  expect crawler().each_change(5, 1, _ => {}) fails Problem { .. }
+}
