@@ -11,6 +11,9 @@ import ./crawler
 import ./search
 import ./service
 
+// **Rule 4.** There's no way to the switch but the one that's proved to wait for the trials.
+claim never uses search.Server.switch except [changeover.run]
+
 // Rebuilds the search index beside the live one, and switches to it if the trial searches pass.
 data Options {
   plan: cli.File,  // a JSON file with the public name and the trial searches
