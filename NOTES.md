@@ -5,6 +5,8 @@
   OpenSearch's API, and the crawler to have the three routes in README.md.
 - **Is an essential result "lost" if the live index doesn't find it either?** It's taken to be, and
   the switch is refused. Otherwise a mistyped essential address would protect nothing.
+- **Can a promoted mirror stand in for an essential page that was removed?** It's taken not to. The
+  page is reported as lost and the mirror as gained, and the user has to edit the trial to switch.
 - **Does removing one address remove its variants?** It's taken not to. If `https://a.example/` is
   removed and the crawler still holds `http://a.example/`, that copy is promoted, even if it's
   older. Otherwise tidying away a `?utm_source=` address would drop the real page.
@@ -19,3 +21,17 @@
 5. My search never goes offline: the live index is left alone, and the public name always points at
    one whole index.
 6. I'm never told that the switch happened when it didn't, or that it didn't when it did.
+
+## Other rules
+- A mirror that lags behind its original says something else, so it gets an entry of its own.
+- Only an address that's up to date can be preferred. An outdated `https` copy loses to a newer
+  `http` one.
+- A fragment that begins with `/` or `!` names a page of its own.
+- An address that isn't valid http or https is indexed as it is, and has no variants.
+- Ties between addresses are settled by their spelling.
+- Changes are replayed until there are none, or three times, before the trials.
+- A call is tried up to eight times, with 60 seconds for each. One page that the search server
+  rejects stops the run, and is named.
+- An alias with a filter or routing is refused, since the switch would drop it.
+- The new index's `gc_deletes` is set to an hour, so that a late write can't revive an entry.
+- Of two runs that start from the same live index, only one switches.
