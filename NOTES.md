@@ -27,7 +27,8 @@
 - Only an address that's up to date can be preferred. An outdated `https` copy loses to a newer
   `http` one.
 - A fragment that begins with `/` or `!` names a page of its own.
-- An address that isn't valid http or https is indexed as it is, and has no variants.
+- An address that isn't valid http or https is indexed as it is, and has no variants. That goes
+  for a non-ASCII host too, unless the crawler gives it in its `xn--` form. It can still have mirrors.
 - Ties between addresses are settled by their spelling.
 - Changes are replayed until there are none, or three times, before the trials.
 - A call is tried up to eight times, with 60 seconds for each. One page that the search server

@@ -1,5 +1,4 @@
 // Decides which addresses are variants of one page, and which address is the best one to show.
-import charset
 import url
 
 const index_files: List<Text> = ["index.html", "index.htm", "index.php"]
@@ -7,7 +6,7 @@ const index_files: List<Text> = ["index.html", "index.htm", "index.php"]
 // Returns the spelling that all of an address's variants share. It's only for comparing, since the
 // site may not serve it. Anything but a valid http or https address has no variants.
 pub fn page_key(address: Str, ignored_parameters: [Text]) -> Text {
-  repaired = repair(address) else return address
+  repaired = url.repair(address) else return address
   parts = url.parse(repaired) else return address
   usual_port = default_port(parts) else return address
   host = site_name(parts) else return address
@@ -51,11 +50,9 @@ pub fn is_host(name: Str) -> Bool {
 const beyond_host = ascii_set(":/?#@*")
 
 fn host_of(address: Str) -> Text? {
-  repaired = try repair(address)
+  repaired = try url.repair(address)
   site_name(try url.parse(repaired))
 }
-
-fn repair(address: Str) -> Text? { url.repair(try charset.url_with_ascii_host(address)) }
 
 fn default_port(parts: url.Parts) -> u16? {
   match try parts.normalized_scheme() {

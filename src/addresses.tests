@@ -35,12 +35,13 @@ test "different pages keep different keys" {
 }
 
 test key {
-  "http://ann.example"           => "https://ann.example/"
-  "https://ann.example/?b=2&a=1" => "https://ann.example/?a=1&b=2"
-  "https://münchen.example/café" => "https://xn--mnchen-3ya.example/caf%C3%A9"
-  "https://ann.example/caf%e9"   => "https://ann.example/caf%E9"
-  "not an address"               => "not an address"
-  ""                             => ""
+  "http://ann.example"                  => "https://ann.example/"
+  "https://ann.example/?b=2&a=1"        => "https://ann.example/?a=1&b=2"
+  "http://münchen.example/"             => "http://münchen.example/"
+  "https://xn--mnchen-3ya.example/café" => "https://xn--mnchen-3ya.example/caf%C3%A9"
+  "https://ann.example/caf%e9"          => "https://ann.example/caf%E9"
+  "not an address"                      => "not an address"
+  ""                                    => ""
 }
 
 test "a key is its own key" (path: Text) {
