@@ -1,4 +1,5 @@
 // These tests run the real main against a fake crawler and a fake search server.
+import json
 import tasks
 import server/scenarios {
   Behavior, FakeResponse, PeerRequest, Peers, peer_address, run_command, set_peer,
@@ -240,6 +241,78 @@ test "each credential goes only to its own server" {
       expect not calls.is_empty()
         and calls.all(call => call.contains(own) and not call.contains(other))
     }
+  })
+}
+
+// ## A page whose newest copy is removed
+
+const anns_http = "http://ann.example/rye"
+
+// Ann has rewritten her page, and its http address was last crawled when it said `http_says`.
+fn with_rewritten_page(http_says: Str, essential: Str, story: fn()) {
+  with_servers(() => {
+    Peers.crawler = FakeCrawler {}
+    Peers.crawler.crawl(anns_http, http_says)
+    Peers.crawler.crawl(ann, "rye new")
+    Peers.crawler.crawl(bob, "rye bob")
+    Peers.search.indexes["live"].searchable =
+      [ann, bob].map(url => search.Document { url, title: "", text: "rye" })
+    scenarios.write_file("plan.json", plan.replace("\"{bob}\"", essential))
+    Peers.later = [Later { after: "_bulk", url: ann }]
+    story()
+  })
+}
+
+// The report's lines about single results.
+fn differences(stdout: Str) -> List<Text> {
+  stdout.lines().filter(line => line.starts_with("  ")).map(line => line.words().list().join(" "))
+}
+
+test "an outdated variant doesn't bring a removed page back" {
+  with_rewritten_page("rye old", essential: "", () => {
+    run = run_command("plan.json")
+    expect run.exit_code == 0 and indexed() == ["{bob} rye bob"]
+    expect differences(run.stdout) == ["lost {ann}"]
+    expect run.stdout.contains("The new index has 1 entry, after collapsing 0 duplicates.")
+  })
+}
+
+test "an outdated variant doesn't bring back a page that's removed during the trials" {
+  with_rewritten_page("rye old", essential: "", () => {
+    Peers.later = [Later { after: "_search", url: ann }]
+    expect run_command("plan.json").exit_code == 0 and indexed() == ["{bob} rye bob"]
+  })
+}
+
+test "neither an outdated variant nor a mirror stands in for a removed essential page" {
+  with_rewritten_page("rye old", essential: json.quote(each(ann, anns_http)), () => {
+    if each(false, true) { Peers.crawler.crawl(mirror, "rye new") }
+    expect run_command("plan.json").exit_code == 1 and Peers.search.public_index == "live"
+  })
+}
+
+test "a variant with the same words takes over" {
+  with_rewritten_page("rye new", essential: json.quote(ann), () => {
+    run = run_command("plan.json")
+    expect run.exit_code == 0 and indexed() == ["{anns_http} rye new", "{bob} rye bob"]
+    expect differences(run.stdout) == ["moved {ann} -> {anns_http}"]
+  })
+}
+
+test "a mirror takes over, and an outdated variant doesn't" {
+  with_rewritten_page("rye old", essential: "", () => {
+    Peers.crawler.crawl(mirror, "rye new")
+    run = run_command("plan.json")
+    expect run.exit_code == 0 and indexed() == ["{bob} rye bob", "{mirror} rye new"]
+    expect differences(run.stdout) == ["gained {mirror}", "lost {ann}"]
+  })
+}
+
+test "a variant that's crawled again is the newest copy" {
+  with_rewritten_page("rye old", essential: "", () => {
+    Peers.later.push(Later { after: each("", "_bulk"), url: anns_http, html: "rye old" })
+    expect run_command("plan.json").exit_code == 0
+    expect indexed() == ["{anns_http} rye old", "{bob} rye bob"]
   })
 }
 
