@@ -26,8 +26,15 @@ pub fn Record.version(self) -> Version {
   }
 }
 
-pub type Catalog { pub readonly records: Map<Text, Record> }
+pub type Catalog {
+  pub readonly records: Map<Text, Record>,
+  pub readonly copies_read: ProofOnly<List<Frozen<Page>>> = proof_only([]),
+}
   claim every url, record in @records { record.url() == url }
+  claim every _, record in @records {
+    if record is :live(page) { @copies_read.has(page) }
+  }
+
   // **Rule 2.** No address is forgotten, and a copy or a removal only gives way to a newer one.
   claim every method {
     every url, before in old @records {
@@ -36,6 +43,13 @@ pub type Catalog { pub readonly records: Map<Text, Record> }
   }
 
 pub fn Catalog.new() -> Catalog { Catalog { records: Map() } }
+
+// Whether this copy was read, and no newer one was read at any of its variants, removed or not.
+pub spec fn Catalog.is_newest_read(self, page: Frozen<Page>) -> Bool {
+  @copies_read.has(page) and every other in @copies_read {
+    if other.key == page.key { other.version <= page.version }
+  }
+}
 
 pub fn Catalog.apply(edit self, record: Record) {
   // A newer record is always taken, and other addresses are left alone.
@@ -49,6 +63,10 @@ pub fn Catalog.apply(edit self, record: Record) {
     url == record.url() or @records.get(url) == (old @records).get(url)
   }
 
+  claim @copies_read
+    == if record is :live(page) { old @copies_read + [page] } else { old @copies_read }
+
+  if record is :live(page) { @copies_read = proof_only(@copies_read + [page]) }
   if @records.get(record.url()) is some(known) and known.version() >= record.version() { return }
   @records[record.url()] = record
 }

@@ -3,7 +3,11 @@ import json
 import server/scenarios { FakeResponse, PeerRequest }
 import ./crawler { Change }
 
-pub data FakeCrawler { pages: Map<Text, Change> = Map(), log: List<Change> = [] }
+pub data FakeCrawler {
+  pages: Map<Text, Change> = Map(),
+  log: List<Change> = [],
+  sent: Set<Int> = Set(),  // the version of each record that a reply has held
+}
 
 // Stores a page, or removes it if `html` is none.
 pub fn FakeCrawler.crawl(edit self, url: Str, html: Text?) {
@@ -12,18 +16,21 @@ pub fn FakeCrawler.crawl(edit self, url: Str, html: Text?) {
   @log.push(change)
 }
 
-pub fn FakeCrawler.respond(self, request: PeerRequest) -> FakeResponse {
+pub fn FakeCrawler.respond(edit self, request: PeerRequest) -> FakeResponse {
   after = request.query.get("after") else ""
   reply = match request.route {
     ["GET", "head"] => json.object().int("version", @log.size)
     ["GET", "pages"] => {
       rest = @pages.values().filter(page => page.url > after).sorted_by(page => page.url[..])
       next: Text? = if rest.size > 2 { rest[1].url } else { none }
+      for page in rest.first_items(2) { @sent.add(page.version) }
       json.object().put("pages", copy rest.first_items(2)).opt_text("next", next)
     }
     ["GET", "changes"] => {
       position = after.to_int() else panic("`after` is a version")
-      json.object().put("changes", copy @log[position..].first_items(2))
+      changes = copy @log[position..].first_items(2)
+      for change in changes { @sent.add(change.version) }
+      json.object().put("changes", changes)
     }
     else => panic("unexpected call: {request.route}")
   }

@@ -3,7 +3,7 @@
 //
 // Groups aren't chained together through outdated copies. If they were, two sites whose http://
 // addresses once showed the same placeholder would become one.
-import ./catalog { Page }
+import ./catalog { Catalog, Page }
 import ./content { Fingerprint }
 
 // The preferred page of each group.
@@ -11,7 +11,18 @@ pub type Entries = Map<Fingerprint, Frozen<Page>>
 
 pub data Groups { newest_by_key: Map<Text, Frozen<Page>> = Map(), entries: Entries = Map() }
 
-pub fn collapse(pages: [Frozen<Page>]) -> Groups {
+pub fn collapse(known: Catalog) -> Groups {
+  spec pages = known.live_pages()
+
+  // **Rule 2.** An entry says what the newest copy that was ever read at any of its variants says.
+  claim every _, entry in result.entries {
+    any newest in known.copies_read {
+      known.is_newest_read(newest)
+        and newest.key == entry.key
+        and newest.fingerprint == entry.fingerprint
+    }
+  }
+
   // **Rules 1 and 3.** Every page has an entry, for what it or a newer variant of it says.
   claim every page in pages {
     result.newest_by_key.get(page.key) is some(newest)
@@ -40,8 +51,9 @@ pub fn collapse(pages: [Frozen<Page>]) -> Groups {
     }
   }
 
-  newest_by_key = newest_variants(pages)
-  up_to_date = pages.filter(page => newest_by_key[page.key].fingerprint == page.fingerprint)
+  live = known.live_pages()
+  newest_by_key = newest_variants(live)
+  up_to_date = live.filter(page => newest_by_key[page.key].fingerprint == page.fingerprint)
   Groups { newest_by_key, entries: preferred_mirrors(up_to_date) }
 }
 

@@ -1,4 +1,6 @@
+import random
 import ./addresses
+import ./catalog { Record }
 
 // `says` stands for the page's words.
 fn page(url: Str, version: catalog.Version, says: u8) -> Frozen<Page> {
@@ -6,8 +8,16 @@ fn page(url: Str, version: catalog.Version, says: u8) -> Frozen<Page> {
   Frozen.of(Page { url, version, key, fingerprint: [says; 32], rank: addresses.rank(url, []) })
 }
 
+fn grouped(pages: [Frozen<Page>]) -> Groups { after_reading(pages.map(each => :live(each))) }
+
+fn after_reading(records: [Record]) -> Groups {
+  var known = Catalog()
+  for record in records { known.apply(record) }
+  collapse(known)
+}
+
 fn indexed(pages: [Frozen<Page>]) -> List<Text> {
-  collapse(pages).entries.map((_, entry) => copy entry.url).sorted()
+  grouped(pages).entries.map((_, entry) => copy entry.url).sorted()
 }
 
 test "mirrors and variants become one entry, at the best address" {
@@ -37,8 +47,8 @@ test "two sites aren't joined by a placeholder that both once showed" {
 }
 
 test "a page that's crawled again unchanged needs no write" {
-  before = collapse([page("https://ann.example/", 1, says: 1)]).entries
-  after = collapse([page("https://ann.example/", 2, says: 1)]).entries
+  before = grouped([page("https://ann.example/", 1, says: 1)]).entries
+  after = grouped([page("https://ann.example/", 2, says: 1)]).entries
   expect changed_ids(before, after).is_empty()
 }
 
@@ -50,5 +60,35 @@ test "the order of the pages doesn't matter, even with ties" (drawn: List<(Few, 
     pages.push(page("https://site{site}.example/#{at}", Int(version), says))
   }
 
-  expect collapse(pages) == collapse(pages.reversed())
+  expect grouped(pages) == grouped(pages.reversed())
+}
+
+// A copy at one of a site's variants, or its removal if `says` is none.
+data Crawl { site: Few, variant: Few, says: Few? }
+
+fn Crawl.url(self) -> Text { "https://site{@site}.example/#{@variant}" }
+
+test "in any order of reading, a page is there just if an address still has its newest words" (
+  history: List<Crawl>,
+  seed: u64,
+) {
+  var records = List<Record>(), store = Map<Text, Crawl>(), newest_words = Map<Few, Few>()
+  for version, crawl in history {
+    store[crawl.url()] = crawl
+    if crawl.says is some(says) {
+      records.push(:live(page(crawl.url(), version, says)))
+      newest_words[crawl.site] = says
+    } else {
+      records.push(:removed(crawl.url(), version))
+    }
+  }
+
+  var rng = random.new(seed)
+  rng.shuffle(edit records)
+  found = after_reading(records)
+  for site, says in newest_words {
+    is_there = store.any((_, crawl) => crawl.site == site and crawl.says == says)
+    expected: Fingerprint? = if is_there { [says; 32] } else { none }
+    expect found.group_of("https://site{site}.example/") == expected
+  }
 }

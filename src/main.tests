@@ -332,18 +332,17 @@ type Grain = oats | spelt | wheat
 data Crawl { address: Address, grain: Grain? }
 
 // Works out the entries from the crawler's whole history, with none of the program's code.
-fn model(history: [Crawl]) -> List<Text> {
-  var store = List<Crawl>()
-  for crawl in history {
+// `was_read` says whether the run was sent the crawl at a position in that history.
+fn model(history: [Crawl], was_read: fn(Int) -> Bool) -> List<Text> {
+  var store = List<Crawl>(), page_says = Map<Int, Grain>()
+  for at, crawl in history {
     store.retain(earlier => earlier.address != crawl.address)
-    if crawl.grain is not none { store.push(crawl) }
+    grain = crawl.grain else continue
+    store.push(crawl)
+    if was_read(at) { page_says[crawl.address.page] = grain }
   }
 
-  current = store.filter(crawl => {
-    store.last_where(other => other.address.page == crawl.address.page) is some(newest)
-      and newest.grain == crawl.grain
-  })
-
+  current = store.filter(crawl => page_says.get(crawl.address.page) == crawl.grain)
   Grain.all.filter_map(grain => {
     best = try Address.all.first_where(address => current.has(Crawl { address, grain }))
     "{best.url} {grain.name}"
@@ -367,8 +366,9 @@ test "with a change after every call, the index matches a model" (
     expect reached >= Peers.version_at_switch
 
     history = before + during
-    expected = model(history[..reached - first_version]) + ["{ann} rye bread", "{bob} rye whisky"]
-    expect indexed() == expected.sorted()
+    sent = copy Peers.crawler.sent
+    expected = model(history[..reached - first_version], at => sent.has(first_version + at + 1))
+    expect indexed() == (expected + ["{ann} rye bread", "{bob} rye whisky"]).sorted()
   })
 }
 

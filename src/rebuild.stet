@@ -74,7 +74,7 @@ fn Rebuild.note(edit self, change: Change) {
 // Each write's version is the position that the replay has reached, and not its page's. A promoted
 // mirror is often older than the page that it replaces, and the server would turn it down.
 fn Rebuild.write_differences(edit self, reached: Version) {
-  wanted = groups.collapse(@catalog.live_pages())
+  wanted = groups.collapse(@catalog)
   var batch = Batch()
   for id in groups.changed_ids(@groups.entries, wanted.entries) {
     if wanted.entries.get(id) is some(page) {

@@ -1,15 +1,15 @@
-import ./catalog { Page }
+import ./catalog { Catalog, Page }
 
 // The crawler holds Ann's page, a mirror of it, and Bob's page.
 fn hits(urls: [Str]) -> List<Hit> {
-  var pages = List<Frozen<Page>>()
+  var known = Catalog()
   for (site, says) in [("ann", u8(1)), ("mirror", u8(1)), ("bob", u8(2))] {
     url = "https://{site}.example/"
     rank = addresses.rank(url, [])
-    pages.push(Frozen.of(Page { url, version: 1, key: url, fingerprint: [says; 32], rank }))
+    known.apply(:live(Frozen.of(Page { url, version: 1, key: url, fingerprint: [says; 32], rank })))
   }
 
-  collapsed = groups.collapse(pages)
+  collapsed = groups.collapse(known)
   urls.map(url => identify(url, collapsed, []))
 }
 
