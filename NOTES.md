@@ -7,16 +7,14 @@
   the switch is refused. Otherwise a mistyped essential address would protect nothing.
 - **Can a promoted mirror stand in for an essential page that was removed?** It's taken not to. The
   page is reported as lost and the mirror as gained, and the user has to edit the trial to switch.
-- **Does removing one address remove its variants?** It's taken not to. If `https://a.example/` is
-  removed and the crawler still holds `http://a.example/`, that copy is promoted, even if it's
-  older. Otherwise tidying away a `?utm_source=` address would drop the real page.
 - **Who updates the index after the command ends?** The command doesn't. It reports the crawler's
   version that it reached, so that another indexer can go on from there, or it can be run again.
 
 ## Rules that must always hold
 1. Each group of duplicate pages has exactly one entry in the new index.
-2. An older copy never replaces a newer one, or revives a removed page.
-3. When the preferred page is removed, another mirror takes its place.
+2. An older copy never replaces a newer one, or revives a removed page, under any variant of its
+   address.
+3. When the preferred page is removed, an up-to-date variant or mirror takes its place.
 4. The switch is refused if a trial search loses a result that I marked essential.
 5. My search never goes offline: the live index is left alone, and the public name always points at
    one whole index.
@@ -24,8 +22,8 @@
 
 ## Other rules
 - A mirror that lags behind its original says something else, so it gets an entry of its own.
-- Only an address that's up to date can be preferred. An outdated `https` copy loses to a newer
-  `http` one.
+- The report's count of duplicates includes a page's outdated variants, unless the page counts as
+  removed.
 - A fragment that begins with `/` or `!` names a page of its own.
 - An address that isn't valid http or https is indexed as it is, and has no variants. That goes
   for a non-ASCII host too, unless the crawler gives it in its `xn--` form. It can still have mirrors.

@@ -46,10 +46,19 @@ demo/plan.json is an example. Only `public_name` and `trials` are required.
 | `processing.min_mirror_chars` | A page with less text than this has no mirrors | `100` |
 
 Addresses are **variants** if they differ only in such things as http or https, `www.`, a closing
-slash, `index.html`, escapes, a fragment or ignored parameters. The newest variant decides what the
-page says. Pages are **mirrors** if their titles and words are the same. A group's entry has its best
-address: a preferred host first, then https, then no query, then the shortest. A result that's now
-found under another address of its group has *moved*, and isn't lost.
+slash, `index.html`, escapes, a fragment or ignored parameters. Pages are **mirrors** if their titles
+and words are the same. A group's entry has its best address: a preferred host first, then https,
+then no query, then the shortest. A result that's now found under another address of its group has
+*moved*, and isn't lost.
+
+The newest copy that the run has read at any variant decides what a page says, even if that copy's
+address has since been removed. An address is only indexed if it's **up to date**: its own copy has
+that title and text. A page with no such address left counts as removed, in the report and for
+essential results, until one of its variants is crawled again.
+
+**A run can't know what a copy said if it was removed before the run read it.** The newest copy that
+was read then decides. Runs share no memory, so a later run will index an outdated variant that an
+earlier one left out. To keep a page out for good, remove all of its variants from the crawler.
 
 ## The servers
 
@@ -70,9 +79,11 @@ The **crawler** gives each change the next version in one rising sequence. A rec
 
 Proved:
 - Of the copies and removals that are read for an address, an older one never replaces a newer one.
-- Among the entries that are chosen, every page that's left has one for what it or a newer variant
-  says, so a removal promotes a mirror. No two are variants or mirrors of each other, none is an
-  outdated copy, and each has the best-ranked address among its group's up-to-date copies.
+- Each entry that's chosen is at an address that isn't removed, and says what the newest copy that
+  was read at any of its variants says, even if that copy was removed, and in any order of reading.
+- A page is in a group just if it has an up-to-date address left. Each group has an entry, so a
+  removal promotes a mirror. No two entries are variants or mirrors of each other, and each has the
+  best-ranked address among its group's up-to-date copies.
 - The entries that are picked for writing or deleting are exactly those that changed.
 - The switch is only asked for after every trial has passed, and never in a dry run. A trial passes
   just if the results that it's given for the new index include each of its essential pages.

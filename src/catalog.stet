@@ -1,5 +1,5 @@
-// The newest thing that the crawler has said about each address. The copy and the replay overlap,
-// so records arrive twice and out of order.
+// The newest thing that the crawler has said about each address, and the newest copy of each page.
+// The copy and the replay overlap, so records arrive twice and out of order.
 import ./addresses { Rank }
 import ./content { Fingerprint }
 
@@ -28,11 +28,17 @@ pub fn Record.version(self) -> Version {
 
 pub type Catalog {
   pub readonly records: Map<Text, Record>,
+  pub readonly newest_by_key: Map<Text, Frozen<Page>> = Map(),  // even if it's been removed since
   pub readonly copies_read: ProofOnly<List<Frozen<Page>>> = proof_only([]),
 }
   claim every url, record in @records { record.url() == url }
   claim every _, record in @records {
     if record is :live(page) { @copies_read.has(page) }
+  }
+
+  claim every key, newest in @newest_by_key { newest.key == key and @copies_read.has(newest) }
+  claim every page in @copies_read {
+    @newest_by_key.get(page.key) is some(newest) and newest.version >= page.version
   }
 
   // **Rule 2.** No address is forgotten, and a copy or a removal only gives way to a newer one.
@@ -66,9 +72,32 @@ pub fn Catalog.apply(edit self, record: Record) {
   claim @copies_read
     == if record is :live(page) { old @copies_read + [page] } else { old @copies_read }
 
-  if record is :live(page) { @copies_read = proof_only(@copies_read + [page]) }
+  // A copy counts even if its address's removal was read first. The address settles a tie.
+  if record is :live(page) {
+    @copies_read = proof_only(@copies_read + [page])
+    edit newest = @newest_by_key.get_or_insert(page.key, page)
+    if (page.version, page.url) > (newest.version, newest.url) { newest = page }
+  }
+
   if @records.get(record.url()) is some(known) and known.version() >= record.version() { return }
   @records[record.url()] = record
+}
+
+// Whether this copy has the same title and text as the newest one among its variants.
+pub fn Catalog.is_up_to_date(self, page: Page) -> Bool {
+  claim if result {
+    any newest in @copies_read {
+      @is_newest_read(newest) and newest.key == page.key and newest.fingerprint == page.fingerprint
+    }
+  }
+
+  claim if not result and @copies_read.any(each => each.key == page.key) {
+    any newest in @copies_read {
+      @is_newest_read(newest) and newest.key == page.key and newest.fingerprint != page.fingerprint
+    }
+  }
+
+  @newest_by_key.get(page.key)?.fingerprint == page.fingerprint
 }
 
 pub fn Catalog.live_pages(self) -> List<Frozen<Page>> {

@@ -74,7 +74,7 @@ fn build(config: Config, crawler: Crawler, server: Server) -> Rebuild {
     fail Problem { message: "{name} has {entries(actual)}, but should have {expected}" }
   }
 
-  duplicates = (fresh.page_count() - expected).with_noun("duplicate", "duplicates")
+  duplicates = fresh.duplicate_count().with_noun("duplicate", "duplicates")
   Console.print("The new index has {entries(expected)}, after collapsing {duplicates}.")
   fresh
 }

@@ -1,5 +1,5 @@
 // Collapses duplicates in two stages. Among the variants of an address, the newest copy decides
-// what the page says. Then all the pages that say the same form one group.
+// what the page says, even after it's removed. Then all the pages that say the same form one group.
 //
 // Groups aren't chained together through outdated copies. If they were, two sites whose http://
 // addresses once showed the same placeholder would become one.
@@ -9,7 +9,7 @@ import ./content { Fingerprint }
 // The preferred page of each group.
 pub type Entries = Map<Fingerprint, Frozen<Page>>
 
-pub data Groups { newest_by_key: Map<Text, Frozen<Page>> = Map(), entries: Entries = Map() }
+pub data Groups { ids_by_key: Map<Text, Fingerprint> = Map(), entries: Entries = Map() }
 
 pub fn collapse(known: Catalog) -> Groups {
   spec pages = known.live_pages()
@@ -23,13 +23,21 @@ pub fn collapse(known: Catalog) -> Groups {
     }
   }
 
-  // **Rules 1 and 3.** Every page has an entry, for what it or a newer variant of it says.
+  // **Rules 1 and 3.** Every up-to-date page is in the group for what it says. That group has an
+  // entry, at an address that's at least as good.
   claim every page in pages {
-    result.newest_by_key.get(page.key) is some(newest)
-      and pages.has(newest)
-      and newest.key == page.key
-      and newest.version >= page.version
-      and result.entries.has(newest.fingerprint)
+    if known.is_up_to_date(page) {
+      result.group_of(page.key) == page.fingerprint
+        and result.entries.get(page.fingerprint) is some(entry)
+        and entry.rank <= page.rank
+    }
+  }
+
+  // **Rule 2.** A page with no up-to-date address left is in no group, so it counts as removed.
+  claim every key, id in result.ids_by_key {
+    any page in pages {
+      page.key == key and page.fingerprint == id and known.is_up_to_date(page)
+    }
   }
 
   // **Rule 1.** No two entries are mirrors or variants of each other.
@@ -39,26 +47,19 @@ pub fn collapse(known: Catalog) -> Groups {
     }
   }
 
-  // **Rule 2.** An entry is one of the pages, and says what the newest of its variants says.
+  // **Rule 2.** An entry is one of the live pages, and is in its own group.
   claim every id, entry in result.entries {
     pages.has(entry) and entry.fingerprint == id and result.group_of(entry.key) == id
   }
 
-  // No up-to-date member of a group has a better address than its entry.
-  claim every page in pages {
-    if result.group_of(page.key) == page.fingerprint {
-      result.entries.get(page.fingerprint) is some(entry) and entry.rank <= page.rank
-    }
-  }
-
-  live = known.live_pages()
-  newest_by_key = newest_variants(live)
-  up_to_date = live.filter(page => newest_by_key[page.key].fingerprint == page.fingerprint)
-  Groups { newest_by_key, entries: preferred_mirrors(up_to_date) }
+  up_to_date = known.live_pages().filter(page => known.is_up_to_date(page))
+  ids_by_key = Map.of(up_to_date, page => (copy page.key, page.fingerprint))
+  Groups { ids_by_key, entries: preferred_mirrors(up_to_date) }
 }
 
-// Returns the group that an address was collapsed into, or none if no variant of it is live.
-pub fn Groups.group_of(self, key: Str) -> Fingerprint? { @newest_by_key.get(key)?.fingerprint }
+// Returns the group that an address was collapsed into, or none if no variant of it is both live
+// and up to date.
+pub fn Groups.group_of(self, key: Str) -> Fingerprint? { @ids_by_key.get(key) }
 
 // Returns the ids to write or delete, to turn an index of `before` into one of `after`.
 pub fn changed_ids(before: Entries, after: Entries) -> Set<Fingerprint> {
@@ -71,26 +72,7 @@ pub fn changed_ids(before: Entries, after: Entries) -> Set<Fingerprint> {
   ids
 }
 
-// Here and below, the address settles a tie, so that the order of `pages` doesn't matter.
-fn newest_variants(pages: [Frozen<Page>]) -> Map<Text, Frozen<Page>> {
-  claim every key, newest in result { pages.has(newest) and newest.key == key }
-  claim every page in pages {
-    result.get(page.key) is some(newest) and newest.version >= page.version
-  }
-
-  var by_key = Map<Text, Frozen<Page>>()
-  for page in pages {
-    if by_key.get(page.key) is some(known)
-        and (known.version, known.url) >= (page.version, page.url) {
-      continue
-    }
-
-    by_key[page.key] = page
-  }
-
-  by_key
-}
-
+// The address settles a tie, so that the order of `pages` doesn't matter.
 fn preferred_mirrors(pages: [Frozen<Page>]) -> Entries {
   claim every id, entry in result { pages.has(entry) and entry.fingerprint == id }
   claim every page in pages {

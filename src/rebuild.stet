@@ -57,6 +57,11 @@ pub fn Rebuild.catch_up(edit self, crawler: Crawler) -> Int {
 
 pub fn Rebuild.page_count(self) -> Int { @catalog.live_pages().size }
 
+// The addresses that another's entry stands for. Those of a page that counts as removed have none.
+pub fn Rebuild.duplicate_count(self) -> Int {
+  @catalog.live_pages().count(page => @groups.group_of(page.key) is not none) - @groups.entries.size
+}
+
 fn Rebuild.note(edit self, change: Change) {
   source = change.html else return @catalog.apply(:removed(change.url, change.version))
   words = content.extract(source, @processing.skipped_elements)
