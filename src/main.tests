@@ -17,13 +17,13 @@ shared type Servers {
   crawler: FakeCrawler = FakeCrawler {},
   search: FakeSearch = FakeSearch {},
   later: List<Later> = [],
-  writes: List<PeerRequest> = [],
+  requests: List<PeerRequest> = [],
   version_at_switch: Int = 0,
 }
 
 Servers is Peers {
   fn respond(edit self, request: PeerRequest) -> FakeResponse {
-    if request.route is [_, _, "_bulk"] { @writes.push(request) }
+    @requests.push(request)
     if request.route is [_, "_aliases"] { @version_at_switch = @crawler.log.size }
 
     response = if request.peer == "crawler" {
@@ -129,6 +129,54 @@ test "a crawler that has forgotten its changes is an error" {
     run = run_command("plan.json")
     expect run.exit_code == 3 and run.stderr.contains("410")
   })
+}
+
+// ## The plan's index
+
+fn plan_with_index(index: Str) -> Text {
+  plan.replace(`"trials"`, "\"index\": {index}, \"trials\"")
+}
+
+test "an index with anything but settings and mappings is refused before any call" {
+  (index, arguments, named) = each(
+    (`{"aliases": {"pages": {}}, "mappings": {}}`, "plan.json --dry-run", "aliases"),
+    (
+      `{"pages-old": {"aliases": {"pages": {}}, "settings": {}, "mappings": {}}}`,
+      "plan.json",
+      "pages-old",
+    ),
+    ("3", "plan.json", "index"),
+  )
+  with_servers(() => {
+    scenarios.write_file("plan.json", plan_with_index(index))
+    run = run_command(arguments)
+    expect run.exit_code == 2 and run.stdout == "" and run.stderr.contains(named)
+    expect Peers.requests.is_empty()
+  })
+}
+
+test "what's inside settings and mappings is passed on as written" {
+  index =
+    `{"settings":{"b": 1.50,"a":null},"mappings":{"properties": {"aliases": {"type": "text"}}}}`
+  with_servers(() => {
+    scenarios.write_file("plan.json", plan_with_index(index))
+    expect run_command("plan.json").exit_code == 0
+    expect definition_sent() == index
+  })
+}
+
+test "a null index means the default" {
+  with_servers(() => {
+    scenarios.write_file("plan.json", plan_with_index("null"))
+    expect run_command("plan.json").exit_code == 0
+    expect definition_sent().contains(`"title":{"type":"text"}`)
+  })
+}
+
+fn definition_sent() -> Text {
+  creation = Peers.requests.first_where(request => request.route is ["PUT", _])
+    else panic("an index was created")
+  creation.body
 }
 
 // ## Trials
@@ -381,7 +429,8 @@ test "a write that arrives after the run doesn't revive a page or undo a promoti
     expect run_command("plan.json").exit_code == 0
 
     var server = copy Peers.search
-    first_write = copy Peers.writes[0]
+    first_write = Peers.requests.first_where(request => request.route is [_, _, "_bulk"])
+      else panic("there was a write")
     _ = server.respond(first_write)
     documents = server.indexes[server.public_index].documents.values()
     expect documents.map(entry => copy entry.url).sorted() == [bob, mirror]
