@@ -12,20 +12,26 @@ pub data Index {
 pub data FakeSearch {
   indexes: Map<Text, Index> = Map.of_pairs([("live", Index {})]),
   public_index: Text = "live",
+  also_public: List<Text> = [],  // indexes that got the public name as they were created
   loses_writes: Bool = false,
 }
 
 const all_shards = `"_shards":{"failed":0}`
+const public_alias = `{"aliases":{"pages":{}}}`
 
 pub fn FakeSearch.respond(edit self, request: PeerRequest) -> FakeResponse {
   match request.route {
-    ["GET", "_alias", "pages"] => FakeResponse {
-      body: json.object().raw(@public_index, `{"aliases":{"pages":{}}}`).finish(),
+    ["GET", "_alias", "pages"] => {
+      var named = json.object().raw(@public_index, public_alias)
+      for name in @also_public { named = named.raw(name, public_alias) }
+      FakeResponse { body: named.finish() }
     }
     ["POST", "_aliases"] => @switch(request.body) catch e { panic("bad actions: {e}") }
     ["PUT", name] => {
       if @indexes.has(name) { return refusal(400, "resource_already_exists_exception") }
       @indexes[name] = Index {}
+      definition = json.parse(request.body) catch e { panic("bad definition: {e}") }
+      if definition.at("aliases").at("pages").has_value() { @also_public.push(name) }
       FakeResponse {}
     }
     [_, name, _] if not @indexes.has(name) => refusal(404, "index_not_found_exception")
@@ -70,6 +76,10 @@ fn FakeSearch.switch(edit self, body: Str) -> FakeResponse {
 }
 
 fn FakeSearch.bulk(edit self, name: Str, body: Str) -> FakeResponse {
+  if @also_public.has(name) {
+    panic("rule 7: only the switch makes a new index's entries public")
+  }
+
   expect body.ends_with("\n")
   var lines = body.lines().reversed(), items = List<Text>()
   while lines.pop() is some(line) {

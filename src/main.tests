@@ -173,6 +173,33 @@ test "a null index means the default" {
   })
 }
 
+type IndexKey = settings | mappings | aliases | pages_old
+type Ending = dry_run | refused | switched
+
+test "whatever keys an index has, only the switch changes what the public name stands for" (
+  drawn: Set<IndexKey>,
+  ending: Ending,
+) {
+  var index = json.object()
+  for key in drawn { index = index.raw(key.name, `{"pages":{}}`) }
+  written = index.finish()
+  is_allowed = drawn.all(key => key is :settings | :mappings)
+
+  with_servers(() => {
+    scenarios.write_file("plan.json", plan_with_index(written))
+    if ending is :refused { Peers.crawler.crawl(bob, none) }
+    run = run_command(if ending is :dry_run { "plan.json --dry-run" } else { "plan.json" })
+    expect Peers.search.also_public.is_empty()
+    expect (Peers.search.public_index != "live") == (is_allowed and ending is :switched)
+    if is_allowed {
+      expect run.exit_code == if ending is :refused { 1 } else { 0 }
+      expect json.normalize(definition_sent()) == json.normalize(written)
+    } else {
+      expect run.exit_code == 2 and run.stdout == "" and Peers.requests.is_empty()
+    }
+  })
+}
+
 fn definition_sent() -> Text {
   creation = Peers.requests.first_where(request => request.route is ["PUT", _])
     else panic("an index was created")
