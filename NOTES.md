@@ -19,6 +19,8 @@
 5. My search never goes offline: the live index is left alone, and the public name always points at
    one whole index.
 6. I'm never told that the switch happened when it didn't, or that it didn't when it did.
+7. Nothing from a new index can be found under the public name until its trials have passed and the
+   switch is made.
 
 ## Other rules
 - A mirror that lags behind its original says something else, so it gets an entry of its own.

@@ -39,7 +39,7 @@ demo/plan.json is an example. Only `public_name` and `trials` are required.
 | `public_name` | The alias that people search | |
 | `trials` | Each has a `query`, and may list `essential` addresses that must be in its `top` results | `top` is 10 |
 | `search_fields` | The fields that a trial searches, by `simple_query_string` with all words required | `["title^2", "text"]` |
-| `index` | The new index's `settings` and `mappings`, passed on as written | plain text fields |
+| `index` | The new index's `settings` and `mappings`, passed on as written. Any other key, such as `aliases`, is a mistake | plain text fields, for null too |
 | `processing.skipped_elements` | HTML elements to leave out, besides scripts, styles and the like | `["nav", "footer"]` |
 | `processing.ignored_parameters` | Query parameters that don't change a page | `["utm_*", "fbclid", "gclid"]` |
 | `processing.preferred_hosts` | Hosts to prefer among mirrors, best first | `[]` |

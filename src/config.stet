@@ -1,6 +1,8 @@
 // The user's plan for a changeover, which README.md describes.
 import json { Json }
+import settings
 import ./addresses
+import ./search { Definition }
 import ./trials { Trial }
 
 pub data Config {
@@ -8,10 +10,24 @@ pub data Config {
   trials: Trials,
   search_fields: Fields = ["title^2", "text"],
   processing: Processing = Processing {},
-  index: json.RawJson? = none,
+  index: Map<Text, json.RawJson>? = none,
 }
 
 pub Config is Json
+
+// The keys of `index` are checked here, because the library's message wouldn't name an unknown one.
+pub fn load(plan: Path) -> Config {
+  config = settings.json_file<Config>(plan)
+  if config.index is some(given) {
+    for key, _ in given {
+      if key is not "settings" | "mappings" {
+        fail settings.invalid("index", "can only have settings and mappings, not {key}")
+      }
+    }
+  }
+
+  config
+}
 
 pub data Processing {
   skipped_elements: List<Text> = ["nav", "footer"],
@@ -37,11 +53,14 @@ fn is_plain_name(name: Str) -> Bool {
 }
 
 // The settings and mappings with which the fresh index is created.
-pub fn Config.index_definition(self) -> json.RawJson {
-  if @index is some(given) { return given }
+pub fn Config.index_definition(self) -> Definition {
+  if @index is some(given) {
+    return Definition { settings: given.get("settings"), mappings: given.get("mappings") }
+  }
+
   properties = json.object()
     .raw("url", `{"type":"keyword","ignore_above":2048}`)
     .raw("title", `{"type":"text"}`)
     .raw("text", `{"type":"text"}`)
-  json.object().object("mappings", json.object().object("properties", properties)).finish_raw()
+  Definition { mappings: json.object().object("properties", properties).finish_raw() }
 }

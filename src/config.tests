@@ -5,11 +5,12 @@ const least = `"public_name":"pages","trials":[{"query":"rye"}]`
 test "only the public name and a trial are needed" {
   config = read(least)
   expect config.trials == [Trial { query: "rye", top: 10, essential: [] }]
-  expect config.index_definition().text().contains(`"title":{"type":"text"}`)
+  expect json.encode(config.index_definition()).contains(`"title":{"type":"text"}`)
 }
 
 test "an index's definition is passed on as it's written" {
-  expect read(least + `,"index":{"settings":{}}`).index_definition().text() == `{"settings":{}}`
+  written = each(`{}`, `{"settings":{}}`, `{"mappings":null}`)
+  expect json.encode(read("{least},\"index\":{written}").index_definition()) == written
 }
 
 test "a mistake is refused" {

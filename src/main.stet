@@ -3,10 +3,9 @@
 // CRAWLER_URL and SEARCH_URL say where the two servers are.
 import cli
 import io
-import settings
 import system
 import ./changeover
-import ./config { Config }
+import ./config
 import ./crawler
 import ./search
 import ./service
@@ -28,17 +27,13 @@ fn complain(exit_code: u8, message: Str) -> u8 {
 
 fn main() -> u8 {
   options = cli.read<Options>("changeover") catch e { return cli.report(e) }
-  (config, store, server) = {
-    (
-      settings.json_file<Config>(options.plan.path()),
-      crawler.from_settings(),
-      search.from_settings(),
-    )
+  (plan, store, server) = {
+    (config.load(options.plan.path()), crawler.from_settings(), search.from_settings())
   } catch e {
     return io.report(2, "changeover: {e}")
   }
 
-  changeover.run(config, store, server, options.dry_run) catch e {
+  changeover.run(plan, store, server, options.dry_run) catch e {
     return match e {
       changeover.Setback(:essential_missing) =>
         complain(1, "not switched: an essential result is missing")

@@ -146,6 +146,8 @@ test "an index with anything but settings and mappings is refused before any cal
       "pages-old",
     ),
     ("3", "plan.json", "index"),
+    ("[]", "plan.json", "index"),
+    (`{"aliases": {}}`, "STET_UNKNOWN_KEYS=warn plan.json", "aliases"),
   )
   with_servers(() => {
     scenarios.write_file("plan.json", plan_with_index(index))
@@ -161,7 +163,7 @@ test "what's inside settings and mappings is passed on as written" {
   with_servers(() => {
     scenarios.write_file("plan.json", plan_with_index(index))
     expect run_command("plan.json").exit_code == 0
-    expect definition_sent() == index
+    expect definition_sent() == index.replace(" ", "")  // Spacing means nothing in JSON.
   })
 }
 

@@ -24,10 +24,15 @@ pub fn from_settings() -> Server {
 // An index that this run created. Every write takes one, so none can go to the live index.
 pub type FreshIndex { pub readonly name: Text }
 
+// **Rule 7.** What an index is created with. It has no place for aliases, which would make it
+// public.
+pub data Definition { settings: json.RawJson? = none, mappings: json.RawJson? = none }
+pub Definition is Json
+
 // `name` has to be unique, because an index that already has it is taken to be from an earlier
 // attempt whose reply was lost.
-pub fn Server.create_index(self, name: Str, definition: json.RawJson) -> FreshIndex {
-  sent = @send("/{name}", web.Request { method: "PUT", body: :json(definition.text()) })
+pub fn Server.create_index(self, name: Str, definition: Definition) -> FreshIndex {
+  sent = @send("/{name}", web.Request { method: "PUT", body: :json(json.encode(definition)) })
   if explanation(sent)?.kind != "resource_already_exists_exception" {
     _ = reply<json.RawJson>("create {name}", sent)
   }

@@ -16,9 +16,7 @@ fn ending(replies: [(u16, Str)], calls: fn() fails Problem) -> Text {
 
 with Http = FakeHttp {}
 
-fn create() {
-  _ = server().create_index("fresh", json.object().finish_raw())
-}
+fn create() { _ = server().create_index("fresh", Definition {}) }
 
 test "an index that an earlier attempt created is accepted, and a refusal is explained" {
   exists = `{"error":{"type":"resource_already_exists_exception"}}`

@@ -22,6 +22,18 @@ echo '{"public_name": "pages", "trials": [{"query": "rye"}]}' > plan.json
 expect_exit 2 env -u CRAWLER_URL "$PROGRAM" plan.json
 expect_text err CRAWLER_URL
 
+# A mistake in the plan's index is reported before the servers' addresses are looked for.
+expect_complaint() {
+  echo '{"public_name": "pages", "trials": [{"query": "rye"}], "index": '"$1}" > plan.json
+  expect_exit 2 env -u CRAWLER_URL -u SEARCH_URL "$PROGRAM" plan.json
+  expect_text err "$2"
+}
+
+expect_complaint '{"aliases": {"pages": {}}, "mappings": {}}' aliases
+expect_complaint '{"pages-old": {"aliases": {"pages": {}}, "settings": {}}}' pages-old
+expect_complaint 3 index
+expect_complaint '{"mappings": {"properties": {"aliases": {"type": "text"}}}}' CRAWLER_URL
+
 expect_exit 2 "$PROGRAM" missing
 expect_text err 'no such file or folder'
 
