@@ -12,7 +12,8 @@ pub data Index {
 pub data FakeSearch {
   indexes: Map<Text, Index> = Map.of_pairs([("live", Index {})]),
   public_index: Text = "live",
-  also_public: List<Text> = [],  // indexes that got the public name as they were created
+  also_public: List<Text> = [],       // indexes that got the public name as they were created
+  has_public_template: Bool = false,  // a template gives every new index the public name
   loses_writes: Bool = false,
 }
 
@@ -31,7 +32,10 @@ pub fn FakeSearch.respond(edit self, request: PeerRequest) -> FakeResponse {
       if @indexes.has(name) { return refusal(400, "resource_already_exists_exception") }
       @indexes[name] = Index {}
       definition = json.parse(request.body) catch e { panic("bad definition: {e}") }
-      if definition.at("aliases").at("pages").has_value() { @also_public.push(name) }
+      if @has_public_template or definition.at("aliases").at("pages").has_value() {
+        @also_public.push(name)
+      }
+
       FakeResponse {}
     }
     [_, name, _] if not @indexes.has(name) => refusal(404, "index_not_found_exception")

@@ -122,6 +122,16 @@ test "an index with the wrong number of entries is an error" {
   })
 }
 
+test "nothing is written to a new index that the server itself made public" {
+  with_servers(() => {
+    Peers.search.has_public_template = true
+    run = run_command(each("plan.json", "plan.json --dry-run"))
+    [name] = copy Peers.search.also_public else panic("one index was created")
+    expect run.exit_code == 3 and run.stderr.contains("{name} under pages")
+    expect Peers.search.indexes[name].documents.is_empty() and Peers.search.public_index == "live"
+  })
+}
+
 test "a crawler that has forgotten its changes is an error" {
   with_servers(() => {
     Peers.later = [Later { after: "GET/pages", url: ann }]
