@@ -64,7 +64,8 @@ earlier one left out. To keep a page out for good, remove all of its variants fr
 
 The **search server** speaks Elasticsearch's API, including `must_exist` on aliases. The public name
 must already be an alias of one index, which may be empty, and whose entries have a `url`. New
-entries have `url`, `title` and `text`.
+entries have `url`, `title` and `text`. If an index template gives the new index the public name,
+the run stops with exit code 3 while that index is still empty. Delete it before you run again.
 
 The **crawler** gives each change the next version in one rising sequence. A record is
 `{"url": "…", "version": 7, "html": "…"}` or `{"url": "…", "version": 8, "removed": true}`.
@@ -90,9 +91,11 @@ Proved:
 
 Only tested:
 - Recognizing variants and mirrors, ranking addresses, matching results to groups, and the report.
+- Refusing a plan whose `index` has other keys.
 - All that's read from or sent to the servers: that the index ends up with the chosen entries, that
   a late write does no harm, that the live index is left alone, and that the exit code is true. The
   tests use a model, failing calls and two runs at once. **They use fakes, and it hasn't been run
   against a real Elasticsearch or OpenSearch.**
 
-Checked on every run, before the trials: the new index has as many entries as there are groups.
+Checked on every run: the new index doesn't have the public name when the copy starts, and before
+the trials it has as many entries as there are groups.

@@ -53,9 +53,15 @@ pub fn run(config: Config, crawler: Crawler, server: Server, is_dry_run: Bool) {
 }
 
 fn build(config: Config, crawler: Crawler, server: Server) -> Rebuild {
+  // **Rule 7.** An index is only filled once it's known not to have the public name.
+  claim before rebuild.start(_, _, filled, _) {
+    Server.require_private(_, config.public_name, filled) returned _
+  }
+
   name = fresh_name(config.public_name)
   Console.print("Building {name}.")
   index = server.create_index(name, config.index_definition())
+  server.require_private(config.public_name, index)
   var fresh = rebuild.start(crawler, server, index, config.processing)
   Console.print("Copied {fresh.page_count().with_noun("page", "pages")}.")
 

@@ -174,6 +174,18 @@ pub fn Server.live_index(self, public_name: Str) -> Text {
   index.key
 }
 
+// **Rule 7.** An index template on the server can give a new index an alias that nobody asked for.
+pub fn Server.require_private(self, public_name: Str, fresh: FreshIndex) {
+  goal = "build {fresh.name} out of sight"
+  sent = @send("/_alias/{public_name}", web.Request {})
+  if reply<Map<Text, AliasedIndex>>(goal, sent).has(fresh.name) {
+    fail Problem {
+      message: "the server put {fresh.name} under {public_name}, perhaps by an index template. "
+        + "It's still empty, so delete it and mend the template",
+    }
+  }
+}
+
 // The server may have made the switch, or may yet make it.
 pub data Unconfirmed { message: Text }
 
