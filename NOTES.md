@@ -1,14 +1,7 @@
 # Notes
 
 ## Open questions for the owner
-- **Which servers?** SPEC.md names none. The search server is taken to speak Elasticsearch's or
-  OpenSearch's API, and the crawler to have the three routes in README.md.
-- **Is an essential result "lost" if the live index doesn't find it either?** It's taken to be, and
-  the switch is refused. Otherwise a mistyped essential address would protect nothing.
-- **Can a promoted mirror stand in for an essential page that was removed?** It's taken not to. The
-  page is reported as lost and the mirror as gained, and the user has to edit the trial to switch.
-- **Who updates the index after the command ends?** The command doesn't. It reports the crawler's
-  version that it reached, so that another indexer can go on from there, or it can be run again.
+None.
 
 ## Rules that must always hold
 1. Each group of duplicate pages has exactly one entry in the new index.
@@ -23,6 +16,14 @@
    switch is made.
 
 ## Other rules
+- The search server speaks Elasticsearch's or OpenSearch's API, and the crawler has the three routes
+  in README.md.
+- The switch is refused if an essential result is in neither index, so that a mistyped address
+  doesn't go unnoticed.
+- A promoted mirror doesn't stand in for an essential page that was removed. The page is reported as
+  lost and the mirror as gained, and the user has to edit the trial to switch.
+- Updates after the command ends are left to another indexer. The command reports the crawler's
+  version that it reached, so that the indexer can go on from there.
 - A mirror that lags behind its original says something else, so it gets an entry of its own.
 - The report's count of duplicates includes a page's outdated variants, unless the page counts as
   removed.
