@@ -16,7 +16,7 @@ Last, it replays what changed during the trials, without running them again.
 
 If your servers need them, set `CRAWLER_TOKEN` (a bearer token), and `SEARCH_USER` with
 `SEARCH_PASSWORD`. The pages' words are kept in `TMPDIR` during a run. Half a million pages of 5 KB
-took a minute and 310 MB of memory against the demo's servers.
+took a minute and 365 MB of memory against the demo's servers.
 
 | Exit code | Meaning |
 |-|-|
