@@ -1,5 +1,5 @@
 // A search server on a good day. It starts with the index "live", under the public name "pages".
-import json
+import json { Json }
 import server/scenarios { FakeResponse, PeerRequest }
 import ./search { Document }
 
@@ -42,7 +42,7 @@ pub fn FakeSearch.respond(edit self, request: PeerRequest) -> FakeResponse {
     ["GET", name, "_count"] => FakeResponse {
       body: "\{\"count\":{@indexes[name].searchable.size},{all_shards}\}",
     }
-    ["POST", name, "_search"] => @indexes[name].search(request)
+    ["POST", name, "_search"] => @indexes[name].search(request.body)
     [_, "live", ..] => panic("rule 5: the live index is only read")
     ["PUT", _, "_settings"] => FakeResponse {}
     ["POST", name, "_refresh"] => {
@@ -54,14 +54,43 @@ pub fn FakeSearch.respond(edit self, request: PeerRequest) -> FakeResponse {
   }
 }
 
-// Results are in the order of their addresses.
-fn Index.search(self, request: PeerRequest) -> FakeResponse {
-  query = request.text_at("query.simple_query_string.query")
-  found = @searchable.filter(entry => entry.text.contains(query)).sorted_by(entry => entry.url[..])
-  hits = found.first_items(request.int_at("size"))
-    .map(entry => json.object().put("_source", entry).finish())
+// What a search leaves out has Elasticsearch's default.
+data Search { size: Size = 10, source: List<Text>, query: Query }
+data Query { simple_query_string: Words }
+data Words { query: Text, fields: List<Text>, default_operator: Text = "or" }
+Search is Json { source as "_source" }
+
+// Results are in the order of their scores, and then of their addresses.
+fn Index.search(self, body: Str) -> FakeResponse {
+  asked = json.decode_strict<Search>(body) catch e { panic("bad search: {e}") }
+  expect asked.source == ["url"]
+
+  words = asked.query.simple_query_string
+  found = @searchable
+    .filter(entry => words.score(entry) > 0)
+    .sorted_by(entry => (-words.score(entry), entry.url[..]))
+  hits = found.first_items(asked.size)
+    .map(entry => json.object().object("_source", json.object().text("url", entry.url)).finish())
   list = json.object().raw_list("hits", hits).finish()
   FakeResponse { body: "\{\"timed_out\":false,{all_shards},\"hits\":{list}\}" }
+}
+
+// An entry that doesn't match scores 0.
+fn Words.score(self, entry: Document) -> Int {
+  scores = @query.words().map(word => @fields.sum(field => field_score(entry, field, word)))
+  if @default_operator == "and" and scores.has(0) { 0 } else { scores.sum() }
+}
+
+fn field_score(entry: Document, field: Str, word: Str) -> Int {
+  (name, boost) = field.cut('^')
+  contents: Str = match name {
+    "title" => entry.title
+    "text" => entry.text
+    else => ""
+  }
+
+  if not contents.words().has(word) { return 0 }
+  (boost else "1").to_int() else panic("a boost is a number")
 }
 
 fn FakeSearch.switch(edit self, body: Str) -> FakeResponse {

@@ -7,6 +7,7 @@ import server/scenarios {
 }
 import ./fake_crawler { FakeCrawler }
 import ./fake_search { FakeSearch }
+import ./trials
 
 // ## The servers
 
@@ -76,10 +77,20 @@ fn with_servers(story: fn()) {
   scenarios.run(main, autostart: false, settings: variables, files: [("plan.json", plan)], story)
 }
 
+// Replaces the plan with one that has these members, besides the public name.
+fn write_plan(members: Str) {
+  scenarios.write_file("plan.json", "\{\"public_name\": \"pages\", {members}\}")
+}
+
 // What the public can find.
 fn indexed() -> List<Text> {
   name = Peers.search.public_index
   Peers.search.indexes[name].searchable.map(entry => "{entry.url} {entry.text}").sorted()
+}
+
+// The report's lines about single results.
+fn differences(stdout: Str) -> List<Text> {
+  stdout.lines().filter(line => line.starts_with("  ")).map(line => line.words().list().join(" "))
 }
 
 // ## Building
@@ -243,6 +254,52 @@ test "an essential result is still found under the address that it was collapsed
   })
 }
 
+test "an essential result has to be within its own trial's top" {
+  top = each(1, 11, 12)
+  with_servers(() => {
+    for n in 0..10 { Peers.crawler.crawl("https://a{n}.example/", "rye {n}") }  // Bob is now 12th.
+    trial = trials.Trial { query: "rye", top, essential: [bob] }
+    write_plan(`"trials": [{"query": "whisky", "top": 50}, ` + json.encode(trial) + "]")
+    expect run_command("plan.json").exit_code == if top == 12 { 0 } else { 1 }
+  })
+}
+
+test "the live index is searched with the same top" {
+  with_servers(() => {
+    write_plan(`"trials": [{"query": "rye", "top": 1}]`)
+    expect differences(run_command("plan.json").stdout) == ["gained {ann}", "lost {bob}"]
+  })
+}
+
+test "both indexes are searched by the plan's fields, with their boosts" {
+  (member, expected) = each(
+    ("", "gained {cat}, lost {bob}"),
+    (`"search_fields": ["title"],`, "gained {cat}"),
+    (`"search_fields": ["title", "text^2"],`, "gained {ann}, lost {bob}"),
+  )
+  with_servers(() => {
+    Peers.crawler.crawl(cat, "<title>rye</title>grass")
+    write_plan(member + `"trials": [{"query": "rye", "top": 1}]`)
+    expect differences(run_command("plan.json").stdout).join(", ") == expected
+  })
+}
+
+test "a trial only finds a page that has all of its words" {
+  (query, exit_code) = each(("whisky rye", 0), ("bread rye", 1))
+  with_servers(() => {
+    scenarios.write_file("plan.json", plan.replace("rye", query))
+    expect run_command("plan.json").exit_code == exit_code
+  })
+}
+
+test "a misspelled list of essential results is a mistake, and not a trial that needs nothing" {
+  with_servers(() => {
+    scenarios.write_file("plan.json", plan.replace("essential", "essentials"))
+    run = run_command("plan.json")
+    expect run.exit_code == 2 and run.stderr.contains("essentials") and Peers.requests.is_empty()
+  })
+}
+
 // ## Switching
 
 test "it switches, and reports what was gained and lost" {
@@ -348,11 +405,6 @@ fn with_rewritten_page(http_says: Str, essential: Str, story: fn()) {
     Peers.later = [Later { after: "_bulk", url: ann }]
     story()
   })
-}
-
-// The report's lines about single results.
-fn differences(stdout: Str) -> List<Text> {
-  stdout.lines().filter(line => line.starts_with("  ")).map(line => line.words().list().join(" "))
 }
 
 test "an outdated variant doesn't bring a removed page back" {
