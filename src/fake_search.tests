@@ -1,4 +1,4 @@
-// A search server on a good day. It starts with the index "live", under the public name "pages".
+// A search server on a good day. It starts with the index "live", under the public name.
 import json { Json }
 import server/scenarios { FakeResponse, PeerRequest }
 import ./search { Document }
@@ -11,6 +11,7 @@ pub data Index {
 
 pub data FakeSearch {
   indexes: Map<Text, Index> = Map.of_pairs([("live", Index {})]),
+  public_name: Text = "pages",
   public_index: Text = "live",
   also_public: List<Text> = [],       // indexes that got the public name as they were created
   has_public_template: Bool = false,  // a template gives every new index the public name
@@ -18,11 +19,11 @@ pub data FakeSearch {
 }
 
 const all_shards = `"_shards":{"failed":0}`
-const public_alias = `{"aliases":{"pages":{}}}`
 
 pub fn FakeSearch.respond(edit self, request: PeerRequest) -> FakeResponse {
   match request.route {
-    ["GET", "_alias", "pages"] => {
+    ["GET", "_alias", alias] if alias == @public_name => {
+      public_alias = json.object().object("aliases", json.object().raw(alias, `{}`)).finish()
       var named = json.object().raw(@public_index, public_alias)
       for name in @also_public { named = named.raw(name, public_alias) }
       FakeResponse { body: named.finish() }
@@ -32,7 +33,7 @@ pub fn FakeSearch.respond(edit self, request: PeerRequest) -> FakeResponse {
       if @indexes.has(name) { return refusal(400, "resource_already_exists_exception") }
       @indexes[name] = Index {}
       definition = json.parse(request.body) catch e { panic("bad definition: {e}") }
-      if @has_public_template or definition.at("aliases").at("pages").has_value() {
+      if @has_public_template or definition.at("aliases").at(@public_name).has_value() {
         @also_public.push(name)
       }
 
@@ -98,7 +99,7 @@ fn FakeSearch.switch(edit self, body: Str) -> FakeResponse {
   remove = parsed.at("actions").item(0).at("remove")
   add = parsed.at("actions").item(1).at("add")
   expect remove.at("must_exist").bool()
-  expect remove.at("alias").text() == "pages" and add.at("alias").text() == "pages"
+  expect remove.at("alias").text() == @public_name and add.at("alias").text() == @public_name
   if remove.at("index").text() != @public_index {
     return refusal(404, "aliases_not_found_exception")
   }

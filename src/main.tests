@@ -7,6 +7,7 @@ import server/scenarios {
 }
 import ./fake_crawler { FakeCrawler }
 import ./fake_search { FakeSearch }
+import ./search { Document }
 import ./trials
 
 // ## The servers
@@ -68,7 +69,7 @@ fn with_servers(story: fn()) {
   Peers.crawler.crawl(mirror, "<p>rye bread<footer>A mirror</footer>")
   Peers.crawler.crawl(bob, "rye whisky")
   Peers.search.indexes["live"].searchable =
-    [mirror, bob, gone].map(url => { search.Document { url, title: "", text: "rye" } })
+    [mirror, bob, gone].map(url => { Document { url, title: "", text: "rye" } })
 
   variables: [Str] = [
     "CRAWLER_URL={peer_address("crawler")}",
@@ -83,9 +84,13 @@ fn write_plan(members: Str) {
 }
 
 // What the public can find.
-fn indexed() -> List<Text> {
+fn public_entries() -> List<Document> {
   name = Peers.search.public_index
-  Peers.search.indexes[name].searchable.map(entry => "{entry.url} {entry.text}").sorted()
+  copy Peers.search.indexes[name].searchable
+}
+
+fn indexed() -> List<Text> {
+  public_entries().map(entry => "{entry.url} {entry.text}").sorted()
 }
 
 // The report's lines about single results.
@@ -149,6 +154,94 @@ test "a crawler that has forgotten its changes is an error" {
     set_peer_behavior("crawler", Behavior { path: "/changes", response: :status(410) })
     run = run_command("plan.json")
     expect run.exit_code == 3 and run.stderr.contains("410")
+  })
+}
+
+test "an entry has its page's address, title and text" {
+  with_servers(() => {
+    Peers.crawler.crawl(cat, "<title>Cat's \"lawn\"</title><p>rye<p>grass")
+    expect run_command("plan.json").exit_code == 0
+    expect public_entries().has(Document { url: cat, title: "Cat's \"lawn\"", text: "rye grass" })
+  })
+}
+
+test "the plan's public name is the one that's moved" {
+  with_servers(() => {
+    Peers.search.public_name = "sites"
+    scenarios.write_file("plan.json", plan.replace("pages", "sites"))
+    expect run_command("plan.json").exit_code == 0
+    expect Peers.search.public_index.starts_with("sites-")
+  })
+}
+
+// ## The plan's processing
+
+// Runs a changeover on just these pages, which arrive in the copy or else in the replay.
+fn expect_processed(processing: Str, pages: [(Str, Str)], expected: [Text]) {
+  with_servers(() => {
+    Peers.crawler = FakeCrawler {}
+    is_replayed = each(false, true)
+    for (url, html) in pages {
+      Peers.crawler.crawl(url, if is_replayed { "draft" } else { html })
+    }
+
+    if is_replayed {
+      Peers.later = pages.map(((url, html)) => Later { after: "_refresh", url, html })
+    }
+
+    write_plan(`"trials": [{"query": "rye"}], "processing": ` + processing)
+    expect run_command("plan.json").exit_code == 0
+    expect indexed() == expected
+  })
+}
+
+test "the plan's skipped elements replace the usual ones" {
+  pages: [(Str, Str)] = [(ann, "<nav>home</nav>rye<aside>links</aside><footer>2027</footer>")]
+  (processing, text) =
+    each((`{}`, "rye links"), (`{"skipped_elements": ["aside"]}`, "home rye 2027"))
+  expect_processed(processing, pages, ["{ann} {text}"])
+}
+
+test "the plan's ignored parameters replace the usual ones" {
+  (processing, parameter, is_ignored) = each(
+    (`{}`, "fbclid", true),
+    (`{}`, "gclid", true),
+    (`{}`, "ref", false),
+    (`{"ignored_parameters": ["ref"]}`, "ref", true),
+    (`{"ignored_parameters": ["ref"]}`, "utm_source", false),
+  )
+  tagged = "{ann}?{parameter}=1"
+  var expected: List<Text> = if is_ignored { [] } else { ["{ann} old"] }
+  expected.push("{tagged} new")
+  expect_processed(processing, [(ann, "old"), (tagged, "new")], expected)
+}
+
+test "a page has mirrors just if its text has as many characters as the plan asks" {
+  (processing, least) = each((`{}`, 100), (`{"min_mirror_chars": 7}`, 7))
+  size = each(least - 1, least)
+  text = "é".repeat(size)
+  html = "<title>The title doesn't count</title>{text}"
+  var expected: List<Text> = ["{ann} {text}"]
+  if size < least { expected.push("{mirror} {text}") }
+  expect_processed(processing, [(ann, html), (mirror, html)], expected)
+}
+
+test "the plan's preferred hosts choose among mirrors, best first" {
+  (hosts, chosen) = each(
+    (`["mirror.example"]`, mirror),
+    (`["mirror.example", "ann.example"]`, mirror),
+    (`["ann.example", "mirror.example"]`, ann),
+  )
+  processing = "\{\"min_mirror_chars\": 0, \"preferred_hosts\": {hosts}\}"
+  expect_processed(processing, [(ann, "rye"), (mirror, "rye")], ["{chosen} rye"])
+}
+
+test "an essential address is read with the plan's ignored parameters" {
+  (parameter, exit_code) = each(("ref", 0), ("utm_source", 1))
+  with_servers(() => {
+    trial = json.encode(trials.Trial { query: "rye", essential: ["{bob}?{parameter}=1"] })
+    write_plan(`"processing": {"ignored_parameters": ["ref"]}, ` + "\"trials\": [{trial}]")
+    expect run_command("plan.json").exit_code == exit_code
   })
 }
 
@@ -400,7 +493,7 @@ fn with_rewritten_page(http_says: Str, essential: Str, story: fn()) {
     Peers.crawler.crawl(ann, "rye new")
     Peers.crawler.crawl(bob, "rye bob")
     Peers.search.indexes["live"].searchable =
-      [ann, bob].map(url => search.Document { url, title: "", text: "rye" })
+      [ann, bob].map(url => Document { url, title: "", text: "rye" })
     scenarios.write_file("plan.json", plan.replace("\"{bob}\"", essential))
     Peers.later = [Later { after: "_bulk", url: ann }]
     story()
