@@ -5,9 +5,12 @@ import ./search { Document }
 
 pub data Index {
   documents: Map<Text, Document> = Map(),
-  versions: Map<Text, Int> = Map(),  // of deleted entries too
-  searchable: List<Document> = [],   // as of the last refresh
+  last_writes: Map<Text, Write> = Map(),  // of deleted entries too
+  searchable: List<Document> = [],        // as of the last refresh
+  gc_deletes: Duration = 1m,              // how long a deleted entry's version is remembered
 }
+
+pub data Write { version: Int, at: Moment }
 
 pub data FakeSearch {
   indexes: Map<Text, Index> = Map.of_pairs([("live", Index {})]),
@@ -45,12 +48,16 @@ pub fn FakeSearch.respond(edit self, request: PeerRequest) -> FakeResponse {
     }
     ["POST", name, "_search"] => @indexes[name].search(request.body)
     [_, "live", ..] => panic("rule 5: the live index is only read")
-    ["PUT", _, "_settings"] => FakeResponse {}
+    ["PUT", name, "_settings"] => {
+      expect request.body == `{"index.gc_deletes":"1h"}`
+      @indexes[name].gc_deletes = 1h
+      FakeResponse {}
+    }
     ["POST", name, "_refresh"] => {
       @indexes[name].searchable = @indexes[name].documents.values()
       FakeResponse { body: "\{{all_shards}\}" }
     }
-    ["POST", name, "_bulk"] => @bulk(name, request.body) catch e { panic("bad bulk body: {e}") }
+    ["POST", name, "_bulk"] => @bulk(name, request) catch e { panic("bad bulk body: {e}") }
     else => panic("unexpected call: {request.route}")
   }
 }
@@ -109,13 +116,13 @@ fn FakeSearch.switch(edit self, body: Str) -> FakeResponse {
   FakeResponse { body: `{"acknowledged":true}` }
 }
 
-fn FakeSearch.bulk(edit self, name: Str, body: Str) -> FakeResponse {
+fn FakeSearch.bulk(edit self, name: Str, request: PeerRequest) -> FakeResponse {
   if @also_public.has(name) {
     panic("rule 7: only the switch makes a new index's entries public")
   }
 
-  expect body.ends_with("\n")
-  var lines = body.lines().reversed(), items = List<Text>()
+  expect request.header("content-type") == "application/x-ndjson" and request.body.ends_with("\n")
+  var lines = request.body.lines().reversed(), items = List<Text>()
   while lines.pop() is some(line) {
     parsed = json.parse(line)
     action = if parsed.at("index").has_value() { "index" } else { "delete" }
@@ -124,21 +131,25 @@ fn FakeSearch.bulk(edit self, name: Str, body: Str) -> FakeResponse {
 
     target = parsed.at(action)
     expect target.at("version_type").text() == "external"
-    answer = @write(name, target.at("_id").text(), target.at("version").int(), document)
+    write = Write { version: target.at("version").int(), at: request.at }
+    answer = @write(name, target.at("_id").text(), write, document)
     items.push(json.object().raw(action, answer).finish())
   }
 
   FakeResponse { body: json.object().raw_list("items", items).finish() }
 }
 
-fn FakeSearch.write(edit self, name: Str, id: Str, version: Int, document: Document?) -> Text {
+fn FakeSearch.write(edit self, name: Str, id: Str, write: Write, document: Document?) -> Text {
   if @loses_writes { return `{"status":200}` }
   edit index = @indexes[name]
-  if index.versions.get(id) is some(known) and known >= version {
-    return refusal(409, "version_conflict_engine_exception").body
+  if index.last_writes.get(id) is some(known) and known.version >= write.version {
+    is_forgotten = not index.documents.has(id) and write.at - known.at > index.gc_deletes
+    if not is_forgotten {
+      return refusal(409, "version_conflict_engine_exception").body
+    }
   }
 
-  index.versions[id] = version
+  index.last_writes[id] = write
   if document is some(written) {
     index.documents[id] = written
   } else if index.documents.swap_remove(id) is none {

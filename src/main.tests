@@ -615,7 +615,7 @@ test "a write that arrives after the run doesn't revive a page or undo a promoti
     var server = copy Peers.search
     first_write = Peers.requests.first_where(request => request.route is [_, _, "_bulk"])
       else panic("there was a write")
-    _ = server.respond(first_write)
+    _ = server.respond(PeerRequest { ..first_write, at: first_write.at + each(0s, 59m) })
     documents = server.indexes[server.public_index].documents.values()
     expect documents.map(entry => copy entry.url).sorted() == [bob, mirror]
   })
