@@ -101,17 +101,19 @@ fn field_score(entry: Document, field: Str, word: Str) -> Int {
   (boost else "1").to_int() else panic("a boost is a number")
 }
 
-fn FakeSearch.switch(edit self, body: Str) -> FakeResponse {
-  parsed = json.parse(body)
-  remove = parsed.at("actions").item(0).at("remove")
-  add = parsed.at("actions").item(1).at("add")
-  expect remove.at("must_exist").bool()
-  expect remove.at("alias").text() == @public_name and add.at("alias").text() == @public_name
-  if remove.at("index").text() != @public_index {
-    return refusal(404, "aliases_not_found_exception")
-  }
+// The body can have nothing else, such as an action that deletes an index or a filter on the alias.
+data Switch is Json { actions: List<Action> }
+data Action { remove: Removal? = none, add: Addition? = none }
+data Removal { index: Text, alias: Text, must_exist: Bool }
+data Addition { index: Text, alias: Text }
 
-  @public_index = add.at("index").text()
+fn FakeSearch.switch(edit self, body: Str) -> FakeResponse {
+  [Action { remove: some(remove), add: none }, Action { remove: none, add: some(add) }] =
+    json.decode_strict<Switch>(body).actions else panic("a switch is a removal and an addition")
+  expect remove.must_exist and remove.alias == @public_name and add.alias == @public_name
+  if remove.index != @public_index { return refusal(404, "aliases_not_found_exception") }
+
+  @public_index = add.index
   expect not @indexes[@public_index].searchable.is_empty()  // Rule 5.
   FakeResponse { body: `{"acknowledged":true}` }
 }

@@ -61,6 +61,18 @@ test "a busy server is given time, but not for ever" {
   expect ending(List.filled(20, (u16(200), busy[..])), write_two) == "can't write to fresh: u: no"
 }
 
+test "a refresh of part of an index is refused" {
+  expect ending([(200, `{"_shards":{"failed":1}}`)], () => server().refresh(fresh()))
+    == "can't refresh fresh: part of the index didn't answer"
+}
+
+test "a call is tried eight times" {
+  failures = each(7, 8)
+  replies = List.filled(failures, (u16(each(429, 500, 502, 503, 504)), ""[..]))
+  message = ending(replies + [(200, `{"_shards":{"failed":0}}`)], () => server().refresh(fresh()))
+  expect (message == "ok") == (failures == 7) and Http.sent.size == 8
+}
+
 test "a count of part of an index is refused" {
   expect ending([(200, `{"count":3,"_shards":{"failed":1}}`)], () => { _ = server().count("live") })
     == "can't count the entries in live: part of the index didn't answer"
@@ -80,6 +92,54 @@ test "the public name has to be a plain alias of one index" {
     (404, `{"error":"alias [pages] missing"}`, "there's no alias called pages"),
     (200, `{"a":{"aliases":{"pages":{}}},"b":{"aliases":{"pages":{}}}}`, "exactly one index"),
     (200, `{"a":{"aliases":{"pages":{"filter":{}}}}}`, "has a filter or routing"),
+    (200, `{"a":{"aliases":{"pages":{"search_routing":"1"}}}}`, "has a filter or routing"),
+    (200, `{"a":{"aliases":{"pages":{"index_routing":"1"}}}}`, "has a filter or routing"),
   )
   expect ending([(u16(status), body)], () => { _ = server().live_index("pages") }).contains(reason)
+}
+
+test "an index isn't taken to be private if the server doesn't say" {
+  (status, body) = each((403, ""), (200, "<html>"))
+  expect ending([(u16(status), body)], () => server().require_private("pages", fresh()))
+    .starts_with("can't build fresh out of sight")
+}
+
+// ## The switch
+
+type Verdict = switched | not_switched | unconfirmed
+
+fn switch_verdict(replies: [(u16, Str)]) -> Verdict {
+  Http.replies = replies.map(((status, body)) => web.reply(status, body))
+  var verdict = Verdict.switched
+  server().switch("pages", "live", fresh()) catch e {
+    verdict = match e {
+      Problem(_) => :not_switched
+      Unconfirmed(_) => :unconfirmed
+    }
+  }
+
+  expect Http.replies.is_empty()
+  verdict
+}
+
+const on_live = `{"live":{"aliases":{"pages":{}}}}`
+const on_fresh = `{"fresh":{"aliases":{"pages":{}}}}`
+const on_another = `{"another":{"aliases":{"pages":{}}}}`
+const alias_is_gone = `{"error":{"type":"aliases_not_found_exception"}}`
+
+test "a clear answer to the switch is believed" {
+  expect switch_verdict([(200, `{"acknowledged":true}`)]) == :switched
+  expect switch_verdict([(404, alias_is_gone)]) == :not_switched
+}
+
+test "after an unclear answer, it has only switched if the public name is seen on the new index" {
+  unclear = each(`{"acknowledged":false}`, `{"acknowledged":true,"errors":true}`, `{}`, "<html>")
+  expect switch_verdict([(200, unclear), (200, on_fresh)]) == :switched
+  expect switch_verdict([(200, unclear), (200, each(on_live, on_another))]) == :unconfirmed
+  expect switch_verdict([(200, unclear), (403, "")]) == :unconfirmed
+}
+
+test "a second attempt that's refused doesn't show that the first did nothing" {
+  expect switch_verdict([(502, ""), (404, alias_is_gone), (200, on_fresh)]) == :switched
+  expect switch_verdict([(502, ""), (403, ""), (200, on_live)]) == :unconfirmed
 }
