@@ -28,6 +28,8 @@ None.
 - The report's count of duplicates includes a page's outdated variants, unless the page counts as
   removed.
 - A fragment that begins with `/` or `!` names a page of its own.
+- In a query or such a fragment, `%7E` is `~` and `%c3` is `%C3`. But punctuation that may have a
+  meaning there, such as `+`, `&` or `/`, differs from its escape.
 - An address that isn't valid http or https is indexed as it is, and has no variants. That goes
   for a non-ASCII host too, unless the crawler gives it in its `xn--` form. It can still have mirrors.
 - Ties between addresses are settled by their spelling.

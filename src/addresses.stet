@@ -18,7 +18,7 @@ pub fn page_key(address: Str, ignored_parameters: [Text]) -> Text {
 
   // A site that routes in the browser names its pages by fragments such as #/about or #!about.
   if parts.fragment is some(route) and (route.starts_with("/") or route.starts_with("!")) {
-    key.add("#{route}")
+    key.add("#{needed_escapes(route)}")
   }
 
   key
@@ -80,8 +80,23 @@ fn normal_escapes(segment: Str) -> Text {
   decoded.percent_encode()
 }
 
+// The same for a query or a route, where punctuation such as + or = may differ from its escape.
+// Text that has a stray % is left as it is.
+fn needed_escapes(text: Str) -> Text {
+  pieces = text.split('%').list()
+  var normal: Text = pieces[0]
+  for piece in pieces[1..] {
+    digits = piece.first_bytes(2)
+    byte = "%{digits}".bytes.percent_decode() else return text
+    normal.add(byte.percent_encode())
+    normal.add(piece.trim_prefix(digits))
+  }
+
+  normal
+}
+
 fn normal_query(query: Str, ignored_parameters: [Text]) -> Text {
-  var kept = query.split('&').filter(pair => {
+  var kept = query.split('&').map(pair => needed_escapes(pair)).filter(pair => {
     pair != "" and not ignored_parameters.any(pattern => matches(pattern, pair.cut('=').0))
   })
 

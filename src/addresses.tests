@@ -14,6 +14,19 @@ test "variants of an address share a key" {
   expect key(variant) == "https://ann.example/~ann/bread"
 }
 
+test "escapes make no difference in a query or a route either" {
+  (escaped, plain) = each(
+    ("?user=%7Eann%2d%31", "?user=~ann-1"),
+    ("?tag=caf%c3%a9", "?tag=café"),
+    ("?path=a%2fb", "?path=a%2Fb"),
+    ("?%62=2&a=1", "?a=1&b=2"),
+    ("?utm%5Fsource=feed", ""),
+    ("?user=%7Eann&utm_term=50%", "?user=~ann"),
+    ("#/caf%c3%a9", "#/café"),
+  )
+  expect key("https://ann.example/{escaped}") == key("https://ann.example/{plain}")
+}
+
 test "different pages keep different keys" {
   addresses = [
     "https://ann.example/a/b",
@@ -24,6 +37,15 @@ test "different pages keep different keys" {
     "https://ann.example/a/b%3Fp=1",
     "https://ann.example/a/b?p=1&p=2",
     "https://ann.example/a/b?p=2&p=1",
+    "https://ann.example/a/b?p=1%26p=2",
+    "https://ann.example/a/b?p%3D1",
+    "https://ann.example/a/b?p=%2531",
+    "https://ann.example/a/b?p=c++",
+    "https://ann.example/a/b?p=c%2B%2B",
+    "https://ann.example/a/b?p=1%",
+    "https://ann.example/a/b?p=1%2",
+    "https://ann.example/a/b?p=1%26",
+    "https://ann.example/a/b?p=1%2%36",
     "https://ann.example/a/b?fbclid2=1",
     "https://ann.example/a/b#/about",
     "https://ann.example:8080/a/b",

@@ -516,6 +516,16 @@ test "an outdated variant doesn't bring back a page that's removed during the tr
   })
 }
 
+test "an outdated variant doesn't bring a page back by escaping its query" {
+  with_servers(() => {
+    Peers.crawler.crawl("{cat}?user=%7Ecat", "rye old")
+    Peers.crawler.crawl("{cat}?user=~cat", "rye new")
+    Peers.later = [Later { after: "_bulk", url: "{cat}?user=~cat" }]
+    expect run_command("plan.json").exit_code == 0
+    expect indexed() == ["{ann} rye bread", "{bob} rye whisky"]
+  })
+}
+
 test "neither an outdated variant nor a mirror stands in for a removed essential page" {
   with_rewritten_page("rye old", essential: json.quote(each(ann, anns_http)), () => {
     if each(false, true) { Peers.crawler.crawl(mirror, "rye new") }
