@@ -3,17 +3,33 @@ import codec
 import time
 import ./config { Config }
 import ./crawler { Crawler }
+import ./groups { Groups }
 import ./rebuild { Rebuild }
 import ./report
 import ./search { Server }
 import ./service { Problem }
-import ./trials { Outcome, Trial }
+import ./trials { Hit, Outcome, Trial }
 
 // Each replay is shorter than the last, but a busy crawler may never leave one empty.
 const max_replays = 3
 
 // The ways in which a changeover can fall short. A bare Problem means that nothing was switched.
 pub type Setback = essential_missing | empty_index | switched_but_behind(Problem)
+
+// Whether `index` was searched as the plan says for this trial, and gave every essential page.
+spec fn has_passed(trial: Trial, config: Config, index: Str, groups: Groups) -> Bool {
+  any Server.find(_, searched, query, fields, top) returned found {
+    searched == index
+      and query == trial.query
+      and fields == config.search_fields
+      and top == trial.top
+      and every needed in trial.essential {
+        any url in found {
+          trials.is_same_page(url, needed, groups, config.processing.ignored_parameters)
+        }
+      }
+  }
+}
 
 pub fn run(config: Config, crawler: Crawler, server: Server, is_dry_run: Bool) {
   // **Rule 4.** The switch is only asked for once the trials have passed.
@@ -26,6 +42,17 @@ pub fn run(config: Config, crawler: Crawler, server: Server, is_dry_run: Bool) {
     }
   }
 
+  // **Rule 4.** The index that's switched to is the one in which every trial found its essentials.
+  claim before Server.switch(_, _, _, target) {
+    any build returned built {
+      every trial in config.trials { has_passed(trial, config, target.name, built.groups) }
+    }
+  }
+
+  // The index doesn't change between its first trial and the switch.
+  claim before Server.write(_, _, _) { Server.find never called or Server.switch returned _ }
+
+  claim if fails Setback(:essential_missing) { last trials.all_pass returned false }
   claim if is_dry_run { Server.switch never called }
 
   // **Rule 6.** Success means a switch, and no failure after one passes for a failure before it.
@@ -36,7 +63,7 @@ pub fn run(config: Config, crawler: Crawler, server: Server, is_dry_run: Bool) {
   Console.print("{config.public_name} points at {live}, which has {entries(server.count(live))}.")
   var fresh = build(config, crawler, server)
 
-  outcomes = config.trials.map(trial => compare(trial, config, server, live, fresh))
+  outcomes = compare_all(config, server, live, fresh)
   for line in report.lines(outcomes) { Console.print(line) }
   if not trials.all_pass(outcomes) { fail Setback.essential_missing }
   if fresh.groups.entries.is_empty() { fail Setback.empty_index }
@@ -85,8 +112,52 @@ fn build(config: Config, crawler: Crawler, server: Server) -> Rebuild {
   fresh
 }
 
+fn compare_all(config: Config, server: Server, live: Str, fresh: Rebuild) -> List<Outcome> {
+  claim if succeeds and trials.all_pass(result) {
+    every trial in config.trials { has_passed(trial, config, fresh.index.name, fresh.groups) }
+  }
+
+  var outcomes = List<Outcome>()
+  for done, trial in config.trials {
+    invariant outcomes.size == done
+    invariant every at in 0..done {
+      outcomes[at].essential.map(hit => hit.url) == config.trials[at].essential
+    }
+
+    invariant every at in 0..done {
+      if outcomes[at].missing_essentials().is_empty() {
+        has_passed(config.trials[at], config, fresh.index.name, fresh.groups)
+      }
+    }
+
+    outcomes.push(compare(trial, config, server, live, fresh))
+  }
+
+  outcomes
+}
+
+// Whether `hits` is what a search of `index` returned, when it was made as the plan says.
+spec fn was_found(hits: [Hit], trial: Trial, config: Config, index: Str, groups: Groups) -> Bool {
+  any Server.find(_, searched, query, fields, top) returned found {
+    searched == index
+      and query == trial.query
+      and fields == config.search_fields
+      and top == trial.top
+      and hits
+        == found.map(url => trials.identify(url, groups, config.processing.ignored_parameters))
+  }
+}
+
 fn compare(trial: Trial, config: Config, server: Server, live: Str, fresh: Rebuild) -> Outcome {
   claim if succeeds { result.essential.map(hit => hit.url) == trial.essential }
+  claim if succeeds { was_found(result.live, trial, config, live, fresh.groups) }
+  claim if succeeds {
+    was_found(result.fresh, trial, config, fresh.index.name, fresh.groups)
+  }
+
+  claim if succeeds and result.missing_essentials().is_empty() {
+    has_passed(trial, config, fresh.index.name, fresh.groups)
+  }
 
   before = server.find(live, trial.query, config.search_fields, trial.top)
   after = server.find(fresh.index.name, trial.query, config.search_fields, trial.top)

@@ -13,6 +13,12 @@ import ./service
 // **Rule 4.** There's no way to the switch but the one that's proved to wait for the trials.
 claim never uses search.Server.switch except [changeover.run]
 
+// The run is given the plan that was read, and is a dry run just if the command line says so.
+claim before changeover.run(plan, _, _, is_dry_run) {
+  (any config.load returned loaded { identical(plan, loaded) })
+    and any cli.read<Options> returned options { is_dry_run == options.dry_run }
+}
+
 // Rebuilds the search index beside the live one, and switches to it if the trial searches pass.
 data Options {
   plan: cli.File,  // a JSON file with the public name and the trial searches

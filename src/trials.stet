@@ -16,8 +16,22 @@ pub type Identity = group(Fingerprint) | not_crawled(key: Text)
 
 pub data Hit { url: Text, identity: Identity }
 
+// Whether two addresses are variants of one page, or their pages are in one group.
+pub spec fn is_same_page(a: Str, b: Str, groups: Groups, ignored_parameters: [Text]) -> Bool {
+  key = addresses.page_key(a, ignored_parameters)
+  other = addresses.page_key(b, ignored_parameters)
+  key == other or (groups.ids_by_key.get(key) is some(id) and groups.ids_by_key.get(other) == id)
+}
+
 pub fn identify(url: Str, groups: Groups, ignored_parameters: [Text]) -> Hit {
+  spec page = addresses.page_key(url, ignored_parameters)
+
+  // An address gets its page's group. A page that has none is only the same as its own variants.
   claim result.url == url
+  claim match result.identity {
+    :group(id) => groups.group_of(page) == id
+    :not_crawled(key) => groups.group_of(page) is none and key == page
+  }
 
   key = addresses.page_key(url, ignored_parameters)
   Hit {
