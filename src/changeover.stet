@@ -1,11 +1,13 @@
 // The steps of a changeover, in order.
 import codec
 import time
+import web
 import ./config { Config }
 import ./crawler { Crawler }
 import ./groups { Groups }
 import ./rebuild { Rebuild }
 import ./report
+import ./routes
 import ./search { Server }
 import ./service { Problem }
 import ./trials { Hit, Outcome, Trial }
@@ -55,13 +57,46 @@ pub fn run(config: Config, crawler: Crawler, server: Server, is_dry_run: Bool) {
   claim if fails Setback(:essential_missing) { last trials.all_pass returned false }
   claim if is_dry_run { Server.switch never called }
 
+  // **Rule 5.** A call is a read, a write to the fresh index, or a switch after the trials.
+  claim before web.Client.send(_, path, call) {
+    call.method == "GET"
+      or (any Server.live_index returned live { routes.searches(call.method, path, live) })
+      or (any fresh_name returned fresh {
+        routes.searches(call.method, path, fresh) or routes.builds(call.method, path, fresh)
+      })
+      or (routes.changes_aliases(call.method, path)
+        and not is_dry_run
+        and last trials.all_pass returned true)
+  }
+
+  // The fresh index's name is neither the live one's nor the public name.
+  claim before web.Client.send(_, _, call) {
+    call.method == "GET"
+      or any Server.live_index(_, alias) returned live {
+        alias == config.public_name
+          and every fresh_name returned fresh { fresh != live and fresh != alias }
+      }
+  }
+
+  // **Rule 5.** The name moves from the live index to one that isn't empty, and in which the server
+  // counted an entry for each group.
+  claim before Server.switch(_, alias, from, target) {
+    alias == config.public_name
+      and Server.live_index(_, alias) returned from
+      and any build returned built {
+        any Server.count(_, index) returned count {
+          index == target.name and count > 0 and count == built.groups.entries.size
+        }
+      }
+  }
+
   // **Rule 6.** Success means a switch, and no failure after one passes for a failure before it.
   claim if succeeds and not is_dry_run { Server.switch returned _ }
   claim if fails Problem(_) { Server.switch never returned _ }
 
   live = server.live_index(config.public_name)
   Console.print("{config.public_name} points at {live}, which has {entries(server.count(live))}.")
-  var fresh = build(config, crawler, server)
+  var fresh = build(config, crawler, server, live)
 
   outcomes = compare_all(config, server, live, fresh)
   for line in report.lines(outcomes) { Console.print(line) }
@@ -79,15 +114,22 @@ pub fn run(config: Config, crawler: Crawler, server: Server, is_dry_run: Bool) {
   Console.print("It's up to date with the crawler's version {fresh.position}.")
 }
 
-fn build(config: Config, crawler: Crawler, server: Server) -> Rebuild {
+fn build(config: Config, crawler: Crawler, server: Server, live: Str) -> Rebuild {
   // **Rule 7.** An index is only filled once it's known not to have the public name.
   claim before rebuild.start(_, _, filled, _) {
     Server.require_private(_, config.public_name, filled) returned _
   }
 
+  claim if succeeds { fresh_name returned result.index.name }
+  claim if succeeds {
+    any Server.count(_, index) returned count {
+      index == result.index.name and count == result.groups.entries.size
+    }
+  }
+
   name = fresh_name(config.public_name)
   Console.print("Building {name}.")
-  index = server.create_index(name, config.index_definition())
+  index = server.create_index(name, config.index_definition(), live)
   server.require_private(config.public_name, index)
   var fresh = rebuild.start(crawler, server, index, config.processing)
   Console.print("Copied {fresh.page_count().with_noun("page", "pages")}.")
@@ -172,6 +214,8 @@ fn compare(trial: Trial, config: Config, server: Server, live: Str, fresh: Rebui
 
 // The time makes the names sort by age, and the random part keeps two runs apart.
 fn fresh_name(public_name: Str) -> Text {
+  claim result != public_name
+
   stamp = time.format(Clock.now()).cut('.').0.replace("-", "").replace(":", "").replace("T", "-")
   "{public_name}-{stamp}-{codec.hex(Random.bytes(4))}"
 }

@@ -83,6 +83,9 @@ pub fn Crawler.each_change(
 }
 
 fn Crawler.get<T: Json + Owned>(self, path: Url) -> T {
+  claim before web.Client.request(_, _, sent) { sent.method == "GET" }
+  claim never uses network except [web.Client.request]
+
   call = web.Request { max_body: system.no_limit, decompress: true }
   (@api.request(path, call).parse_json<T>()) catch e {
     fail Problem { message: "can't read from the crawler: {e.operator_message()}" }

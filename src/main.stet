@@ -4,6 +4,7 @@
 import cli
 import io
 import system
+import web
 import ./changeover
 import ./config
 import ./crawler
@@ -12,6 +13,10 @@ import ./service
 
 // **Rule 4.** There's no way to the switch but the one that's proved to wait for the trials.
 claim never uses search.Server.switch except [changeover.run]
+
+// **Rule 5.** No call gets around the claims about what's sent.
+claim never uses network except [web.Client.send, crawler.Crawler.get]
+claim never uses network except [changeover.run]
 
 // The run is given the plan that was read, and is a dry run just if the command line says so.
 claim before changeover.run(plan, _, _, is_dry_run) {

@@ -18,6 +18,7 @@ pub type Rebuild {
   pub readonly groups: Groups,     // what the index holds
   pub readonly position: Version,  // the index has every change up to this one
 }
+  claim every method { @index == old @index }
 
 // Copies the crawler's whole store into `index`.
 pub fn start(
@@ -26,6 +27,8 @@ pub fn start(
   take index: FreshIndex,
   take processing: Processing,
 ) -> Rebuild {
+  claim if succeeds { result.index == old index }
+
   // The head is read first, so that the replay covers whatever changes during the copy.
   position = crawler.head()
   var rebuild = Rebuild {

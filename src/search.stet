@@ -4,6 +4,7 @@ import settings
 import system
 import tasks
 import web
+import ./routes
 import ./service { Problem }
 
 pub type Server { api: web.Client }
@@ -31,7 +32,15 @@ pub Definition is Json
 
 // `name` has to be unique, because an index that already has it is taken to be from an earlier
 // attempt whose reply was lost.
-pub fn Server.create_index(self, name: Str, definition: Definition) -> FreshIndex {
+pub fn Server.create_index(self, name: Str, definition: Definition, live: Str) -> FreshIndex {
+  claim before web.Client.send(_, path, call) {
+    name != live and routes.builds(call.method, path, name)
+  }
+
+  claim if succeeds { result.name == name and name != live }
+
+  if name == live { fail cannot("create {name}", "that's the live index's name") }
+
   sent = @send("/{name}", web.Request { method: "PUT", body: :json(json.encode(definition)) })
   if explanation(sent)?.kind != "resource_already_exists_exception" {
     _ = reply<json.RawJson>("create {name}", sent)

@@ -16,13 +16,20 @@ fn ending(replies: [(u16, Str)], calls: fn() fails Problem) -> Text {
 
 with Http = FakeHttp {}
 
-fn create() { _ = server().create_index("fresh", Definition {}) }
+fn create() {
+  _ = server().create_index("fresh", Definition {}, live: "live")
+}
 
 test "an index that an earlier attempt created is accepted, and a refusal is explained" {
   exists = `{"error":{"type":"resource_already_exists_exception"}}`
   expect ending([(502, ""), (400, exists), (200, `{}`)], create) == "ok"
   expect ending([(400, `{"error":{"type":"bad_mapping","reason":"no such analyzer"}}`)], create)
     == "can't create fresh: bad_mapping: no such analyzer"
+}
+
+test "the live index is never taken for one that an earlier attempt created" {
+  expect server().create_index("live", Definition {}, live: "live") fails Problem { .. }
+  expect Http.sent.is_empty()
 }
 
 fn write_two() {

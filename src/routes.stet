@@ -1,0 +1,26 @@
+// What a call to the search server can change, going by its method and path. Only claims use this.
+// The paths are spelled out again on purpose, so that a slip in search.stet isn't made here too.
+
+pub spec fn searches(method: Str, path: Url, index: Str) -> Bool {
+  method == "POST" and identical(path, search_path(index))
+}
+
+// Whether the call creates, configures, fills or refreshes `index`.
+pub spec fn builds(method: Str, path: Url, index: Str) -> Bool {
+  match method {
+    "PUT" => identical(path, index_path(index)) or identical(path, settings_path(index))
+    "POST" => identical(path, bulk_path(index)) or identical(path, refresh_path(index))
+    else => false
+  }
+}
+
+pub spec fn changes_aliases(method: Str, path: Url) -> Bool {
+  method == "POST" and identical(path, aliases_path())
+}
+
+fn search_path(index: Str) -> Url { "/{index}/_search" }
+fn index_path(index: Str) -> Url { "/{index}" }
+fn settings_path(index: Str) -> Url { "/{index}/_settings" }
+fn bulk_path(index: Str) -> Url { "/{index}/_bulk" }
+fn refresh_path(index: Str) -> Url { "/{index}/_refresh" }
+fn aliases_path() -> Url { "/_aliases" }
