@@ -1,14 +1,12 @@
 // The steps of a changeover, in order.
 import codec
 import time
-import web
 import ./config { Config }
 import ./crawler { Crawler }
 import ./groups { Groups }
 import ./rebuild { Rebuild }
 import ./report
-import ./routes
-import ./search { Server }
+import ./search { FreshIndex, Server }
 import ./service { Problem }
 import ./trials { Hit, Outcome, Trial }
 
@@ -30,6 +28,13 @@ spec fn has_passed(trial: Trial, config: Config, index: Str, groups: Groups) -> 
           trials.is_same_page(url, needed, groups, config.processing.ignored_parameters)
         }
       }
+  }
+}
+
+// Whether the live index was looked up, and `index` has neither its name nor the public one.
+spec fn is_beside_live(index: FreshIndex, public_name: Str) -> Bool {
+  any Server.live_index(_, alias) returned live {
+    alias == public_name and index.name != live and index.name != alias
   }
 }
 
@@ -57,26 +62,13 @@ pub fn run(config: Config, crawler: Crawler, server: Server, is_dry_run: Bool) {
   claim if fails Setback(:essential_missing) { last trials.all_pass returned false }
   claim if is_dry_run { Server.switch never called }
 
-  // **Rule 5.** A call is a read, a write to the fresh index, or a switch after the trials.
-  claim before web.Client.send(_, path, call) {
-    call.method == "GET"
-      or (any Server.live_index returned live { routes.searches(call.method, path, live) })
-      or (any fresh_name returned fresh {
-        routes.searches(call.method, path, fresh) or routes.builds(call.method, path, fresh)
-      })
-      or (routes.changes_aliases(call.method, path)
-        and not is_dry_run
-        and last trials.all_pass returned true)
+  // **Rule 5.** The live index is left alone. Apart from the switch, all other calls only read.
+  claim before Server.create_index(_, name, _, live) {
+    Server.live_index(_, config.public_name) returned live and name != config.public_name
   }
 
-  // The fresh index's name is neither the live one's nor the public name.
-  claim before web.Client.send(_, _, call) {
-    call.method == "GET"
-      or any Server.live_index(_, alias) returned live {
-        alias == config.public_name
-          and every fresh_name returned fresh { fresh != live and fresh != alias }
-      }
-  }
+  claim before Server.write(_, index, _) { is_beside_live(index, config.public_name) }
+  claim before Server.refresh(_, index) { is_beside_live(index, config.public_name) }
 
   // **Rule 5.** The name moves from the live index to one that isn't empty, and in which the server
   // counted an entry for each group.
@@ -93,6 +85,11 @@ pub fn run(config: Config, crawler: Crawler, server: Server, is_dry_run: Bool) {
   // **Rule 6.** Success means a switch, and no failure after one passes for a failure before it.
   claim if succeeds and not is_dry_run { Server.switch returned _ }
   claim if fails Problem(_) { Server.switch never returned _ }
+
+  // **Rule 7.** No entry is written until the index is known not to have the public name.
+  claim before Server.write(_, filled, _) {
+    Server.require_private(_, config.public_name, filled) returned _
+  }
 
   live = server.live_index(config.public_name)
   Console.print("{config.public_name} points at {live}, which has {entries(server.count(live))}.")
@@ -120,7 +117,10 @@ fn build(config: Config, crawler: Crawler, server: Server, live: Str) -> Rebuild
     Server.require_private(_, config.public_name, filled) returned _
   }
 
-  claim if succeeds { fresh_name returned result.index.name }
+  claim if succeeds {
+    result.index.name != live and result.index.name != config.public_name
+  }
+
   claim if succeeds {
     any Server.count(_, index) returned count {
       index == result.index.name and count == result.groups.entries.size

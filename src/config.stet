@@ -17,6 +17,11 @@ pub Config is Json
 
 // The keys of `index` are checked here, because the library's message wouldn't name an unknown one.
 pub fn load(plan: Path) -> Config {
+  // **Rule 7.** A plan that asks for aliases is refused.
+  claim if succeeds and result.index is some(index) {
+    every key, _ in index { key == "settings" or key == "mappings" }
+  }
+
   config = settings.json_file<Config>(plan)
   if config.index is some(given) {
     for key, _ in given {

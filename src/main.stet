@@ -14,9 +14,21 @@ import ./service
 // **Rule 4.** There's no way to the switch but the one that's proved to wait for the trials.
 claim never uses search.Server.switch except [changeover.run]
 
-// **Rule 5.** No call gets around the claims about what's sent.
-claim never uses network except [web.Client.send, crawler.Crawler.get]
+// **Rule 5.** Every call is made during the run, by a function that claims what it may send.
 claim never uses network except [changeover.run]
+claim never uses network except [crawler.Crawler.get, web.Client.send]
+
+claim never uses network except [
+  crawler.Crawler.get,
+  search.Server.live_index,
+  search.Server.require_private,
+  search.Server.count,
+  search.Server.find,
+  search.Server.create_index,
+  search.Server.write,
+  search.Server.refresh,
+  search.Server.switch,
+]
 
 // The run is given the plan that was read, and is a dry run just if the command line says so.
 claim before changeover.run(plan, _, _, is_dry_run) {
@@ -37,6 +49,14 @@ fn complain(exit_code: u8, message: Str) -> u8 {
 }
 
 fn main() -> u8 {
+  // **Rule 6.** The exit code says how the switch ended.
+  claim if search.Server.switch returned _ { result is 0 | 5 }
+  claim if result == 5 { search.Server.switch returned _ }
+  claim (result == 4) == search.Server.switch failed search.Unconfirmed(_)
+  claim if result == 0 {
+    search.Server.switch returned _ or every cli.read<Options> returned given { given.dry_run }
+  }
+
   options = cli.read<Options>("changeover") catch e { return cli.report(e) }
   (plan, store, server) = {
     (config.load(options.plan.path()), crawler.from_settings(), search.from_settings())

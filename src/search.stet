@@ -87,6 +87,8 @@ const busy_wait = 5s
 
 // Fails unless the server has every write in the batch.
 pub fn Server.write(self, index: FreshIndex, batch: Batch) {
+  claim before web.Client.send(_, path, call) { routes.builds(call.method, path, index.name) }
+
   if batch.subjects.is_empty() { return }
   goal = "write to {index.name}"
   body: web.Body = :bytes("application/x-ndjson", batch.lines)
@@ -123,12 +125,16 @@ fn Shards.require_all(self, goal: Str) {
 
 // Makes what's been written visible to searches and counts.
 pub fn Server.refresh(self, index: FreshIndex) {
+  claim before web.Client.send(_, path, call) { routes.builds(call.method, path, index.name) }
+
   goal = "refresh {index.name}"
   call = web.Request { method: "POST", effect: :repeatable }
   reply<RefreshReply>(goal, @send("/{index.name}/_refresh", call)).shards.require_all(goal)
 }
 
 pub fn Server.count(self, index: Str) -> Int {
+  claim before web.Client.send(_, _, call) { call.method == "GET" }
+
   goal = "count the entries in {index}"
   counted = reply<CountReply>(goal, @send("/{index}/_count", web.Request {}))
   counted.shards.require_all(goal)
@@ -147,6 +153,8 @@ Hit is Json { source as "_source" }
 // Returns the addresses of the first `top` results. A partial answer would hide what's lost or
 // invent a loss, so it's a failure.
 pub fn Server.find(self, index: Str, query: Str, fields: [Text], top: Int) -> List<Text> {
+  claim before web.Client.send(_, path, call) { routes.searches(call.method, path, index) }
+
   goal = "search {index}"
   words = json.object().text("query", query).texts("fields", fields).text("default_operator", "and")
   body = json.object()
@@ -167,6 +175,8 @@ data AliasedIndex is Json { aliases: Map<Text, Map<Text, json.RawJson>> }
 
 // Returns the one index that the public name stands for.
 pub fn Server.live_index(self, public_name: Str) -> Text {
+  claim before web.Client.send(_, _, call) { call.method == "GET" }
+
   goal = "find the live index"
   sent = @send("/_alias/{public_name}", web.Request {})
   if sent.status() == 404 { fail cannot(goal, "there's no alias called {public_name}") }
@@ -185,6 +195,11 @@ pub fn Server.live_index(self, public_name: Str) -> Text {
 
 // **Rule 7.** An index template on the server can give a new index an alias that nobody asked for.
 pub fn Server.require_private(self, public_name: Str, fresh: FreshIndex) {
+  claim before web.Client.send(_, _, call) { call.method == "GET" }
+  claim if succeeds {
+    any reply<Map<Text, AliasedIndex>> returned named { not named.has(fresh.name) }
+  }
+
   goal = "build {fresh.name} out of sight"
   sent = @send("/_alias/{public_name}", web.Request {})
   if reply<Map<Text, AliasedIndex>>(goal, sent).has(fresh.name) {
@@ -204,6 +219,20 @@ data SwitchReply is Json { acknowledged: Bool, errors: Bool = false }
 // is still on `live`, so it's safe to repeat, and only one of two runs can win. If this fails with
 // a Problem, the name wasn't moved.
 pub fn Server.switch(self, public_name: Str, live: Str, fresh: FreshIndex) {
+  claim before web.Client.send(_, path, call) {
+    call.method == "GET" or routes.changes_aliases(call.method, path)
+  }
+
+  // **Rule 6.** It only succeeds on the server's word, and only a sure refusal is a Problem.
+  claim if succeeds {
+    (any reply<SwitchReply> returned answer { answer.acknowledged and not answer.errors })
+      or Server.live_index(_, public_name) returned fresh.name
+  }
+
+  claim if fails Problem(_) {
+    every web.Client.send returned sent { sent.shows_not_done() }
+  }
+
   remove = json.object().text("index", live).text("alias", public_name).bool("must_exist", true)
   add = json.object().text("index", fresh.name).text("alias", public_name)
   actions = [
