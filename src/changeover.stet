@@ -117,6 +117,8 @@ fn build(config: Config, crawler: Crawler, server: Server, live: Str) -> Rebuild
     Server.require_private(_, config.public_name, filled) returned _
   }
 
+  claim before rebuild.start(_, _, _, processing) { processing == config.processing }
+  claim if succeeds { result.is_collapsed() }
   claim if succeeds {
     result.index.name != live and result.index.name != config.public_name
   }
@@ -136,6 +138,8 @@ fn build(config: Config, crawler: Crawler, server: Server, live: Str) -> Rebuild
 
   var replayed = 0
   for _ in 0..max_replays {
+    invariant fresh.is_collapsed()
+
     count = fresh.catch_up(crawler)
     if count == 0 { break }
     replayed += count

@@ -3,7 +3,7 @@ import codec
 import ./addresses
 import ./catalog { Catalog, Page, Version }
 import ./config { Processing }
-import ./content
+import ./content { Fingerprint }
 import ./crawler { Change, Crawler }
 import ./groups { Groups }
 import ./search { Batch, Document, FreshIndex, Server }
@@ -18,7 +18,10 @@ pub type Rebuild {
   pub readonly groups: Groups,     // what the index holds
   pub readonly position: Version,  // the index has every change up to this one
 }
-  claim every method { @index == old @index }
+  claim every method { @index == old @index and @processing == old @processing }
+
+// Whether the groups were worked out from all that has been read.
+pub spec fn Rebuild.is_collapsed(self) -> Bool { identical(@groups, groups.collapse(@catalog)) }
 
 // Copies the crawler's whole store into `index`.
 pub fn start(
@@ -27,7 +30,13 @@ pub fn start(
   take index: FreshIndex,
   take processing: Processing,
 ) -> Rebuild {
-  claim if succeeds { result.index == old index }
+  claim if succeeds {
+    result.index == old index and result.processing == old processing
+  }
+
+  claim if succeeds { result.is_collapsed() }
+  claim before Crawler.head(_) { Crawler.each_page never called }
+  claim if succeeds { Crawler.head returned result.position }
 
   // The head is read first, so that the replay covers whatever changes during the copy.
   position = crawler.head()
@@ -48,13 +57,24 @@ pub fn start(
 
 // Replays the changes that the crawler has made so far, and returns how many there were.
 pub fn Rebuild.catch_up(edit self, crawler: Crawler) -> Int {
+  claim if succeeds and (old self).is_collapsed() { @is_collapsed() }
+  claim if succeeds {
+    any Crawler.head returned newest { @position >= newest }
+  }
+
+  // **Rule 2.** Each round of writes has a higher version than the last, which may arrive late.
+  claim before Rebuild.write_differences(_, version) { version > old @position }
+
+  head = crawler.head()
+  if head == @position { return 0 }
+
   var count = 0
-  reached = crawler.each_change(@position, crawler.head(), change => {
+  reached = crawler.each_change(@position, head, change => {
     @note(change)
     count += 1
   })
 
-  if reached > @position { @write_differences(reached) }
+  @write_differences(reached)
   count
 }
 
@@ -65,7 +85,24 @@ pub fn Rebuild.duplicate_count(self) -> Int {
   @catalog.live_pages().count(page => @groups.group_of(page.key) is not none) - @groups.entries.size
 }
 
+// Whether `page` is what the plan's processing makes of this HTML at the page's address.
+spec fn is_processed(page: Page, html: Str, plan: Processing) -> Bool {
+  words = content.extract(html, plan.skipped_elements)
+  page.key == addresses.page_key(page.url, plan.ignored_parameters)
+    and page.fingerprint == words.fingerprint(page.key, plan.min_mirror_chars)
+    and page.rank == addresses.rank(page.url, plan.preferred_hosts)
+}
+
 fn Rebuild.note(edit self, change: Change) {
+  // **Rule 2.** Every change is cataloged, with the crawler's own address and version.
+  claim if succeeds { Catalog.apply called }
+  claim before Catalog.apply(_, record) {
+    record.url() == change.url and record.version() == change.version and match record {
+      :live(page) => change.html is some(html) and is_processed(page, html, old @processing)
+      :removed(_, _) => change.removed
+    }
+  }
+
   source = change.html else return @catalog.apply(:removed(change.url, change.version))
   words = content.extract(source, @processing.skipped_elements)
   key = addresses.page_key(change.url, @processing.ignored_parameters)
@@ -77,11 +114,40 @@ fn Rebuild.note(edit self, change: Change) {
   @catalog.apply(:live(Frozen.of(page)))
 }
 
+spec fn is_batched(id: Fingerprint) -> Bool {
+  Batch.put(_, codec.hex(id), _, _) called or Batch.delete(_, codec.hex(id), _) called
+}
+
 // The groups are worked out afresh, so a removal promotes a mirror with no code of its own.
 //
 // Each write's version is the position that the replay has reached, and not its page's. A promoted
 // mirror is often older than the page that it replaces, and the server would turn it down.
 fn Rebuild.write_differences(edit self, reached: Version) {
+  spec chosen = groups.collapse(old @catalog).entries
+
+  claim if succeeds { @is_collapsed() and @position == reached }
+
+  // **Rule 1.** An entry is written under its group's id, with the chosen address and its words.
+  claim before Batch.put(_, name, version, document) {
+    version == reached
+      and last Spool.get(_, id) returned words
+      and name == codec.hex(id)
+      and chosen.get(id)?.url == document.url
+      and document.title == words.title
+      and document.text == words.text
+  }
+
+  // Only a group that's gone has its entry deleted.
+  claim before Batch.delete(_, name, version) {
+    version == reached
+      and any id, _ in old @groups.entries { name == codec.hex(id) and not chosen.has(id) }
+  }
+
+  // No entry that changed is passed over.
+  claim if succeeds {
+    every id in groups.changed_ids(old @groups.entries, chosen) { is_batched(id) }
+  }
+
   wanted = groups.collapse(@catalog)
   var batch = Batch()
   for id in groups.changed_ids(@groups.entries, wanted.entries) {
