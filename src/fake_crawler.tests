@@ -7,6 +7,7 @@ pub data FakeCrawler {
   pages: Map<Text, Change> = Map(),
   log: List<Change> = [],
   sent: Set<Int> = Set(),  // the version of each record that a reply has held
+  told: Int = 0,           // the newest version that the run has been told of
 }
 
 // Stores a page, or removes it if `html` is none.
@@ -19,7 +20,10 @@ pub fn FakeCrawler.crawl(edit self, url: Str, html: Text?) {
 pub fn FakeCrawler.respond(edit self, request: PeerRequest) -> FakeResponse {
   after = request.query.get("after") else ""
   reply = match request.route {
-    ["GET", "head"] => json.object().int("version", @log.size)
+    ["GET", "head"] => {
+      @told = @log.size
+      json.object().int("version", @log.size)
+    }
     ["GET", "pages"] => {
       rest = @pages.values().filter(page => page.url > after).sorted_by(page => page.url[..])
       next: Text? = if rest.size > 2 { rest[1].url } else { none }
@@ -35,5 +39,6 @@ pub fn FakeCrawler.respond(edit self, request: PeerRequest) -> FakeResponse {
     else => panic("unexpected call: {request.route}")
   }
 
+  for version in @sent { @told = max(@told, version) }
   FakeResponse { body: reply.finish() }
 }

@@ -7,6 +7,7 @@ import server/scenarios {
 }
 import ./fake_crawler { FakeCrawler }
 import ./fake_search { FakeSearch }
+import ./model { Address, Crawl, Entry, Markup, Model, Plan }
 import ./search { Document }
 import ./trials
 
@@ -21,12 +22,14 @@ shared type Servers {
   later: List<Later> = [],
   requests: List<PeerRequest> = [],
   version_at_switch: Int = 0,
+  told_at_trials: Int = 0,
 }
 
 Servers is Peers {
   fn respond(edit self, request: PeerRequest) -> FakeResponse {
     @requests.push(request)
     if request.route is [_, "_aliases"] { @version_at_switch = @crawler.log.size }
+    if request.route is [_, _, "_search"] { @told_at_trials = @crawler.told }
 
     response = if request.peer == "crawler" {
       @crawler.respond(request)
@@ -560,58 +563,69 @@ test "a variant that's crawled again is the newest copy" {
 
 // ## A crawler that never rests
 
-// Three pages with two addresses each, from the best address to the worst.
-table Address | url: Str                      | page: Int {
-  a_secure    | "https://a.example/"          | 1
-  b_secure    | "https://b.example/x"         | 2
-  c_secure    | "https://www.c.example/"      | 3
-  c_plain     | "http://c.example"            | 3
-  b_plain     | "http://b.example/x/"         | 2
-  a_plain     | "http://a.example/index.html" | 1
-}
-
-type Grain = oats | spelt | wheat
-data Crawl { address: Address, grain: Grain? }
-
-// Works out the entries from the crawler's whole history, with none of the program's code.
-// `was_read` says whether the run was sent the crawl at a position in that history.
-fn model(history: [Crawl], was_read: fn(Int) -> Bool) -> List<Text> {
-  var store = List<Crawl>(), page_says = Map<Int, Grain>()
-  for at, crawl in history {
-    store.retain(earlier => earlier.address != crawl.address)
-    grain = crawl.grain else continue
-    store.push(crawl)
-    if was_read(at) { page_says[crawl.address.page] = grain }
-  }
-
-  current = store.filter(crawl => page_says.get(crawl.address.page) == crawl.grain)
-  Grain.all.filter_map(grain => {
-    best = try Address.all.first_where(address => current.has(Crawl { address, grain }))
-    "{best.url} {grain.name}"
-  })
-}
-
-test "with a change after every call, the index matches a model" (
+data Story {
+  plan: Plan,
+  live: Map<Address, Markup>,
   before: List<Crawl>,
-  during: List<Crawl>,
-) {
+  during: List<Crawl>,  // one after each call
+}
+
+fn document(entry: Entry) -> Document {
+  Document { url: entry.address.url, title: entry.words.title, text: entry.words.text }
+}
+
+fn Story.model_at(self, version: Int) -> Model {
+  history = @before + @during
+  sent = copy Peers.crawler.sent
+  Model(@plan, history[..version], at => sent.has(at + 1))
+}
+
+fn Story.expect_as_modeled(self, is_dry_run: Bool) {
+  live = @live.map((address, markup) => Entry { address, words: @plan.words(markup) })
   with_servers(() => {
-    first_version = Peers.crawler.log.size
-    for crawl in before { Peers.crawler.crawl(crawl.address.url, crawl.grain?.name) }
+    Peers.search.indexes["live"].searchable = live.map(document)
+    Peers.crawler = FakeCrawler {}
+    for crawl in @before { Peers.crawler.crawl(crawl.address.url, crawl.markup?.html) }
     Peers.later =
-      during.map(crawl => Later { after: "", url: crawl.address.url, html: crawl.grain?.name })
+      @during.map(crawl => Later { after: "", url: crawl.address.url, html: crawl.markup?.html })
+    scenarios.write_file("plan.json", @plan.written())
 
-    run = run_command("plan.json")
-    expect run.exit_code == 0
-    reported = run.stdout.words().last() else panic("there's a report")
-    reached = reported.trim_suffix(".").to_int() else panic("the report ends with a version")
-    expect reached >= Peers.version_at_switch
+    run = run_command(if is_dry_run { "plan.json --dry-run" } else { "plan.json" })
+    var expected = @model_at(Peers.told_at_trials)
+    report = expected.report(live)
+    expect run.stdout.lines()[4..].first_items(report.size).join("\n") == report.join("\n")
 
-    history = before + during
-    sent = copy Peers.crawler.sent
-    expected = model(history[..reached - first_version], at => sent.has(first_version + at + 1))
-    expect indexed() == (expected + ["{ann} rye bread", "{bob} rye whisky"]).sorted()
+    refusal = expected.refusal()
+    expect run.exit_code == if refusal is none { 0 } else { 1 }
+    expect run.stderr == (refusal.map(reason => "changeover: not switched: {reason}\n") else "")
+
+    [_, name] = Peers.search.indexes.keys() else panic("one index was created")
+    is_switched = refusal is none and not is_dry_run
+    expect Peers.search.public_index == if is_switched { name } else { "live" }
+    if is_switched {
+      reported = run.stdout.words().last() else panic("there's a report")
+      reached = reported.trim_suffix(".").to_int() else panic("the report ends with a version")
+      expect reached >= Peers.version_at_switch
+      expected = @model_at(reached)
+    }
+
+    expect Peers.search.indexes[name].searchable.sorted_by(entry => entry.url[..])
+      == expected.entries().map(document).sorted_by(entry => entry.url[..])
   })
+}
+
+test "with a change after every call, the index, the report and the verdict match a model" (
+  story: Story,
+  is_dry_run: Bool,
+) {
+  story.expect_as_modeled(is_dry_run)
+}
+
+// Most drawn essentials aren't found, so it takes this test to reach the last replay often.
+test "with nothing essential, the index that's switched to matches a model" (drawn: Story) {
+  var story = copy drawn
+  for edit trial in story.plan.trials { trial.essential = [] }
+  story.expect_as_modeled(is_dry_run: false)
 }
 
 // ## Failures

@@ -1,0 +1,214 @@
+// What a run should index and report for a small web, by README.md's rules. It uses none of the
+// program's code, and none of the fakes'.
+import json
+
+// ## The web
+
+pub type Site = a | b | c
+
+// From the best address to the worst, if no host is preferred.
+pub table Address | url: Str                       | site: Site | parameter: Str {
+  a_secure        | "https://a.example/"           | :a         | ""
+  b_secure        | "https://b.example/x"          | :b         | ""
+  c_secure        | "https://www.c.example/"       | :c         | ""
+  a_tagged        | "https://a.example/?ref=1"     | :a         | "ref"
+  b_tagged        | "https://b.example/x?utm_id=1" | :b         | "utm_id"
+  c_plain         | "http://c.example"             | :c         | ""
+  b_plain         | "http://b.example/x/"          | :b         | ""
+  a_plain         | "http://a.example/index.html"  | :a         | ""
+}
+
+// What each page says, as usual and if the plan skips `aside` in place of `nav`.
+pub table Markup | html: Str                       | title: Str | text: Str    | other_text: Str {
+  short          | "oats"                          | ""         | "oats"       | "oats"
+  long           | "oats spelt"                    | ""         | "oats spelt" | "oats spelt"
+  titled         | "<title>oats</title>oats spelt" | "oats"     | "oats spelt" | "oats spelt"
+  only_title     | "<title>spelt</title>"          | "spelt"    | ""           | ""
+  with_nav       | "oats<nav>spelt</nav>"          | ""         | "oats"       | "oats spelt"
+  with_aside     | "oats<aside>spelt</aside>"      | ""         | "oats spelt" | "oats"
+}
+
+// A copy of a page, or its removal if `markup` is none.
+pub data Crawl { address: Address, markup: Markup? }
+
+pub data Words { title: Text, text: Text }
+pub data Entry { address: Address, words: Words }
+
+// ## The plan
+
+pub table Query | words: Str {
+  oats          | "oats"
+  spelt         | "spelt"
+  both          | "spelt oats"
+}
+
+pub table Fields | listed: Str           | title_weight: Int | text_weight: Int {
+  usual          | `["title^2", "text"]` | 2                 | 1
+  text           | `["text"]`            | 0                 | 1
+  title          | `["title"]`           | 1                 | 0
+}
+
+pub table MirrorLimit | chars: Int {
+  any_page            | 0
+  short_pages         | 4
+  long_pages          | 5
+}
+
+pub type Top = Int where 1 <= it <= 4
+pub type Essentials = List<Address> where it.size <= 2
+pub data Trial { query: Query, top: Top, essential: Essentials }
+
+pub data Plan {
+  trials: [Trial; 2],
+  fields: Fields,
+  skips_aside: Bool,
+  ignores_ref: Bool,  // in place of utm_*
+  preferred: Site?,
+  mirror_limit: MirrorLimit,
+}
+
+pub fn Plan.written(self) -> Text {
+  var processing = json.object().int("min_mirror_chars", @mirror_limit.chars)
+  if @skips_aside { processing = processing.texts("skipped_elements", ["aside"]) }
+  if @ignores_ref { processing = processing.texts("ignored_parameters", ["ref"]) }
+  if @preferred is some(site) {
+    processing = processing.texts("preferred_hosts", ["{site.name}.example"])
+  }
+
+  trials = @trials.map(trial => {
+    json.object()
+      .text("query", trial.query.words)
+      .int("top", trial.top)
+      .texts("essential", trial.essential.map(address => address.url))
+      .finish()
+  })
+
+  json.object()
+    .text("public_name", "pages")
+    .raw("search_fields", @fields.listed)
+    .object("processing", processing)
+    .raw_list("trials", trials)
+    .finish()
+}
+
+pub fn Plan.words(self, markup: Markup) -> Words {
+  Words { title: markup.title, text: if @skips_aside { markup.other_text } else { markup.text } }
+}
+
+// Names the page that this address is a variant of.
+fn Plan.page(self, address: Address) -> Text {
+  ignored = if @ignores_ref { "ref" } else { "utm_id" }
+  address.site.name + if address.parameter == ignored { "" } else { address.parameter }
+}
+
+fn Plan.results(self, trial: Trial, entries: [Entry]) -> List<Address> {
+  var scored = List<(Int, Address)>()
+  for entry in entries {
+    scores = trial.query.words.words().map(word => {
+      entry.words.title.count(word) * @fields.title_weight
+        + entry.words.text.count(word) * @fields.text_weight
+    })
+
+    if not scores.has(0) { scored.push((scores.sum(), entry.address)) }
+  }
+
+  scored.sort_by(((score, address)) => (-score, address.url))
+  scored.first_items(trial.top).map(((_, address)) => address)
+}
+
+// ## The new index
+
+// The crawler holds a copy of each address in `stored`, and those in `current` are up to date.
+pub type Model { plan: Plan, stored: List<Address>, current: Map<Address, Words> }
+
+// `was_read` says whether the run was sent the crawl at a position in `history`.
+pub fn Model.new(plan: Plan, history: [Crawl], was_read: fn(Int) -> Bool) -> Model {
+  var current = Map<Address, Words>(), page_says = Map<Text, Words>()
+  for at, crawl in history {
+    _ = current.swap_remove(crawl.address)
+    markup = crawl.markup else continue
+    current[crawl.address] = plan.words(markup)
+    if was_read(at) { page_says[plan.page(crawl.address)] = plan.words(markup) }
+  }
+
+  stored = current.keys()
+  current.retain((address, words) => page_says.get(plan.page(address)) == words)
+  Model { plan, stored, current }
+}
+
+// Returns none for a page that counts as removed.
+fn Model.says(self, address: Address) -> Words? {
+  for variant, words in @current {
+    if @plan.page(variant) == @plan.page(address) { return words }
+  }
+
+  none
+}
+
+fn Model.are_duplicates(self, one: Address, other: Address) -> Bool {
+  if @plan.page(one) == @plan.page(other) { return true }
+  words = @says(one) else return false
+  @says(other) == words and words.text.size >= @plan.mirror_limit.chars
+}
+
+pub fn Model.entries(self) -> List<Entry> {
+  var entries = List<Entry>()
+  for address in Address.all.sorted_by(each => each.site != @plan.preferred) {
+    words = @current.get(address) else continue
+    if not entries.any(better => @are_duplicates(better.address, address)) {
+      entries.push(Entry { address, words })
+    }
+  }
+
+  entries
+}
+
+// ## The verdict and the report
+
+fn Model.missing(self, wanted: [Address], found: [Address]) -> List<Address> {
+  wanted.filter(address => not found.any(other => @are_duplicates(address, other)))
+}
+
+// Returns why the switch has to be refused, if it does.
+pub fn Model.refusal(self) -> Text? {
+  for trial in @plan.trials {
+    found = @plan.results(trial, @entries())
+    if not @missing(trial.essential, found).is_empty() { return "an essential result is missing" }
+  }
+
+  if @current.is_empty() { "the new index is empty" } else { none }
+}
+
+// The lines from the new index's size to the totals.
+pub fn Model.report(self, live: [Entry]) -> List<Text> {
+  entries = @entries()
+  size = entries.size.with_noun("entry", "entries")
+  grouped = @stored.count(address => @says(address) is not none)
+  duplicates = (grouped - entries.size).with_noun("duplicate", "duplicates")
+  var lines: List<Text> = ["The new index has {size}, after collapsing {duplicates}."]
+
+  for trial in @plan.trials {
+    before = @plan.results(trial, live)
+    now = @plan.results(trial, entries)
+    lines.push("Trial \"{trial.query.words}\": {before.size} found before, {now.size} now")
+    for address in @missing(now, before) { lines.push("  gained  {address.url}") }
+    for address in @missing(before, now) { lines.push("  lost    {address.url}") }
+    for from in before {
+      for to in now {
+        if from != to and @are_duplicates(from, to) {
+          lines.push("  moved   {from.url} -> {to.url}")
+        }
+      }
+    }
+
+    for address in @missing(trial.essential, now) {
+      lines.push("  FAILED  {address.url} is essential")
+    }
+  }
+
+  totals = ["gained", "lost", "moved"].map(kind => {
+    "{lines.count(line => line.starts_with("  {kind}"))} {kind}"
+  })
+
+  lines + ["In all: {totals.join(", ")}."]
+}
