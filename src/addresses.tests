@@ -7,6 +7,8 @@ test "variants of an address share a key" {
     "HTTPS://WWW.Ann.Example./~ann/bread",
     "https://ann.example:443/~ann/bread/",
     "http://ann.example:80/%7eann/bread/index.html",
+    "https://ann.example/~ann/bread/index.htm",
+    "https://ann.example/~ann/bread/index.php",
     "https://ann.example//~ann/cake/../bread#crust",
     "https://ann.example/~ann/bread?utm_source=feed&fbclid=1",
     "https://ann.example/~ann/bread?",
@@ -48,6 +50,7 @@ test "different pages keep different keys" {
     "https://ann.example/a/b?p=1%2%36",
     "https://ann.example/a/b?fbclid2=1",
     "https://ann.example/a/b#/about",
+    "https://ann.example/a/b#!about",
     "https://ann.example:8080/a/b",
     "http://ann.example:443/a/b",
     "https://blog.ann.example/a/b",

@@ -11,6 +11,11 @@ test text_of {
   ""                                      => ""
 }
 
+test "what a browser doesn't show is left out, whatever the plan says" {
+  name = each("script", "style", "template", "svg", "iframe", "noframes")
+  expect extract("<{name}>hidden</{name}>kept", []).text == "kept"
+}
+
 test "the title is kept apart, and a picture's title isn't the page's" {
   page = extract("<title> Ann's\n bread </title><svg><title>icon</title></svg>Rye", [])
   expect page == Content { title: "Ann's bread", text: "Rye" }

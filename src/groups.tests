@@ -31,6 +31,11 @@ test "mirrors and variants become one entry, at the best address" {
   expect indexed([]).is_empty()
 }
 
+test "a tie between addresses is settled by their spelling" {
+  pages = [page("https://bob.example/", 2, says: 1), page("https://ann.example/", 1, says: 1)]
+  expect indexed(pages) == ["https://ann.example/"]
+}
+
 test "an outdated variant loses to a newer one at a worse address" {
   pages = [page("https://ann.example/", 1, says: 1), page("http://ann.example/", 2, says: 2)]
   expect indexed(pages) == ["http://ann.example/"]

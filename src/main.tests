@@ -133,6 +133,14 @@ test "removing a page that's been copied promotes its mirror" {
   })
 }
 
+test "a crawler that keeps changing gets three replays before the trials, and one after" {
+  with_servers(() => {
+    Peers.later = List.filled_by(9, n => Later { after: "_refresh", url: cat, html: "rye {n + 1}" })
+    expect run_command("plan.json").stdout.contains("Replayed 3 changes.")
+    expect indexed().has("{cat} rye 4")
+  })
+}
+
 test "an index with the wrong number of entries is an error" {
   with_servers(() => {
     Peers.search.loses_writes = true
@@ -659,6 +667,26 @@ test "whatever fails, the public sees a whole index and the exit code is true" {
 
     expect run_command("plan.json").exit_code == 0
     expect indexed() == whole
+  })
+}
+
+test "whatever fails, success means that the last replay is in the index" {
+  with_servers(() => {
+    Peers.later = [Later { after: "_search", url: bob, html: "rye gin" }]
+    run = simulate(() => run_command("plan.json"))
+    scenarios.wait(1m)
+
+    says_switched = run.stdout.contains("Switched")
+    was_killed = run.exit_code == 137
+    if not was_killed { expect says_switched == (run.exit_code is 0 | 5) }
+    if Peers.search.public_index == "live" {
+      expect not says_switched
+      return
+    }
+
+    is_caught_up = indexed() == ["{ann} rye bread", "{bob} rye gin"]
+    is_as_tried = indexed() == ["{ann} rye bread", "{bob} rye whisky"]
+    expect is_caught_up or (is_as_tried and run.exit_code != 0)
   })
 }
 

@@ -63,7 +63,7 @@ test "a write that fails inside a 200 is noticed" {
 }
 
 test "a busy server is given time, but not for ever" {
-  busy = put_fails_with(429)
+  busy = put_fails_with(each(429, 503))
   expect ending([(200, busy), (200, put_fails_with(409))], write_two) == "ok"
   expect ending(List.filled(20, (u16(200), busy[..])), write_two) == "can't write to fresh: u: no"
 }
