@@ -166,6 +166,8 @@ fn compare_all(config: Config, server: Server, live: Str, fresh: Rebuild) -> Lis
   var outcomes = List<Outcome>()
   for done, trial in config.trials {
     invariant outcomes.size == done
+
+    // This is for `run`'s claim that every trial is judged, which otherwise takes a long search.
     invariant every at in 0..done {
       outcomes[at].essential.map(hit => hit.url) == config.trials[at].essential
     }
