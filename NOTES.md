@@ -1,7 +1,9 @@
 # Notes
 
 ## Open questions for the owner
-None.
+- Should the last replay, after the switch, warn or stop if it removes an essential page or empties
+  the index? Today it follows the crawler and exits with 0, since holding back would keep a removed
+  page public.
 
 ## Rules that must always hold
 1. Each group of duplicate pages has exactly one entry in the new index.
@@ -38,4 +40,5 @@ None.
   rejects stops the run, and is named.
 - An alias with a filter or routing is refused, since the switch would drop it.
 - The new index's `gc_deletes` is set to an hour, so that a late write can't revive an entry.
+- If the new index's name happens to be the live one's, the run stops before it writes anything.
 - Of two runs that start from the same live index, only one switches.

@@ -78,24 +78,54 @@ The **crawler** gives each change the next version in one rising sequence. A rec
 
 ## What's proved, and what's tested
 
-Proved:
+The proofs cover what the program decides and which calls it makes. They stop at the JSON: the body
+of each call, reading each reply, and what the servers then do are only tested. **The tests use
+fakes, and it hasn't been run against a real Elasticsearch or OpenSearch.**
+
+Proved about the entries:
+- A record is taken in with the crawler's address and version, and processed with the plan's four
+  settings. The groups that the trials go by are worked out from all the records taken in.
 - Of the copies and removals that are read for an address, an older one never replaces a newer one.
 - Each entry that's chosen is at an address that isn't removed, and says what the newest copy that
   was read at any of its variants says, even if that copy was removed, and in any order of reading.
 - A page is in a group just if it has an up-to-date address left. Each group has an entry, so a
   removal promotes a mirror. No two entries are variants or mirrors of each other, and each has the
   best-ranked address among its group's up-to-date copies.
-- The entries that are picked for writing or deleting are exactly those that changed.
-- The switch is only asked for after every trial has passed, and never in a dry run. A trial passes
-  just if the results that it's given for the new index include each of its essential pages.
+- The entries that are picked for writing or deleting are exactly those that changed, and each goes
+  into a batch. A write has the chosen address, and the title and text that were read back for its
+  group. Only a group that's gone is deleted. Each replay's writes have a higher version.
+
+Proved about the switch:
+- It's only asked for after each of the plan's trials was searched on the index that's switched to,
+  with its query, its `top` and the plan's fields, and the results had each essential page, a variant
+  of it or another page of its group. No entry is written between the first trial and the switch.
+- It's never asked for with `--dry-run`, or for an empty index: the server has counted one entry for
+  each group, and at least one.
+- Exit code 5, or 0 from a real run, means that the server acknowledged the switch or was seen to
+  have made it. After 1, 2 or 3, it was never asked for, or the HTTP client was sure that it wasn't
+  carried out. Any other end of the switch gives 4.
+
+Proved about the live index:
+- By its method and path, every call is a GET, a search, the switch, or one that builds an index
+  whose name is neither the live index's nor the public name. The crawler only gets GETs.
+- No entry is written until a lookup of the public name has come back without the new index. A plan
+  whose `index` has keys besides `settings` and `mappings` is refused.
 
 Only tested:
-- Recognizing variants and mirrors, ranking addresses, matching results to groups, and the report.
-- Refusing a plan whose `index` has other keys.
-- All that's read from or sent to the servers: that the index ends up with the chosen entries, that
-  a late write does no harm, that the live index is left alone, and that the exit code is true. The
-  tests use a model, failing calls and two runs at once. **They use fakes, and it hasn't been run
-  against a real Elasticsearch or OpenSearch.**
+- Finding a page's words, recognizing variants and mirrors, ranking addresses, and the report.
+- That every record that the crawler lists is taken in, that the temporary file gives a page's words
+  back, and that every batch is sent, so that the index ends up with the chosen entries.
+- That a search's body has the trial's settings and requires all words, that the switch's moves the
+  name in one step and does nothing else, and that a write up to an hour late does no harm.
+- That a good plan is accepted, and that a run whose trials pass does switch.
 
-Checked on every run: the new index doesn't have the public name when the copy starts, and before
-the trials it has as many entries as there are groups.
+Whole runs are compared with a model, on drawn plans, pages and changes. Others have failing calls,
+are killed, or run two at once.
+
+Checked on every run, which the proofs above rely on: the new index's name isn't the live one's, it
+doesn't have the public name when the copy starts, and before the trials it has as many entries as
+there are groups.
+
+**Nothing tries or counts the last replay.** If the crawler removes an essential page during the
+trials, or every page, the new index loses them after the switch. If that replay fails partway (exit
+code 5), a page that changed may have both its old entry and its new one until you run again.

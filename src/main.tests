@@ -437,6 +437,15 @@ test "a page that's removed during the trials doesn't stay in the new index" {
   })
 }
 
+test "the last replay isn't tried, so it can remove an essential page or every page" {
+  with_servers(() => {
+    Peers.crawler = FakeCrawler {}
+    Peers.crawler.crawl(bob, "rye whisky")
+    Peers.later = [Later { after: "_search", url: bob }]
+    expect run_command("plan.json").exit_code == 0 and indexed().is_empty()
+  })
+}
+
 test "a dry run doesn't switch" {
   with_servers(() => {
     expect run_command("plan.json --dry-run").exit_code == 0
