@@ -103,7 +103,7 @@ Proved about the switch:
   each group, and at least one.
 - Exit code 5, or 0 from a real run, means that the server acknowledged the switch or was seen to
   have made it. After 1, 2 or 3, it was never asked for, or the HTTP client was sure that it wasn't
-  carried out. Any other end of the switch gives 4.
+  carried out. Any other answer gives 4. A run that crashes or is killed says nothing either way.
 
 Proved about the live index:
 - By its method and path, every call is a GET, a search, the switch, or one that builds an index
