@@ -70,7 +70,7 @@ fn site_name(parts: url.Parts) -> Text? {
 fn normal_path(path: Str) -> Text {
   resolved = url.remove_dot_segments(path)
   var segments = resolved.split('/').filter(part => part != "").map(part => normal_escapes(part))
-  if segments.last() is some(name) and index_files.has(name) { _ = segments.pop() }
+  while segments.last() is some(name) and index_files.has(name) { _ = segments.pop() }
   "/" + segments.join("/")
 }
 

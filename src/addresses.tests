@@ -9,6 +9,7 @@ test "variants of an address share a key" {
     "http://ann.example:80/%7eann/bread/index.html",
     "https://ann.example/~ann/bread/index.htm",
     "https://ann.example/~ann/bread/index.php",
+    "https://ann.example/~ann/bread/index.htm/index.htm",
     "https://ann.example//~ann/cake/../bread#crust",
     "https://ann.example/~ann/bread?utm_source=feed&fbclid=1",
     "https://ann.example/~ann/bread?",
