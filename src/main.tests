@@ -546,6 +546,17 @@ test "an outdated variant doesn't bring a page back by escaping its query" {
   })
 }
 
+test "an outdated variant doesn't bring a page back by an ignored parameter that needs escapes" {
+  with_servers(() => {
+    Peers.crawler.crawl("{cat}?réf=feed", "rye old")
+    Peers.crawler.crawl(cat, "rye new")
+    Peers.later = [Later { after: "_bulk", url: cat }]
+    write_plan(`"trials": [{"query": "rye"}], "processing": {"ignored_parameters": ["réf"]}`)
+    expect run_command("plan.json").exit_code == 0
+    expect not indexed().any(entry => entry.starts_with(cat))
+  })
+}
+
 test "neither an outdated variant nor a mirror stands in for a removed essential page" {
   with_rewritten_page("rye old", essential: json.quote(each(ann, anns_http)), () => {
     if each(false, true) { Peers.crawler.crawl(mirror, "rye new") }
