@@ -30,6 +30,45 @@ test "escapes make no difference in a query or a route either" {
   expect key("https://ann.example/{escaped}") == key("https://ann.example/{plain}")
 }
 
+table Letter | written: Str | escaped: Str {
+  plain      | "r"          | "%72"
+  underscore | "_"          | "%5F"
+  accented   | "é"          | "%c3%a9"
+  bracket    | "["          | "%5B"
+  colon      | ":"          | "%3a"
+  bar        | "|"          | "%7C"
+}
+
+// Each letter of a parameter's name, and whether it's escaped.
+type Name = List<(Letter, Bool)> where not it.is_empty()
+
+fn spelled(name: Name) -> Text {
+  name
+    .map(((letter, is_escaped)) => if is_escaped { letter.escaped } else { letter.written })
+    .join("")
+}
+
+test "a parameter is ignored just if it's listed, however either is spelled" (
+  listed: Name,
+  other: Name,
+  is_prefix: Bool,
+) {
+  name: Name = match each("alike", "respelled", "longer", "another") {
+    "alike" => listed
+    "respelled" => listed.map(((letter, is_escaped)) => (letter, not is_escaped))
+    "longer" => listed + other
+    else => other
+  }
+
+  wanted = listed.map(pair => pair.0)
+  letters = name.map(pair => pair.0)
+  is_listed = if is_prefix { letters.first_items(wanted.size) == wanted } else { letters == wanted }
+
+  pattern = spelled(listed) + if is_prefix { "*" } else { "" }
+  found = page_key("https://ann.example/?{spelled(name)}={each("1", "50%")}", [pattern])
+  expect (found == "https://ann.example/") == is_listed
+}
+
 test "different pages keep different keys" {
   addresses = [
     "https://ann.example/a/b",
