@@ -41,7 +41,7 @@ demo/plan.json is an example. Only `public_name` and `trials` are required.
 | `search_fields` | The fields that a trial searches, by `simple_query_string` with all words required | `["title^2", "text"]` |
 | `index` | The new index's `settings` and `mappings`, passed on as written. Any other key, such as `aliases`, is a mistake | plain text fields, for null too |
 | `processing.skipped_elements` | HTML elements to leave out, besides scripts, styles and the like | `["nav", "footer"]` |
-| `processing.ignored_parameters` | Query parameters that don't change a page | `["utm_*", "fbclid", "gclid"]` |
+| `processing.ignored_parameters` | Query parameters that don't change a page, with or without escapes. A `*` is only a wildcard at the end | `["utm_*", "fbclid", "gclid"]` |
 | `processing.preferred_hosts` | Hosts to prefer among mirrors, best first | `[]` |
 | `processing.min_mirror_chars` | A page with less text than this has no mirrors | `100` |
 

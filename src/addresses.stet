@@ -105,6 +105,13 @@ fn normal_query(query: Str, ignored_parameters: [Text]) -> Text {
   if kept.is_empty() { "" } else { "?" + kept.join("&") }
 }
 
+// Either of the two may be written with escapes or without.
 fn matches(pattern: Str, name: Str) -> Bool {
-  if pattern.strip_suffix("*") is some(prefix) { name.starts_with(prefix) } else { name == pattern }
+  if pattern.strip_suffix("*") is some(prefix) {
+    unescaped(name).starts_with(unescaped(prefix))
+  } else {
+    unescaped(name) == unescaped(pattern)
+  }
 }
+
+fn unescaped(name: Str) -> List<u8> { name.bytes.percent_decode() else copy name.bytes }
