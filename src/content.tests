@@ -21,6 +21,11 @@ test "the title is kept apart, and a picture's title isn't the page's" {
   expect page == Content { title: "Ann's bread", text: "Rye" }
 }
 
+test "a second title isn't run into the first" {
+  page = extract("<title>Rye</title><body><title>Untitled</title>bread", [])
+  expect page == Content { title: "Rye", text: "bread" }
+}
+
 test "mirrors match whatever their markup and skipped parts" {
   original = extract("<nav>Ann</nav><p>How to bake rye", ["nav"]).fingerprint("a", 15)
   expect extract("<nav>Bob</nav>How to <i>bake</i>  rye", ["nav"]).fingerprint("b", 15) == original
