@@ -26,6 +26,21 @@ test "a second title isn't run into the first" {
   expect page == Content { title: "Rye", text: "bread" }
 }
 
+table Title | source: Str                      | words: Str {
+  rye       | "<title>Rye bread</title>"       | "Rye bread"
+  untitled  | "<TITLE> Untitled\n</TITLE>"     | "Untitled"
+  blank     | "<title>&nbsp;</title>"          | ""
+  icon      | "<svg><title>Icon</title></svg>" | ""
+}
+
+test "a page's title is the first that has words, and none of them is in its text" (
+  titles: List<Title>,
+) {
+  page = extract(titles.map(title => "{title.source}<p>crust").join(""), [])
+  expect page.title == (titles.first_where(title => title.words != "")?.words else "")
+  expect page.text == List.filled(titles.size, "crust").join(" ")
+}
+
 test "mirrors match whatever their markup and skipped parts" {
   original = extract("<nav>Ann</nav><p>How to bake rye", ["nav"]).fingerprint("a", 15)
   expect extract("<nav>Bob</nav>How to <i>bake</i>  rye", ["nav"]).fingerprint("b", 15) == original
