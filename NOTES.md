@@ -29,6 +29,7 @@
 - A mirror that lags behind its original says something else, so it gets an entry of its own.
 - The report's count of duplicates includes a page's outdated variants, unless the page counts as
   removed.
+- Of several titles in a page, the first that has words is indexed.
 - A fragment that begins with `/` or `!` names a page of its own.
 - In a query or such a fragment, `%7E` is `~` and `%c3` is `%C3`. But punctuation that may have a
   meaning there, such as `+`, `&` or `/`, differs from its escape.

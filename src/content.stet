@@ -13,13 +13,15 @@ pub type Fingerprint = [u8; 32]
 
 const never_shown: List<Text> = ["script", "style", "template", "svg", "iframe", "noframes"]
 
-// Returns the page's title and visible words, without what's inside `skipped_elements`.
+// Returns the page's title and visible words, without what's inside `skipped_elements`. Of several
+// titles, the first that has words counts.
 pub fn extract(source: Str, skipped_elements: [Text]) -> Content {
-  var title = "", text = "", open = OpenElements {}
+  var titles = List<Text>(), text = "", open = OpenElements {}
   for token in html.tokenizer(source) {
     match token {
       :start(tag) => {
         if appearance.separates_words(tag.name) { text.add(" ") }
+        if tag.name == "title" { titles.push("") }
         if has_contents(tag) {
           open.push(tag.name, never_shown.has(tag.name) or skipped_elements.has(tag.name))
         }
@@ -29,7 +31,7 @@ pub fn extract(source: Str, skipped_elements: [Text]) -> Content {
         open.close(name)
       }
       :text(words) => match open.destination() {
-        :title => title.add(words)
+        :title => titles[titles.size - 1].add(words)
         :text => text.add(words)
         :nowhere => {}
       }
@@ -37,8 +39,11 @@ pub fn extract(source: Str, skipped_elements: [Text]) -> Content {
     }
   }
 
-  Content { title: unicode.words(title).join(" "), text: unicode.words(text).join(" ") }
+  title = titles.map(on_one_line).first_where(each => not each.is_empty()) else ""
+  Content { title, text: on_one_line(text) }
 }
+
+fn on_one_line(words: Str) -> Text { unicode.words(words).join(" ") }
 
 // Unrelated sites often say the same few words, such as "Under construction". So a short page's
 // fingerprint includes its `page_key`, and only its own variants can share it.
