@@ -16,6 +16,10 @@ test "what a browser doesn't show is left out, whatever the plan says" {
   expect extract("<{name}>hidden</{name}>kept", []).text == "kept"
 }
 
+test "the markup that old pages play music with isn't taken for words" {
+  expect text_of("<embed src=a.mid><noembed><bgsound src=a.mid></noembed>Welcome") == "Welcome"
+}
+
 test "the title is kept apart, and a picture's title isn't the page's" {
   page = extract("<title> Ann's\n bread </title><svg><title>icon</title></svg>Rye", [])
   expect page == Content { title: "Ann's bread", text: "Rye" }
