@@ -20,6 +20,24 @@ test "the markup that old pages play music with isn't taken for words" {
   expect text_of("<embed src=a.mid><noembed><bgsound src=a.mid></noembed>Welcome") == "Welcome"
 }
 
+// HTML's elements, with the obsolete ones that old pages still have.
+const all_elements = """
+  a abbr acronym address applet area article aside audio b base basefont bdi bdo bgsound big blink
+  blockquote body br button canvas caption center cite code col colgroup data datalist dd del
+  details dfn dialog dir div dl dt em embed fieldset figcaption figure font footer form frame
+  frameset h1 h2 h3 h4 h5 h6 head header hgroup hr html i iframe img input ins isindex kbd keygen
+  label legend li link listing main map mark marquee math menu menuitem meta meter multicol nav
+  nextid nobr noembed noframes noscript object ol optgroup option output p param picture plaintext
+  pre progress q rb rp rt rtc ruby s samp script search section select slot small source spacer span
+  strike strong style sub summary sup svg table tbody td template textarea tfoot th thead time title
+  tr track tt u ul var video wbr xmp
+  """
+
+test "markup is only taken for words where a browser shows it as it's written" {
+  literal = all_elements.words().filter(name => text_of("<{name}><img src=a></{name}>") != "")
+  expect literal.join(" ") == "plaintext textarea xmp"
+}
+
 test "the title is kept apart, and a picture's title isn't the page's" {
   page = extract("<title> Ann's\n bread </title><svg><title>icon</title></svg>Rye", [])
   expect page == Content { title: "Ann's bread", text: "Rye" }
