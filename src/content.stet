@@ -11,7 +11,9 @@ pub Content is Bytes
 // Pages with the same fingerprint are duplicates. It's also the id of their entry in the index.
 pub type Fingerprint = [u8; 32]
 
-const never_shown: List<Text> = ["script", "style", "template", "svg", "iframe", "noframes"]
+const never_shown: List<Text> = [
+  "script", "style", "template", "svg", "iframe", "noframes", "noembed",
+]
 
 // Returns the page's title and visible words, without what's inside `skipped_elements`. Of several
 // titles, the first that has words counts.
