@@ -38,6 +38,20 @@ test "markup is only taken for words where a browser shows it as it's written" {
   expect literal.join(" ") == "plaintext textarea xmp"
 }
 
+test "what's left out ends where a browser ends it" {
+  (source, skipped, expected) = each(
+    ("<svg><path d=x><p>rye bread", "nav", "rye bread"),
+    ("<font size=2><nav>Home</font> Links</nav>rye", "nav", "rye"),
+    ("<p>rye<footer>Ann</p>2027</footer>", "footer", "rye"),
+    ("<table><tr><td><nav>Home<td>rye</table>", "nav", "rye"),
+    ("<dl><dt>Grain<dd>rye</dl>", "dt", "rye"),
+    ("<table><thead><tr><th>Grain<tbody><tr><td>rye</table>", "thead", "rye"),
+    ("<head><meta charset=utf-8><body>rye", "head", "rye"),
+    ("<head>\n<meta charset=utf-8>\nrye", "head", "rye"),
+  )
+  expect extract(source, [skipped]).text == expected
+}
+
 test "the title is kept apart, and a picture's title isn't the page's" {
   page = extract("<title> Ann's\n bread </title><svg><title>icon</title></svg>Rye", [])
   expect page == Content { title: "Ann's bread", text: "Rye" }
