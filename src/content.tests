@@ -105,3 +105,83 @@ test "any markup gives words on one line" (pieces: List<Piece>) {
   page = extract(pieces.map(piece => piece.source).join(""), ["nav"])
   expect not page.title.has('\n') and not page.text.has('\n')
 }
+
+// ## Pages that leave tags out
+
+// A browser supplies the tags in brackets. Each # is a word, and the * holds the next layout.
+table Layout        | pattern: Str {
+  menu              | "<nav>#*#</nav>#"
+  list              | "<ul><li>#[</li>]<li><p>#[</p></li>]<li>*[</li>]<li>#[</li>]</ul>#"
+  terms             | "<dl><dt>#[</dt>]<dd>*[</dd>]<dt>#[</dt>]<dt>#[</dt>]<dd>#[</dd>]</dl>#"
+  paragraphs        | "<p>#[</p>]<p><b>#</b>#[</p>]<hr>#<p>#[</p>]<div>*</div>#"
+  cells             | "<table><tr><td>#[</td>]<th>*[</th></tr>]<tr><td>#[</td></tr>]</table>#"
+  captioned         | "<table><caption>#[</caption>]<tr><td>*[</td></tr>]</table>#"
+  headed            | "<table><thead><tr><th>#[</th></tr></thead>]<tbody><tr><td>*[</td></tr></tbody>]</table>"
+  choices           | "<select><optgroup><option>#[</option></optgroup>]<optgroup>#[</optgroup>]</select>*"
+  options           | "<select><option>#[</option>]<option>#</option>#</select>*"
+  ruby              | "<ruby>#<rp>#[</rp>]<rt>#[</rt>]<rp>#[</rp>]</ruby>*"
+  open_picture      | "<svg><g>#[</g></svg>]<div>*</div>#"
+  picture_of_html   | "<div><p>#<svg><foreignobject><div>*</div></foreignobject></svg>#</p></div>"
+  linked_picture    | "<a><svg>#[</svg>]</a><nav><ul><li>*</li></ul></nav>#"
+  menu_in_cell      | "<table><tr><td><nav>#[</nav></td>]<td>*</td></tr></table>#"
+  menu_in_item      | "<ul><li><nav><li>#</li>*</nav>#</li></ul>#"
+  menu_in_paragraph | "<p>#[</p>]<nav>#[<p>]</p>*</nav>#"
+  menu_across_bold  | "<b>#[</b>]<nav>[<b>]#</b>*</nav>#"
+}
+
+table Skippable {
+  nav
+  head
+  p
+  li
+  dt
+  dd
+  caption
+  thead
+  tr
+  th
+  td
+  optgroup
+  option
+  rt
+  b
+}
+
+fn page_of(layouts: [Layout]) -> Text {
+  var pattern = "<html><head>[</head>]<body>*</body></html>"
+  for layout in layouts { pattern = pattern.replace("*", layout.pattern) }
+
+  var page = ""
+  for at, piece in pattern.replace("*", "#").split('#').list() {
+    page.add(if at == 0 { piece } else { " w{at} {piece}" })
+  }
+
+  page
+}
+
+// The words of a page in which every element is properly closed.
+fn words_outside(page: Str, skipped: [Text]) -> Text {
+  var words = "", depth = 0
+  for piece in page.split('<') {
+    (tag, after) = piece.cut('>')
+    if skipped.has(tag.trim_prefix("/")) {
+      depth += if tag.starts_with("/") { -1 } else { 1 }
+    }
+
+    if depth == 0 { words.add(after else "") }
+  }
+
+  words.words().list().join(" ")
+}
+
+test "just the words inside skipped elements are left out, whichever tags the browser supplies" (
+  layouts: List<Layout>,
+  one: Skippable,
+  another: Skippable,
+) {
+  page = page_of(layouts)
+  whole = page.replace("[", "").replace("]", "")
+  sloppy = page.split('[').map(piece => piece.cut(']').1 else piece).join("")
+  expected = words_outside(whole, [one.name, another.name, "svg"])
+  expect extract(each(whole, sloppy), [one.name, another.name]).text == expected
+}
