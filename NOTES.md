@@ -30,6 +30,8 @@
 - The report's count of duplicates includes a page's outdated variants, unless the page counts as
   removed.
 - Of several titles in a page, the first that has words is indexed.
+- An element that's left out ends where a browser would end it, by HTML's main rules for missing and
+  misplaced tags. One that nothing ends takes the rest of the page with it.
 - A fragment that begins with `/` or `!` names a page of its own.
 - In a query or such a fragment, `%7E` is `~` and `%c3` is `%C3`. But punctuation that may have a
   meaning there, such as `+`, `&` or `/`, differs from its escape.

@@ -4,6 +4,7 @@ import html
 import sha256
 import unicode
 import html/appearance
+import ./nesting { OpenElements }
 
 pub data Content { title: Text, text: Text }
 pub Content is Bytes
@@ -18,24 +19,22 @@ const never_shown: List<Text> = [
 // Returns the page's title and visible words, without what's inside `skipped_elements`. Of several
 // titles, the first that has words counts.
 pub fn extract(source: Str, skipped_elements: [Text]) -> Content {
-  var titles = List<Text>(), text = "", open = OpenElements {}
+  var titles = List<Text>(), text = "", open = OpenElements()
   for token in html.tokenizer(source) {
     match token {
       :start(tag) => {
         if appearance.separates_words(tag.name) { text.add(" ") }
         if tag.name == "title" { titles.push("") }
-        if has_contents(tag) {
-          open.push(tag.name, never_shown.has(tag.name) or skipped_elements.has(tag.name))
-        }
+        open.start_tag(tag, never_shown.has(tag.name) or skipped_elements.has(tag.name))
       }
       :end(name) => {
         if appearance.separates_words(name) { text.add(" ") }
-        open.close(name)
+        open.end_tag(name)
       }
-      :text(words) => match open.destination() {
-        :title => titles[titles.size - 1].add(words)
-        :text => text.add(words)
-        :nowhere => {}
+      :text(words) => {
+        open.text(words)
+        if open.any_skipped() { continue }
+        if open.has("title") { titles[titles.size - 1].add(words) } else { text.add(words) }
       }
       :comment(_) => {}
     }
@@ -52,33 +51,4 @@ fn on_one_line(words: Str) -> Text { unicode.words(words).join(" ") }
 pub fn Content.fingerprint(self, page_key: Str, min_mirror_chars: Int) -> Fingerprint {
   scope = if @text.char_count() < min_mirror_chars { "page {page_key}" } else { "anywhere" }
   sha256.sha256("{@title}\n{@text}\n{scope}")
-}
-
-fn has_contents(tag: html.Tag) -> Bool {
-  closes_itself = tag.is_self_closing and (tag.foreign or tag.name is "svg" | "math")
-  not closes_itself and not html.is_void(tag.name)
-}
-
-type Destination = title | text | nowhere
-type Element { name: Text, destination: Destination }
-
-// `counts` says how often each name is in `stack`, so that a stray end tag costs no search.
-type OpenElements { stack: List<Element> = [], counts: Map<Text, Int> = Map() }
-
-fn OpenElements.destination(self) -> Destination { @stack.last()?.destination else :text }
-
-fn OpenElements.push(edit self, name: Str, is_skipped: Bool) {
-  var destination = if is_skipped { Destination.nowhere } else { @destination() }
-  if name == "title" and destination is :text { destination = :title }
-  @stack.push(Element { name, destination })
-  @counts.increment(name)
-}
-
-// Hand-written pages leave elements open, so this also closes all that's open inside `name`.
-fn OpenElements.close(edit self, name: Str) {
-  if (@counts.get(name) else 0) == 0 { return }
-  while @stack.pop() is some(closed) {
-    @counts[closed.name] -= 1
-    if closed.name == name { return }
-  }
 }

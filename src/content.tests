@@ -44,6 +44,9 @@ test "what's left out ends where a browser ends it" {
     ("<font size=2><nav>Home</font> Links</nav>rye", "nav", "rye"),
     ("<p>rye<footer>Ann</p>2027</footer>", "footer", "rye"),
     ("<table><tr><td><nav>Home<td>rye</table>", "nav", "rye"),
+    ("<h1>Ann's page</h2>rye", "h1", "rye"),
+    ("<a name=top>Top<a href=/>Home</a>rye", "a", "rye"),
+    ("<svg><title>icon</svg>rye", "nav", "rye"),
     ("<dl><dt>Grain<dd>rye</dl>", "dt", "rye"),
     ("<table><thead><tr><th>Grain<tbody><tr><td>rye</table>", "thead", "rye"),
     ("<head><meta charset=utf-8><body>rye", "head", "rye"),
