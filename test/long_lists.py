@@ -29,10 +29,14 @@ def cpu_seconds(processing):
     return resource.getrusage(resource.RUSAGE_CHILDREN).ru_utime - before
 
 
-usual = cpu_seconds({})
-for field, items in {
+# Each is about as long as a user's could be: every site, a published list of tracking parameters,
+# and most of HTML.
+lists = {
     "preferred_hosts": [f"s{site:04}.example" for site in range(5_000)],
-}.items():
-    taken = cpu_seconds({field: items})
-    print(f"{len(items)} {field}: {taken:.1f} s, and {usual:.1f} s without")
-    assert taken < 4 * usual + 0.5, field
+    "ignored_parameters": [f"tracker{n}" + "*" * (n % 10 == 0) for n in range(1_000)],
+    "skipped_elements": [f"element-{n}" for n in range(100)],
+}
+usual = cpu_seconds({})
+taken = {field: cpu_seconds({field: items}) for field, items in lists.items()}
+slow = {field: round(seconds, 1) for field, seconds in taken.items() if seconds > 4 * usual + 0.5}
+assert not slow, f"{usual:.1f} s as usual, but {slow}"
