@@ -5,7 +5,7 @@ const index_files: List<Text> = ["index.html", "index.htm", "index.php"]
 
 // Returns the spelling that all of an address's variants share. It's only for comparing, since the
 // site may not serve it. Anything but a valid http or https address has no variants.
-pub fn page_key(address: Str, ignored_parameters: [Text]) -> Text {
+pub fn page_key(address: Str, ignored_parameters: Parameters) -> Text {
   repaired = url.repair(address) else return address
   parts = url.parse(repaired) else return address
   usual_port = default_port(parts) else return address
@@ -28,26 +28,14 @@ pub fn page_key(address: Str, ignored_parameters: [Text]) -> Text {
 pub data Rank { host_position: Int, is_insecure: Bool, has_query: Bool, length: Int }
 pub Rank is Ordered
 
-pub fn rank(address: Str, preferred_hosts: [Text]) -> Rank {
-  host = host_of(address)
-  position = preferred_hosts.find_where(preferred => {
-    host is not none and host_of("https://{preferred}") == host
-  })
-
+pub fn rank(address: Str, preferred_hosts: Hosts) -> Rank {
   Rank {
-    host_position: position else preferred_hosts.size,
+    host_position: preferred_hosts.position_of(address),
     is_insecure: not address.lower_ascii().starts_with("https:"),
     has_query: address.has('?'),
     length: address.size,
   }
 }
-
-// Whether this is a host's name alone, with no scheme, port or path.
-pub fn is_host(name: Str) -> Bool {
-  name.find_in(beyond_host) is none and host_of("https://{name}") is not none
-}
-
-const beyond_host = ascii_set(":/?#@*")
 
 fn host_of(address: Str) -> Text? {
   repaired = try url.repair(address)
@@ -95,23 +83,72 @@ fn needed_escapes(text: Str) -> Text {
   normal
 }
 
-fn normal_query(query: Str, ignored_parameters: [Text]) -> Text {
-  var kept = query.split('&').map(pair => needed_escapes(pair)).filter(pair => {
-    pair != "" and not ignored_parameters.any(pattern => matches(pattern, pair.cut('=').0))
-  })
+fn normal_query(query: Str, ignored_parameters: Parameters) -> Text {
+  var kept = query.split('&')
+    .map(pair => needed_escapes(pair))
+    .filter(pair => { pair != "" and not ignored_parameters.has(pair.cut('=').0) })
 
   // The sort is stable, because the order of a repeated parameter's values may matter.
   kept.sort_by(pair => pair.cut('=').0)
   if kept.is_empty() { "" } else { "?" + kept.join("&") }
 }
 
-// Either of the two may be written with escapes or without.
-fn matches(pattern: Str, name: Str) -> Bool {
-  if pattern.strip_suffix("*") is some(prefix) {
-    unescaped(name).starts_with(unescaped(prefix))
-  } else {
-    unescaped(name) == unescaped(pattern)
+// ## The plan's lists
+//
+// They can be long, and every page is looked up in them, so each is prepared as the plan is read.
+
+// Each host's place in the order of preference.
+pub type Hosts { positions: Map<Text, Int>, written: List<Text> }
+
+pub fn Hosts.none_preferred() -> Hosts { Hosts { positions: Map(), written: [] } }
+
+// Returns none unless each is a host's name alone, with no scheme, port or path.
+pub fn Hosts.of(best_first: [Text]) -> Hosts? {
+  var positions = Map<Text, Int>()
+  for position, name in best_first {
+    if name.find_in(beyond_host) is not none { return none }
+    _ = positions.get_or_insert(try host_of("https://{name}"), position)
   }
+
+  Hosts { positions, written: copy best_first }
+}
+
+const beyond_host = ascii_set(":/?#@*")
+
+pub Hosts is StandIn {
+  As = List<Text>
+  rejection = "takes names such as ann.example"
+  fn stand_in(self) -> List<Text> { @written }
+  fn from_stand_in(take value: List<Text>) -> Hosts? { Hosts.of(value) }
+}
+
+fn Hosts.position_of(self, address: Str) -> Int {
+  host = host_of(address) else return @written.size
+  @positions.get(host) else @written.size
+}
+
+// Names of query parameters, which match with escapes or without.
+pub type Parameters { names: Set<List<u8>>, prefixes: List<List<u8>>, written: List<Text> }
+
+// A pattern that ends in * stands for every name that begins that way.
+pub fn Parameters.new(patterns: [Text]) -> Parameters {
+  whole = patterns.filter(pattern => not pattern.ends_with("*"))
+  Parameters {
+    names: Set.of(whole.map(name => unescaped(name))),
+    prefixes: patterns.filter_map(pattern => unescaped(try pattern.strip_suffix("*"))),
+    written: copy patterns,
+  }
+}
+
+pub Parameters is StandIn {
+  As = List<Text>
+  fn stand_in(self) -> List<Text> { @written }
+  fn from_stand_in(take value: List<Text>) -> Parameters? { Parameters(value) }
+}
+
+fn Parameters.has(self, name: Str) -> Bool {
+  plain = unescaped(name)
+  @names.has(plain) or @prefixes.any(prefix => plain.starts_with(prefix))
 }
 
 fn unescaped(name: Str) -> List<u8> { name.bytes.percent_decode() else copy name.bytes }

@@ -1,4 +1,4 @@
-fn key(address: Str) -> Text { page_key(address, ["utm_*", "fbclid"]) }
+fn key(address: Str) -> Text { page_key(address, Parameters(["utm_*", "fbclid"])) }
 
 test "variants of an address share a key" {
   variant = each(
@@ -65,7 +65,7 @@ test "a parameter is ignored just if it's listed, however either is spelled" (
   is_listed = if is_prefix { letters.first_items(wanted.size) == wanted } else { letters == wanted }
 
   pattern = spelled(listed) + if is_prefix { "*" } else { "" }
-  found = page_key("https://ann.example/?{spelled(name)}={each("1", "50%")}", [pattern])
+  found = page_key("https://ann.example/?{spelled(name)}={each("1", "50%")}", Parameters([pattern]))
   expect (found == "https://ann.example/") == is_listed
 }
 
@@ -123,9 +123,12 @@ test "a preferred host comes first, then https, then no query, then the shortest
     "https://c.example/?a",
     "http://c.example/",
   ]
-  ranks = best_first.map(address => rank(address, ["Ann.example", "www.bob.example"]))
+  hosts = Hosts.of(["Ann.example", "www.bob.example", "ann.example"]) else panic("these are hosts")
+  ranks = best_first.map(address => rank(address, hosts))
   for i in 1..ranks.size { expect ranks[i - 1] < ranks[i] }
 }
+
+fn is_host(name: Str) -> Bool { Hosts.of([name]) is not none }
 
 test is_host {
   "ann.example"         => true

@@ -1,7 +1,7 @@
 // The user's plan for a changeover, which README.md describes.
 import json { Json }
 import settings
-import ./addresses
+import ./addresses { Hosts, Parameters }
 import ./search { Definition }
 import ./trials { Trial }
 
@@ -36,14 +36,12 @@ pub fn load(plan: Path) -> Config {
 
 pub data Processing {
   skipped_elements: List<Text> = ["nav", "footer"],
-  ignored_parameters: List<Text> = ["utm_*", "fbclid", "gclid"],
-  preferred_hosts: List<Text> = [],
+  ignored_parameters: Parameters = Parameters(["utm_*", "fbclid", "gclid"]),
+  preferred_hosts: Hosts = Hosts.none_preferred(),
   min_mirror_chars: Size = 100,
 }
   where skipped_elements.all(name => is_plain_name(name) and not name.has('.')),
-    "skipped_elements takes lowercase names such as nav",
-    preferred_hosts.all(host => addresses.is_host(host)),
-    "preferred_hosts takes names such as ann.example"
+    "skipped_elements takes lowercase names such as nav"
 
 // A comma or a star would make the name stand for several indexes.
 pub type PublicName = Text

@@ -4,8 +4,14 @@ import ./catalog { Record }
 
 // `says` stands for the page's words.
 fn page(url: Str, version: catalog.Version, says: u8) -> Frozen<Page> {
-  key = addresses.page_key(url, [])
-  Frozen.of(Page { url, version, key, fingerprint: [says; 32], rank: addresses.rank(url, []) })
+  key = addresses.page_key(url, addresses.Parameters([]))
+  Frozen.of(Page {
+    url,
+    version,
+    key,
+    fingerprint: [says; 32],
+    rank: addresses.rank(url, addresses.Hosts.none_preferred()),
+  })
 }
 
 fn grouped(pages: [Frozen<Page>]) -> Groups { after_reading(pages.map(each => :live(each))) }

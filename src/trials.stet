@@ -1,6 +1,6 @@
 // Compares what a saved search finds in the live index and in the fresh one.
 import json { Json }
-import ./addresses
+import ./addresses { Parameters }
 import ./content { Fingerprint }
 import ./groups { Groups }
 
@@ -17,13 +17,13 @@ pub type Identity = group(Fingerprint) | not_crawled(key: Text)
 pub data Hit { url: Text, identity: Identity }
 
 // Whether two addresses are variants of one page, or their pages are in one group.
-pub spec fn is_same_page(a: Str, b: Str, groups: Groups, ignored_parameters: [Text]) -> Bool {
+pub spec fn is_same_page(a: Str, b: Str, groups: Groups, ignored_parameters: Parameters) -> Bool {
   key = addresses.page_key(a, ignored_parameters)
   other = addresses.page_key(b, ignored_parameters)
   key == other or (groups.ids_by_key.get(key) is some(id) and groups.ids_by_key.get(other) == id)
 }
 
-pub fn identify(url: Str, groups: Groups, ignored_parameters: [Text]) -> Hit {
+pub fn identify(url: Str, groups: Groups, ignored_parameters: Parameters) -> Hit {
   spec page = addresses.page_key(url, ignored_parameters)
 
   // An address gets its page's group. A page that has none is only the same as its own variants.

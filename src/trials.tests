@@ -5,12 +5,12 @@ fn hits(urls: [Str]) -> List<Hit> {
   var known = Catalog()
   for (site, says) in [("ann", u8(1)), ("mirror", u8(1)), ("bob", u8(2))] {
     url = "https://{site}.example/"
-    rank = addresses.rank(url, [])
+    rank = addresses.rank(url, addresses.Hosts.none_preferred())
     known.apply(:live(Frozen.of(Page { url, version: 1, key: url, fingerprint: [says; 32], rank })))
   }
 
   collapsed = groups.collapse(known)
-  urls.map(url => identify(url, collapsed, []))
+  urls.map(url => identify(url, collapsed, Parameters([])))
 }
 
 fn outcome(essential: [Str], live: [Str], fresh: [Str]) -> Outcome {
