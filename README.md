@@ -85,7 +85,8 @@ fakes, and it hasn't been run against a real Elasticsearch or OpenSearch.**
 Proved about the entries:
 - A record is taken in with the crawler's address and version, and processed with the plan's four
   settings. The groups that the trials go by are worked out from all the records taken in.
-- Of the copies and removals that are read for an address, an older one never replaces a newer one.
+- Of the copies and removals that are read for an address, an older one never replaces a newer one,
+  and no replay forgets them.
 - Each entry that's chosen is at an address that isn't removed, and says what the newest copy that
   was read at any of its variants says, even if that copy was removed, and in any order of reading.
 - A page is in a group just if it has an up-to-date address left. Each group has an entry, so a

@@ -20,6 +20,17 @@ pub type Rebuild {
 }
   claim every method { @index == old @index and @processing == old @processing }
 
+  // **Rule 2.** A replay forgets no copy and no removal that was read before it.
+  claim every method {
+    every page in old @catalog.copies_read { @catalog.copies_read.has(page) }
+  }
+
+  claim every method {
+    every url, before in old @catalog.records {
+      @catalog.records.get(url) is some(after) and after.version() >= before.version()
+    }
+  }
+
 // Whether the groups were worked out from all that has been read.
 pub spec fn Rebuild.is_collapsed(self) -> Bool { identical(@groups, groups.collapse(@catalog)) }
 
@@ -36,6 +47,7 @@ pub fn start(
 
   claim if succeeds { result.is_collapsed() }
   claim before Crawler.head(_) { Crawler.each_page never called }
+  claim before Catalog.new() { Catalog.apply never called }
   claim if succeeds { Crawler.head returned result.position }
 
   // The head is read first, so that the replay covers whatever changes during the copy.

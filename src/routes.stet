@@ -1,8 +1,16 @@
-// What a call to the search server can change, going by its method and path. Only claims use this.
+// What a call to the search server does, going by its method and path. Only claims use this.
 // The paths are spelled out again on purpose, so that a slip in search.stet isn't made here too.
 
 pub spec fn searches(method: Str, path: Url, index: Str) -> Bool {
   method == "POST" and identical(path, search_path(index))
+}
+
+pub spec fn counts(method: Str, path: Url, index: Str) -> Bool {
+  method == "GET" and identical(path, count_path(index))
+}
+
+pub spec fn looks_up(method: Str, path: Url, alias: Str) -> Bool {
+  method == "GET" and identical(path, alias_path(alias))
 }
 
 // Whether the call creates, configures, fills or refreshes `index`.
@@ -19,6 +27,8 @@ pub spec fn changes_aliases(method: Str, path: Url) -> Bool {
 }
 
 fn search_path(index: Str) -> Url { "/{index}/_search" }
+fn count_path(index: Str) -> Url { "/{index}/_count" }
+fn alias_path(alias: Str) -> Url { "/_alias/{alias}" }
 fn index_path(index: Str) -> Url { "/{index}" }
 fn settings_path(index: Str) -> Url { "/{index}/_settings" }
 fn bulk_path(index: Str) -> Url { "/{index}/_bulk" }

@@ -133,7 +133,7 @@ pub fn Server.refresh(self, index: FreshIndex) {
 }
 
 pub fn Server.count(self, index: Str) -> Int {
-  claim before web.Client.send(_, _, call) { call.method == "GET" }
+  claim before web.Client.send(_, path, call) { routes.counts(call.method, path, index) }
 
   goal = "count the entries in {index}"
   counted = reply<CountReply>(goal, @send("/{index}/_count", web.Request {}))
@@ -175,7 +175,7 @@ data AliasedIndex is Json { aliases: Map<Text, Map<Text, json.RawJson>> }
 
 // Returns the one index that the public name stands for.
 pub fn Server.live_index(self, public_name: Str) -> Text {
-  claim before web.Client.send(_, _, call) { call.method == "GET" }
+  claim before web.Client.send(_, path, call) { routes.looks_up(call.method, path, public_name) }
 
   goal = "find the live index"
   sent = @send("/_alias/{public_name}", web.Request {})
@@ -195,7 +195,7 @@ pub fn Server.live_index(self, public_name: Str) -> Text {
 
 // **Rule 7.** An index template on the server can give a new index an alias that nobody asked for.
 pub fn Server.require_private(self, public_name: Str, fresh: FreshIndex) {
-  claim before web.Client.send(_, _, call) { call.method == "GET" }
+  claim before web.Client.send(_, path, call) { routes.looks_up(call.method, path, public_name) }
   claim if succeeds {
     any reply<Map<Text, AliasedIndex>> returned named { not named.has(fresh.name) }
   }
@@ -220,7 +220,7 @@ data SwitchReply is Json { acknowledged: Bool, errors: Bool = false }
 // a Problem, the name wasn't moved.
 pub fn Server.switch(self, public_name: Str, live: Str, fresh: FreshIndex) {
   claim before web.Client.send(_, path, call) {
-    call.method == "GET" or routes.changes_aliases(call.method, path)
+    routes.looks_up(call.method, path, public_name) or routes.changes_aliases(call.method, path)
   }
 
   // **Rule 6.** It only succeeds on the server's word, and only a sure refusal is a Problem.
