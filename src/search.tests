@@ -111,6 +111,31 @@ test "an index isn't taken to be private if the server doesn't say" {
     .starts_with("can't build fresh out of sight")
 }
 
+// The other replies here have only the fields that are read. These are shaped as a server's whole
+// replies are, but weren't recorded from one.
+test "the rest of a server's reply makes no difference" {
+  shards = `"_shards":{"total":2,"successful":1,"skipped":0,"failed":0}`
+  written = """
+    \{"took":30,"errors":true,"items":[
+    \{"index":\{"_index":"fresh","_id":"a","status":409,"error":\{
+    "type":"version_conflict_engine_exception","reason":"[a]: version conflict",
+    "index_uuid":"aAsFqTI0Tc2W0LCWgPNrOA","shard":"0","index":"fresh"\}\}\},
+    \{"delete":\{"_index":"fresh","_id":"b","_version":7,"result":"not_found",{shards},
+    "_seq_no":1,"_primary_term":2,"status":404\}\}]\}
+    """
+  expect ending([(200, written)], write_two) == "ok"
+
+  found = """
+    \{"took":5,"timed_out":false,{shards},"hits":\{"total":\{"value":1,"relation":"eq"\},
+    "max_score":1.3862942,"hits":[\{"_index":"live","_id":"a","_score":1.3862942,
+    "_ignored":["url"],"_source":\{"url":"https://ann.example/"\}\}]\}\}
+    """
+  alias = `{"live":{"aliases":{"pages":{"is_write_index":true}}}}`
+  Http.replies = [web.reply(200, found), web.reply(200, alias)]
+  expect server().find("live", "rye", ["text"], 10) == ["https://ann.example/"]
+  expect server().live_index("pages") == "live"
+}
+
 // ## The switch
 
 type Verdict = switched | not_switched | unconfirmed
