@@ -2,8 +2,15 @@
 
 ## Open questions for the owner
 - Should the last replay, after the switch, warn or stop if it removes an essential page or empties
-  the index? Today it follows the crawler and exits with 0, since holding back would keep a removed
-  page public.
+  the index? Today it follows the crawler, reports "0 lost" and exits with 0, since holding back
+  would keep a removed page public. It could run the trials again and give another exit code.
+- If the last replay fails partway (exit code 5), a changed page may be public twice, old and new,
+  against rule 1. Should deletions be sent first? That page would then be missing until the next run.
+- Should a list of pages with no `next` at all be refused? Today it's taken for the last one, so a
+  crawler that gives its cursor another name has only its first 200 pages indexed, with exit code 0.
+  Refusing would shut out a crawler that leaves out nulls.
+- Should words that a page hides, by `hidden` or `display: none`, be left out? Today they're indexed,
+  which suits tabs and folded sections, but also publishes text that visitors never see.
 
 ## Rules that must always hold
 1. Each group of duplicate pages has exactly one entry in the new index.

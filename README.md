@@ -26,6 +26,7 @@ took a minute and 365 MB of memory against the demo's servers.
 | 3 | Something failed, and nothing was switched |
 | 4 | The server didn't confirm the switch, so check where the public name points |
 | 5 | Switched, but the last replay failed |
+| Any other | It crashed, was killed or couldn't write its output, and may have switched. Check as for 4 |
 
 It's always safe to run again, and each run builds a new index. **No index is ever deleted,** so you
 can move the name back or look into a refused build. Delete the ones that you no longer want.
@@ -128,5 +129,6 @@ doesn't have the public name when the copy starts, and before the trials it has 
 there are groups.
 
 **Nothing tries or counts the last replay.** If the crawler removes an essential page during the
-trials, or every page, the new index loses them after the switch. If that replay fails partway (exit
-code 5), a page that changed may have both its old entry and its new one until you run again.
+trials, or every page, the new index loses them after the switch, and the report doesn't say so. If
+that replay fails partway (exit code 5), a page that changed may have both its old entry and its new
+one until you run again.
