@@ -35,6 +35,21 @@ test "the listing is followed to its end, past an empty batch" {
   ]) == "ab"
 }
 
+test "a reply with no `next` doesn't end the listing, wherever it comes and however short it is" {
+  reply = each(
+    `{"pages":[{"url":"a","version":1,"html":""}],"cursor":"2"}`,
+    `{"pages":[{"url":"a","version":1,"html":""}]}`,
+    `{"pages":[]}`,
+  )
+  message = if each(false, true) {
+    listed([`{"pages":[],"next":"1"}`, reply])
+  } else {
+    listed([reply])
+  }
+
+  expect message.contains("next")
+}
+
 test "a listing that never ends is refused" {
   same = `{"pages":[],"next":"1"}`
   expect listed([same, same]) == "the crawler's list of pages goes in a circle"
