@@ -8,7 +8,11 @@ pub data FakeCrawler {
   log: List<Change> = [],
   sent: Set<Int> = Set(),  // the version of each record that a reply has held
   told: Int = 0,           // the newest version that the run has been told of
+  misnaming: Misnaming? = none,
 }
+
+// The crawler gives `field` another name in one reply, after `spared` that have it.
+pub data Misnaming { field: Text, spared: Int }
 
 // Stores a page, or removes it if `html` is none.
 pub fn FakeCrawler.crawl(edit self, url: Str, html: Text?) {
@@ -40,5 +44,13 @@ pub fn FakeCrawler.respond(edit self, request: PeerRequest) -> FakeResponse {
   }
 
   for version in @sent { @told = max(@told, version) }
-  FakeResponse { body: reply.finish() }
+  FakeResponse { body: @misname(reply.finish()) }
+}
+
+fn FakeCrawler.misname(edit self, body: Str) -> Text {
+  edit misnaming = @misnaming else return body
+  name = json.quote(misnaming.field)
+  if not body.contains(name) { return body }
+  misnaming.spared -= 1
+  if misnaming.spared == -1 { body.replace(name, `"other"`) } else { body }
 }

@@ -5,7 +5,7 @@ import server/scenarios {
   Behavior, FakeResponse, PeerRequest, Peers, peer_address, run_command, set_peer,
   set_peer_behavior,
 }
-import ./fake_crawler { FakeCrawler }
+import ./fake_crawler { FakeCrawler, Misnaming }
 import ./fake_search { FakeSearch }
 import ./model { Address, Crawl, Entry, Markup, Model, Plan }
 import ./search { Document }
@@ -165,6 +165,21 @@ test "a crawler that has forgotten its changes is an error" {
     set_peer_behavior("crawler", Behavior { path: "/changes", response: :status(410) })
     run = run_command("plan.json")
     expect run.exit_code == 3 and run.stderr.contains("410")
+  })
+}
+
+test "whichever field one of the crawler's replies lacks, the run names it and doesn't switch" {
+  // Each comes with the number of replies before the trials that have it.
+  (field, replies) =
+    each(("version", 8), ("pages", 3), ("next", 3), ("changes", 2), ("url", 5), ("html", 5))
+  with_servers(() => {
+    Peers.crawler.crawl(cat, "rye grass")
+    Peers.later =
+      ["rolls", "buns", "cake"].map(html => Later { after: "GET/pages", url: ann, html })
+    Peers.crawler.misnaming = Misnaming { field, spared: each(0..replies) }
+    run = run_command("plan.json")
+    expect run.exit_code == 3 and run.stderr.contains(field)
+    expect Peers.search.public_index == "live"
   })
 }
 
