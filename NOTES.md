@@ -6,9 +6,6 @@
   would keep a removed page public. It could run the trials again and give another exit code.
 - If the last replay fails partway (exit code 5), a changed page may be public twice, old and new,
   against rule 1. Should deletions be sent first? That page would then be missing until the next run.
-- Should a list of pages with no `next` at all be refused? Today it's taken for the last one, so a
-  crawler that gives its cursor another name has only its first 200 pages indexed, with exit code 0.
-  Refusing would shut out a crawler that leaves out nulls.
 - Should words that a page hides, by `hidden` or `display: none`, be left out? Today they're indexed,
   which suits tabs and folded sections, but also publishes text that visitors never see.
 

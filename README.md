@@ -74,7 +74,7 @@ The **crawler** gives each change the next version in one rising sequence. A rec
 | Call | Reply |
 |-|-|
 | `GET /head` | `{"version": 8}`, the newest change |
-| `GET /pages?limit=N[&after=CURSOR]` | `{"pages": [records], "next": "CURSOR"}`, with `next` null at the end. A change to one page mustn't make it skip another |
+| `GET /pages?limit=N[&after=CURSOR]` | `{"pages": [records], "next": "CURSOR"}`, with `next` null at the end. A reply with no `next` stops the run with exit code 3. A change to one page mustn't make it skip another |
 | `GET /changes?limit=N&after=VERSION` | `{"changes": [records]}`, oldest first, or 410 if it no longer has them all |
 
 ## What's proved, and what's tested

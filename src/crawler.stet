@@ -28,8 +28,10 @@ pub data Change { url: Text, version: Version, html: Text? = none, removed: Bool
 pub Change is Json
 
 data Head is Json { version: Version }
-data Listing is Json { pages: List<Change>, next: Text? = none }
 data ChangeLog is Json { changes: List<Change> }
+
+// Only a null `next` ends the list. A `Text?` would take a missing one for a null.
+data Listing is Json { pages: List<Change>, next: Text?? = none }
 
 // Returns the version of the newest change.
 pub fn Crawler.head(self) -> Version { @get<Head>("/head").version }
@@ -38,8 +40,12 @@ pub fn Crawler.head(self) -> Version { @get<Head>("/head").version }
 pub fn Crawler.each_page(self, handle: fn(Change) fails Problem) {
   var listing = @get<Listing>("/pages?limit={batch_size}"), cursors = Set<Text>()
   loop {
+    next = listing.next else fail Problem {
+      message: "the crawler's list of pages has no \"next\", which has to be a cursor or null",
+    }
+
     for page in listing.pages { handle(page) }
-    cursor = listing.next else return
+    cursor = next else return
     if cursors.has(cursor) {
       fail Problem { message: "the crawler's list of pages goes in a circle" }
     }
