@@ -19,7 +19,11 @@ pub data FakeSearch {
   also_public: List<Text> = [],       // indexes that got the public name as they were created
   has_public_template: Bool = false,  // a template gives every new index the public name
   loses_writes: Bool = false,
+  trouble: Trouble? = none,
 }
+
+// What the server turns down in an index that has the public name.
+pub type Trouble = deletions | writes_of(url: Text)
 
 const all_shards = `"_shards":{"failed":0}`
 
@@ -134,11 +138,21 @@ fn FakeSearch.bulk(edit self, name: Str, request: PeerRequest) -> FakeResponse {
     target = parsed.at(action)
     expect target.at("version_type").text() == "external"
     write = Write { version: target.at("version").int(), at: request.at }
-    answer = @write(name, target.at("_id").text(), write, document)
+    answer = @rejection(name, document) else @write(name, target.at("_id").text(), write, document)
     items.push(json.object().raw(action, answer).finish())
   }
 
   FakeResponse { body: json.object().raw_list("items", items).finish() }
+}
+
+fn FakeSearch.rejection(self, name: Str, document: Document?) -> Text? {
+  if name != @public_index { return none }
+  is_rejected = match try @trouble {
+    :deletions => document is none
+    :writes_of(url) => document?.url == url
+  }
+
+  if is_rejected { refusal(403, "security_exception").body } else { none }
 }
 
 fn FakeSearch.write(edit self, name: Str, id: Str, write: Write, document: Document?) -> Text {

@@ -20,6 +20,7 @@ shared type Servers {
   crawler: FakeCrawler = FakeCrawler {},
   search: FakeSearch = FakeSearch {},
   later: List<Later> = [],
+  during_trials: List<(Text, Text?)> = [],  // addresses to crawl, each with its html
   requests: List<PeerRequest> = [],
   version_at_switch: Int = 0,
   told_at_trials: Int = 0,
@@ -29,7 +30,10 @@ Servers is Peers {
   fn respond(edit self, request: PeerRequest) -> FakeResponse {
     @requests.push(request)
     if request.route is [_, "_aliases"] { @version_at_switch = @crawler.log.size }
-    if request.route is [_, _, "_search"] { @told_at_trials = @crawler.told }
+    if request.route is [_, _, "_search"] {
+      @told_at_trials = @crawler.told
+      for (url, html) in replace(edit @during_trials, []) { @crawler.crawl(url, html) }
+    }
 
     response = if request.peer == "crawler" {
       @crawler.respond(request)
@@ -601,6 +605,44 @@ test "a variant that's crawled again is the newest copy" {
     Peers.later.push(Later { after: each("", "_bulk"), url: anns_http, html: "rye old" })
     expect run_command("plan.json").exit_code == 0
     expect indexed() == ["{anns_http} rye old", "{bob} rye bob"]
+  })
+}
+
+// ## The last replay
+
+// The crawler starts with Ann's page, Bob's, and a copy of Ann's at each of `copies`.
+fn with_last_replay(copies: [Str], essential: [Text], changes: [(Text, Text?)], story: fn()) {
+  with_servers(() => {
+    Peers.crawler = FakeCrawler {}
+    Peers.crawler.crawl(ann, "rye")
+    Peers.crawler.crawl(bob, "rye bob")
+    for url in copies { Peers.crawler.crawl(url, "rye") }
+    Peers.during_trials = copy changes
+    trial = json.encode(trials.Trial { query: "rye", essential })
+    write_plan(`"processing": {"min_mirror_chars": 0}, ` + "\"trials\": [{trial}]")
+    story()
+  })
+}
+
+// What the public can find once the server has refreshed the index by itself.
+fn stored() -> List<Text> {
+  name = Peers.search.public_index
+  Peers.search.indexes[name].documents.map((_, entry) => "{entry.url} {entry.text}").sorted()
+}
+
+test "a page whose old entry can't be deleted doesn't get a second one" {
+  with_last_replay(copies: [], essential: [], changes: [(ann, "rye loaf")], () => {
+    Peers.search.trouble = :deletions
+    expect run_command("plan.json").exit_code == 5
+    expect stored() == ["{ann} rye", "{bob} rye bob"]
+  })
+}
+
+test "a page whose mirror can't take over its old entry isn't there twice" {
+  with_last_replay(copies: [mirror], essential: [], changes: [(ann, "rye loaf")], () => {
+    Peers.search.trouble = :writes_of(mirror)
+    expect run_command("plan.json").exit_code == 5
+    expect stored() == ["{ann} rye loaf", "{bob} rye bob"]
   })
 }
 
