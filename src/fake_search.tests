@@ -20,10 +20,15 @@ pub data FakeSearch {
   has_public_template: Bool = false,  // a template gives every new index the public name
   loses_writes: Bool = false,
   trouble: Trouble? = none,
+  has_rejected: Bool = false,
+  public_states: List<Index> = [],  // the public index after each write to it
 }
 
 // What the server turns down in an index that has the public name.
-pub type Trouble = deletions | writes_of(url: Text)
+pub type Trouble = deletions | writes_of(url: Text) | in_turn(List<Fate>)
+
+// What becomes of one write.
+pub type Fate = taken | rejected | unexplained | busy
 
 const all_shards = `"_shards":{"failed":0}`
 
@@ -139,20 +144,29 @@ fn FakeSearch.bulk(edit self, name: Str, request: PeerRequest) -> FakeResponse {
     expect target.at("version_type").text() == "external"
     write = Write { version: target.at("version").int(), at: request.at }
     answer = @rejection(name, document) else @write(name, target.at("_id").text(), write, document)
+    if name == @public_index { @public_states.push(@indexes[name]) }
     items.push(json.object().raw(action, answer).finish())
   }
 
   FakeResponse { body: json.object().raw_list("items", items).finish() }
 }
 
-fn FakeSearch.rejection(self, name: Str, document: Document?) -> Text? {
+fn FakeSearch.rejection(edit self, name: Str, document: Document?) -> Text? {
   if name != @public_index { return none }
-  is_rejected = match try @trouble {
-    :deletions => document is none
-    :writes_of(url) => document?.url == url
+  edit trouble = @trouble else return none
+  fate: Fate = match edit trouble {
+    :deletions => if document is none { :rejected } else { :taken }
+    :writes_of(url) => if document?.url == url { :rejected } else { :taken }
+    :in_turn(fates) => if fates.is_empty() { :taken } else { fates.remove(0) }
   }
 
-  if is_rejected { refusal(403, "security_exception").body } else { none }
+  if fate is :rejected | :unexplained { @has_rejected = true }
+  match fate {
+    :taken => none
+    :rejected => refusal(403, "security_exception").body
+    :unexplained => `{"status":500}`
+    :busy => refusal(429, "es_rejected_execution_exception").body
+  }
 }
 
 fn FakeSearch.write(edit self, name: Str, id: Str, write: Write, document: Document?) -> Text {

@@ -6,8 +6,8 @@ import server/scenarios {
   set_peer_behavior,
 }
 import ./fake_crawler { FakeCrawler, Misnaming }
-import ./fake_search { FakeSearch }
-import ./model { Address, Crawl, Entry, Markup, Model, Plan }
+import ./fake_search { FakeSearch, Fate }
+import ./model { Address, Crawl, Entry, Markup, Model, Plan, Words }
 import ./search { Document }
 import ./trials
 
@@ -711,6 +711,65 @@ test "with nothing essential, the index that's switched to matches a model" (dra
   var story = copy drawn
   for edit trial in story.plan.trials { trial.essential = [] }
   story.expect_as_modeled(is_dry_run: false)
+}
+
+// ## A last replay that goes badly
+
+fn entry_of(stored: Document) -> Entry {
+  address = Address.all.first_where(each => each.url == stored.url) else panic("it was crawled")
+  Entry { address, words: Words { title: stored.title, text: stored.text } }
+}
+
+// Until a refresh, a search can see each entry as it is now or as it was at the last one.
+fn expect_no_doubles(index: fake_search.Index, drawn: Plan) {
+  entries = index.documents.values().map(entry_of)
+  for at, one in entries {
+    for other in entries[..at] { expect not drawn.is_double(one, other) }
+    for other in index.searchable.map(entry_of) {
+      expect one.words == other.words or not drawn.is_double(one, other)
+    }
+  }
+}
+
+// The replay could stop after any write, so the index is looked at after each one.
+test "whichever writes are rejected, no page is ever there twice, and the unchanged ones stay" (
+  drawn: Plan,
+  first: Map<Address, Markup>,
+  changes: List<Crawl>,
+  fates: List<Fate>,
+) {
+  var lenient = copy drawn
+  for edit trial in lenient.trials { trial.essential = [] }
+  history = first.map((address, markup) => Crawl { address, markup })
+  before = Model(lenient, history, _ => true).entries().map(document)
+  after = Model(lenient, history + changes, _ => true).entries().map(document)
+
+  with_servers(() => {
+    Peers.crawler = FakeCrawler {}
+    for crawl in history { Peers.crawler.crawl(crawl.address.url, crawl.markup?.html) }
+    Peers.during_trials = changes.map(crawl => (copy crawl.address.url, crawl.markup?.html))
+    Peers.search.trouble = :in_turn(if each(false, true) { fates } else { [] })
+    scenarios.write_file("plan.json", lenient.written())
+    run = run_command("plan.json")
+    if before.is_empty() {
+      expect run.exit_code == 1
+      return
+    }
+
+    for state in copy Peers.search.public_states {
+      expect_no_doubles(state, lenient)
+      for entry in before.filter(each => after.has(each)) {
+        expect state.documents.values().has(entry)
+      }
+    }
+
+    if run.exit_code == 5 {
+      expect Peers.search.has_rejected
+    } else {
+      expect public_entries().sorted_by(entry => entry.url[..])
+        == after.sorted_by(entry => entry.url[..])
+    }
+  })
 }
 
 // ## Failures

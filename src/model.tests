@@ -101,6 +101,12 @@ fn Plan.page(self, address: Address) -> Text {
   address.site.name + if address.parameter == ignored { "" } else { address.parameter }
 }
 
+// Whether an index that had both of these entries would have a page twice.
+pub fn Plan.is_double(self, one: Entry, other: Entry) -> Bool {
+  @page(one.address) == @page(other.address)
+    or (one.words == other.words and one.words.text.size >= @mirror_limit.chars)
+}
+
 fn Plan.results(self, trial: Trial, entries: [Entry]) -> List<Address> {
   var scored = List<(Int, Address)>()
   for entry in entries {
