@@ -4,8 +4,6 @@
 - Should the last replay, after the switch, warn or stop if it removes an essential page or empties
   the index? Today it follows the crawler, reports "0 lost" and exits with 0, since holding back
   would keep a removed page public. It could run the trials again and give another exit code.
-- If the last replay fails partway (exit code 5), a changed page may be public twice, old and new,
-  against rule 1. Should deletions be sent first? That page would then be missing until the next run.
 - Should words that a page hides, by `hidden` or `display: none`, be left out? Today they're indexed,
   which suits tabs and folded sections, but also publishes text that visitors never see.
 
@@ -20,6 +18,9 @@
 6. I'm never told that the switch happened when it didn't, or that it didn't when it did.
 7. Nothing from a new index can be found under the public name until its trials have passed and the
    switch is made.
+8. No page is ever left in my search twice, even by a run that fails. To keep this, the last replay
+   may leave a changed page missing, despite rules 1, 3 and 5. An entry that it has no reason to
+   change stays throughout.
 
 ## Other rules
 - The search server speaks Elasticsearch's or OpenSearch's API, and the crawler has the three routes
@@ -47,5 +48,6 @@
   rejects stops the run, and is named.
 - An alias with a filter or routing is refused, since the switch would drop it.
 - The new index's `gc_deletes` is set to an hour, so that a late write can't revive an entry.
+- An entry's version on the search server counts the run's rounds of writes, and isn't the crawler's.
 - If the new index's name happens to be the live one's, the run stops before it writes anything.
 - Of two runs that start from the same live index, only one switches.

@@ -28,6 +28,10 @@ took a minute and 365 MB of memory against the demo's servers.
 | 5 | Switched, but the last replay failed |
 | Any other | It crashed, was killed or couldn't write its output, and may have switched. Check as for 4 |
 
+The last replay deletes the changed pages' old entries before it writes any new ones, so that no page
+is in your search twice. Those pages are missing in between. **After exit code 5, changed pages may be
+missing or outdated until you run again.**
+
 It's always safe to run again, and each run builds a new index. **No index is ever deleted,** so you
 can move the name back or look into a refused build. Delete the ones that you no longer want.
 
@@ -95,7 +99,11 @@ Proved about the entries:
   best-ranked address among its group's up-to-date copies.
 - The entries that are picked for writing or deleting are exactly those that changed, and each goes
   into a batch. A write has the chosen address, and the title and text that were read back for its
-  group. Only a group that's gone is deleted. Each replay's writes have a higher version.
+  group. Each round of writes has a higher version.
+- An entry is only deleted if its group is gone or, after the switch, its page is now in another
+  group. One that's still the chosen one is never deleted.
+- After the switch, no mixture of the entries before a round of writes and those after it has two
+  that are variants or mirrors.
 
 Proved about the switch:
 - It's only asked for after each of the plan's trials was searched on the index that's switched to,
@@ -117,6 +125,7 @@ Only tested:
 - Finding a page's words, recognizing variants and mirrors, ranking addresses, and the report.
 - That every record that the crawler lists is taken in, that the temporary file gives a page's words
   back, and that every batch is sent, so that the index ends up with the chosen entries.
+- That a round of writes only starts once the server has taken all of the last one and made it visible.
 - That a search's body has the trial's settings and requires all words, that the switch's moves the
   name in one step and does nothing else, and that a write up to an hour late does no harm.
 - That a good plan is accepted, and that a run whose trials pass does switch.
@@ -129,6 +138,4 @@ doesn't have the public name when the copy starts, and before the trials it has 
 there are groups.
 
 **Nothing tries or counts the last replay.** If the crawler removes an essential page during the
-trials, or every page, the new index loses them after the switch, and the report doesn't say so. If
-that replay fails partway (exit code 5), a page that changed may have both its old entry and its new
-one until you run again.
+trials, or every page, the new index loses them after the switch, and the report doesn't say so.

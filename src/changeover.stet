@@ -91,6 +91,10 @@ pub fn run(config: Config, crawler: Crawler, server: Server, is_dry_run: Bool) {
     Server.require_private(_, config.public_name, filled) returned _
   }
 
+  // **Rule 8.** Every write after the switch is made with the care that a public index needs.
+  claim before Rebuild.update_index(_, _, is_public) { is_public or Server.switch never called }
+  claim never uses Server.write except [Rebuild.update_index]
+
   live = server.live_index(config.public_name)
   Console.print("{config.public_name} points at {live}, which has {entries(server.count(live))}.")
   var fresh = build(config, crawler, server, live)
@@ -107,7 +111,10 @@ pub fn run(config: Config, crawler: Crawler, server: Server, is_dry_run: Bool) {
   Console.print("Switched {config.public_name} to {fresh.index.name}, and kept {live}.")
 
   // Whatever the crawler changed during the trials can only have reached the old index.
-  _ = fresh.catch_up(crawler) catch problem { fail Setback.switched_but_behind(problem) }
+  _ = fresh.catch_up(crawler, is_public: true) catch problem {
+    fail Setback.switched_but_behind(problem)
+  }
+
   Console.print("It's up to date with the crawler's version {fresh.position}.")
 }
 
@@ -140,7 +147,7 @@ fn build(config: Config, crawler: Crawler, server: Server, live: Str) -> Rebuild
   for _ in 0..max_replays {
     invariant fresh.is_collapsed()
 
-    count = fresh.catch_up(crawler)
+    count = fresh.catch_up(crawler, is_public: false)
     if count == 0 { break }
     replayed += count
   }

@@ -61,6 +61,33 @@ pub fn collapse(known: Catalog) -> Groups {
 // and up to date.
 pub fn Groups.group_of(self, key: Str) -> Fingerprint? { @ids_by_key.get(key) }
 
+// Whether each entry is under its group's id, and no two are variants of each other.
+pub spec fn is_sound(entries: Entries) -> Bool {
+  (every id, entry in entries { entry.fingerprint == id }) and are_distinct(entries, entries)
+}
+
+// Whether an index has no page twice, whichever ids have their entry from `one` and whichever from
+// `other`.
+pub spec fn can_mix(one: Entries, other: Entries) -> Bool {
+  are_distinct(one, one) and are_distinct(one, other) and are_distinct(other, other)
+}
+
+spec fn are_distinct(one: Entries, other: Entries) -> Bool {
+  every id, entry in one {
+    every other_id, rival in other {
+      id == other_id or (entry.fingerprint != rival.fingerprint and entry.key != rival.key)
+    }
+  }
+}
+
+// Returns the entries that can stay in an index while those of `wanted` are written to it. The rest
+// are of groups that are gone, or of pages that are now in another group.
+pub fn Groups.entries_to_keep(self, wanted: Groups) -> Entries {
+  var kept = copy @entries
+  kept.retain((id, entry) => wanted.entries.has(id) and (wanted.group_of(entry.key) else id) == id)
+  kept
+}
+
 // Returns the ids to write or delete, to turn an index of `before` into one of `after`.
 pub fn changed_ids(before: Entries, after: Entries) -> Set<Fingerprint> {
   claim every id: Fingerprint {

@@ -646,6 +646,33 @@ test "a page whose mirror can't take over its old entry isn't there twice" {
   })
 }
 
+test "a page that's reworded during the trials leaves its old entry to its mirror" {
+  with_last_replay(copies: [mirror], essential: [], changes: [(ann, "rye loaf")], () => {
+    expect run_command("plan.json").exit_code == 0
+    expect indexed() == ["{ann} rye loaf", "{bob} rye bob", "{mirror} rye"]
+  })
+}
+
+test "two pages that swap their words are never there twice" {
+  (rejected, expected) =
+    each((ann, "{bob} rye"), (bob, "{ann} rye bob"), (cat, "{ann} rye bob, {bob} rye"))
+  with_last_replay(copies: [], essential: [], changes: [(ann, "rye bob"), (bob, "rye")], () => {
+    Peers.search.trouble = :writes_of(rejected)
+    expect run_command("plan.json").exit_code == if rejected == cat { 0 } else { 5 }
+    expect stored().join(", ") == expected
+  })
+}
+
+test "a deletion that arrives after the run doesn't undo the write that followed it" {
+  with_last_replay(copies: [mirror], essential: [], changes: [(ann, "rye loaf")], () => {
+    expect run_command("plan.json").exit_code == 0
+    deletion = Peers.requests.first_where(request => request.body.contains("\"delete\""))
+      else panic("an entry was deleted")
+    _ = Peers.search.respond(deletion)
+    expect stored() == ["{ann} rye loaf", "{bob} rye bob", "{mirror} rye"]
+  })
+}
+
 // ## A crawler that never rests
 
 data Story {
@@ -822,7 +849,8 @@ test "whatever fails, success means that the last replay is in the index" {
 
     is_caught_up = indexed() == ["{ann} rye bread", "{bob} rye gin"]
     is_as_tried = indexed() == ["{ann} rye bread", "{bob} rye whisky"]
-    expect is_caught_up or (is_as_tried and run.exit_code != 0)
+    is_halfway = indexed() == ["{ann} rye bread"]
+    expect is_caught_up or ((is_as_tried or is_halfway) and run.exit_code != 0)
   })
 }
 

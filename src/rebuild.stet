@@ -14,11 +14,14 @@ pub type Rebuild {
   processing: Processing,
   spool: Spool,
   catalog: Catalog,
+  round: Int = 0,  // the version of the last writes that were sent
   pub readonly index: FreshIndex,
   pub readonly groups: Groups,     // what the index holds
   pub readonly position: Version,  // the index has every change up to this one
 }
+  claim groups.is_sound(@groups.entries)
   claim every method { @index == old @index and @processing == old @processing }
+  claim every method { @round >= old @round }
 
   // **Rule 2.** A replay forgets no copy and no removal that was read before it.
   claim every method {
@@ -63,19 +66,17 @@ pub fn start(
   }
 
   crawler.each_page(page => rebuild.note(page))
-  rebuild.write_differences(position)
+  rebuild.update_index(position, is_public: false)
   rebuild
 }
 
-// Replays the changes that the crawler has made so far, and returns how many there were.
-pub fn Rebuild.catch_up(edit self, crawler: Crawler) -> Int {
+// Replays the changes that the crawler has made so far, and returns how many there were. If the
+// index `is_public`, a page that changed loses its old entry before it gets its new one.
+pub fn Rebuild.catch_up(edit self, crawler: Crawler, is_public: Bool) -> Int {
   claim if succeeds and (old self).is_collapsed() { @is_collapsed() }
   claim if succeeds {
     any Crawler.head returned newest { @position >= newest }
   }
-
-  // **Rule 2.** Each round of writes has a higher version than the last, which may arrive late.
-  claim before Rebuild.write_differences(_, version) { version > old @position }
 
   head = crawler.head()
   if head == @position { return 0 }
@@ -86,7 +87,7 @@ pub fn Rebuild.catch_up(edit self, crawler: Crawler) -> Int {
     count += 1
   })
 
-  @write_differences(reached)
+  @update_index(reached, is_public)
   count
 }
 
@@ -131,17 +132,67 @@ spec fn is_batched(id: Fingerprint) -> Bool {
 }
 
 // The groups are worked out afresh, so a removal promotes a mirror with no code of its own.
-//
-// Each write's version is the position that the replay has reached, and not its page's. A promoted
-// mirror is often older than the page that it replaces, and the server would turn it down.
-fn Rebuild.write_differences(edit self, reached: Version) {
-  spec chosen = groups.collapse(old @catalog).entries
+fn Rebuild.update_index(edit self, reached: Version, is_public: Bool) {
+  spec chosen = groups.collapse(old @catalog)
 
   claim if succeeds { @is_collapsed() and @position == reached }
 
+  // **Rule 1.** Only a chosen entry is written.
+  claim before Rebuild.write_differences(now, wanted) {
+    every id, entry in wanted.entries {
+      chosen.entries.get(id) == entry or now.groups.entries.get(id) == entry
+    }
+  }
+
+  // An entry is only deleted if its group is gone, or it's public and its page is now in another.
+  claim before Rebuild.write_differences(_, wanted) {
+    every id, entry in old @groups.entries {
+      wanted.entries.has(id)
+        or not chosen.entries.has(id)
+        or (is_public and chosen.group_of(entry.key) is some(other) and other != id)
+    }
+  }
+
+  // **Rule 8.** An entry that's still the chosen one is there throughout.
+  claim before Rebuild.write_differences(_, wanted) {
+    every id, entry in old @groups.entries {
+      if chosen.entries.get(id)?.key == entry.key { wanted.entries.has(id) }
+    }
+  }
+
+  // **Rule 8.** Whichever of a round's writes the server takes, no page is public twice.
+  claim before Rebuild.write_differences(now, wanted) {
+    not is_public or groups.can_mix(now.groups.entries, wanted.entries)
+  }
+
+  wanted = groups.collapse(@catalog)
+
+  // The server can reject any one write of a batch, so the deletions need a round of their own.
+  if is_public {
+    @write_differences(Groups { entries: @groups.entries_to_keep(wanted) })
+  }
+
+  @write_differences(wanted)
+  @position = reached
+}
+
+// Makes the index hold the wanted entries, in one round of writes.
+//
+// Each write's version is the round's number, and not the crawler's. A promoted mirror is often
+// older than the page that it replaces, and a single change can have an entry deleted and then
+// written again. The server would turn both down.
+fn Rebuild.write_differences(edit self, take wanted: Groups) {
+  proved require groups.is_sound(wanted.entries)
+  spec chosen = old wanted.entries
+
+  claim if succeeds { identical(@groups, old wanted) }
+
+  // **Rule 2.** Each round of writes has a higher version than the last, which may arrive late.
+  claim @round > old @round
+
   // **Rule 1.** An entry is written under its group's id, with the chosen address and its words.
   claim before Batch.put(_, name, version, document) {
-    version == reached
+    version == old @round + 1
       and last Spool.get(_, id) returned words
       and name == codec.hex(id)
       and chosen.get(id)?.url == document.url
@@ -149,9 +200,9 @@ fn Rebuild.write_differences(edit self, reached: Version) {
       and document.text == words.text
   }
 
-  // Only a group that's gone has its entry deleted.
+  // Only an entry that isn't wanted is deleted.
   claim before Batch.delete(_, name, version) {
-    version == reached
+    version == old @round + 1
       and any id, _ in old @groups.entries { name == codec.hex(id) and not chosen.has(id) }
   }
 
@@ -160,15 +211,15 @@ fn Rebuild.write_differences(edit self, reached: Version) {
     every id in groups.changed_ids(old @groups.entries, chosen) { is_batched(id) }
   }
 
-  wanted = groups.collapse(@catalog)
+  @round += 1
   var batch = Batch()
   for id in groups.changed_ids(@groups.entries, wanted.entries) {
     if wanted.entries.get(id) is some(page) {
       words = @spool.get(id)
       document = Document { url: page.url, title: words.title, text: words.text }
-      batch.put(codec.hex(id), reached, document)
+      batch.put(codec.hex(id), @round, document)
     } else {
-      batch.delete(codec.hex(id), reached)
+      batch.delete(codec.hex(id), @round)
     }
 
     if batch.is_full() { @server.write(@index, replace(edit batch, Batch())) }
@@ -177,5 +228,4 @@ fn Rebuild.write_differences(edit self, reached: Version) {
   @server.write(@index, batch)
   @server.refresh(@index)
   @groups = wanted
-  @position = reached
 }

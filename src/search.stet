@@ -82,6 +82,12 @@ fn Batch.add_action(edit self, action: Str, id: Str, version: Int) {
 data BulkReply is Json { items: List<Map<Text, WriteReply>> }
 data WriteReply { status: Int, error: Explanation? = none }
 
+// A 409 means that the entry already has this version or a later one, and a 404 with no error that
+// there was nothing to delete.
+fn WriteReply.is_done(self) -> Bool {
+  @status == 409 or (@error is none and @status is 200..=299 | 404)
+}
+
 const max_busy_waits = 12
 const busy_wait = 5s
 
@@ -101,10 +107,9 @@ pub fn Server.write(self, index: FreshIndex, batch: Batch) {
       fail cannot(goal, "the server didn't confirm every write")
     }
 
-    // A 409 means that the entry already has this version or a later one.
-    at = replies.find_where(each => each.error is not none and each.status != 409) else return
+    at = replies.find_where(each => not each.is_done()) else return
     if replies[at].status is not 429 | 503 or waits == max_busy_waits {
-      reason = replies[at].error else panic("this write has an error")
+      reason = replies[at].error else Explanation { kind: "status {replies[at].status}" }
       fail cannot(goal, "{batch.subjects[at]}: {reason}")
     }
 

@@ -58,6 +58,8 @@ test "each write has a version, so one that's already there counts as done" {
 
 test "a write that fails inside a 200 is noticed" {
   expect ending([(200, put_fails_with(400))], write_two) == "can't write to fresh: u: no"
+  unexplained = `{"items":[{"index":{"status":201}},{"delete":{"status":500}}]}`
+  expect ending([(200, unexplained)], write_two) == "can't write to fresh: entry b: status 500"
   expect ending([(200, `{"items":[]}`)], write_two)
     == "can't write to fresh: the server didn't confirm every write"
 }
