@@ -24,8 +24,8 @@ pub data FakeSearch {
   public_states: List<Index> = [],  // the public index after each write to it
 }
 
-// What the server turns down in an index that has the public name.
-pub type Trouble = deletions | writes_of(url: Text) | in_turn(List<Fate>)
+// What the server turns down in a new index, once that has the public name.
+pub type Trouble = deletions | writes_of(url: Text) | in_turn(List<Fate>) | calls_of(route: Text)
 
 // What becomes of one write.
 pub type Fate = taken | rejected | unexplained | busy
@@ -52,6 +52,8 @@ pub fn FakeSearch.respond(edit self, request: PeerRequest) -> FakeResponse {
       FakeResponse {}
     }
     [_, name, _] if not @indexes.has(name) => refusal(404, "index_not_found_exception")
+    [_, name, route] if @is_switched_to(name) and @trouble == :calls_of(route) =>
+      refusal(403, "security_exception")
     ["GET", name, "_count"] => FakeResponse {
       body: "\{\"count\":{@indexes[name].searchable.size},{all_shards}\}",
     }
@@ -70,6 +72,8 @@ pub fn FakeSearch.respond(edit self, request: PeerRequest) -> FakeResponse {
     else => panic("unexpected call: {request.route}")
   }
 }
+
+fn FakeSearch.is_switched_to(self, name: Str) -> Bool { name != "live" and name == @public_index }
 
 // What a search leaves out has Elasticsearch's default.
 data Search { size: Size = 10, source: List<Text>, query: Query }
@@ -144,7 +148,7 @@ fn FakeSearch.bulk(edit self, name: Str, request: PeerRequest) -> FakeResponse {
     expect target.at("version_type").text() == "external"
     write = Write { version: target.at("version").int(), at: request.at }
     answer = @rejection(name, document) else @write(name, target.at("_id").text(), write, document)
-    if name == @public_index { @public_states.push(@indexes[name]) }
+    if @is_switched_to(name) { @public_states.push(@indexes[name]) }
     items.push(json.object().raw(action, answer).finish())
   }
 
@@ -152,12 +156,13 @@ fn FakeSearch.bulk(edit self, name: Str, request: PeerRequest) -> FakeResponse {
 }
 
 fn FakeSearch.rejection(edit self, name: Str, document: Document?) -> Text? {
-  if name != @public_index { return none }
+  if not @is_switched_to(name) { return none }
   edit trouble = @trouble else return none
   fate: Fate = match edit trouble {
     :deletions => if document is none { :rejected } else { :taken }
     :writes_of(url) => if document?.url == url { :rejected } else { :taken }
     :in_turn(fates) => if fates.is_empty() { :taken } else { fates.remove(0) }
+    :calls_of(_) => :taken
   }
 
   if fate is :rejected | :unexplained { @has_rejected = true }

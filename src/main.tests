@@ -456,15 +456,6 @@ test "a page that's removed during the trials doesn't stay in the new index" {
   })
 }
 
-test "the last replay isn't tried, so it can remove an essential page or every page" {
-  with_servers(() => {
-    Peers.crawler = FakeCrawler {}
-    Peers.crawler.crawl(bob, "rye whisky")
-    Peers.later = [Later { after: "_search", url: bob }]
-    expect run_command("plan.json").exit_code == 0 and indexed().is_empty()
-  })
-}
-
 test "a dry run doesn't switch" {
   with_servers(() => {
     expect run_command("plan.json --dry-run").exit_code == 0
@@ -628,6 +619,74 @@ fn with_last_replay(copies: [Str], essential: [Text], changes: [(Text, Text?)], 
 fn stored() -> List<Text> {
   name = Peers.search.public_index
   Peers.search.indexes[name].documents.map((_, entry) => "{entry.url} {entry.text}").sorted()
+}
+
+// The lines after the one that gives the crawler's version.
+fn warnings(stdout: Str) -> List<Text> {
+  lines = stdout.lines()
+  at = lines.find_where(line => line.starts_with("It's up to date")) else panic("it caught up")
+  lines[at + 1..].map(line => copy line)
+}
+
+const ann_is_missing = "After the switch, \"rye\" no longer finds {ann}, which is essential."
+const index_is_empty = "After the switch, the index is empty."
+
+test "an essential result that the last replay takes away is reported" {
+  (copies, html, left): (List<Str>, Text?, List<Text>) = each(
+    ([], none, ["{bob} rye bob"]),
+    ([], "oats", ["{ann} oats", "{bob} rye bob"]),
+    ([mirror], none, ["{bob} rye bob", "{mirror} rye"]),
+  )
+  with_last_replay(copies, essential: [ann], changes: [(ann, html)], () => {
+    run = run_command("plan.json")
+    expect run.exit_code == 6 and warnings(run.stdout) == [ann_is_missing]
+    expect run.stderr == "changeover: switched, but an essential result is missing\n"
+    expect Peers.search.public_index != "live" and indexed() == left
+  })
+}
+
+test "an essential result isn't missing if its variant takes over in the last replay" {
+  with_last_replay(copies: [anns_http], essential: [ann], changes: [(ann, none)], () => {
+    run = run_command("plan.json")
+    expect run.exit_code == 0 and warnings(run.stdout).is_empty() and run.stderr == ""
+    expect indexed() == ["{anns_http} rye", "{bob} rye bob"]
+  })
+}
+
+test "an index that the last replay empties is reported, after any essential results" {
+  (essential, lines, reason): (List<Text>, List<Text>, Str) = each(
+    ([], [index_is_empty], "the index is empty"),
+    ([ann], [ann_is_missing, index_is_empty], "an essential result is missing"),
+  )
+  with_last_replay(copies: [], essential, changes: [(ann, none), (bob, none)], () => {
+    run = run_command("plan.json")
+    expect run.exit_code == 6 and warnings(run.stdout) == lines
+    expect run.stderr == "changeover: switched, but {reason}\n"
+    expect Peers.search.public_index != "live" and indexed().is_empty()
+  })
+}
+
+test "the last replay may remove a page that isn't essential" {
+  with_last_replay(copies: [], essential: [], changes: [(ann, none)], () => {
+    run = run_command("plan.json")
+    expect run.exit_code == 0 and warnings(run.stdout).is_empty() and run.stderr == ""
+  })
+}
+
+test "a switch that can't be checked is reported, unless the crawler had no change" {
+  has_change = each(true, false)
+  changes: List<(Text, Text?)> = if has_change { [(ann, none)] } else { [] }
+  with_last_replay(copies: [], essential: [], changes, () => {
+    Peers.search.trouble = :calls_of(each("_search", "_count"))
+    run = run_command("plan.json")
+    expect warnings(run.stdout).is_empty()
+    if has_change {
+      expect run.exit_code == 5 and indexed() == ["{bob} rye bob"]
+      expect run.stderr.starts_with("changeover: switched, but couldn't be checked: can't ")
+    } else {
+      expect run.exit_code == 0
+    }
+  })
 }
 
 test "a page whose old entry can't be deleted doesn't get a second one" {
