@@ -30,7 +30,7 @@ Servers is Peers {
   fn respond(edit self, request: PeerRequest) -> FakeResponse {
     @requests.push(request)
     if request.route is [_, "_aliases"] { @version_at_switch = @crawler.log.size }
-    if request.route is [_, _, "_search"] {
+    if request.route is [_, "live", "_search"] {
       @told_at_trials = @crawler.told
       for (url, html) in replace(edit @during_trials, []) { @crawler.crawl(url, html) }
     }
@@ -751,6 +751,13 @@ fn Story.model_at(self, version: Int) -> Model {
   Model(@plan, history[..version], at => sent.has(at + 1))
 }
 
+fn expect_checked_as_modeled(run: scenarios.CommandResult, left: Model) {
+  loss = left.loss()
+  expect run.exit_code == if loss is none { 0 } else { 6 }
+  expect run.stderr == (loss.map(reason => "changeover: switched, but {reason}\n") else "")
+  expect warnings(run.stdout) == left.warnings()
+}
+
 fn Story.expect_as_modeled(self, is_dry_run: Bool) {
   live = @live.map((address, markup) => Entry { address, words: @plan.words(markup) })
   with_servers(() => {
@@ -767,17 +774,18 @@ fn Story.expect_as_modeled(self, is_dry_run: Bool) {
     expect run.stdout.lines()[4..].first_items(report.size).join("\n") == report.join("\n")
 
     refusal = expected.refusal()
-    expect run.exit_code == if refusal is none { 0 } else { 1 }
-    expect run.stderr == (refusal.map(reason => "changeover: not switched: {reason}\n") else "")
-
     [_, name] = Peers.search.indexes.keys() else panic("one index was created")
     is_switched = refusal is none and not is_dry_run
     expect Peers.search.public_index == if is_switched { name } else { "live" }
     if is_switched {
-      reported = run.stdout.words().last() else panic("there's a report")
-      reached = reported.trim_suffix(".").to_int() else panic("the report ends with a version")
+      reported = run.stdout.cut_text("the crawler's version ").1 else panic("it caught up")
+      reached = reported.cut('.').0.to_int() else panic("that's a version")
       expect reached >= Peers.version_at_switch
       expected = @model_at(reached)
+      expect_checked_as_modeled(run, expected)
+    } else {
+      expect run.exit_code == if refusal is none { 0 } else { 1 }
+      expect run.stderr == (refusal.map(reason => "changeover: not switched: {reason}\n") else "")
     }
 
     expect Peers.search.indexes[name].searchable.sorted_by(entry => entry.url[..])
@@ -799,7 +807,7 @@ test "with nothing essential, the index that's switched to matches a model" (dra
   story.expect_as_modeled(is_dry_run: false)
 }
 
-// ## A last replay that goes badly
+// ## Drawn last replays
 
 fn entry_of(stored: Document) -> Entry {
   address = Address.all.first_where(each => each.url == stored.url) else panic("it was crawled")
@@ -817,43 +825,54 @@ fn expect_no_doubles(index: fake_search.Index, drawn: Plan) {
   }
 }
 
-// The replay could stop after any write, so the index is looked at after each one.
-test "whichever writes are rejected, no page is ever there twice, and the unchanged ones stay" (
-  drawn: Plan,
-  first: Map<Address, Markup>,
-  changes: List<Crawl>,
-  fates: List<Fate>,
-) {
-  var lenient = copy drawn
-  for edit trial in lenient.trials { trial.essential = [] }
-  history = first.map((address, markup) => Crawl { address, markup })
-  before = Model(lenient, history, _ => true).entries().map(document)
-  after = Model(lenient, history + changes, _ => true).entries().map(document)
+// The crawler starts with `first`, and makes its `changes` during the trials.
+data LastReplay { plan: Plan, first: Map<Address, Markup>, changes: List<Crawl> }
 
+// Passes `check` the run, and models of the index before and after the last replay. Whatever leads
+// a trial's results is made essential, so that only an empty index is refused.
+fn LastReplay.run(self, fates: [Fate], check: fn(scenarios.CommandResult, Model, Model)) {
+  history = @first.map((address, markup) => Crawl { address, markup })
+  passing = Model(@plan, history, _ => true).plan_that_passes()
+  before = Model(passing, history, _ => true)
   with_servers(() => {
     Peers.crawler = FakeCrawler {}
     for crawl in history { Peers.crawler.crawl(crawl.address.url, crawl.markup?.html) }
-    Peers.during_trials = changes.map(crawl => (copy crawl.address.url, crawl.markup?.html))
-    Peers.search.trouble = :in_turn(if each(false, true) { fates } else { [] })
-    scenarios.write_file("plan.json", lenient.written())
+    Peers.during_trials = @changes.map(crawl => (copy crawl.address.url, crawl.markup?.html))
+    Peers.search.trouble = :in_turn(copy fates)
+    scenarios.write_file("plan.json", passing.written())
     run = run_command("plan.json")
-    if before.is_empty() {
+    if before.entries().is_empty() {
       expect run.exit_code == 1
-      return
+    } else {
+      check(run, before, Model(passing, history + @changes, _ => true))
     }
+  })
+}
 
+test "whatever the last replay changes, the user is told just what it took away" (
+  replay: LastReplay,
+) {
+  replay.run([], (run, _, after) => expect_checked_as_modeled(run, after))
+}
+
+// The replay could stop after any write, so the index is looked at after each one.
+test "whichever writes are rejected, no page is ever there twice, and the unchanged ones stay" (
+  replay: LastReplay,
+  fates: List<Fate>,
+) {
+  replay.run(if each(false, true) { fates } else { [] }, (run, before, after) => {
+    wanted = after.entries().map(document)
+    unchanged = before.entries().map(document).filter(entry => wanted.has(entry))
     for state in copy Peers.search.public_states {
-      expect_no_doubles(state, lenient)
-      for entry in before.filter(each => after.has(each)) {
-        expect state.documents.values().has(entry)
-      }
+      expect_no_doubles(state, replay.plan)
+      for entry in unchanged { expect state.documents.values().has(entry) }
     }
 
     if run.exit_code == 5 {
       expect Peers.search.has_rejected
     } else {
       expect public_entries().sorted_by(entry => entry.url[..])
-        == after.sorted_by(entry => entry.url[..])
+        == wanted.sorted_by(entry => entry.url[..])
     }
   })
 }

@@ -185,6 +185,41 @@ pub fn Model.refusal(self) -> Text? {
   if @current.is_empty() { "the new index is empty" } else { none }
 }
 
+// Returns the plan, with each trial's first two results as its essential ones.
+pub fn Model.plan_that_passes(self) -> Plan {
+  var plan = copy @plan
+  for edit trial in plan.trials {
+    trial.essential = copy @plan.results(trial, @entries()).first_items(2)
+  }
+
+  plan
+}
+
+// The lines that follow the crawler's version, if the last replay leaves this index.
+pub fn Model.warnings(self) -> List<Text> {
+  var lines = List<Text>()
+  for trial in @plan.trials {
+    for address in @missing(trial.essential, @plan.results(trial, @entries())) {
+      lines.push(
+        "After the switch, \"{trial.query.words}\" no longer finds {address.url}, which is essential."
+      )
+    }
+  }
+
+  if @current.is_empty() { lines.push("After the switch, the index is empty.") }
+  lines
+}
+
+// Returns what's wrong, if the last replay leaves this index.
+pub fn Model.loss(self) -> Text? {
+  first = try @warnings().first()
+  if first.ends_with("essential.") {
+    "an essential result is missing"
+  } else {
+    "the index is empty"
+  }
+}
+
 // The lines from the new index's size to the totals.
 pub fn Model.report(self, live: [Entry]) -> List<Text> {
   entries = @entries()
