@@ -1,9 +1,6 @@
 # Notes
 
 ## Open questions for the owner
-- Should the last replay, after the switch, warn or stop if it removes an essential page or empties
-  the index? Today it follows the crawler, reports "0 lost" and exits with 0, since holding back
-  would keep a removed page public. It could run the trials again and give another exit code.
 - Should words that a page hides, by `hidden` or `display: none`, be left out? Today they're indexed,
   which suits tabs and folded sections, but also publishes text that visitors never see.
 
@@ -21,6 +18,8 @@
 8. No page is ever left in my search twice, even by a run that fails. To keep this, the last replay
    may leave a changed page missing, despite rules 1, 3 and 5. An entry that it has no reason to
    change stays throughout.
+9. If a run that switched exits with 0, every essential result was found in the index as the run left
+   it, and that index isn't empty.
 
 ## Other rules
 - The search server speaks Elasticsearch's or OpenSearch's API, and the crawler has the three routes
@@ -44,6 +43,9 @@
   for a non-ASCII host too, unless the crawler gives it in its `xn--` form. It can still have mirrors.
 - Ties between addresses are settled by their spelling.
 - Changes are replayed until there are none, or three times, before the trials.
+- After a last replay that had any change, every trial is searched again, even one with nothing
+  essential, and the server's count says whether the index is empty. If any of those calls fails, the
+  exit code is 5 and no missing result is named.
 - A call is tried up to eight times, with 60 seconds for each. One page that the search server
   rejects stops the run, and is named.
 - An alias with a filter or routing is refused, since the switch would drop it.

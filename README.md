@@ -3,7 +3,8 @@
 Rebuilds a search index beside the live one. It copies a crawler's pages into a fresh index, with
 one entry for each group of duplicates, and replays what changed meanwhile. Then it runs your trial
 searches on both indexes, reports what was gained and lost, and moves the public name if they pass.
-Last, it replays what changed during the trials, without running them again.
+Last, it replays what changed during the trials. If anything did, it runs them again on the new index,
+and names each essential result that's now missing.
 
 ## Try it
 
@@ -25,12 +26,15 @@ took a minute and 365 MB of memory against the demo's servers.
 | 2 | A mistake in the command, the plan or the environment |
 | 3 | Something failed, and nothing was switched |
 | 4 | The server didn't confirm the switch, so check where the public name points |
-| 5 | Switched, but the last replay failed |
+| 5 | Switched, but the last replay failed, or the index couldn't be checked after it |
+| 6 | Switched, but after the last replay an essential result is missing, or the index is empty |
 | Any other | It crashed, was killed or couldn't write its output, and may have switched. Check as for 4 |
 
-The last replay deletes the changed pages' old entries before it writes any new ones, so that no page
-is in your search twice. Those pages are missing in between. **After exit code 5, changed pages may be
-missing or outdated until you run again.**
+The last replay follows the crawler whatever that takes away, since a removed page mustn't stay
+public. After exit code 6, the public name stays on the new index. So that no page is in your search
+twice, that replay deletes the changed pages' old entries before it writes any new ones, and those
+pages are missing in between. **After exit code 5, changed pages may be missing or outdated until you
+run again.**
 
 It's always safe to run again, and each run builds a new index. **No index is ever deleted,** so you
 can move the name back or look into a refused build. Delete the ones that you no longer want.
@@ -111,7 +115,9 @@ Proved about the switch:
   of it or another page of its group. No entry is written between the first trial and the switch.
 - It's never asked for with `--dry-run`, or for an empty index: the server has counted one entry for
   each group, and at least one.
-- Exit code 5, or 0 from a real run, means that the server acknowledged the switch or was seen to
+- A real run only exits with 0 if the index that it switched to, after its last write, gave each
+  trial's essential results by those same rules, and was counted with at least one entry.
+- Exit code 5 or 6, or 0 from a real run, means that the server acknowledged the switch or was seen to
   have made it. After 1, 2 or 3, it was never asked for, or the HTTP client was sure that it wasn't
   carried out. Any other answer gives 4. A run that crashes or is killed says nothing either way.
 
@@ -122,7 +128,8 @@ Proved about the live index:
   whose `index` has keys besides `settings` and `mappings` is refused.
 
 Only tested:
-- Finding a page's words, recognizing variants and mirrors, ranking addresses, and the report.
+- Finding a page's words, recognizing variants and mirrors, ranking addresses, and the report,
+  including its lines after the switch and the choice between exit codes 5 and 6.
 - That every record that the crawler lists is taken in, that the temporary file gives a page's words
   back, and that every batch is sent, so that the index ends up with the chosen entries.
 - That a round of writes only starts once the server has taken all of the last one and made it visible.
@@ -136,6 +143,3 @@ are killed, or run two at once.
 Checked on every run, which the proofs above rely on: the new index's name isn't the live one's, it
 doesn't have the public name when the copy starts, and before the trials it has as many entries as
 there are groups.
-
-**Nothing tries or counts the last replay.** If the crawler removes an essential page during the
-trials, or every page, the new index loses them after the switch, and the report doesn't say so.

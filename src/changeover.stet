@@ -14,7 +14,13 @@ import ./trials { Hit, Outcome, Trial }
 const max_replays = 3
 
 // The ways in which a changeover can fall short. A bare Problem means that nothing was switched.
-pub type Setback = essential_missing | empty_index | switched_but_behind(Problem)
+pub type Setback =
+  | essential_missing
+  | empty_index
+  | switched_but_behind(Problem)
+  | switched_but_unchecked(Problem)
+  | switched_but_essential_missing
+  | switched_but_empty
 
 // Whether `index` was searched as the plan says for this trial, and gave every essential page.
 spec fn has_passed(trial: Trial, config: Config, index: Str, groups: Groups) -> Bool {
@@ -86,6 +92,17 @@ pub fn run(config: Config, crawler: Crawler, server: Server, is_dry_run: Bool) {
   claim if succeeds and not is_dry_run { Server.switch returned _ }
   claim if fails Problem(_) { Server.switch never returned _ }
 
+  // **Rule 9.** The index that's left under the public name had entries and passed every trial.
+  claim if succeeds and not is_dry_run {
+    any finish(_, _, _, left) returned _ {
+      Server.switch(fresh: left.index) returned _
+        and has_entries(left.index.name)
+        and every trial in config.trials { has_passed(trial, config, left.index.name, left.groups) }
+    }
+  }
+
+  claim before Server.write(_, _, _) { finish never returned _ }
+
   // **Rule 7.** No entry is written until the index is known not to have the public name.
   claim before Server.write(_, filled, _) {
     Server.require_private(_, config.public_name, filled) returned _
@@ -109,13 +126,51 @@ pub fn run(config: Config, crawler: Crawler, server: Server, is_dry_run: Bool) {
 
   server.switch(config.public_name, live, fresh.index)
   Console.print("Switched {config.public_name} to {fresh.index.name}, and kept {live}.")
+  finish(config, crawler, server, edit fresh)
+}
 
-  // Whatever the crawler changed during the trials can only have reached the old index.
-  _ = fresh.catch_up(crawler, is_public: true) catch problem {
+// Whether the server counted at least one entry in `index`.
+spec fn has_entries(index: Str) -> Bool {
+  any Server.count(_, counted) returned count { counted == index and count > 0 }
+}
+
+// Replays what the crawler changed during the trials, which can only have reached the old index.
+// A removed page mustn't stay public, so the replay goes ahead whatever it takes away.
+fn finish(config: Config, crawler: Crawler, server: Server, edit fresh: Rebuild) {
+  spec name = (old fresh).index.name
+
+  // **Rule 9.** Either the index is as it was tried, or it has passed again since its last write.
+  claim before Server.write(_, _, _) { Server.find never called and Server.count never called }
+  claim if succeeds {
+    (Server.write never called and identical(fresh.groups, (old fresh).groups))
+      or (has_entries(name)
+        and every trial in config.trials { has_passed(trial, config, name, fresh.groups) })
+  }
+
+  claim before Server.write(_, index, _) { index == (old fresh).index }
+  claim before Server.refresh(_, index) { index == (old fresh).index }
+  claim if succeeds and (old fresh).is_collapsed() { fresh.is_collapsed() }
+  claim never fails Setback(:essential_missing)
+  claim if fails Setback(:switched_but_essential_missing) { last trials.all_pass returned false }
+
+  changes = fresh.catch_up(crawler, is_public: true) catch problem {
     fail Setback.switched_but_behind(problem)
   }
 
   Console.print("It's up to date with the crawler's version {fresh.position}.")
+  if changes == 0 { return }
+
+  (outcomes, count) = {
+    (compare_all(config, server, live: none, fresh), server.count(fresh.index.name))
+  } catch problem {
+    fail Setback.switched_but_unchecked(problem)
+  }
+
+  for line in report.losses_after_switch(outcomes) { Console.print(line) }
+  is_empty = count <= 0
+  if is_empty { Console.print("After the switch, the index is empty.") }
+  if not trials.all_pass(outcomes) { fail Setback.switched_but_essential_missing }
+  if is_empty { fail Setback.switched_but_empty }
 }
 
 fn build(config: Config, crawler: Crawler, server: Server, live: Str) -> Rebuild {
@@ -165,7 +220,14 @@ fn build(config: Config, crawler: Crawler, server: Server, live: Str) -> Rebuild
   fresh
 }
 
-fn compare_all(config: Config, server: Server, live: Str, fresh: Rebuild) -> List<Outcome> {
+// With no `live` index, only the fresh one is searched.
+fn compare_all(config: Config, server: Server, live: Str?, fresh: Rebuild) -> List<Outcome> {
+  claim if succeeds {
+    result.size == config.trials.size and every at, trial in config.trials {
+      result[at].essential.map(hit => hit.url) == trial.essential
+    }
+  }
+
   claim if succeeds and trials.all_pass(result) {
     every trial in config.trials { has_passed(trial, config, fresh.index.name, fresh.groups) }
   }
@@ -174,7 +236,6 @@ fn compare_all(config: Config, server: Server, live: Str, fresh: Rebuild) -> Lis
   for done, trial in config.trials {
     invariant outcomes.size == done
 
-    // This is for `run`'s claim that every trial is judged, which otherwise takes a long search.
     invariant every at in 0..done {
       outcomes[at].essential.map(hit => hit.url) == config.trials[at].essential
     }
@@ -203,9 +264,12 @@ spec fn was_found(hits: [Hit], trial: Trial, config: Config, index: Str, groups:
   }
 }
 
-fn compare(trial: Trial, config: Config, server: Server, live: Str, fresh: Rebuild) -> Outcome {
+fn compare(trial: Trial, config: Config, server: Server, live: Str?, fresh: Rebuild) -> Outcome {
   claim if succeeds { result.essential.map(hit => hit.url) == trial.essential }
-  claim if succeeds { was_found(result.live, trial, config, live, fresh.groups) }
+  claim if succeeds and live is some(name) {
+    was_found(result.live, trial, config, name, fresh.groups)
+  }
+
   claim if succeeds {
     was_found(result.fresh, trial, config, fresh.index.name, fresh.groups)
   }
@@ -214,7 +278,7 @@ fn compare(trial: Trial, config: Config, server: Server, live: Str, fresh: Rebui
     has_passed(trial, config, fresh.index.name, fresh.groups)
   }
 
-  before = server.find(live, trial.query, config.search_fields, trial.top)
+  before = live.map(name => server.find(name, trial.query, config.search_fields, trial.top)) else []
   after = server.find(fresh.index.name, trial.query, config.search_fields, trial.top)
   ignored = config.processing.ignored_parameters
   Outcome {

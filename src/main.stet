@@ -50,8 +50,8 @@ fn complain(exit_code: u8, message: Str) -> u8 {
 
 fn main() -> u8 {
   // **Rule 6.** The exit code says how the switch ended.
-  claim if search.Server.switch returned _ { result is 0 | 5 }
-  claim if result == 5 { search.Server.switch returned _ }
+  claim if search.Server.switch returned _ { result is 0 | 5 | 6 }
+  claim if result is 5 | 6 { search.Server.switch returned _ }
   claim (result == 4) == search.Server.switch failed search.Unconfirmed(_)
   claim if result == 0 {
     search.Server.switch returned _ or every cli.read<Options> returned given { given.dry_run }
@@ -74,6 +74,11 @@ fn main() -> u8 {
         complain(4, "perhaps switched, so check the alias: {doubt.message}")
       changeover.Setback(:switched_but_behind(problem)) =>
         complain(5, "switched, but behind the crawler: {problem.message}")
+      changeover.Setback(:switched_but_unchecked(problem)) =>
+        complain(5, "switched, but couldn't be checked: {problem.message}")
+      changeover.Setback(:switched_but_essential_missing) =>
+        complain(6, "switched, but an essential result is missing")
+      changeover.Setback(:switched_but_empty) => complain(6, "switched, but the index is empty")
     }
   }
 

@@ -932,6 +932,23 @@ test "whatever fails, success means that the last replay is in the index" {
   })
 }
 
+test "whatever fails, a run whose last replay loses an essential result doesn't exit with 0" {
+  with_last_replay(copies: [mirror], essential: [ann], changes: [(ann, "oats")], () => {
+    run = simulate(() => run_command("plan.json"))
+    scenarios.wait(1m)
+
+    is_switched = Peers.search.public_index != "live"
+    expect run.exit_code != 0
+    if run.exit_code is 5 | 6 { expect is_switched }
+    if run.exit_code is 1 | 2 | 3 { expect not is_switched }
+    if run.exit_code == 6 { expect warnings(run.stdout) == [ann_is_missing] }
+    for state in copy Peers.search.public_states {
+      expect state.documents.count((_, entry) => entry.url == ann) <= 1
+      expect state.documents.any((_, entry) => entry.url == bob)
+    }
+  })
+}
+
 test "flaky servers don't let a failed trial through" {
   with_servers(() => {
     Peers.later = [Later { after: "_bulk", url: bob }]

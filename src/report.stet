@@ -13,6 +13,17 @@ pub fn lines(outcomes: [Outcome]) -> List<Text> {
   all.map(line => printf.replace_control_chars(line))
 }
 
+// Returns a line for each essential result that the last replay took away.
+pub fn losses_after_switch(outcomes: [Outcome]) -> List<Text> {
+  outcomes.flat_map(outcome => {
+    outcome.missing_essentials().map(hit => {
+      printf.replace_control_chars(
+        "After the switch, \"{outcome.query}\" no longer finds {hit.url}, which is essential."
+      )
+    })
+  })
+}
+
 fn trial_lines(outcome: Outcome) -> List<Text> {
   var all: List<Text> = [
     "Trial \"{outcome.query}\": {outcome.live.size} found before, {outcome.fresh.size} now",
