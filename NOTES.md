@@ -1,8 +1,7 @@
 # Notes
 
 ## Open questions for the owner
-- Should words that a page hides, by `hidden` or `display: none`, be left out? Today they're indexed,
-  which suits tabs and folded sections, but also publishes text that visitors never see.
+None.
 
 ## Rules that must always hold
 1. Each group of duplicate pages has exactly one entry in the new index.

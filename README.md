@@ -54,6 +54,9 @@ demo/plan.json is an example. Only `public_name` and `trials` are required.
 | `processing.preferred_hosts` | Hosts to prefer among mirrors, best first | `[]` |
 | `processing.min_mirror_chars` | A page with less text than this has no mirrors | `100` |
 
+Words that a page hides by `hidden` or `display: none` are indexed, since tabs and folded sections use
+them. So a search can find text that visitors never see.
+
 Addresses are **variants** if they differ only in such things as http or https, `www.`, a closing
 slash, `index.html`, escapes, a fragment or ignored parameters. Pages are **mirrors** if their titles
 and words are the same. A group's entry has its best address: a preferred host first, then https,

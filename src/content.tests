@@ -16,6 +16,11 @@ test "what a browser doesn't show is left out, whatever the plan says" {
   expect extract("<{name}>hidden</{name}>kept", []).text == "kept"
 }
 
+test "words in a hidden tab or a folded section are kept" {
+  attribute = each("hidden", `style="display: none"`)
+  expect text_of("<p>shown<div {attribute}>folded</div>") == "shown folded"
+}
+
 test "the markup that old pages play music with isn't taken for words" {
   expect text_of("<embed src=a.mid><noembed><bgsound src=a.mid></noembed>Welcome") == "Welcome"
 }
