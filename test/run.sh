@@ -22,17 +22,26 @@ echo '{"public_name": "pages", "trials": [{"query": "rye"}]}' > plan.json
 expect_exit 2 env -u CRAWLER_URL "$PROGRAM" plan.json
 expect_text err CRAWLER_URL
 
-# A mistake in the plan's index is reported before the servers' addresses are looked for.
+# A mistake in one of the plan's fields is reported before the servers' addresses are looked for.
 expect_complaint() {
-  echo '{"public_name": "pages", "trials": [{"query": "rye"}], "index": '"$1}" > plan.json
+  echo '{"public_name": "pages", "trials": [{"query": "rye"}], "'"$1\": $2}" > plan.json
   expect_exit 2 env -u CRAWLER_URL -u SEARCH_URL "$PROGRAM" plan.json
-  expect_text err "$2"
+  expect_text err "$3"
+  [ ! -s out ] || { echo "expected no output, but got: $(cat out)"; exit 1; }
 }
 
-expect_complaint '{"aliases": {"pages": {}}, "mappings": {}}' aliases
-expect_complaint '{"pages-old": {"aliases": {"pages": {}}, "settings": {}}}' pages-old
-expect_complaint 3 index
-expect_complaint '{"mappings": {"properties": {"aliases": {"type": "text"}}}}' CRAWLER_URL
+expect_complaint index '{"aliases": {"pages": {}}, "mappings": {}}' aliases
+expect_complaint index '{"pages-old": {"aliases": {"pages": {}}, "settings": {}}}' pages-old
+expect_complaint index 3 index
+expect_complaint index '{"mappings": {"properties": {"aliases": {"type": "text"}}}}' CRAWLER_URL
+
+expect_complaint processing '{"preferred_hosts": ["ann.example", "bob example"]}' preferred_hosts
+expect_complaint processing '{"preferred_hosts": ["ann.example:8080"]}' preferred_hosts
+expect_complaint processing '{"ignored_parameters": "utm_*"}' ignored_parameters
+expect_complaint processing '{
+  "preferred_hosts": ["WWW.Ann.example", "ann.example"],
+  "ignored_parameters": ["réf", "f[a]", "utm_*"]
+}' CRAWLER_URL
 
 expect_exit 2 "$PROGRAM" missing
 expect_text err 'no such file or folder'
