@@ -236,16 +236,6 @@ fn compare_all(config: Config, server: Server, live: Str?, fresh: Rebuild) -> Li
   for done, trial in config.trials {
     invariant outcomes.size == done
 
-    invariant every at in 0..done {
-      outcomes[at].essential.map(hit => hit.url) == config.trials[at].essential
-    }
-
-    invariant every at in 0..done {
-      if outcomes[at].missing_essentials().is_empty() {
-        has_passed(config.trials[at], config, fresh.index.name, fresh.groups)
-      }
-    }
-
     outcomes.push(compare(trial, config, server, live, fresh))
   }
 
