@@ -21,6 +21,7 @@ pub data FakeSearch {
   loses_writes: Bool = false,
   trouble: Trouble? = none,
   has_rejected: Bool = false,
+  times_busy: Int = 0,
   public_states: List<Index> = [],  // the public index after each write to it
 }
 
@@ -166,6 +167,7 @@ fn FakeSearch.rejection(edit self, name: Str, document: Document?) -> Text? {
   }
 
   if fate is :rejected | :unexplained { @has_rejected = true }
+  if fate is :busy { @times_busy += 1 }
   match fate {
     :taken => none
     :rejected => refusal(403, "security_exception").body

@@ -869,7 +869,7 @@ test "whichever writes are rejected, no page is ever there twice, and the unchan
     }
 
     if run.exit_code == 5 {
-      expect Peers.search.has_rejected
+      expect Peers.search.has_rejected or Peers.search.times_busy > 12  // It waits twelve times.
     } else {
       expect public_entries().sorted_by(entry => entry.url[..])
         == wanted.sorted_by(entry => entry.url[..])
