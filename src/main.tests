@@ -856,15 +856,12 @@ test "whatever the last replay changes, the user is told just what it took away"
 }
 
 // The replay could stop after any write, so the index is looked at after each one.
-test "whichever writes are rejected, no page is ever there twice, and the unchanged ones stay" (
-  replay: LastReplay,
-  fates: List<Fate>,
-) {
-  replay.run(if each(false, true) { fates } else { [] }, (run, before, after) => {
+fn LastReplay.expect_safe_throughout(self, fates: [Fate]) {
+  @run(fates, (run, before, after) => {
     wanted = after.entries().map(document)
     unchanged = before.entries().map(document).filter(entry => wanted.has(entry))
     for state in copy Peers.search.public_states {
-      expect_no_doubles(state, replay.plan)
+      expect_no_doubles(state, @plan)
       for entry in unchanged { expect state.documents.values().has(entry) }
     }
 
@@ -875,6 +872,34 @@ test "whichever writes are rejected, no page is ever there twice, and the unchan
         == wanted.sorted_by(entry => entry.url[..])
     }
   })
+}
+
+test "whichever writes are rejected, no page is ever there twice, and the unchanged ones stay" (
+  replay: LastReplay,
+  fates: List<Fate>,
+) {
+  replay.expect_safe_throughout(if each(false, true) { fates } else { [] })
+}
+
+// Drawn replays seldom take a page out of a group that its mirror stays in.
+test "however three pages move between two groups, none is ever there twice" {
+  trial = model.Trial { query: :oats, top: 1, essential: [] }
+  mirroring = Plan {
+    trials: [trial, trial],
+    fields: :usual,
+    skips_aside: false,
+    ignores_ref: false,
+    preferred: none,
+    mirror_limit: :any_page,
+  }
+
+  var replay = LastReplay { plan: mirroring, first: Map(), changes: [] }
+  for address in [Address.a_secure, :b_secure, :c_secure] {
+    replay.first[address] = each(Markup.short, :long)
+    replay.changes.push(Crawl { address, markup: each(none, :short, :long) })
+  }
+
+  replay.expect_safe_throughout([])
 }
 
 // ## Failures
