@@ -49,6 +49,7 @@ None.
   rejects stops the run, and is named.
 - An alias with a filter or routing is refused, since the switch would drop it.
 - The new index's `gc_deletes` is set to an hour, so that a late write can't revive an entry.
-- An entry's version on the search server counts the run's rounds of writes, and isn't the crawler's.
+- An entry's version on the search server is the number of the round of writes that made it, and not
+  the crawler's version.
 - If the new index's name happens to be the live one's, the run stops before it writes anything.
 - Of two runs that start from the same live index, only one switches.

@@ -3,8 +3,8 @@
 Rebuilds a search index beside the live one. It copies a crawler's pages into a fresh index, with
 one entry for each group of duplicates, and replays what changed meanwhile. Then it runs your trial
 searches on both indexes, reports what was gained and lost, and moves the public name if they pass.
-Last, it replays what changed during the trials. If anything did, it runs them again on the new index,
-and names each essential result that's now missing.
+Last, it replays what changed during the trials. If anything did, it runs them again on the new
+index, and names each essential result that's now missing.
 
 ## Try it
 
@@ -120,8 +120,8 @@ Proved about the switch:
   each group, and at least one.
 - A real run only exits with 0 if the index that it switched to, after its last write, gave each
   trial's essential results by those same rules, and was counted with at least one entry.
-- Exit code 5 or 6, or 0 from a real run, means that the server acknowledged the switch or was seen to
-  have made it. After 1, 2 or 3, it was never asked for, or the HTTP client was sure that it wasn't
+- Exit code 5 or 6, or 0 from a real run, means that the server acknowledged the switch or was seen
+  to have made it. After 1, 2 or 3, it was never asked for, or the HTTP client was sure that it wasn't
   carried out. Any other answer gives 4. A run that crashes or is killed says nothing either way.
 
 Proved about the live index:
@@ -135,13 +135,14 @@ Only tested:
   including its lines after the switch and the choice between exit codes 5 and 6.
 - That every record that the crawler lists is taken in, that the temporary file gives a page's words
   back, and that every batch is sent, so that the index ends up with the chosen entries.
-- That a round of writes only starts once the server has taken all of the last one and made it visible.
+- That a round of writes only starts once the server has taken all of the last one and made it
+  visible, so that no page is ever public twice.
 - That a search's body has the trial's settings and requires all words, that the switch's moves the
   name in one step and does nothing else, and that a write up to an hour late does no harm.
 - That a good plan is accepted, and that a run whose trials pass does switch.
 
-Whole runs are compared with a model, on drawn plans, pages and changes. Others have failing calls,
-are killed, or run two at once.
+Whole runs are compared with a model, on drawn plans, pages and changes. Others have failing calls
+or rejected writes, are killed, or run two at once.
 
 Checked on every run, which the proofs above rely on: the new index's name isn't the live one's, it
 doesn't have the public name when the copy starts, and before the trials it has as many entries as
