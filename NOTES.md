@@ -1,7 +1,11 @@
 # Notes
 
 ## Open questions for the owner
-None.
+- After the switch, the loss can be over the limits while the trials can't be run again. Is that exit
+  code 5 or 6? For now it's 6, with a line that says what couldn't be checked. Exit code 5 invites
+  another run, which would count from the new index and so hide the loss.
+- Should a live `?p=1` be lost if `p` is ignored and the crawler only has `?p=2`, with other words?
+  For now it's kept, since its page has a group and "merged" needs the crawler's copy of that address.
 
 ## Rules that must always hold
 1. Each group of duplicate pages has exactly one entry in the new index.
@@ -19,6 +23,10 @@ None.
    change stays throughout.
 9. If a run that switched exits with 0, every essential result was found in the index as the run left
    it, and that index isn't empty.
+10. With `loss_limits`, every live entry is counted exactly once, as kept or lost, or nothing is
+    switched.
+11. The switch is never made while a loss is over my limits, and a run that switched only exits with
+    0 if the index that it left is within them.
 
 ## Other rules
 - The search server speaks Elasticsearch's or OpenSearch's API, and the crawler has the three routes
@@ -44,7 +52,16 @@ None.
 - Changes are replayed until there are none, or three times, before the trials.
 - After a last replay that had any change, every trial is searched again, even one with nothing
   essential, and the server's count says whether the index is empty. If any of those calls fails, the
-  exit code is 5 and no missing result is named.
+  exit code is 5, or 6 if the loss is over the limits, and no missing result is named.
+- If the last replay fails, the exit code is 5 and the live entries aren't judged again.
+- `"loss_limits": null` is a mistake, since it could mean the defaults or no limits.
+- Live entries that have the same address are each counted, and each has a line in the `--lost` file.
+- A text of nothing but spaces, including Unicode's and zero-width ones, is blank. A new entry with
+  such a text has no text.
+- `(other)` can be excused like a host.
+- The live index is read by one scroll, which is left to expire after ten minutes. If a reply is lost
+  after the server has moved on, the run stops with exit code 3 and doesn't read again.
+- A `--lost` file that can't be written gives exit code 3 even if the switch would have been refused.
 - A call is tried up to eight times, with 60 seconds for each. One page that the search server
   rejects stops the run, and is named.
 - An alias with a filter or routing is refused, since the switch would drop it.
