@@ -5,6 +5,11 @@ pub spec fn searches(method: Str, path: Url, index: Str) -> Bool {
   method == "POST" and identical(path, search_path(index))
 }
 
+// Whether the call starts a scroll of `index`, or goes on with a scroll.
+pub spec fn scrolls(method: Str, path: Url, index: Str) -> Bool {
+  method == "POST" and (identical(path, new_scroll_path(index)) or identical(path, scroll_path()))
+}
+
 pub spec fn counts(method: Str, path: Url, index: Str) -> Bool {
   method == "GET" and identical(path, count_path(index))
 }
@@ -27,6 +32,8 @@ pub spec fn changes_aliases(method: Str, path: Url) -> Bool {
 }
 
 fn search_path(index: Str) -> Url { "/{index}/_search" }
+fn new_scroll_path(index: Str) -> Url { "/{index}/_search?scroll=10m" }
+fn scroll_path() -> Url { "/_search/scroll" }
 fn count_path(index: Str) -> Url { "/{index}/_count" }
 fn alias_path(alias: Str) -> Url { "/_alias/{alias}" }
 fn index_path(index: Str) -> Url { "/{index}" }

@@ -138,6 +138,88 @@ test "the rest of a server's reply makes no difference" {
   expect server().live_index("pages") == "live"
 }
 
+// ## Reading a whole index
+
+fn scrolled(total: Int, hits: [Text]) -> Text {
+  """
+    \{"_scroll_id":"after {hits.size}","timed_out":false,
+    "_shards":\{"total":2,"successful":2,"skipped":0,"failed":0\},
+    "hits":\{"total":\{"value":{total},"relation":"eq"\},"hits":[{hits.join(",")}]\}\}
+    """
+}
+
+fn hit(id: Str, source: Str = `{"url":"u"}`) -> Text {
+  json.object().text("_id", id).raw("_source", source).finish()
+}
+
+fn read_from(replies: [Text]) -> List<LiveEntry> {
+  Http.replies = replies.map(body => web.reply(200, body))
+  server().read_all("live")
+}
+
+test "a scroll goes on by its latest id, until a reply is empty" {
+  entries = read_from([scrolled(3, [hit("a"), hit("b")]), scrolled(3, [hit("c")]), scrolled(3, [])])
+  expect entries.size == 3
+  expect Http.sent[1..].map(call => call.body.utf8_lossy())
+    == [`{"scroll":"10m","scroll_id":"after 2"}`, `{"scroll":"10m","scroll_id":"after 1"}`]
+  expect read_from([scrolled(0, [])]).is_empty()
+}
+
+fn has_text(source: Str) -> Bool {
+  read_from([scrolled(1, [hit("a", source)]), scrolled(1, [])])[0].has_text
+}
+
+test "an entry only has text if that's a string, and isn't blank" {
+  expect has_text(`{"url":"u","text":"rye"}`) and has_text(`{"url":"u","text":"\udce9"}`)
+  expect not has_text(`{"url":"u"}`)
+  text = each(`""`, `" \n\u00a0"`, "null", "7", `["rye"]`, `{"en":"rye"}`)
+  expect not has_text("\{\"url\":\"u\",\"text\":{text}\}")
+}
+
+test "an entry with no address stops the reading" {
+  _ = has_text(each(`{}`, `{"url":null}`, `{"url":["u"]}`)) catch problem {
+    expect problem.message.contains("url")
+    return
+  }
+
+  panic("it was read")
+}
+
+test "a reading with too few entries, too many or a repeat is refused" {
+  (ids, reason): (List<Str>, Str) = each(
+    (["a"], "got 1 of 2 entries"),
+    (["a", "b", "c"], "got 3 of 2 entries"),
+    (["a", "a"], "entry a came twice"),
+  )
+  expect read_from(ids.map(id => scrolled(2, [hit(id)])) + [scrolled(2, [])]) fails Problem {
+    message: "can't read all of live: {reason}",
+  }
+}
+
+test "entries with different routing may share an id" {
+  routed = `{"_id":"a","_routing":"1","_source":{"url":"u"}}`
+  expect read_from([scrolled(2, [hit("a"), routed]), scrolled(2, [])]).size == 2
+}
+
+test "a reading is refused if any of its replies is partial" {
+  (whole, partial) = each(
+    (`"failed":0`, `"failed":1`),
+    (`"successful":2`, `"successful":1`),
+    (`"timed_out":false`, `"timed_out":true`),
+  )
+  var replies = [scrolled(2, [hit("a")]), scrolled(2, [hit("b")]), scrolled(2, [])]
+  at = each(0..3)
+  replies[at] = replies[at].replace(whole, partial)
+  expect read_from(replies) fails Problem { .. }
+}
+
+test "a total that's only a lower bound is refused" {
+  expect read_from([
+    scrolled(1, [hit("a")]).replace(`"eq"`, `"gte"`),
+    scrolled(1, []),
+  ]) fails Problem { .. }
+}
+
 // ## The switch
 
 type Verdict = switched | not_switched | unconfirmed

@@ -5,7 +5,7 @@ import web
 pub data Problem { message: Text }
 
 // A rebuild is long, so it waits out a server's restart instead of starting again. Every call that
-// this program makes is safe to repeat, even after a 500.
+// this program makes is safe to repeat, even after a 500, though a scroll has to check for gaps.
 pub fn client(url: Url, take auth: web.Auth?) -> web.Client {
   retry = web.Retry {
     max_attempts: 8,
