@@ -37,6 +37,15 @@ pub fn rank(address: Str, preferred_hosts: Hosts) -> Rank {
   }
 }
 
+// Returns the host, in lowercase and without www. or a port. Anything but a valid http or https
+// address has none.
+pub fn site_of(address: Str) -> Text? {
+  repaired = try url.repair(address)
+  parts = try url.parse(repaired)
+  if default_port(parts) is none { none } else { site_name(parts) }
+}
+
+// The same for any scheme.
 fn host_of(address: Str) -> Text? {
   repaired = try url.repair(address)
   site_name(try url.parse(repaired))

@@ -136,3 +136,13 @@ test is_host {
   "*.example"           => false
   ""                    => false
 }
+
+test site_of {
+  "HTTP://WWW.Ann.example:8080/a b?c" => "ann.example"
+  "https://bob@blog.ann.example./"    => "blog.ann.example"
+  "gemini://ann.example/"             => none
+  "//ann.example/"                    => none
+  "http://münchen.example/"           => none
+  "https:///a"                        => none
+  ""                                  => none
+}

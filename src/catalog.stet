@@ -7,7 +7,14 @@ import ./content { Fingerprint }
 pub type Version = Int where it >= 0
 
 // One address's copy of a page. `key` is what the address shares with its variants.
-pub data Page { url: Text, version: Version, key: Text, fingerprint: Fingerprint, rank: Rank }
+pub data Page {
+  url: Text,
+  version: Version,
+  key: Text,
+  fingerprint: Fingerprint,
+  has_text: Bool,
+  rank: Rank,
+}
 
 // A removal is remembered, so that an older copy can't bring the page back.
 pub type Record = live(Frozen<Page>) | removed(url: Text, version: Version)

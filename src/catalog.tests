@@ -1,6 +1,6 @@
 fn stored(url: Str, version: Version) -> Record {
   rank = addresses.rank(url, addresses.Hosts.none_preferred())
-  :live(Frozen.of(Page { url, version, key: url, fingerprint: [0; 32], rank }))
+  :live(Frozen.of(Page { url, version, key: url, fingerprint: [0; 32], has_text: true, rank }))
 }
 
 fn live_after(records: [Record]) -> List<Text> {

@@ -10,6 +10,7 @@ fn page(url: Str, version: catalog.Version, says: u8) -> Frozen<Page> {
     version,
     key,
     fingerprint: [says; 32],
+    has_text: true,
     rank: addresses.rank(url, addresses.Hosts.none_preferred()),
   })
 }

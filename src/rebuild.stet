@@ -107,6 +107,7 @@ spec fn is_processed(page: Page, html: Str, plan: Processing) -> Bool {
   words = content.extract(html, plan.skipped_elements)
   page.key == addresses.page_key(page.url, plan.ignored_parameters)
     and page.fingerprint == words.fingerprint(page.key, plan.min_mirror_chars)
+    and page.has_text == not words.text.is_blank()
     and page.rank == addresses.rank(page.url, plan.preferred_hosts)
 }
 
@@ -127,7 +128,8 @@ fn Rebuild.note(edit self, change: Change) {
   @spool.add(fingerprint, words)
 
   rank = addresses.rank(change.url, @processing.preferred_hosts)
-  page = Page { url: change.url, version: change.version, key, fingerprint, rank }
+  has_text = not words.text.is_blank()
+  page = Page { url: change.url, version: change.version, key, fingerprint, has_text, rank }
   @catalog.apply(:live(Frozen.of(page)))
 }
 

@@ -6,7 +6,14 @@ fn hits(urls: [Str]) -> List<Hit> {
   for (site, says) in [("ann", u8(1)), ("mirror", u8(1)), ("bob", u8(2))] {
     url = "https://{site}.example/"
     rank = addresses.rank(url, addresses.Hosts.none_preferred())
-    known.apply(:live(Frozen.of(Page { url, version: 1, key: url, fingerprint: [says; 32], rank })))
+    known.apply(:live(Frozen.of(Page {
+      url,
+      version: 1,
+      key: url,
+      fingerprint: [says; 32],
+      has_text: true,
+      rank,
+    })))
   }
 
   collapsed = groups.collapse(known)

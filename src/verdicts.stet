@@ -1,0 +1,35 @@
+// Decides whether each entry of the live index is kept in the fresh one, or lost.
+import ./addresses { Parameters }
+import ./catalog { Catalog }
+import ./groups { Groups }
+import ./search { LiveEntry }
+
+pub type Reason = gone | merged | emptied
+
+// `loss` is none for an entry that's kept, under whatever address.
+pub data Verdict { url: Text, site: Text, loss: Reason? }
+
+const other_site = "(other)"
+
+pub fn judge_all(
+  live: [LiveEntry],
+  known: Catalog,
+  groups: Groups,
+  ignored: Parameters,
+) -> List<Verdict> {
+  live.map(entry => Verdict {
+    url: entry.url,
+    site: addresses.site_of(entry.url) else other_site,
+    loss: why_lost(entry, known, groups, ignored),
+  })
+}
+
+fn why_lost(entry: LiveEntry, known: Catalog, groups: Groups, ignored: Parameters) -> Reason? {
+  id = groups.group_of(addresses.page_key(entry.url, ignored)) else return :gone
+  indexed = groups.entries.get(id) else panic("every group has an entry")
+  if known.records.get(entry.url) is some(:live(own)) and own.fingerprint != indexed.fingerprint {
+    return :merged
+  }
+
+  if entry.has_text and not indexed.has_text { :emptied } else { none }
+}
