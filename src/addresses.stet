@@ -106,10 +106,10 @@ fn normal_query(query: Str, ignored_parameters: Parameters) -> Text {
 //
 // They can be long, and every page is looked up in them, so each is prepared as the plan is read.
 
-// Each host's place in the order of preference.
+// Each host's place in one of the plan's lists.
 pub type Hosts { positions: Map<Text, Int>, written: List<Text> }
 
-pub fn Hosts.none_preferred() -> Hosts { Hosts { positions: Map(), written: [] } }
+pub fn Hosts.empty() -> Hosts { Hosts { positions: Map(), written: [] } }
 
 // Returns none unless each is a host's name alone, with no scheme, port or path.
 pub fn Hosts.of(best_first: [Text]) -> Hosts? {
@@ -130,6 +130,9 @@ pub Hosts is StandIn {
   fn stand_in(self) -> List<Text> { @written }
   fn from_stand_in(take value: List<Text>) -> Hosts? { Hosts.of(value) }
 }
+
+// `site` is spelled as `site_of` gives it.
+pub fn Hosts.has(self, site: Str) -> Bool { @positions.has(site) }
 
 fn Hosts.position_of(self, address: Str) -> Int {
   host = host_of(address) else return @written.size

@@ -1,5 +1,5 @@
 fn stored(url: Str, version: Version) -> Record {
-  rank = addresses.rank(url, addresses.Hosts.none_preferred())
+  rank = addresses.rank(url, addresses.Hosts.empty())
   :live(Frozen.of(Page { url, version, key: url, fingerprint: [0; 32], has_text: true, rank }))
 }
 

@@ -37,7 +37,7 @@ pub fn load(plan: Path) -> Config {
 pub data Processing {
   skipped_elements: List<Text> = ["nav", "footer"],
   ignored_parameters: Parameters = Parameters(["utm_*", "fbclid", "gclid"]),
-  preferred_hosts: Hosts = Hosts.none_preferred(),
+  preferred_hosts: Hosts = Hosts.empty(),
   min_mirror_chars: Size = 100,
 }
   where skipped_elements.all(name => is_plain_name(name) and not name.has('.')),

@@ -11,7 +11,7 @@ fn page(url: Str, version: catalog.Version, says: u8) -> Frozen<Page> {
     key,
     fingerprint: [says; 32],
     has_text: true,
-    rank: addresses.rank(url, addresses.Hosts.none_preferred()),
+    rank: addresses.rank(url, addresses.Hosts.empty()),
   })
 }
 

@@ -1,6 +1,11 @@
-// Words the trials' outcomes for the user.
+// Words the trials' outcomes and the count of lost entries for the user.
 import printf
+import ./losses { Census, Tally }
 import ./trials { Outcome }
+import ./verdicts { Reason }
+
+// Beyond these, a site is only listed if it's over the limit.
+const listed_sites = 20
 
 pub fn lines(outcomes: [Outcome]) -> List<Text> {
   var all = outcomes.flat_map(outcome => trial_lines(outcome))
@@ -33,4 +38,33 @@ fn trial_lines(outcome: Outcome) -> List<Text> {
   for (before, after) in outcome.moved() { all.push("  moved   {before} -> {after}") }
   for hit in outcome.missing_essentials() { all.push("  FAILED  {hit.url} is essential") }
   all
+}
+
+pub fn census_lines(census: Census) -> List<Text> {
+  reasons = Reason.all.map(reason => {
+    "{census.losses.count(loss => loss.why == reason).with_commas()} {reason.name}"
+  })
+
+  whole = Tally { lost: census.losses.size, entries: census.entries }
+  var all: List<Text> = ["Live entries lost: {share(whole)} ({reasons.join(", ")})."]
+
+  var losing =
+    census.sites.filter_map((site, tally) => if tally.lost > 0 { (copy site, tally) } else { none })
+  losing.sort_by(((site, tally)) => (-tally.lost, site[..]))
+  for at, (site, tally) in losing {
+    is_over = census.is_site_over(site)
+    mark = if census.is_excused(site) { ", excused" } else { limit_mark(is_over) }
+    if at < listed_sites or is_over { all.push("  {site}: {share(tally)}{mark}") }
+  }
+
+  all.push("  total not excused: {share(census.not_excused)}{limit_mark(census.is_total_over())}")
+  all
+}
+
+fn share(tally: Tally) -> Text {
+  "{tally.lost.with_commas()} of {tally.entries.with_commas()}"
+}
+
+fn limit_mark(is_over: Bool) -> Str {
+  if is_over { ", over the limit" } else { "" }
 }

@@ -5,7 +5,7 @@ fn hits(urls: [Str]) -> List<Hit> {
   var known = Catalog()
   for (site, says) in [("ann", u8(1)), ("mirror", u8(1)), ("bob", u8(2))] {
     url = "https://{site}.example/"
-    rank = addresses.rank(url, addresses.Hosts.none_preferred())
+    rank = addresses.rank(url, addresses.Hosts.empty())
     known.apply(:live(Frozen.of(Page {
       url,
       version: 1,

@@ -23,7 +23,7 @@ fn loss_after(crawls: [(Str, Str?)], has_text: Bool = true) -> Reason? {
       key,
       fingerprint: words.fingerprint(key, 1),
       has_text: words.text != "",
-      rank: addresses.rank(url, addresses.Hosts.none_preferred()),
+      rank: addresses.rank(url, addresses.Hosts.empty()),
     }
 
     known.apply(:live(Frozen.of(page)))
