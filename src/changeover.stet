@@ -4,9 +4,10 @@ import time
 import ./config { Config }
 import ./crawler { Crawler }
 import ./groups { Groups }
+import ./losses { Census }
 import ./rebuild { Rebuild }
 import ./report
-import ./search { FreshIndex, Server }
+import ./search { FreshIndex, LiveEntry, Server }
 import ./service { Problem }
 import ./trials { Hit, Outcome, Trial }
 
@@ -17,6 +18,7 @@ const max_replays = 3
 pub type Setback =
   | essential_missing
   | empty_index
+  | too_many_lost
   | switched_but_behind(Problem)
   | switched_but_unchecked(Problem)
   | switched_but_essential_missing
@@ -114,12 +116,21 @@ pub fn run(config: Config, crawler: Crawler, server: Server, is_dry_run: Bool) {
 
   live = server.live_index(config.public_name)
   Console.print("{config.public_name} points at {live}, which has {entries(server.count(live))}.")
+
+  // These are read before the copy, so that a page that's added meanwhile isn't called lost.
+  live_entries = if config.limits() is none { [] } else { server.read_all(live) }
   var fresh = build(config, crawler, server, live)
 
   outcomes = compare_all(config, server, live, fresh)
   for line in report.lines(outcomes) { Console.print(line) }
+  census = count_losses(config, live_entries, fresh)
+  if census is some(counted) {
+    for line in report.census_lines(counted) { Console.print(line) }
+  }
+
   if not trials.all_pass(outcomes) { fail Setback.essential_missing }
   if fresh.groups.entries.is_empty() { fail Setback.empty_index }
+  if census is some(counted) and counted.is_over() { fail Setback.too_many_lost }
   if is_dry_run {
     return Console.print("The trials passed. This is a dry run, so nothing was switched.")
   }
@@ -127,6 +138,12 @@ pub fn run(config: Config, crawler: Crawler, server: Server, is_dry_run: Bool) {
   server.switch(config.public_name, live, fresh.index)
   Console.print("Switched {config.public_name} to {fresh.index.name}, and kept {live}.")
   finish(config, crawler, server, edit fresh)
+}
+
+// Returns none if the plan sets no limits.
+fn count_losses(config: Config, live_entries: [LiveEntry], fresh: Rebuild) -> Census? {
+  limits = try config.limits()
+  losses.count(fresh.judge(live_entries), limits)
 }
 
 // Whether the server counted at least one entry in `index`.

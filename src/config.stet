@@ -2,6 +2,7 @@
 import json { Json }
 import settings
 import ./addresses { Hosts, Parameters }
+import ./losses { Limits }
 import ./search { Definition }
 import ./trials { Trial }
 
@@ -11,11 +12,15 @@ pub data Config {
   search_fields: Fields = ["title^2", "text"],
   processing: Processing = Processing {},
   index: Map<Text, json.RawJson>? = none,
-}
+  loss_limits: Limits?? = none,
+} where loss_limits is not some(none), "loss_limits can't be null"
 
 pub Config is Json
 
-// The keys of `index` are checked here, because the library's message wouldn't name an unknown one.
+pub fn Config.limits(self) -> Limits? { try @loss_limits }
+
+// The keys of `index` and `loss_limits` are checked here, because the library's message wouldn't
+// name an unknown one.
 pub fn load(plan: Path) -> Config {
   // **Rule 7.** A plan that asks for aliases is refused.
   claim if succeeds and result.index is some(index) {
@@ -29,6 +34,10 @@ pub fn load(plan: Path) -> Config {
         fail settings.invalid("index", "can only have settings and mappings, not {key}")
       }
     }
+  }
+
+  if config.limits() is some(limits) and limits.unknown_keys.value.keys() is [key, ..] {
+    fail settings.invalid("loss_limits", "has no key called {key}")
   }
 
   config

@@ -23,7 +23,12 @@ pub data FakeSearch {
   has_rejected: Bool = false,
   times_busy: Int = 0,
   public_states: List<Index> = [],  // the public index after each write to it
+  scrolls: List<Scroll> = [],
+  loses_scroll_reply: Bool = false,  // once, after moving on past its entries
 }
+
+// An index's entries as the scroll began, and how many have been sent. A reply has at most two.
+pub data Scroll { entries: List<Document>, sent: Size = 0 }
 
 // What the server turns down in a new index, once that has the public name.
 pub type Trouble = deletions | writes_of(url: Text) | in_turn(List<Fate>) | calls_of(route: Text)
@@ -42,6 +47,11 @@ pub fn FakeSearch.respond(edit self, request: PeerRequest) -> FakeResponse {
       FakeResponse { body: named.finish() }
     }
     ["POST", "_aliases"] => @switch(request.body) catch e { panic("bad actions: {e}") }
+    ["POST", "_search", "scroll"] => {
+      asked = json.decode_strict<NextBatch>(request.body) catch e { panic("bad scroll: {e}") }
+      next = @scroll_on(asked.scroll_id.to_int() else panic("that's a scroll's id"))
+      if replace(edit @loses_scroll_reply, false) { FakeResponse { status: 502 } } else { next }
+    }
     ["PUT", name] => {
       if @indexes.has(name) { return refusal(400, "resource_already_exists_exception") }
       @indexes[name] = Index {}
@@ -57,6 +67,11 @@ pub fn FakeSearch.respond(edit self, request: PeerRequest) -> FakeResponse {
       refusal(403, "security_exception")
     ["GET", name, "_count"] => FakeResponse {
       body: "\{\"count\":{@indexes[name].searchable.size},{all_shards}\}",
+    }
+    ["POST", name, "_search"] if request.query.has("scroll") => {
+      expect request.body.contains(`"_source":["url","text"]`)
+      @scrolls.push(Scroll { entries: @indexes[name].searchable })
+      @scroll_on(@scrolls.size - 1)
     }
     ["POST", name, "_search"] => @indexes[name].search(request.body)
     [_, "live", ..] => panic("rule 5: the live index is only read")
@@ -75,6 +90,24 @@ pub fn FakeSearch.respond(edit self, request: PeerRequest) -> FakeResponse {
 }
 
 fn FakeSearch.is_switched_to(self, name: Str) -> Bool { name != "live" and name == @public_index }
+
+data NextBatch is Json { scroll: Text, scroll_id: Text }
+
+fn FakeSearch.scroll_on(edit self, id: Int) -> FakeResponse {
+  edit scroll = @scrolls[id]
+  var hits = List<Text>()
+  for at, entry in scroll.entries[scroll.sent..].first_items(2) {
+    source = json.object().text("url", entry.url).text("text", entry.text)
+    hits.push(json.object().text("_id", "{scroll.sent + at}").object("_source", source).finish())
+  }
+
+  scroll.sent += hits.size
+  total = json.object().int("value", scroll.entries.size).text("relation", "eq")
+  list = json.object().object("total", total).raw_list("hits", hits).finish()
+  FakeResponse {
+    body: "\{\"_scroll_id\":\"{id}\",\"timed_out\":false,{all_shards},\"hits\":{list}\}",
+  }
+}
 
 // What a search leaves out has Elasticsearch's default.
 data Search { size: Size = 10, source: List<Text>, query: Query }

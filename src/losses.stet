@@ -1,4 +1,5 @@
 // Counts the lost entries, by site and in all, and holds the counts against the plan's limits.
+import format
 import json { Json }
 import ./addresses { Hosts }
 import ./verdicts { Reason, Verdict }
@@ -11,6 +12,7 @@ pub data Limits {
   site_percent: Percent = 50,
   min_site_entries: EntryCount = 10,
   excused_hosts: Hosts = Hosts.empty(),
+  unknown_keys: format.Flat<Map<Text, json.RawJson>> = format.Flat(Map()),  // kept to be named
 }
 
 pub data Tally { lost: Int = 0, entries: Int = 0 }

@@ -24,6 +24,7 @@ claim never uses network except [
   search.Server.require_private,
   search.Server.count,
   search.Server.find,
+  search.Server.read_all,
   search.Server.create_index,
   search.Server.write,
   search.Server.refresh,
@@ -69,6 +70,8 @@ fn main() -> u8 {
       changeover.Setback(:essential_missing) =>
         complain(1, "not switched: an essential result is missing")
       changeover.Setback(:empty_index) => complain(1, "not switched: the new index is empty")
+      changeover.Setback(:too_many_lost) =>
+        complain(1, "not switched: too many pages would be lost")
       service.Problem(problem) => complain(3, "not switched: {problem.message}")
       search.Unconfirmed(doubt) =>
         complain(4, "perhaps switched, so check the alias: {doubt.message}")

@@ -732,6 +732,178 @@ test "a deletion that arrives after the run doesn't undo the write that followed
   })
 }
 
+// ## Limits on lost pages
+
+const post_one = "https://ann.example/?p=1"
+const post_two = "https://ann.example/?p=2"
+const cys_oats = "https://cy.example/a"
+
+// Of five live entries, one is merged, one is emptied and one is gone.
+fn with_losses(limits: Str, essential: [Text] = [], story: fn()) {
+  with_servers(() => {
+    Peers.search.indexes["live"].searchable = [
+      (post_one, "rye one"),
+      (post_two, "rye two"),
+      (bob, "moss"),
+      ("http://www.cy.example/a", "oats"),
+      ("https://cy.example/b", "barley"),
+    ].map(((url, text)) => Document { url, title: "", text })
+
+    Peers.crawler = FakeCrawler {}
+    Peers.crawler.crawl(post_one, "rye one")
+    Peers.crawler.crawl(post_two, "rye two")
+    Peers.crawler.crawl(bob, "<form>moss</form>")
+    Peers.crawler.crawl(cys_oats, "oats")
+
+    trial = json.encode(trials.Trial { query: "rye", essential })
+    processing = `{"ignored_parameters": ["p"], "skipped_elements": ["form"]}`
+    write_plan("\"trials\": [{trial}], \"processing\": {processing}, \"loss_limits\": {limits}")
+    story()
+  })
+}
+
+// The block that follows the trials' totals.
+fn loss_block(stdout: Str) -> List<Text> {
+  lines = stdout.lines()
+  before = lines.find_where(line => line.starts_with("In all")) else panic("the trials ran")
+  end = lines.find_where(line => line.starts_with("  total")) else panic("it counted")
+  lines[before + 1..end + 1].map(line => copy line)
+}
+
+const three_lost: List<Text> = [
+  "Live entries lost: 3 of 5 (1 gone, 1 merged, 1 emptied).",
+  "  ann.example: 1 of 2",
+  "  bob.example: 1 of 1",
+  "  cy.example: 1 of 2",
+  "  total not excused: 3 of 5",
+]
+
+const three_allowed = `{"total_percent": 60}`
+
+test "a loss that's just at the limit is reported, and the switch is made" {
+  with_losses(three_allowed, () => {
+    run = run_command("plan.json")
+    expect run.exit_code == 0 and loss_block(run.stdout) == three_lost
+    expect Peers.search.public_index != "live"
+  })
+}
+
+test "a total or a site that's over its limit refuses the switch, in a dry run too" {
+  (limits, marked) =
+    each((`{"total_percent": 59}`, 4), (`{"total_percent": 100, "min_site_entries": 1}`, 2))
+  var expected = copy three_lost
+  expected[marked].add(", over the limit")
+  with_losses(limits, () => {
+    run = run_command(each("plan.json", "plan.json --dry-run"))
+    expect run.exit_code == 1 and loss_block(run.stdout) == expected
+    expect run.stderr == "changeover: not switched: too many pages would be lost\n"
+    expect Peers.search.public_index == "live"
+  })
+}
+
+const bob_excused =
+  `{"total_percent": 50, "min_site_entries": 1, "excused_hosts": ["WWW.Bob.example"]}`
+
+test "an excused site is reported, but left out of the total" {
+  var expected = copy three_lost
+  expected[2] = "  bob.example: 1 of 1, excused"
+  expected[4] = "  total not excused: 2 of 4"
+  with_losses(bob_excused, () => {
+    run = run_command("plan.json")
+    expect run.exit_code == 0 and loss_block(run.stdout) == expected
+  })
+}
+
+test "a missing essential result isn't excused, and is named before a loss that's over" {
+  with_losses(each(bob_excused, `{}`), essential: [bob], () => {
+    run = run_command("plan.json")
+    expect run.exit_code == 1 and loss_block(run.stdout)[0] == three_lost[0]
+    expect run.stderr == "changeover: not switched: an essential result is missing\n"
+  })
+}
+
+test "an empty index is named before a loss that's over" {
+  with_losses(`{}`, () => {
+    Peers.crawler = FakeCrawler {}
+    run = run_command("plan.json")
+    expect loss_block(run.stdout).last() == "  total not excused: 5 of 5, over the limit"
+    expect run.exit_code == 1 and run.stderr == "changeover: not switched: the new index is empty\n"
+  })
+}
+
+test "a page that's left with only a byte order mark is emptied" {
+  with_losses(three_allowed, () => {
+    Peers.crawler.crawl(bob, "<p>\u{feff}<form>moss</form>")
+    expect loss_block(run_command("plan.json").stdout) == three_lost
+  })
+}
+
+fn is_scroll(request: PeerRequest) -> Bool {
+  request.query.has("scroll") or request.route.has("scroll")
+}
+
+test "the live entries are read before the copy, and judged after its replays" {
+  with_losses(three_allowed, () => {
+    Peers.later = [Later { after: "_bulk", url: cys_oats }]
+    run = run_command("plan.json")
+    expect run.exit_code == 1 and run.stdout.contains("4 of 5 (2 gone,")
+
+    copy_start =
+      Peers.requests.find_where(request => request.peer == "crawler") else panic("it copied")
+    expect not Peers.requests[copy_start..].any(is_scroll)
+  })
+}
+
+test "without limits, the live entries aren't read" {
+  with_servers(() => {
+    expect run_command("plan.json").exit_code == 0 and not Peers.requests.any(is_scroll)
+  })
+}
+
+test "a reading that skips entries or breaks off stops the run before it builds anything" {
+  with_losses(`{"total_percent": 100}`, () => {
+    if each(true, false) {
+      Peers.search.loses_scroll_reply = true
+    } else {
+      set_peer_behavior("search", Behavior { path: "/_search/scroll", response: :status(404) })
+    }
+
+    run = run_command("plan.json")
+    expect run.exit_code == 3 and run.stderr.contains("can't read all of live")
+    expect Peers.search.indexes.keys() == ["live"]
+  })
+}
+
+test "whatever fails, a count is of all the live entries, and one that's over never switches" {
+  with_losses(`{"total_percent": 59}`, () => {
+    run = simulate(() => run_command("plan.json"))
+    scenarios.wait(1m)
+    expect run.exit_code != 0 and Peers.search.public_index == "live"
+    if run.exit_code == 1 { expect loss_block(run.stdout)[..4] == three_lost[..4] }
+  })
+}
+
+test "a mistake in the limits is named, before any call" {
+  (limits, named) = each(
+    (`{"site_percent": 101}`, "site_percent"),
+    (`{"total_percent": -1}`, "total_percent"),
+    (`{"total_percent": 2.5}`, "total_percent"),
+    (`{"total_percent": null}`, "total_percent"),
+    (`{"min_site_entries": 0}`, "min_site_entries"),
+    (`{"excused_hosts": ["https://ann.example/"]}`, "excused_hosts"),
+    (`{"excused_hosts": "ann.example"}`, "excused_hosts"),
+    (`{"max_lost": 1}`, "max_lost"),
+    (`{"unknown_keys": {}}`, "unknown_keys"),
+    ("null", "loss_limits"),
+    ("5", "loss_limits"),
+  )
+  with_losses(limits, () => {
+    run = run_command(each("plan.json", "STET_UNKNOWN_KEYS=warn plan.json"))
+    expect run.exit_code == 2 and run.stdout == "" and run.stderr.contains(named)
+    expect Peers.requests.is_empty()
+  })
+}
+
 // ## A crawler that never rests
 
 data Story {

@@ -6,8 +6,9 @@ import ./config { Processing }
 import ./content { Fingerprint }
 import ./crawler { Change, Crawler }
 import ./groups { Groups }
-import ./search { Batch, Document, FreshIndex, Server }
+import ./search { Batch, Document, FreshIndex, LiveEntry, Server }
 import ./spool { Spool }
+import ./verdicts { Verdict }
 
 pub type Rebuild {
   server: Server,
@@ -100,6 +101,11 @@ pub fn Rebuild.page_count(self) -> Int { @catalog.live_pages().size }
 // The addresses that another's entry stands for. Those of a page that counts as removed have none.
 pub fn Rebuild.duplicate_count(self) -> Int {
   @catalog.live_pages().count(page => @groups.group_of(page.key) is not none) - @groups.entries.size
+}
+
+// Says which of the live entries the index keeps, as it is now.
+pub fn Rebuild.judge(self, live: [LiveEntry]) -> List<Verdict> {
+  verdicts.judge_all(live, @catalog, @groups, @processing.ignored_parameters)
 }
 
 // Whether `page` is what the plan's processing makes of this HTML at the page's address.
