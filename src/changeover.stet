@@ -1,5 +1,7 @@
 // The steps of a changeover, in order.
 import codec
+import io
+import json
 import time
 import ./config { Config }
 import ./crawler { Crawler }
@@ -46,7 +48,7 @@ spec fn is_beside_live(index: FreshIndex, public_name: Str) -> Bool {
   }
 }
 
-pub fn run(config: Config, crawler: Crawler, server: Server, is_dry_run: Bool) {
+pub fn run(config: Config, crawler: Crawler, server: Server, is_dry_run: Bool, lost_file: Path?) {
   // **Rule 4.** The switch is only asked for once the trials have passed.
   claim before Server.switch(_, _, _, _) { last trials.all_pass returned true }
 
@@ -126,6 +128,7 @@ pub fn run(config: Config, crawler: Crawler, server: Server, is_dry_run: Bool) {
   census = count_losses(config, live_entries, fresh)
   if census is some(counted) {
     for line in report.census_lines(counted) { Console.print(line) }
+    if lost_file is some(file) { save_losses(file, counted) }
   }
 
   if not trials.all_pass(outcomes) { fail Setback.essential_missing }
@@ -144,6 +147,15 @@ pub fn run(config: Config, crawler: Crawler, server: Server, is_dry_run: Bool) {
 fn count_losses(config: Config, live_entries: [LiveEntry], fresh: Rebuild) -> Census? {
   limits = try config.limits()
   losses.count(fresh.judge(live_entries), limits)
+}
+
+fn save_losses(file: Path, census: Census) {
+  io.save_or_print(
+    file,
+    add => for loss in census.losses { add("{json.encode(loss)}\n") },
+  ) catch e {
+    fail Problem { message: "can't list the lost entries: {e}" }
+  }
 }
 
 // Whether the server counted at least one entry in `index`.

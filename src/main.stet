@@ -1,8 +1,9 @@
-// changeover PLAN [--dry-run]
+// changeover PLAN [--dry-run] [--lost FILE]
 //
 // CRAWLER_URL and SEARCH_URL say where the two servers are.
 import cli
 import io
+import settings
 import system
 import web
 import ./changeover
@@ -32,21 +33,31 @@ claim never uses network except [
 ]
 
 // The run is given the plan that was read, and is a dry run just if the command line says so.
-claim before changeover.run(plan, _, _, is_dry_run) {
+claim before changeover.run(plan, _, _, is_dry_run, _) {
   (any config.load returned loaded { identical(plan, loaded) })
     and any cli.read<Options> returned options { is_dry_run == options.dry_run }
 }
 
 // Rebuilds the search index beside the live one, and switches to it if the trial searches pass.
 data Options {
-  plan: cli.File,  // a JSON file with the public name and the trial searches
-  dry_run: Bool,   // build the index and compare it, but don't switch
+  plan: cli.File,   // a JSON file with the public name and the trial searches
+  dry_run: Bool,    // build the index and compare it, but don't switch
+  lost: cli.File?,  // list every lost entry in this file, if the plan has loss_limits
 }
 
-Options is cli.Cli { plan as "PLAN" }
+Options is cli.Cli { plan as "PLAN", lost as "--lost FILE" }
 
 fn complain(exit_code: u8, message: Str) -> u8 {
   io.report(exit_code, "changeover: {system.unquoted_line(message)}")
+}
+
+fn load_plan(options: Options) -> config.Config {
+  plan = config.load(options.plan.path())
+  if options.lost is not none and plan.limits() is none {
+    fail settings.invalid("--lost", "needs loss_limits in the plan")
+  }
+
+  plan
 }
 
 fn main() -> u8 {
@@ -60,12 +71,12 @@ fn main() -> u8 {
 
   options = cli.read<Options>("changeover") catch e { return cli.report(e) }
   (plan, store, server) = {
-    (config.load(options.plan.path()), crawler.from_settings(), search.from_settings())
+    (load_plan(options), crawler.from_settings(), search.from_settings())
   } catch e {
     return io.report(2, "changeover: {e}")
   }
 
-  changeover.run(plan, store, server, options.dry_run) catch e {
+  changeover.run(plan, store, server, options.dry_run, options.lost?.path()) catch e {
     return match e {
       changeover.Setback(:essential_missing) =>
         complain(1, "not switched: an essential result is missing")

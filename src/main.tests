@@ -778,13 +778,21 @@ const three_lost: List<Text> = [
   "  total not excused: 3 of 5",
 ]
 
+const lost_file = """
+  \{"url":"https://ann.example/?p=1","why":"merged"\}
+  \{"url":"https://bob.example/","why":"emptied"\}
+  \{"url":"https://cy.example/b","why":"gone"\}
+
+  """
+
+const listing_losses = "plan.json --lost lost.jsonl"
 const three_allowed = `{"total_percent": 60}`
 
 test "a loss that's just at the limit is reported, and the switch is made" {
   with_losses(three_allowed, () => {
-    run = run_command("plan.json")
+    run = run_command(listing_losses)
     expect run.exit_code == 0 and loss_block(run.stdout) == three_lost
-    expect Peers.search.public_index != "live"
+    expect Peers.search.public_index != "live" and scenarios.read_file("lost.jsonl") == lost_file
   })
 }
 
@@ -794,8 +802,9 @@ test "a total or a site that's over its limit refuses the switch, in a dry run t
   var expected = copy three_lost
   expected[marked].add(", over the limit")
   with_losses(limits, () => {
-    run = run_command(each("plan.json", "plan.json --dry-run"))
+    run = run_command(listing_losses + each("", " --dry-run"))
     expect run.exit_code == 1 and loss_block(run.stdout) == expected
+    expect scenarios.read_file("lost.jsonl") == lost_file
     expect run.stderr == "changeover: not switched: too many pages would be lost\n"
     expect Peers.search.public_index == "live"
   })
@@ -901,6 +910,30 @@ test "a mistake in the limits is named, before any call" {
     run = run_command(each("plan.json", "STET_UNKNOWN_KEYS=warn plan.json"))
     expect run.exit_code == 2 and run.stdout == "" and run.stderr.contains(named)
     expect Peers.requests.is_empty()
+  })
+}
+
+test "with no losses, the file is replaced by an empty one" {
+  with_losses(`{}`, () => {
+    Peers.search.indexes["live"].searchable.retain(entry => entry.url == post_two)
+    scenarios.write_file("lost.jsonl", lost_file)
+    expect run_command(listing_losses).exit_code == 0 and scenarios.read_file("lost.jsonl") == ""
+  })
+}
+
+test "a file that can't be written stops the switch" {
+  with_losses(three_allowed, () => {
+    run = run_command("plan.json --lost missing/lost.jsonl")
+    expect run.exit_code == 3 and run.stderr.contains("missing/lost.jsonl")
+    expect loss_block(run.stdout) == three_lost and Peers.search.public_index == "live"
+  })
+}
+
+test "--lost needs limits" {
+  with_servers(() => {
+    run = run_command(listing_losses)
+    expect run.exit_code == 2 and run.stderr.contains("loss_limits") and Peers.requests.is_empty()
+    expect scenarios.read_file("lost.jsonl") is none
   })
 }
 

@@ -25,8 +25,10 @@ expect_text err CRAWLER_URL
 # A mistake in one of the plan's fields is reported before the servers' addresses are looked for.
 expect_complaint() {
   echo '{"public_name": "pages", "trials": [{"query": "rye"}], "'"$1\": $2}" > plan.json
-  expect_exit 2 env -u CRAWLER_URL -u SEARCH_URL "$PROGRAM" plan.json
-  expect_text err "$3"
+  complaint=$3
+  shift 3
+  expect_exit 2 env -u CRAWLER_URL -u SEARCH_URL "$PROGRAM" plan.json "$@"
+  expect_text err "$complaint"
   [ ! -s out ] || { echo "expected no output, but got: $(cat out)"; exit 1; }
 }
 
@@ -42,6 +44,14 @@ expect_complaint processing '{
   "preferred_hosts": ["WWW.Ann.example", "ann.example"],
   "ignored_parameters": ["réf", "f[a]", "utm_*"]
 }' CRAWLER_URL
+
+expect_complaint loss_limits '{"site_percent": 101}' site_percent
+expect_complaint loss_limits '{"excused_hosts": ["https://ann.example/"]}' excused_hosts
+expect_complaint processing '{}' loss_limits --lost lost.jsonl
+expect_complaint loss_limits '{
+  "total_percent": 0, "site_percent": 100, "min_site_entries": 1,
+  "excused_hosts": ["WWW.Bob.example"]
+}' CRAWLER_URL --dry-run --lost lost.jsonl
 
 expect_exit 2 "$PROGRAM" missing
 expect_text err 'no such file or folder'
