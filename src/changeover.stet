@@ -25,6 +25,7 @@ pub type Setback =
   | switched_but_unchecked(Problem)
   | switched_but_essential_missing
   | switched_but_empty
+  | switched_but_too_many_lost
 
 // Whether `index` was searched as the plan says for this trial, and gave every essential page.
 spec fn has_passed(trial: Trial, config: Config, index: Str, groups: Groups) -> Bool {
@@ -98,7 +99,7 @@ pub fn run(config: Config, crawler: Crawler, server: Server, is_dry_run: Bool, l
 
   // **Rule 9.** The index that's left under the public name had entries and passed every trial.
   claim if succeeds and not is_dry_run {
-    any finish(_, _, _, left) returned _ {
+    any finish(_, _, _, _, left) returned _ {
       Server.switch(fresh: left.index) returned _
         and has_entries(left.index.name)
         and every trial in config.trials { has_passed(trial, config, left.index.name, left.groups) }
@@ -140,7 +141,7 @@ pub fn run(config: Config, crawler: Crawler, server: Server, is_dry_run: Bool, l
 
   server.switch(config.public_name, live, fresh.index)
   Console.print("Switched {config.public_name} to {fresh.index.name}, and kept {live}.")
-  finish(config, crawler, server, edit fresh)
+  finish(config, crawler, server, live_entries, edit fresh)
 }
 
 // Returns none if the plan sets no limits.
@@ -165,7 +166,13 @@ spec fn has_entries(index: Str) -> Bool {
 
 // Replays what the crawler changed during the trials, which can only have reached the old index.
 // A removed page mustn't stay public, so the replay goes ahead whatever it takes away.
-fn finish(config: Config, crawler: Crawler, server: Server, edit fresh: Rebuild) {
+fn finish(
+  config: Config,
+  crawler: Crawler,
+  server: Server,
+  live_entries: [LiveEntry],
+  edit fresh: Rebuild,
+) {
   spec name = (old fresh).index.name
 
   // **Rule 9.** Either the index is as it was tried, or it has passed again since its last write.
@@ -189,17 +196,32 @@ fn finish(config: Config, crawler: Crawler, server: Server, edit fresh: Rebuild)
   Console.print("It's up to date with the crawler's version {fresh.position}.")
   if changes == 0 { return }
 
+  census = count_losses(config, live_entries, fresh)
   (outcomes, count) = {
     (compare_all(config, server, live: none, fresh), server.count(fresh.index.name))
   } catch problem {
+    // Counting needs no server, and another run would only count from the new index.
+    if census is some(counted) and counted.is_over() {
+      Console.print(report.unchecked_after_switch(problem.message))
+      print_excess(counted)
+      fail Setback.switched_but_too_many_lost
+    }
+
     fail Setback.switched_but_unchecked(problem)
   }
 
   for line in report.losses_after_switch(outcomes) { Console.print(line) }
   is_empty = count <= 0
   if is_empty { Console.print("After the switch, the index is empty.") }
+  if census is some(counted) and counted.is_over() { print_excess(counted) }
   if not trials.all_pass(outcomes) { fail Setback.switched_but_essential_missing }
   if is_empty { fail Setback.switched_but_empty }
+  if census is some(counted) and counted.is_over() { fail Setback.switched_but_too_many_lost }
+}
+
+fn print_excess(census: Census) {
+  Console.print("After the switch:")
+  for line in report.census_lines(census) { Console.print(line) }
 }
 
 fn build(config: Config, crawler: Crawler, server: Server, live: Str) -> Rebuild {

@@ -93,6 +93,8 @@ fn main() -> u8 {
       changeover.Setback(:switched_but_essential_missing) =>
         complain(6, "switched, but an essential result is missing")
       changeover.Setback(:switched_but_empty) => complain(6, "switched, but the index is empty")
+      changeover.Setback(:switched_but_too_many_lost) =>
+        complain(6, "switched, but too many pages were lost")
     }
   }
 

@@ -30,7 +30,7 @@ Servers is Peers {
   fn respond(edit self, request: PeerRequest) -> FakeResponse {
     @requests.push(request)
     if request.route is [_, "_aliases"] { @version_at_switch = @crawler.log.size }
-    if request.route is [_, "live", "_search"] {
+    if request.route is [_, "live", "_search"] and not is_scroll(request) {
       @told_at_trials = @crawler.told
       for (url, html) in replace(edit @during_trials, []) { @crawler.crawl(url, html) }
     }
@@ -934,6 +934,74 @@ test "--lost needs limits" {
     run = run_command(listing_losses)
     expect run.exit_code == 2 and run.stderr.contains("loss_limits") and Peers.requests.is_empty()
     expect scenarios.read_file("lost.jsonl") is none
+  })
+}
+
+const four_lost: List<Text> = [
+  "After the switch:",
+  "Live entries lost: 4 of 5 (2 gone, 1 merged, 1 emptied).",
+  "  cy.example: 2 of 2",
+  "  ann.example: 1 of 2",
+  "  bob.example: 1 of 1",
+  "  total not excused: 4 of 5, over the limit",
+]
+
+test "a last replay that goes over the limit is reported, and the file isn't rewritten" {
+  with_losses(three_allowed, () => {
+    Peers.during_trials = [(cys_oats, none)]
+    run = run_command(listing_losses)
+    expect run.exit_code == 6 and warnings(run.stdout) == four_lost
+    expect run.stderr == "changeover: switched, but too many pages were lost\n"
+    expect Peers.search.public_index != "live" and scenarios.read_file("lost.jsonl") == lost_file
+    expect Peers.search.scrolls.size == 1
+  })
+}
+
+test "a last replay that stays within the limits has no second block" {
+  with_losses(`{"total_percent": 80}`, () => {
+    Peers.during_trials = [(cys_oats, none)]
+    run = run_command("plan.json")
+    expect run.exit_code == 0 and warnings(run.stdout).is_empty()
+  })
+}
+
+test "a last replay can go over the limit without changing any entry" {
+  with_losses(three_allowed, () => {
+    Peers.during_trials = [("http://www.cy.example/a", "spelt"), (cys_oats, "oats")]
+    run = run_command("plan.json")
+    expect run.exit_code == 6 and warnings(run.stdout)[1].contains("2 merged")
+    expect Peers.search.public_states.is_empty()
+  })
+}
+
+test "after the switch, the other losses come first, and give the message" {
+  (essential, first_line, reason): (List<Text>, Str, Str) = each(
+    ([], "the index is empty.", "the index is empty"),
+    ([post_two], "which is essential.", "an essential result is missing"),
+  )
+  with_losses(three_allowed, essential, () => {
+    for url in [post_two, bob, cys_oats] { Peers.during_trials.push((url, none)) }
+    run = run_command("plan.json")
+    expect run.exit_code == 6 and run.stderr == "changeover: switched, but {reason}\n"
+    lines = warnings(run.stdout)
+    expect lines[0].ends_with(first_line) and lines.has("After the switch:")
+    expect lines.last() == "  total not excused: 5 of 5, over the limit"
+  })
+}
+
+test "a check that fails after the switch doesn't hide a loss that's over" {
+  limits = each(three_allowed, `{"total_percent": 80}`)
+  with_losses(limits, () => {
+    Peers.during_trials = [(cys_oats, none)]
+    Peers.search.trouble = :calls_of(each("_search", "_count"))
+    run = run_command("plan.json")
+    lines = warnings(run.stdout)
+    if limits == three_allowed {
+      expect run.exit_code == 6 and lines[1..] == four_lost
+      expect lines[0].starts_with("After the switch, the index couldn't be checked: can't ")
+    } else {
+      expect run.exit_code == 5 and lines.is_empty()
+    }
   })
 }
 

@@ -29,6 +29,10 @@ pub fn losses_after_switch(outcomes: [Outcome]) -> List<Text> {
   })
 }
 
+pub fn unchecked_after_switch(reason: Str) -> Text {
+  printf.replace_control_chars("After the switch, the index couldn't be checked: {reason}")
+}
+
 fn trial_lines(outcome: Outcome) -> List<Text> {
   var all: List<Text> = [
     "Trial \"{outcome.query}\": {outcome.live.size} found before, {outcome.fresh.size} now",
