@@ -1175,6 +1175,64 @@ test "however three pages move between two groups, none is ever there twice" {
   replay.expect_safe_throughout([])
 }
 
+// ## Drawn losses
+
+// `drawn_live` may have an address more than once.
+fn LastReplay.expect_losses_as_modeled(
+  self,
+  drawn_live: [(Address, Markup)],
+  limits: model.Limits,
+) {
+  live = drawn_live.map(((address, markup)) => Entry { address, words: @plan.words(markup) })
+  history = @first.map((address, markup) => Crawl { address, markup })
+  var lenient = copy @plan
+  for edit trial in lenient.trials { trial.essential = [] }
+  before = Model(lenient, history, _ => true)
+  after = Model(lenient, history + @changes, _ => true)
+
+  with_servers(() => {
+    Peers.search.indexes["live"].searchable = live.map(document)
+    Peers.crawler = FakeCrawler {}
+    for crawl in history { Peers.crawler.crawl(crawl.address.url, crawl.markup?.html) }
+    Peers.during_trials = @changes.map(crawl => (copy crawl.address.url, crawl.markup?.html))
+    scenarios.write_file("plan.json", lenient.written(limits))
+
+    run = run_command(listing_losses)
+    expect loss_block(run.stdout) == before.loss_block(live, limits)
+    expect scenarios.read_file("lost.jsonl") == before.lost_file(live)
+
+    is_refused = before.refusal() is not none or before.is_over(live, limits)
+    expect (Peers.search.public_index == "live") == is_refused
+    if is_refused {
+      reason = before.refusal() else "too many pages would be lost"
+      expect run.exit_code == 1 and run.stderr == "changeover: not switched: {reason}\n"
+    } else if after.is_over(live, limits) {
+      reason = after.loss() else "too many pages were lost"
+      expect run.exit_code == 6 and run.stderr == "changeover: switched, but {reason}\n"
+      expect warnings(run.stdout)
+        == after.warnings() + ["After the switch:"] + after.loss_block(live, limits)
+    } else {
+      expect_checked_as_modeled(run, after)
+    }
+  })
+}
+
+test "whatever is lost, the blocks, the file and the verdict match a model" (
+  replay: LastReplay,
+  live: List<(Address, Markup)>,
+  limits: model.Limits,
+) {
+  replay.expect_losses_as_modeled(live, limits)
+}
+
+// Most drawn live indexes lose too much at once, so it takes this test to reach the switch often.
+test "if the live index has the crawler's pages, what's lost after the switch matches a model" (
+  replay: LastReplay,
+  limits: model.Limits,
+) {
+  replay.expect_losses_as_modeled(replay.first.map((address, markup) => (address, markup)), limits)
+}
+
 // ## Failures
 
 test "a write that arrives after the run doesn't revive a page or undo a promotion" {

@@ -58,6 +58,9 @@ pub type Top = Int where 1 <= it <= 4
 pub type Essentials = List<Address> where it.size <= 2
 pub data Trial { query: Query, top: Top, essential: Essentials }
 
+pub type Quarters = Int where 0 <= it <= 4
+pub data Limits { total: Quarters, site: Quarters, min_site_entries: Top, excused: Site? }
+
 pub data Plan {
   trials: [Trial; 2],
   fields: Fields,
@@ -67,7 +70,19 @@ pub data Plan {
   mirror_limit: MirrorLimit,
 }
 
-pub fn Plan.written(self) -> Text {
+fn Limits.written(self) -> Text {
+  json.object()
+    .int("total_percent", 25 * @total)
+    .int("site_percent", 25 * @site)
+    .int("min_site_entries", @min_site_entries)
+    .texts(
+      "excused_hosts",
+      Site.all.filter(site => site == @excused).map(site => "{site.name}.example"),
+    )
+    .finish()
+}
+
+pub fn Plan.written(self, limits: Limits? = none) -> Text {
   var processing = json.object().int("min_mirror_chars", @mirror_limit.chars)
   if @skips_aside { processing = processing.texts("skipped_elements", ["aside"]) }
   if @ignores_ref { processing = processing.texts("ignored_parameters", ["ref"]) }
@@ -83,8 +98,9 @@ pub fn Plan.written(self) -> Text {
       .finish()
   })
 
-  json.object()
-    .text("public_name", "pages")
+  var plan = json.object()
+  if limits is some(given) { plan = plan.raw("loss_limits", given.written()) }
+  plan.text("public_name", "pages")
     .raw("search_fields", @fields.listed)
     .object("processing", processing)
     .raw_list("trials", trials)
@@ -252,4 +268,50 @@ pub fn Model.report(self, live: [Entry]) -> List<Text> {
   })
 
   lines + ["In all: {totals.join(", ")}."]
+}
+
+// ## Lost entries
+
+fn Model.fate(self, entry: Entry) -> Text {
+  words = @says(entry.address) else return "gone"
+  if @stored.has(entry.address) and not @current.has(entry.address) { return "merged" }
+  if entry.words.text != "" and words.text == "" { "emptied" } else { "kept" }
+}
+
+fn Model.lost(self, live: [Entry]) -> Int { live.count(entry => @fate(entry) != "kept") }
+
+const over = ", over the limit"
+
+pub fn Model.loss_block(self, live: [Entry], limits: Limits) -> List<Text> {
+  reasons = ["gone", "merged", "emptied"].map(
+    reason => "{live.count(entry => @fate(entry) == reason)} {reason}"
+  )
+  var lines: List<Text> = [
+    "Live entries lost: {@lost(live)} of {live.size} ({reasons.join(", ")}).",
+  ]
+  for lost in reverse 1..live.size + 1 {
+    for site in Site.all {
+      own = live.filter(entry => entry.address.site == site)
+      if @lost(own) != lost { continue }
+      is_over = own.size >= limits.min_site_entries and lost > own.size * limits.site / 4
+      mark: Str = if site == limits.excused { ", excused" } else if is_over { over } else { "" }
+      lines.push("  {site.name}.example: {lost} of {own.size}{mark}")
+    }
+  }
+
+  judged = live.filter(entry => entry.address.site != limits.excused)
+  mark: Str = if @lost(judged) > judged.size * limits.total / 4 { over } else { "" }
+  lines + ["  total not excused: {@lost(judged)} of {judged.size}{mark}"]
+}
+
+pub fn Model.is_over(self, live: [Entry], limits: Limits) -> Bool {
+  @loss_block(live, limits).any(line => line.ends_with(over))
+}
+
+pub fn Model.lost_file(self, live: [Entry]) -> Text {
+  live
+    .filter(entry => @fate(entry) != "kept")
+    .sorted_by(entry => entry.address.url)
+    .map(entry => "\{\"url\":\"{entry.address.url}\",\"why\":\"{@fate(entry)}\"\}\n")
+    .join("")
 }
