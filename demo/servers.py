@@ -4,6 +4,7 @@ usage: python3 demo/servers.py PORT
 """
 import bisect
 import http.server
+import itertools
 import json
 import sys
 import threading
@@ -48,6 +49,7 @@ class Crawler:
 class Search:
     def __init__(self):
         self.indexes, self.versions, self.public = {"pages-old": {}}, {}, "pages-old"
+        self.scrolls = []
 
     def respond(self, route, body):
         match route:
@@ -61,6 +63,12 @@ class Search:
                 return {"items": list(self.write(name, map(json.loads, body.splitlines())))}
             case [name, "_count"]:
                 return {"count": len(self.indexes[name]), **ALL_SHARDS}
+            case ["_search", "scroll"]:
+                return self.scroll(int(json.loads(body)["scroll_id"]))
+            case [name, "_search"] if "match_all" in json.loads(body)["query"]:
+                entries = list(self.indexes[name].items())
+                self.scrolls.append((iter(entries), len(entries), json.loads(body)["size"]))
+                return self.scroll(len(self.scrolls) - 1)
             case [name, "_search"]:
                 hits = self.find(name, json.loads(body))
                 return {"timed_out": False, "hits": {"hits": hits}, **ALL_SHARDS}
@@ -77,6 +85,15 @@ class Search:
             else:
                 del self.indexes[name][entry]
             yield {action: {"status": 200}}
+
+    def scroll(self, number):
+        rest, total, size = self.scrolls[number]
+        batch = itertools.islice(rest, min(size, 10_000))
+        hits = {
+            "total": {"value": total, "relation": "eq"},
+            "hits": [{"_id": entry, "_source": page} for entry, page in batch],
+        }
+        return {"_scroll_id": str(number), "timed_out": False, "hits": hits, **ALL_SHARDS}
 
     def find(self, name, request):
         query = request["query"]["simple_query_string"]["query"]
