@@ -49,6 +49,12 @@ spec fn is_beside_live(index: FreshIndex, public_name: Str) -> Bool {
   }
 }
 
+// Whether `fresh` loses no more of these entries than the plan allows.
+spec fn is_within_limits(config: Config, live_entries: [LiveEntry], fresh: Rebuild) -> Bool {
+  limits = config.limits() else return true
+  losses.is_within(fresh.judge(live_entries), limits)
+}
+
 pub fn run(config: Config, crawler: Crawler, server: Server, is_dry_run: Bool, lost_file: Path?) {
   // **Rule 4.** The switch is only asked for once the trials have passed.
   claim before Server.switch(_, _, _, _) { last trials.all_pass returned true }
@@ -117,6 +123,35 @@ pub fn run(config: Config, crawler: Crawler, server: Server, is_dry_run: Bool, l
   claim before Rebuild.update_index(_, _, is_public) { is_public or Server.switch never called }
   claim never uses Server.write except [Rebuild.update_index]
 
+  // **Rule 10.** The live entries are read once, before the copy, and only if there are limits.
+  claim before Server.read_all(_, _) {
+    config.limits() is not none and Server.read_all never called and build never called
+  }
+
+  // **Rules 10 and 11.** The name only moves from an index that was read whole, to one that's
+  // within the limits.
+  claim before Server.switch(_, _, from, target) {
+    config.limits() is none
+      or any Server.read_all(_, index) returned found {
+        index == from and any build returned built {
+          built.index == target and is_within_limits(config, found, built)
+        }
+      }
+  }
+
+  claim before Server.switch(_, _, _, _) {
+    config.limits() is none or lost_file is none or io.save_or_print returned _
+  }
+
+  // **Rule 11.** The index that's left under the public name is within them too.
+  claim if succeeds and not is_dry_run and config.limits() is not none {
+    any Server.read_all returned found {
+      any finish(_, _, _, _, left) returned _ {
+        Server.switch(fresh: left.index) returned _ and is_within_limits(config, found, left)
+      }
+    }
+  }
+
   live = server.live_index(config.public_name)
   Console.print("{config.public_name} points at {live}, which has {entries(server.count(live))}.")
 
@@ -146,6 +181,9 @@ pub fn run(config: Config, crawler: Crawler, server: Server, is_dry_run: Bool, l
 
 // Returns none if the plan sets no limits.
 fn count_losses(config: Config, live_entries: [LiveEntry], fresh: Rebuild) -> Census? {
+  claim (result is some(census) and census.is_over())
+    == not is_within_limits(config, live_entries, fresh)
+
   limits = try config.limits()
   losses.count(fresh.judge(live_entries), limits)
 }
@@ -181,6 +219,11 @@ fn finish(
     (Server.write never called and identical(fresh.groups, (old fresh).groups))
       or (has_entries(name)
         and every trial in config.trials { has_passed(trial, config, name, fresh.groups) })
+  }
+
+  // **Rule 11.** A replay that takes the loss over the limits isn't a success.
+  claim if succeeds and is_within_limits(config, live_entries, old fresh) {
+    is_within_limits(config, live_entries, fresh)
   }
 
   claim before Server.write(_, index, _) { index == (old fresh).index }

@@ -79,9 +79,7 @@ pub fn Rebuild.catch_up(edit self, crawler: Crawler, is_public: Bool) -> Int {
     any Crawler.head returned newest { @position >= newest }
   }
 
-  claim if succeeds and result == 0 {
-    Server.write never called and identical(@groups, old @groups)
-  }
+  claim if succeeds and result == 0 { Server.write never called and identical(self, old self) }
 
   head = crawler.head()
   if head == @position { return 0 }

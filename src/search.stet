@@ -208,6 +208,15 @@ const scroll_life = "10m"  // This outlasts all the attempts at one call.
 pub fn Server.read_all(self, index: Str) -> List<LiveEntry> {
   claim before web.Client.send(_, path, call) { routes.scrolls(call.method, path, index) }
 
+  // **Rule 10.** No reply was partial, and there are as many entries as the server said.
+  claim if succeeds {
+    every reply<ScrollReply> returned batch { batch.shards.failed <= 0 and not batch.timed_out }
+  }
+
+  claim if succeeds {
+    any reply<ScrollReply> returned batch { batch.hits.total.value == result.size }
+  }
+
   goal = "read all of {index}"
   query = json.object()
     .int("size", scroll_size)
