@@ -4,7 +4,8 @@ Rebuilds a search index beside the live one. It copies a crawler's pages into a 
 one entry for each group of duplicates, and replays what changed meanwhile. Then it runs your trial
 searches on both indexes, reports what was gained and lost, and moves the public name if they pass.
 Last, it replays what changed during the trials. If anything did, it runs them again on the new
-index, and names each essential result that's now missing.
+index, and names each essential result that's now missing. With `loss_limits`, it also counts every
+live entry that the switch would lose, and stops at your limits.
 
 ## Try it
 
@@ -17,17 +18,18 @@ index, and names each essential result that's now missing.
 
 If your servers need them, set `CRAWLER_TOKEN` (a bearer token), and `SEARCH_USER` with
 `SEARCH_PASSWORD`. The pages' words are kept in `TMPDIR` during a run. Half a million pages of 5 KB
-took a minute and 365 MB of memory against the demo's servers.
+took a minute and 365 MB of memory against the demo's servers. With `loss_limits` and as many live
+entries, they took 97 s and 382 MB.
 
 | Exit code | Meaning |
 |-|-|
 | 0 | Switched, or a dry run passed |
-| 1 | Refused: an essential result is missing, or the new index is empty |
+| 1 | Refused: an essential result is missing, the new index is empty, or too many pages would be lost |
 | 2 | A mistake in the command, the plan or the environment |
 | 3 | Something failed, and nothing was switched |
 | 4 | The server didn't confirm the switch, so check where the public name points |
 | 5 | Switched, but the last replay failed, or the index couldn't be checked after it |
-| 6 | Switched, but after the last replay an essential result is missing, or the index is empty |
+| 6 | Switched, but after the last replay an essential result is missing, the index is empty, or too many pages were lost |
 | Any other | It crashed, was killed or couldn't write its output, and may have switched. Check as for 4 |
 
 The last replay follows the crawler whatever that takes away, since a removed page mustn't stay
@@ -53,6 +55,11 @@ demo/plan.json is an example. Only `public_name` and `trials` are required.
 | `processing.ignored_parameters` | Query parameters that don't change a page, with or without escapes. A `*` is only a wildcard at the end | `["utm_*", "fbclid", "gclid"]` |
 | `processing.preferred_hosts` | Hosts to prefer among mirrors, best first | `[]` |
 | `processing.min_mirror_chars` | A page with less text than this has no mirrors | `100` |
+| `loss_limits` | Counts lost pages, as below. `{}` gives the four defaults | nothing is counted |
+| `loss_limits.total_percent` | The share of all live entries that may be lost, a whole number from 0 to 100 | `5` |
+| `loss_limits.site_percent` | The same for each site | `50` |
+| `loss_limits.min_site_entries` | A site with fewer live entries has no limit of its own. At least 1 | `10` |
+| `loss_limits.excused_hosts` | Sites that may lose anything, written as in `preferred_hosts` | `[]` |
 
 Words that a page hides by `hidden` or `display: none` are indexed, since tabs and folded sections use
 them. So a search can find text that visitors never see.
@@ -72,12 +79,44 @@ essential results, until one of its variants is crawled again.
 was read then decides. Runs share no memory, so a later run will index an outdated variant that an
 earlier one left out. To keep a page out for good, remove all of its variants from the crawler.
 
+## Lost pages
+
+With `loss_limits`, every live entry is read before the copy, and judged against the new index as
+it's tried. It's lost for the first of these reasons that fits, and otherwise kept, under whatever
+address:
+- **gone**: its page has no group, being removed or never crawled. A promoted mirror doesn't save it.
+- **merged**: the crawler still has that exact address, but its copy's title or text differs from its
+  group's entry. **An outdated variant counts too,** even if it's only an older copy of the same page.
+- **emptied**: its `text` is a string that isn't blank, and its group's entry has no text.
+
+An entry's site is its host, in lowercase, without `www.` or a port. Addresses that aren't valid http
+or https share the site `(other)`. If a site or the total loses more than its percentage, with no
+rounding, the switch is refused, in a dry run too. An excused site is left out of both of the total's
+numbers, but its essential results are still needed. This follows the trials' report:
+
+    Live entries lost: 3 of 5 (1 gone, 1 merged, 1 emptied).
+      ann.example: 1 of 2
+      bob.example: 1 of 1, excused
+      cy.example: 1 of 2
+      total not excused: 2 of 4, over the limit
+
+It lists the 20 sites that lost most, and any other that's over. `--lost FILE` then replaces FILE with
+a line for every lost entry, excused or not, sorted by address, such as
+`{"url":"https://cy.example/b","why":"gone"}`. An incomplete reading, an entry without a `url` or a
+FILE that can't be written gives exit code 3.
+
+If the last replay had any change, the same entries are judged again. If anything is then over, the
+output ends with "After the switch:" and the new count, and the exit code is 6. FILE isn't rewritten.
+**Each run counts from the index that's live when it starts,** so after exit code 5 or 6, move the
+public name back first if you want the next run to count from the old one.
+
 ## The servers
 
-The **search server** speaks Elasticsearch's API, including `must_exist` on aliases. The public name
-must already be an alias of one index, which may be empty, and whose entries have a `url`. New
-entries have `url`, `title` and `text`. If an index template gives the new index the public name,
-the run stops with exit code 3 while that index is still empty. Delete it before you run again.
+The **search server** speaks Elasticsearch's API, including `must_exist` on aliases, and scrolling if
+you set `loss_limits`. The public name must already be an alias of one index, which may be empty, and
+whose entries have a `url`. New entries have `url`, `title` and `text`. If an index template gives the
+new index the public name, the run stops with exit code 3 while that index is still empty. Delete it
+before you run again.
 
 The **crawler** gives each change the next version in one rising sequence. A record is
 `{"url": "…", "version": 7, "html": "…"}` or `{"url": "…", "version": 8, "removed": true}`.
@@ -124,15 +163,26 @@ Proved about the switch:
   to have made it. After 1, 2 or 3, it was never asked for, or the HTTP client was sure that it wasn't
   carried out. Any other answer gives 4. A run that crashes or is killed says nothing either way.
 
+Proved about lost pages, if the plan has `loss_limits`:
+- The switch is only asked for after one successful reading of the index that the name moves from,
+  made before the copy, and after a successful save if there's a `--lost` file.
+- Each entry that was read is counted once in all and once for its site, as kept or lost. It's kept
+  just if none of the three reasons fits.
+- A count is over just if it breaks one of the limits, and never if nothing is lost.
+- The switch is only asked for if the chosen entries are within the limits, and a real run only exits
+  with 0 if they still are after the last replay.
+
 Proved about the live index:
-- By its method and path, every call is a GET, a search, the switch, or one that builds an index
-  whose name is neither the live index's nor the public name. The crawler only gets GETs.
+- By its method and path, every call is a GET, a search, a scroll, the switch, or one that builds an
+  index whose name is neither the live index's nor the public name. The crawler only gets GETs.
 - No entry is written until a lookup of the public name has come back without the new index. A plan
   whose `index` has keys besides `settings` and `mappings` is refused.
 
 Only tested:
 - Finding a page's words, recognizing variants and mirrors, ranking addresses, and the report,
   including its lines after the switch and the choice between exit codes 5 and 6.
+- Finding an entry's site, matching it with an excused host, telling merged from emptied, what the
+  `--lost` file holds, and that a reading has each live entry's address and whether it has text.
 - That every record that the crawler lists is taken in, that the temporary file gives a page's words
   back, and that every batch is sent, so that the index ends up with the chosen entries.
 - That a round of writes only starts once the server has taken all of the last one and made it
@@ -141,9 +191,10 @@ Only tested:
   name in one step and does nothing else, and that a write up to an hour late does no harm.
 - That a good plan is accepted, and that a run whose trials pass does switch.
 
-Whole runs are compared with a model, on drawn plans, pages and changes. Others have failing calls
-or rejected writes, are killed, or run two at once.
+Whole runs are compared with a model, on drawn plans, limits, pages and changes. Others have failing
+calls or rejected writes, are killed, or run two at once.
 
 Checked on every run, which the proofs above rely on: the new index's name isn't the live one's, it
 doesn't have the public name when the copy starts, and before the trials it has as many entries as
-there are groups.
+there are groups. A reading of the live index has no failed shard, no entry twice, and as many entries
+as the server said that the scroll had.
