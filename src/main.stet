@@ -32,10 +32,12 @@ claim never uses network except [
   search.Server.switch,
 ]
 
-// The run is given the plan that was read, and is a dry run just if the command line says so.
-claim before changeover.run(plan, _, _, is_dry_run, _) {
+// The run is given the plan that was read, and the options that the command line has.
+claim before changeover.run(plan, _, _, is_dry_run, lost_file) {
   (any config.load returned loaded { identical(plan, loaded) })
-    and any cli.read<Options> returned options { is_dry_run == options.dry_run }
+    and any cli.read<Options> returned options {
+      is_dry_run == options.dry_run and (lost_file is none) == (options.lost is none)
+    }
 }
 
 // Rebuilds the search index beside the live one, and switches to it if the trial searches pass.

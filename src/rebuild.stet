@@ -103,6 +103,12 @@ pub fn Rebuild.duplicate_count(self) -> Int {
 
 // Says which of the live entries the index keeps, as it is now.
 pub fn Rebuild.judge(self, live: [LiveEntry]) -> List<Verdict> {
+  // **Rule 10.** Every entry is judged, by this index's groups and the plan's ignored parameters.
+  claim result.size == live.size and every at, entry in live {
+    key = addresses.page_key(entry.url, @processing.ignored_parameters)
+    result[at].url == entry.url and (result[at].loss == :gone) == (@groups.group_of(key) is none)
+  }
+
   verdicts.judge_all(live, @catalog, @groups, @processing.ignored_parameters)
 }
 
