@@ -1,11 +1,12 @@
 # Notes
 
 ## Open questions for the owner
-- After the switch, the loss can be over the limits while the trials can't be run again. Is that exit
-  code 5 or 6? For now it's 6, with a line that says what couldn't be checked. Exit code 5 invites
-  another run, which would count from the new index and so hide the loss.
-- Should a live `?p=1` be lost if `p` is ignored and the crawler only has `?p=2`, with other words?
-  For now it's kept, since its page has a group and "merged" needs the crawler's copy of that address.
+- If a page's newest copy says noindex, may an older variant with other words be indexed? The ticket
+  chooses "from the copies that are left", but rule 2 forbids it. For now rule 2 wins, and the page
+  counts as removed.
+- And an older variant with the same title and text, but no tag? For now it's indexed, as it is after
+  a removal, since it's up to date. So a page that only gains the tag stays in the search until each
+  such variant is crawled again or removed.
 
 ## Rules that must always hold
 1. Each group of duplicate pages has exactly one entry in the new index.
@@ -27,6 +28,8 @@
     switched.
 11. The switch is never made while a loss is over my limits, and a run that switched only exits with
     0 if the index that it left is within them.
+12. With `obey_noindex`, no entry is ever made from a copy that says noindex. Without it, the tag
+    changes no call and no output.
 
 ## Other rules
 - The search server speaks Elasticsearch's or OpenSearch's API, and the crawler has the three routes
@@ -43,6 +46,11 @@
 - Of several titles in a page, the first that has words is indexed.
 - An element that's left out ends where a browser would end it, by HTML's main rules for missing and
   misplaced tags. One that nothing ends takes the rest of the page with it.
+- A robots tag also counts in the fallback markup of an `iframe`, `noframes` or `noembed`. In a
+  `style`, `title`, `textarea`, `xmp` or `plaintext` it's only text, as in a script.
+- In a robots tag, tabs, line breaks and Unicode's spaces count as spaces.
+- A copy that's passed over is still the crawler's copy of its address. So a live entry there is
+  merged if a newer variant with other words is indexed.
 - A fragment that begins with `/` or `!` names a page of its own.
 - In a query or such a fragment, `%7E` is `~` and `%c3` is `%C3`. But punctuation that may have a
   meaning there, such as `+`, `&` or `/`, differs from its escape.

@@ -89,6 +89,9 @@ address:
   group's entry. **An outdated variant counts too,** even if it's only an older copy of the same page.
 - **emptied**: its `text` is a string that isn't blank, and its group's entry has no text.
 
+**A page can be replaced without counting as lost.** If `p` is ignored and the crawler only has `?p=2`,
+a live `?p=1` is kept, even if its words are different.
+
 An entry's site is its host, in lowercase, without `www.` or a port. Addresses that aren't valid http
 or https share the site `(other)`. If a site or the total loses more than its percentage, with no
 rounding, the switch is refused, in a dry run too. An excused site is left out of both of the total's
@@ -106,7 +109,8 @@ a line for every lost entry, excused or not, sorted by address, such as
 FILE that can't be written gives exit code 3.
 
 If the last replay had any change, the same entries are judged again. If anything is then over, the
-output ends with "After the switch:" and the new count, and the exit code is 6. FILE isn't rewritten.
+output ends with "After the switch:" and the new count, and the exit code is 6, even if the trials
+can't be run again. FILE isn't rewritten.
 **Each run counts from the index that's live when it starts,** so after exit code 5 or 6, move the
 public name back first if you want the next run to count from the old one.
 
