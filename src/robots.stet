@@ -1,0 +1,49 @@
+// Finds the tag by which a page asks not to be indexed.
+import html
+import unicode
+
+pub fn says_noindex(source: Str) -> Bool {
+  var is_in_fallback = false
+  for token in html.tokenizer(source) {
+    match token {
+      :start(tag) if forbids_indexing(tag) => return true
+      :start(tag) => is_in_fallback = holds_fallback(tag)
+      :end(_) => is_in_fallback = false
+      :text(markup) if is_in_fallback and fallback_says_noindex(markup) => return true
+      :text(_) | :comment(_) => {}
+    }
+  }
+
+  false
+}
+
+fn forbids_indexing(tag: html.Tag) -> Bool {
+  if tag.name != "meta" { return false }
+  name = tag.get("name") else return false
+  content = tag.get("content") else return false
+  is_word(name, "robots")
+    and (is_word(content, "none")
+      or unicode.words(content.replace(",", " ")).any(word => is_word(word, "noindex")))
+}
+
+fn is_word(written: Str, word: Str) -> Bool { unicode.trim(written).equals_no_case_ascii(word) }
+
+// These hold markup for browsers without frames or plugins, which the tokenizer gives as text.
+fn holds_fallback(tag: html.Tag) -> Bool {
+  tag.name is "iframe" | "noframes" | "noembed" and not tag.foreign
+}
+
+// Starting afresh inside each inner fallback reads the markup once, however deep they're nested.
+fn fallback_says_noindex(markup: Str) -> Bool {
+  var start = 0, tokens = html.tokenizer(markup)
+  while tokens.next() is some(token) {
+    :start(tag) = token else continue
+    if forbids_indexing(tag) { return true }
+    if holds_fallback(tag) {
+      start += tokens.position
+      tokens = html.tokenizer(markup[start..])
+    }
+  }
+
+  false
+}
