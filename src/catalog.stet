@@ -13,6 +13,7 @@ pub data Page {
   key: Text,
   fingerprint: Fingerprint,
   has_text: Bool,
+  is_passed_over: Bool = false,  // it says noindex, and the plan obeys that
   rank: Rank,
 }
 

@@ -302,6 +302,10 @@ fn build(config: Config, crawler: Crawler, server: Server, live: Str) -> Rebuild
   }
 
   Console.print("Replayed {replayed.with_noun("change", "changes")}.")
+  if config.processing.obey_noindex {
+    passed_over = fresh.passed_over_count().with_noun("page", "pages")
+    Console.print("Passed over {passed_over} marked noindex.")
+  }
 
   expected = fresh.groups.entries.size
   actual = server.count(name)

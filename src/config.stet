@@ -48,6 +48,7 @@ pub data Processing {
   ignored_parameters: Parameters = Parameters(["utm_*", "fbclid", "gclid"]),
   preferred_hosts: Hosts = Hosts.empty(),
   min_mirror_chars: Size = 100,
+  obey_noindex: Bool = false,
 }
   where skipped_elements.all(name => is_plain_name(name) and not name.has('.')),
     "skipped_elements takes lowercase names such as nav"

@@ -3,6 +3,9 @@
 //
 // Groups aren't chained together through outdated copies. If they were, two sites whose http://
 // addresses once showed the same placeholder would become one.
+//
+// A copy that's passed over joins no group, but it can still be the newest. Otherwise an outdated
+// variant would take its place, against rule 2.
 import ./catalog { Catalog, Page }
 import ./content { Fingerprint }
 
@@ -52,13 +55,14 @@ pub fn collapse(known: Catalog) -> Groups {
     pages.has(entry) and entry.fingerprint == id and result.group_of(entry.key) == id
   }
 
-  up_to_date = known.live_pages().filter(page => known.is_up_to_date(page))
-  ids_by_key = Map.of(up_to_date, page => (copy page.key, page.fingerprint))
-  Groups { ids_by_key, entries: preferred_mirrors(up_to_date) }
+  eligible =
+    known.live_pages().filter(page => not page.is_passed_over and known.is_up_to_date(page))
+  ids_by_key = Map.of(eligible, page => (copy page.key, page.fingerprint))
+  Groups { ids_by_key, entries: preferred_mirrors(eligible) }
 }
 
-// Returns the group that an address was collapsed into, or none if no variant of it is both live
-// and up to date.
+// Returns the group that an address was collapsed into, or none if no variant of it is live, up to
+// date and not passed over.
 pub fn Groups.group_of(self, key: Str) -> Fingerprint? { @ids_by_key.get(key) }
 
 // Whether each entry is under its group's id, and no two are variants of each other.

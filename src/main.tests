@@ -1005,6 +1005,217 @@ test "a check that fails after the switch doesn't hide a loss that's over" {
   })
 }
 
+// ## Pages that say noindex
+
+const noindex = `<meta name="robots" content="noindex">`
+const obeying = `{"obey_noindex": true, "min_mirror_chars": 0}`
+
+table Sample | html: Str {
+  a          | `<meta name="robots" content="noindex">rye a`
+  b          | `<META CONTENT="NoFollow NOINDEX,noarchive" NAME=Robots>rye b`
+  c          | `rye c<footer><meta name="robots" content=" None "></footer>`
+  d          | `<meta name="robots" content="nofollow, max-image-preview: none">rye d`
+  e          | `<meta name="googlebot" content="noindex">rye e`
+  f          | `<!-- <meta name="robots" content="noindex"> -->rye noindex`
+}
+
+fn Sample.url(self) -> Text { "https://{@name}.example/" }
+
+fn crawls_of(samples: [Sample]) -> List<(Text, Text?)> {
+  samples.map(sample => (sample.url(), some(copy sample.html)))
+}
+
+// The live index starts empty, and the crawler with just these crawls.
+data Scene {
+  crawls: List<(Text, Text?)>,
+  processing: Text = obeying,
+  essential: List<Text> = [],
+  limits: Text? = none,
+}
+
+fn Scene.play(self, story: fn()) {
+  with_servers(() => {
+    Peers.search.indexes["live"].searchable = []
+    Peers.crawler = FakeCrawler {}
+    for (url, html) in @crawls { Peers.crawler.crawl(url, html) }
+    trial = json.encode(trials.Trial { query: "rye", essential: @essential })
+    limits = @limits.map(given => ", \"loss_limits\": {given}") else ""
+    write_plan("\"trials\": [{trial}], \"processing\": {@processing}{limits}")
+    story()
+  })
+}
+
+fn indexed_urls() -> List<Text> { public_entries().map(entry => copy entry.url).sorted() }
+
+test "pages that say noindex are copied, counted and left out" {
+  scene = Scene { crawls: crawls_of(Sample.all), processing: `{"obey_noindex": true}` }
+  scene.play(() => {
+    run = run_command("plan.json")
+    expect run.exit_code == 0 and indexed_urls() == [Sample.d, :e, :f].map(sample => sample.url())
+    expect run.stdout.lines()[2..6] == [
+      "Copied 6 pages.",
+      "Replayed 0 changes.",
+      "Passed over 3 pages marked noindex.",
+      "The new index has 3 entries, after collapsing 0 duplicates.",
+    ]
+  })
+}
+
+test "noindex means nothing unless the plan obeys it" {
+  scene = Scene { crawls: crawls_of(Sample.all), processing: each(`{}`, `{"obey_noindex": false}`) }
+  scene.play(() => {
+    run = run_command("plan.json")
+    expect run.exit_code == 0 and indexed_urls() == Sample.all.map(sample => sample.url())
+    expect not run.stdout.contains("Passed over")
+  })
+}
+
+test "an obey_noindex that isn't true or false is named, before any call" {
+  value = each(`"yes"`, `"true"`, "null", "1", "[]", `{}`)
+  scene = Scene { crawls: [], processing: "\{\"obey_noindex\": {value}\}" }
+  scene.play(() => {
+    run = run_command("plan.json")
+    expect run.exit_code == 2 and run.stdout == "" and run.stderr.contains("obey_noindex")
+    expect Peers.requests.is_empty()
+  })
+}
+
+test "a mirror or a variant that says noindex is neither the entry nor a duplicate" {
+  marked = each("https://x.example/", anns_http)
+  scene = Scene { crawls: [(ann, "rye loaf"), (mirror, "rye loaf"), (marked, "{noindex}rye loaf")] }
+  scene.play(() => {
+    run = run_command("plan.json")
+    expect run.exit_code == 0 and indexed() == ["{ann} rye loaf"]
+    expect run.stdout.lines()[4..6] == [
+      "Passed over 1 page marked noindex.",
+      "The new index has 1 entry, after collapsing 1 duplicate.",
+    ]
+  })
+}
+
+test "a page that's passed over is gone for the limits, and missing if it's essential" {
+  excused = `{"excused_hosts": ["a.example"]}`
+  (limits, essential, refusal): (Str, List<Text>, Str?) = each(
+    (`{}`, [], "too many pages would be lost"),
+    (excused, [], none),
+    (excused, [Sample.a.url()], "an essential result is missing"),
+  )
+  scene = Scene { crawls: crawls_of([:a, :d]), essential, limits }
+  scene.play(() => {
+    Peers.search.indexes["live"].searchable =
+      [Sample.a, :d].map(sample => Document { url: sample.url(), title: "", text: "rye" })
+    run = run_command("plan.json")
+    expect run.exit_code == if refusal is none { 0 } else { 1 }
+    expect run.stderr == (refusal.map(reason => "changeover: not switched: {reason}\n") else "")
+    expect loss_block(run.stdout)[0] == "Live entries lost: 1 of 2 (1 gone, 0 merged, 0 emptied)."
+  })
+}
+
+test "a mirror doesn't stand in for an essential page that says noindex" {
+  scene = Scene { crawls: [(ann, "{noindex}rye"), (mirror, "rye")], essential: [ann] }
+  scene.play(() => {
+    expect run_command("plan.json").exit_code == 1 and Peers.search.public_index == "live"
+  })
+}
+
+test "a live entry that's passed over is merged if a newer variant has other words" {
+  (words, merged) = each(("rye", 0), ("rye loaf", 1))
+  scene = Scene { crawls: [(ann, "{noindex}rye"), (anns_http, words)], limits: `{}` }
+  scene.play(() => {
+    Peers.search.indexes["live"].searchable = [Document { url: ann, title: "", text: "rye" }]
+    expect loss_block(run_command("plan.json").stdout)[0]
+      == "Live entries lost: {merged} of 1 (0 gone, {merged} merged, 0 emptied)."
+  })
+}
+
+test "the last replay passes over a new page that says noindex" {
+  scene = Scene { crawls: crawls_of([:d]) }
+  scene.play(() => {
+    Peers.during_trials = crawls_of([:a, :e])
+    run = run_command("plan.json")
+    expect run.exit_code == 0 and run.stdout.contains("\nPassed over 0 pages marked noindex.\n")
+    expect indexed_urls() == [Sample.d.url(), Sample.e.url()]
+  })
+}
+
+test "an essential page that gains the tag during the trials is taken out, and reported" {
+  scene = Scene { crawls: [(ann, "rye"), (bob, "rye bob")], essential: [ann] }
+  scene.play(() => {
+    Peers.during_trials = [(ann, "{noindex}rye")]
+    run = run_command("plan.json")
+    expect run.exit_code == 6 and warnings(run.stdout) == [ann_is_missing]
+    expect indexed_urls() == [bob]
+  })
+}
+
+type Stage = before_copy | after_copy | during_trials
+
+// The crawler has Bob's page and `first`, and makes one more change, at any stage of the run.
+fn expect_left(first: [(Text, Text?)], url: Str, html: Text?, left: [Text]) {
+  scene = Scene { crawls: copy first }
+  scene.play(() => {
+    Peers.crawler.crawl(bob, "rye bob")
+    match each(Stage.all) {
+      :before_copy => Peers.crawler.crawl(url, html)
+      :after_copy => Peers.later = [Later { after: "_bulk", url, html }]
+      :during_trials => Peers.during_trials = [(url, html)]
+    }
+
+    expect run_command("plan.json").exit_code == 0
+    expect indexed() == (left + ["{bob} rye bob"]).sorted()
+  })
+}
+
+test "a page that gains the tag loses its entry, and a mirror takes over" {
+  marked = noindex + each("rye", "rye draft")
+  expect_left([(ann, "rye"), (mirror, "rye")], ann, marked, left: ["{mirror} rye"])
+}
+
+test "a page that drops the tag is indexed, at that address or a variant" {
+  url = each(ann, anns_http)
+  expect_left([(ann, "{noindex}rye")], url, "rye", left: ["{url} rye"])
+}
+
+test "an outdated variant doesn't take the place of a newer copy that says noindex" {
+  expect_left([(anns_http, "rye old")], ann, "{noindex}rye new", left: [])
+}
+
+test "a variant that says noindex doesn't revive a removed page" {
+  removed: List<(Text, Text?)> = [(anns_http, "rye old"), (ann, "rye new"), (bob, "rye bob")]
+  scene = Scene { crawls: removed }
+  scene.play(() => {
+    Peers.during_trials = [(ann, none), (anns_variant, "{noindex}rye new")]
+    expect run_command("plan.json").exit_code == 0 and indexed_urls() == [bob]
+  })
+}
+
+test "a variant with the same words and no tag takes over" {
+  first: List<(Text, Text?)> = [(anns_http, "rye"), (ann, "rye")]
+  expect_left(first, ann, "{noindex}rye", left: ["{anns_http} rye"])
+}
+
+test "an address counts as passed over once, by its copy after the replays" {
+  (html, counted): (Text?, Str) =
+    each(("{noindex}oats", "2 pages"), ("oats", "1 page"), (none, "1 page"))
+  scene = Scene { crawls: [(anns_http, "{noindex}old"), (ann, "{noindex}rye"), (bob, "rye bob")] }
+  scene.play(() => {
+    Peers.later = [Later { after: "_bulk", url: ann, html }]
+    expect run_command("plan.json").stdout.lines()[3..5]
+      == ["Replayed 1 change.", "Passed over {counted} marked noindex."]
+  })
+}
+
+test "whatever fails, nothing of a copy that says noindex is sent to the search server" {
+  scene = Scene { crawls: [(ann, "rye"), (bob, "rye bob"), (cat, "{noindex}rye diary")] }
+  scene.play(() => {
+    Peers.during_trials = [(ann, "{noindex}diary")]
+    run = simulate(() => run_command("plan.json"))
+    scenarios.wait(1m)
+    expect not Peers.requests.any(sent => sent.body.contains(cat) or sent.body.contains("diary"))
+    if run.exit_code == 0 { expect indexed_urls() == [bob] }
+  })
+}
+
 // ## A crawler that never rests
 
 data Story {

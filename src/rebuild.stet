@@ -6,6 +6,7 @@ import ./config { Processing }
 import ./content { Fingerprint }
 import ./crawler { Change, Crawler }
 import ./groups { Groups }
+import ./robots
 import ./search { Batch, Document, FreshIndex, LiveEntry, Server }
 import ./spool { Spool }
 import ./verdicts { Verdict }
@@ -96,9 +97,15 @@ pub fn Rebuild.catch_up(edit self, crawler: Crawler, is_public: Bool) -> Int {
 
 pub fn Rebuild.page_count(self) -> Int { @catalog.live_pages().size }
 
+pub fn Rebuild.passed_over_count(self) -> Int {
+  @catalog.live_pages().count(page => page.is_passed_over)
+}
+
 // The addresses that another's entry stands for. Those of a page that counts as removed have none.
 pub fn Rebuild.duplicate_count(self) -> Int {
-  @catalog.live_pages().count(page => @groups.group_of(page.key) is not none) - @groups.entries.size
+  grouped = @catalog.live_pages()
+    .count(page => not page.is_passed_over and @groups.group_of(page.key) is not none)
+  grouped - @groups.entries.size
 }
 
 // Says which of the live entries the index keeps, as it is now.
@@ -135,11 +142,21 @@ fn Rebuild.note(edit self, change: Change) {
   words = content.extract(source, @processing.skipped_elements)
   key = addresses.page_key(change.url, @processing.ignored_parameters)
   fingerprint = words.fingerprint(key, @processing.min_mirror_chars)
-  @spool.add(fingerprint, words)
+  is_passed_over = @processing.obey_noindex and robots.says_noindex(source)
+  if not is_passed_over { @spool.add(fingerprint, words) }
 
   rank = addresses.rank(change.url, @processing.preferred_hosts)
   has_text = not words.text.is_blank()
-  page = Page { url: change.url, version: change.version, key, fingerprint, has_text, rank }
+  page = Page {
+    url: change.url,
+    version: change.version,
+    key,
+    fingerprint,
+    has_text,
+    is_passed_over,
+    rank,
+  }
+
   @catalog.apply(:live(Frozen.of(page)))
 }
 

@@ -45,6 +45,13 @@ expect_complaint processing '{
   "ignored_parameters": ["réf", "f[a]", "utm_*"]
 }' CRAWLER_URL
 
+expect_complaint processing '{"obey_noindex": "yes"}' obey_noindex
+expect_complaint processing '{"obey_noindex": null}' obey_noindex
+expect_complaint processing '{"obey_noindex": true}' CRAWLER_URL
+expect_complaint processing '{
+  "obey_noindex": false, "skipped_elements": ["nav", "head"]
+}' CRAWLER_URL --dry-run
+
 expect_complaint loss_limits '{"site_percent": 101}' site_percent
 expect_complaint loss_limits '{"excused_hosts": ["https://ann.example/"]}' excused_hosts
 expect_complaint processing '{}' loss_limits --lost lost.jsonl
