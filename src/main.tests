@@ -1365,22 +1365,35 @@ test "whichever writes are rejected, no page is ever there twice, and the unchan
   replay.expect_safe_throughout(if each(false, true) { fates } else { [] })
 }
 
-// Drawn replays seldom take a page out of a group that its mirror stays in.
-test "however three pages move between two groups, none is ever there twice" {
+fn mirroring(obeys_noindex: Bool) -> Plan {
   trial = model.Trial { query: :oats, top: 1, essential: [] }
-  mirroring = Plan {
+  Plan {
     trials: [trial, trial],
     fields: :usual,
     skips_aside: false,
     ignores_ref: false,
     preferred: none,
     mirror_limit: :any_page,
+    obeys_noindex,
   }
+}
 
-  var replay = LastReplay { plan: mirroring, first: Map(), changes: [] }
+// Drawn replays seldom take a page out of a group that its mirror stays in.
+test "however three pages move between two groups, none is ever there twice" {
+  var replay = LastReplay { plan: mirroring(obeys_noindex: false), first: Map(), changes: [] }
   for address in [Address.a_secure, :b_secure, :c_secure] {
     replay.first[address] = each(Markup.short, :long)
     replay.changes.push(Crawl { address, markup: each(none, :short, :long) })
+  }
+
+  replay.expect_safe_throughout([])
+}
+
+test "however a page, its variant and its mirror gain or drop noindex, none is ever there twice" {
+  var replay = LastReplay { plan: mirroring(obeys_noindex: true), first: Map(), changes: [] }
+  for address in [Address.a_plain, :a_secure, :b_secure] {
+    replay.first[address] = each(Markup.short, :marked_short)
+    replay.changes.push(Crawl { address, markup: each(Markup.short, :marked_short, :marked_long) })
   }
 
   replay.expect_safe_throughout([])

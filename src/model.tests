@@ -18,14 +18,18 @@ pub table Address | url: Str                       | site: Site | parameter: Str
   a_plain         | "http://a.example/index.html"  | :a         | ""
 }
 
+const noindex = "<meta name=robots content=noindex>"
+
 // What each page says, as usual and if the plan skips `aside` in place of `nav`.
-pub table Markup | html: Str                       | title: Str | text: Str    | other_text: Str {
-  short          | "oats"                          | ""         | "oats"       | "oats"
-  long           | "oats spelt"                    | ""         | "oats spelt" | "oats spelt"
-  titled         | "<title>oats</title>oats spelt" | "oats"     | "oats spelt" | "oats spelt"
-  only_title     | "<title>spelt</title>"          | "spelt"    | ""           | ""
-  with_nav       | "oats<nav>spelt</nav>"          | ""         | "oats"       | "oats spelt"
-  with_aside     | "oats<aside>spelt</aside>"      | ""         | "oats spelt" | "oats"
+pub table Markup | html: Str                        | title: Str | text: Str    | other_text: Str {
+  short          | "oats"                           | ""         | "oats"       | "oats"
+  long           | "oats spelt"                     | ""         | "oats spelt" | "oats spelt"
+  titled         | "<title>oats</title>oats spelt"  | "oats"     | "oats spelt" | "oats spelt"
+  only_title     | "<title>spelt</title>"           | "spelt"    | ""           | ""
+  with_nav       | "oats<nav>spelt</nav>"           | ""         | "oats"       | "oats spelt"
+  with_aside     | "oats<aside>spelt</aside>"       | ""         | "oats spelt" | "oats"
+  marked_short   | "oats{noindex}"                  | ""         | "oats"       | "oats"
+  marked_long    | "oats spelt<nav>{noindex}</nav>" | ""         | "oats spelt" | "oats spelt"
 }
 
 // A copy of a page, or its removal if `markup` is none.
@@ -68,6 +72,7 @@ pub data Plan {
   ignores_ref: Bool,  // in place of utm_*
   preferred: Site?,
   mirror_limit: MirrorLimit,
+  obeys_noindex: Bool,
 }
 
 fn Limits.written(self) -> Text {
@@ -86,6 +91,7 @@ pub fn Plan.written(self, limits: Limits? = none) -> Text {
   var processing = json.object().int("min_mirror_chars", @mirror_limit.chars)
   if @skips_aside { processing = processing.texts("skipped_elements", ["aside"]) }
   if @ignores_ref { processing = processing.texts("ignored_parameters", ["ref"]) }
+  if @obeys_noindex { processing = processing.raw("obey_noindex", "true") }
   if @preferred is some(site) {
     processing = processing.texts("preferred_hosts", ["{site.name}.example"])
   }
@@ -109,6 +115,10 @@ pub fn Plan.written(self, limits: Limits? = none) -> Text {
 
 pub fn Plan.words(self, markup: Markup) -> Words {
   Words { title: markup.title, text: if @skips_aside { markup.other_text } else { markup.text } }
+}
+
+fn Plan.passes_over(self, markup: Markup) -> Bool {
+  @obeys_noindex and markup is :marked_short | :marked_long
 }
 
 // Names the page that this address is a variant of.
@@ -140,22 +150,29 @@ fn Plan.results(self, trial: Trial, entries: [Entry]) -> List<Address> {
 
 // ## The new index
 
-// The crawler holds a copy of each address in `stored`, and those in `current` are up to date.
-pub type Model { plan: Plan, stored: List<Address>, current: Map<Address, Words> }
+pub type Model {
+  plan: Plan,
+  stored: Map<Address, Words>,  // the crawler's copies
+  passed_over: Set<Address>,
+  current: Map<Address, Words>,  // the copies that are left, if they're up to date
+}
 
 // `was_read` says whether the run was sent the crawl at a position in `history`.
 pub fn Model.new(plan: Plan, history: [Crawl], was_read: fn(Int) -> Bool) -> Model {
-  var current = Map<Address, Words>(), page_says = Map<Text, Words>()
+  var stored = Map<Address, Words>(), passed_over = Set<Address>(), page_says = Map<Text, Words>()
   for at, crawl in history {
-    _ = current.swap_remove(crawl.address)
+    _ = stored.swap_remove(crawl.address)
+    _ = passed_over.swap_remove(crawl.address)
     markup = crawl.markup else continue
-    current[crawl.address] = plan.words(markup)
+    stored[crawl.address] = plan.words(markup)
+    if plan.passes_over(markup) { passed_over.add(crawl.address) }
     if was_read(at) { page_says[plan.page(crawl.address)] = plan.words(markup) }
   }
 
-  stored = current.keys()
+  var current = copy stored
+  current.retain((address, _) => not passed_over.has(address))
   current.retain((address, words) => page_says.get(plan.page(address)) == words)
-  Model { plan, stored, current }
+  Model { plan, stored, passed_over, current }
 }
 
 // Returns none for a page that counts as removed.
@@ -236,13 +253,17 @@ pub fn Model.loss(self) -> Text? {
   }
 }
 
-// The lines from the new index's size to the totals.
+// The lines that follow the count of replayed changes, as far as the totals.
 pub fn Model.report(self, live: [Entry]) -> List<Text> {
   entries = @entries()
   size = entries.size.with_noun("entry", "entries")
-  grouped = @stored.count(address => @says(address) is not none)
+  grouped =
+    @stored.count((address, _) => not @passed_over.has(address) and @says(address) is not none)
   duplicates = (grouped - entries.size).with_noun("duplicate", "duplicates")
   var lines: List<Text> = ["The new index has {size}, after collapsing {duplicates}."]
+  if @plan.obeys_noindex {
+    lines.insert(0, "Passed over {@passed_over.size.with_noun("page", "pages")} marked noindex.")
+  }
 
   for trial in @plan.trials {
     before = @plan.results(trial, live)
@@ -274,7 +295,7 @@ pub fn Model.report(self, live: [Entry]) -> List<Text> {
 
 fn Model.fate(self, entry: Entry) -> Text {
   words = @says(entry.address) else return "gone"
-  if @stored.has(entry.address) and not @current.has(entry.address) { return "merged" }
+  if @stored.get(entry.address) is some(own) and own != words { return "merged" }
   if entry.words.text != "" and words.text == "" { "emptied" } else { "kept" }
 }
 
