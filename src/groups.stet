@@ -26,10 +26,10 @@ pub fn collapse(known: Catalog) -> Groups {
     }
   }
 
-  // **Rules 1 and 3.** Every up-to-date page is in the group for what it says. That group has an
-  // entry, at an address that's at least as good.
+  // **Rules 1 and 3.** Every up-to-date page is in the group for what it says, unless it's passed
+  // over. That group has an entry, at an address that's at least as good.
   claim every page in pages {
-    if known.is_up_to_date(page) {
+    if known.is_up_to_date(page) and not page.is_passed_over {
       result.group_of(page.key) == page.fingerprint
         and result.entries.get(page.fingerprint) is some(entry)
         and entry.rank <= page.rank
@@ -37,9 +37,13 @@ pub fn collapse(known: Catalog) -> Groups {
   }
 
   // **Rule 2.** A page with no up-to-date address left is in no group, so it counts as removed.
+  // That goes too if all of those are passed over, whatever mirrors it has.
   claim every key, id in result.ids_by_key {
     any page in pages {
-      page.key == key and page.fingerprint == id and known.is_up_to_date(page)
+      page.key == key
+        and page.fingerprint == id
+        and known.is_up_to_date(page)
+        and not page.is_passed_over
     }
   }
 
@@ -55,6 +59,13 @@ pub fn collapse(known: Catalog) -> Groups {
     pages.has(entry) and entry.fingerprint == id and result.group_of(entry.key) == id
   }
 
+  // **Rule 12.** No entry is at an address whose current copy is passed over.
+  claim every url, record in known.records {
+    if record is :live(page) and page.is_passed_over {
+      every _, entry in result.entries { entry.url != url }
+    }
+  }
+
   eligible =
     known.live_pages().filter(page => not page.is_passed_over and known.is_up_to_date(page))
   ids_by_key = Map.of(eligible, page => (copy page.key, page.fingerprint))
@@ -65,9 +76,10 @@ pub fn collapse(known: Catalog) -> Groups {
 // date and not passed over.
 pub fn Groups.group_of(self, key: Str) -> Fingerprint? { @ids_by_key.get(key) }
 
-// Whether each entry is under its group's id, and no two are variants of each other.
+// Whether each entry is under its group's id, none is passed over, and no two are variants.
 pub spec fn is_sound(entries: Entries) -> Bool {
-  (every id, entry in entries { entry.fingerprint == id }) and are_distinct(entries, entries)
+  (every id, entry in entries { entry.fingerprint == id and not entry.is_passed_over })
+    and are_distinct(entries, entries)
 }
 
 // Whether an index has no page twice, whichever ids have their entry from `one` and whichever from

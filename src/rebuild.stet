@@ -25,6 +25,9 @@ pub type Rebuild {
   claim every method { @index == old @index and @processing == old @processing }
   claim every method { @round >= old @round }
 
+  // **Rule 12.** Nothing is passed over unless the plan asks for it.
+  claim @processing.obey_noindex or every page in @catalog.copies_read { not page.is_passed_over }
+
   // **Rule 2.** A replay forgets no copy and no removal that was read before it.
   claim every method {
     every page in old @catalog.copies_read { @catalog.copies_read.has(page) }
@@ -125,6 +128,7 @@ spec fn is_processed(page: Page, html: Str, plan: Processing) -> Bool {
   page.key == addresses.page_key(page.url, plan.ignored_parameters)
     and page.fingerprint == words.fingerprint(page.key, plan.min_mirror_chars)
     and page.has_text == not words.text.is_blank()
+    and page.is_passed_over == (plan.obey_noindex and robots.says_noindex(html))
     and page.rank == addresses.rank(page.url, plan.preferred_hosts)
 }
 
@@ -231,6 +235,11 @@ fn Rebuild.write_differences(edit self, take wanted: Groups) {
       and chosen.get(id)?.url == document.url
       and document.title == words.title
       and document.text == words.text
+  }
+
+  // **Rule 12.** No entry is written from a copy that's passed over.
+  claim before Batch.put(_, _, _, document) {
+    any _, page in chosen { page.url == document.url and not page.is_passed_over }
   }
 
   // Only an entry that isn't wanted is deleted.
