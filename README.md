@@ -19,7 +19,7 @@ live entry that the switch would lose, and stops at your limits.
 If your servers need them, set `CRAWLER_TOKEN` (a bearer token), and `SEARCH_USER` with
 `SEARCH_PASSWORD`. The pages' words are kept in `TMPDIR` during a run. Half a million pages of 5 KB
 took a minute and 365 MB of memory against the demo's servers. With `loss_limits` and as many live
-entries, they took 97 s and 382 MB.
+entries, they took 97 s and 382 MB. With just `obey_noindex`, they took 85 s and 368 MB.
 
 | Exit code | Meaning |
 |-|-|
@@ -55,6 +55,7 @@ demo/plan.json is an example. Only `public_name` and `trials` are required.
 | `processing.ignored_parameters` | Query parameters that don't change a page, with or without escapes. A `*` is only a wildcard at the end | `["utm_*", "fbclid", "gclid"]` |
 | `processing.preferred_hosts` | Hosts to prefer among mirrors, best first | `[]` |
 | `processing.min_mirror_chars` | A page with less text than this has no mirrors | `100` |
+| `processing.obey_noindex` | Passes over copies that say noindex, as below | `false` |
 | `loss_limits` | Counts lost pages, as below. `{}` gives the four defaults | nothing is counted |
 | `loss_limits.total_percent` | The share of all live entries that may be lost, a whole number from 0 to 100 | `5` |
 | `loss_limits.site_percent` | The same for each site | `50` |
@@ -78,6 +79,28 @@ essential results, until one of its variants is crawled again.
 **A run can't know what a copy said if it was removed before the run read it.** The newest copy that
 was read then decides. Runs share no memory, so a later run will index an outdated variant that an
 earlier one left out. To keep a page out for good, remove all of its variants from the crawler.
+
+## Pages that say noindex
+
+A copy says noindex if it has a `<meta name="robots">` whose `content` is just `none`, or has the word
+`noindex`. Words are parted by commas or spaces, and letter case and surrounding spaces don't matter.
+The tag counts wherever it stands, even in a skipped element, but not as text in a comment or a script.
+
+With `obey_noindex`, such a copy is **passed over**, in the copy and in every replay, and the entries
+are chosen from the rest. A mirror without the tag can still be indexed. A page that's left with no
+group is missing if it's essential, and gone for your limits, even if its mirror is indexed.
+
+    Copied 6 pages.
+    Replayed 0 changes.
+    Passed over 3 pages marked noindex.
+    The new index has 3 entries, after collapsing 0 duplicates.
+
+The third line counts the addresses whose copy says noindex at that point. They count as copied, and
+never as duplicates.
+
+A copy that's passed over can still be its page's newest, so an older variant with other words doesn't
+take its place. **A variant with the same title and text, and no tag, is still indexed,** even if it
+was crawled before the tag was added. Crawl it again or remove it to keep the page out.
 
 ## Lost pages
 
@@ -138,15 +161,17 @@ of each call, reading each reply, and what the servers then do are only tested. 
 fakes, and it hasn't been run against a real Elasticsearch or OpenSearch.**
 
 Proved about the entries:
-- A record is taken in with the crawler's address and version, and processed with the plan's four
+- A record is taken in with the crawler's address and version, and processed with the plan's five
   settings. The groups that the trials go by are worked out from all the records taken in.
 - Of the copies and removals that are read for an address, an older one never replaces a newer one,
   and no replay forgets them.
 - Each entry that's chosen is at an address that isn't removed, and says what the newest copy that
   was read at any of its variants says, even if that copy was removed, and in any order of reading.
-- A page is in a group just if it has an up-to-date address left. Each group has an entry, so a
-  removal promotes a mirror. No two entries are variants or mirrors of each other, and each has the
-  best-ranked address among its group's up-to-date copies.
+- A copy is passed over just if the plan has `obey_noindex` and the tag was found in it. No entry is
+  written from such a copy, or chosen at an address whose current copy is one.
+- A page is in a group just if it has an up-to-date copy left that isn't passed over. Each group has
+  an entry, so a removal promotes a mirror. No two entries are variants or mirrors of each other, and
+  each has the best-ranked address among those copies in its group.
 - The entries that are picked for writing or deleting are exactly those that changed, and each goes
   into a batch. A write has the chosen address, and the title and text that were read back for its
   group. Each round of writes has a higher version.
@@ -185,6 +210,7 @@ Proved about the live index:
 Only tested:
 - Finding a page's words, recognizing variants and mirrors, ranking addresses, and the report,
   including its lines after the switch and the choice between exit codes 5 and 6.
+- Finding the tag that says noindex, and the counts of pages copied, passed over and collapsed.
 - Finding an entry's site, matching it with an excused host, telling merged from emptied, what the
   `--lost` file holds, and that a reading has each live entry's address and whether it has text.
 - That every record that the crawler lists is taken in, that the temporary file gives a page's words
