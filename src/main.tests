@@ -1180,7 +1180,7 @@ test "an outdated variant doesn't take the place of a newer copy that says noind
   expect_left([(anns_http, "rye old")], ann, "{noindex}rye new", left: [])
 }
 
-test "a variant that says noindex doesn't revive a removed page" {
+test "a variant that says noindex doesn't take over from a removed page" {
   removed: List<(Text, Text?)> = [(anns_http, "rye old"), (ann, "rye new"), (bob, "rye bob")]
   scene = Scene { crawls: removed }
   scene.play(() => {
@@ -1192,6 +1192,11 @@ test "a variant that says noindex doesn't revive a removed page" {
 test "a variant with the same words and no tag takes over" {
   first: List<(Text, Text?)> = [(anns_http, "rye"), (ann, "rye")]
   expect_left(first, ann, "{noindex}rye", left: ["{anns_http} rye"])
+}
+
+test "a variant is up to date again if a copy that says noindex goes back to its words" {
+  first: List<(Text, Text?)> = [(anns_http, "rye old"), (ann, "rye new")]
+  expect_left(first, ann, "{noindex}rye old", left: ["{anns_http} rye old"])
 }
 
 test "an address counts as passed over once, by its copy after the replays" {
