@@ -156,17 +156,21 @@ The **crawler** gives each change the next version in one rising sequence. A rec
 
 ## What's proved, and what's tested
 
-The proofs cover what the program decides and which calls it makes. They stop at the JSON: the body
-of each call, reading each reply, and what the servers then do are only tested. **The tests use
-fakes, and it hasn't been run against a real Elasticsearch or OpenSearch.**
+The proofs cover what the program decides and which calls it makes. They stop at the JSON: reading
+the plan's settings and limits, the body of each call, reading each reply, and what the servers then
+do are only tested. **The tests use fakes, and it hasn't been run against a real Elasticsearch or
+OpenSearch.**
+
+Two rules below say when a run *succeeds* after its switch. **That a run which fails there exits with
+5 or 6, and not with 0, is only tested.**
 
 Proved about the entries:
 - A record is taken in with the crawler's address and version, and processed with the plan's five
   settings. The groups that the trials go by are worked out from all the records taken in.
 - Of the copies and removals that are read for an address, an older one never replaces a newer one,
   and no replay forgets them.
-- Each entry that's chosen is at an address that isn't removed, and says what the newest copy that
-  was read at any of its variants says, even if that copy was removed, and in any order of reading.
+- Each entry that's chosen is at an address that isn't removed. It says the same as the newest copy
+  that was read at any of its variants, even if that copy has since been removed.
 - A copy is passed over just if the plan has `obey_noindex` and the tag was found in it. No entry is
   written from such a copy, or chosen at an address whose current copy is one.
 - A page is in a group just if it has an up-to-date copy left that isn't passed over. Each group has
@@ -177,17 +181,17 @@ Proved about the entries:
   group. Each round of writes has a higher version.
 - An entry is only deleted if its group is gone or, after the switch, its page is now in another
   group. One that's still the chosen one is never deleted.
-- After the switch, no mixture of the entries before a round of writes and those after it has two
-  that are variants or mirrors.
+- After the switch, a round of writes never leaves two entries that are variants or mirrors, even if
+  the server only takes some of its writes.
 
 Proved about the switch:
-- It's only asked for after each of the plan's trials was searched on the index that's switched to,
-  with its query, its `top` and the plan's fields, and the results had each essential page, a variant
-  of it or another page of its group. No entry is written between the first trial and the switch.
+- It's only asked for after every trial was searched on the new index, with its query, its `top` and
+  the plan's fields. The results must have had each essential page, a variant of it or another page of
+  its group. No entry is written between the first trial and the switch.
 - It's never asked for with `--dry-run`, or for an empty index: the server has counted one entry for
   each group, and at least one.
-- A real run only exits with 0 if the index that it switched to, after its last write, gave each
-  trial's essential results by those same rules, and was counted with at least one entry.
+- A run that switched only succeeds if, after its last write, the new index gave each trial's
+  essential results and wasn't empty.
 - Exit code 5 or 6, or 0 from a real run, means that the server acknowledged the switch or was seen
   to have made it. After 1, 2 or 3, it was never asked for, or the HTTP client was sure that it wasn't
   carried out. Any other answer gives 4. A run that crashes or is killed says nothing either way.
@@ -196,10 +200,11 @@ Proved about lost pages, if the plan has `loss_limits`:
 - The switch is only asked for after one successful reading of the index that the name moves from,
   made before the copy, and after a successful save if there's a `--lost` file.
 - Each entry that was read is counted once in all and once for its site, as kept or lost. It's kept
-  just if none of the three reasons fits.
+  just if none of the three reasons fits. That the check for merged entries is given the crawler's
+  copies to compare is only tested.
 - A count is over just if it breaks one of the limits, and never if nothing is lost.
-- The switch is only asked for if the chosen entries are within the limits, and a real run only exits
-  with 0 if they still are after the last replay.
+- The switch is only asked for if the chosen entries are within the limits, and the run only succeeds
+  if they still are after the last replay.
 
 Proved about the live index:
 - By its method and path, every call is a GET, a search, a scroll, the switch, or one that builds an
@@ -209,12 +214,12 @@ Proved about the live index:
 
 Only tested:
 - Finding a page's words, recognizing variants and mirrors, ranking addresses, and the report,
-  including its lines after the switch and the choice between exit codes 5 and 6.
+  including its lines after the switch.
 - Finding the tag that says noindex, and the counts of pages copied, passed over and collapsed.
 - Finding an entry's site, matching it with an excused host, telling merged from emptied, what the
   `--lost` file holds, and that a reading has each live entry's address and whether it has text.
-- That every record that the crawler lists is taken in, that the temporary file gives a page's words
-  back, and that every batch is sent, so that the index ends up with the chosen entries.
+- That all of the crawler's pages and changes are taken in, that the temporary file gives a page's
+  words back, and that every batch is sent, so that the index ends up with the chosen entries.
 - That a round of writes only starts once the server has taken all of the last one and made it
   visible, so that no page is ever public twice.
 - That a search's body has the trial's settings and requires all words, that the switch's moves the
