@@ -62,3 +62,83 @@ These follow README.md and NOTES.md, but could hurt. I saw each of them.
 - **A write whose 200 reply is cut short isn't tried again,** though one with no reply at all is. One
   such reply in the last replay gave exit code 5, and the changed page was missing until the next run.
 - **`--lost plan.json` replaces the plan** with the list, without a warning.
+
+## 2027-01-08, a second review, of 8fedf35
+
+The code is the same, so the findings above stand. I looked where that review hadn't, with the built
+program and fake servers. There's no Elasticsearch or browser here to confirm the right answers. I tried:
+- Offline shards, a 20 s restart during each of six kinds of call, a stalled reply, a switch that
+  times out, `Retry-After`, and 20 pairs of runs that switch at the same moment.
+- Signals during the copy and the switch, a closed or full standard output, a temporary file that
+  can't grow, mistyped options, a piped plan, and odd credentials and server addresses.
+- Odd cursors and index names, gzip, lone surrogates, and each printable ASCII character in an
+  address's host, path, query and fragment.
+- About 70 odd pages, some with other `skipped_elements`, and mirrors with invisible characters.
+- 311 real pages of documentation. Apart from spacing, each text matched that from Python's parser.
+- 200,000 variants of one page, as many mirrors with all but one removed, and as many lost sites. None
+  of those runs took over 9 s.
+
+### Bugs
+
+**1. A trial that only searched part of an index is believed.** The pages are `rye a` at
+`https://a.example/` and `rye b` at `https://b.example/`, and the trial is "rye". One of an index's two
+shards is offline, so the search leaves out that shard's page, and its reply has
+
+    "_shards": {"total": 2, "successful": 1, "skipped": 0, "failed": 0}
+
+| The case | With both shards | With one offline |
+|-|-|-|
+| The live index has a and b, and the crawler only a. The live index's b is offline | `lost    https://b.example/` | `In all: 0 gained, 0 lost, 0 moved.` It switched, with exit code 0 |
+| The live index has only b, which is essential with a `top` of 1. In the new index, a ranks first and is offline | Refused, with exit code 1 | It switched, with exit code 0, even with `loss_limits` |
+| Both indexes have both pages, and b is essential. At the switch, the crawler adds an unrelated page, and the new index's b goes offline | Nothing is missing | Exit code 6, and `"rye" no longer finds https://b.example/` |
+
+The right answer is exit code 3 in the first two rows, and 5 in the last, since the trial couldn't be
+run. SPEC.md has the run report what was lost, and the second row breaks rule 4 once the shard is back.
+Nothing in the output mentioned a shard. With `"failed": 1`, the first row does give exit code 3. So
+does this very `_shards` in a scroll's reply, with "part of the index is offline".
+
+**2. A skipped `form`, heading or `button` can take the rest of the page, though a browser ends it.**
+The default plan skips none of these. Each page goes on with `<p>How I bake rye</p>`.
+
+| Skipped | The page begins | The right text | What was indexed |
+|-|-|-|-|
+| `form` | `<h1>Ann</h1><form><input name=q><form><input name=email></form>` | `Ann How I bake rye` | `Ann` |
+| `h1` | `<h1>Ann<h2>Rye</h2>` | `Rye How I bake rye` | No text |
+| `button` | `<button>Menu<button>Search</button>` | `How I bake rye` | No text |
+
+A browser ignores the second `<form>`, so `</form>` ends the first. It ends the `h1` at `<h2>`, and
+one button at the next. NOTES.md says that an element that's left out ends where a browser would end
+it. `loss_limits` counts the last two as emptied. But with the whole text in the live index and a
+`total_percent` of 0, the first printed `Live entries lost: 0 of 1`, and switched with exit code 0.
+
+The opposite happens with the default plan, much as in bug 2 of the first review. Both
+`<body><nav>Home</body></html>About</nav>` and `<form><nav><input></form>About</nav>` had `About`
+indexed, though a browser keeps it in the `nav`.
+
+**3. A byte order mark counts as a word, so a page and its mirror both get an entry.** This is minor.
+`https://ann.example/rye` has U+FEFF and then `<title>Rye</title><p>…</p>`, with `How I bake rye bread. `
+five times as its text. `https://mirror.example/ann/rye` has `<!-- Mirrored from ann.example -->` and
+then all of that.
+
+Their titles and words are the same, and NOTES.md counts zero-width spaces as spaces, so by rule 1
+there should be one entry. The program made two, reported the mirror as gained, and exited with 0.
+Without the mark it made one. A mirror that only adds `<p>&#8203;</p>` also got an entry of its own.
+When a comment and the mark were in a newer variant, `http://ann.example/rye`, the entry moved from https
+to http, and `loss_limits` refused the switch for "1 merged". And if a page's first title is only U+FEFF,
+it's indexed in place of a second that has words.
+
+### For the owner to decide
+
+No rule clearly forbids these, but they could hurt. I saw each of them.
+- **After exit code 4, a removed page can stay public.** The crawler removed a page just before a switch
+  that wasn't acknowledged, but took effect a second later. No last replay was made. README.md only says
+  to check where the name points, and that looked right. Should it say to run again?
+- **Another indexer that's left running can double a page.** Mine wrote a changed page to the public
+  name just after the switch, with its address as the id. The last replay wrote it too, and the run
+  exited with 0 with both entries there. README.md doesn't say to stop that indexer, or how an entry's
+  id is made, which it needs in order to go on afterwards.
+- **Words on either side of a picture are run together.** `<a href=a>Rye</a><img src=dot.gif><a
+  href=b>Spelt</a>` was indexed as `RyeSpelt`. Should a picture part words?
+- **Text in `<template shadowrootmode="open">` is left out,** though a browser shows it.
+- **A soft hyphen or a decomposed accent keeps mirrors apart.** `Sauer&shy;teig` and `Sauerteig` gave
+  two entries, as did the two spellings of `é`.
