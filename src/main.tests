@@ -1221,6 +1221,66 @@ test "whatever fails, nothing of a copy that says noindex is sent to the search 
   })
 }
 
+// ## Posts that a plan turns into mirrors
+
+const skipping_main = `{"skipped_elements": ["main"], "min_mirror_chars": 0}`
+
+// `text` is its live entry's, and `html` is the crawler's copy.
+data Post { url: Text, text: Text, html: Text }
+
+const posts: List<Post> = [
+  Post { url: "https://ann.example/1", text: "rye one", html: "rye<main>one</main>" },
+  Post { url: "https://ann.example/2", text: "rye two", html: "rye<main>two</main>" },
+  Post { url: "https://ann.example/print/1", text: "rye one", html: "rye<main>one</main>" },
+  Post { url: mirror, text: "copy of rye", html: "<main>copy of</main>rye" },
+]
+
+fn with_posts(published: [Post], processing: Str, story: fn()) {
+  crawls = published.map(post => (copy post.url, some(copy post.html)))
+  scene = Scene { crawls, processing, limits: `{"total_percent": 0}` }
+  scene.play(() => {
+    Peers.search.indexes["live"].searchable =
+      published.map(post => Document { url: post.url, title: "", text: post.text })
+    story()
+  })
+}
+
+fn merged_lines(merged: [Post]) -> Text {
+  merged.map(post => "\{\"url\":\"{post.url}\",\"why\":\"merged\"\}\n").join("")
+}
+
+test "a post that's collapsed into another is merged, unless it had the chosen one's text" {
+  with_posts(posts, skipping_main, () => {
+    run = run_command(listing_losses)
+    expect run.exit_code == 1 and Peers.search.public_index == "live"
+    expect scenarios.read_file("lost.jsonl") == merged_lines(posts[1..2])
+    expect loss_block(run.stdout) == [
+      "Live entries lost: 1 of 4 (0 gone, 1 merged, 0 emptied).",
+      "  ann.example: 1 of 3",
+      "  total not excused: 1 of 4, over the limit",
+    ]
+  })
+}
+
+test "posts that differed are all merged if the chosen address had no live entry" {
+  with_posts(posts, skipping_main, () => {
+    _ = Peers.search.indexes["live"].searchable.remove(0)
+    run = run_command(listing_losses)
+    expect run.exit_code == 1 and run.stdout.contains("Live entries lost: 2 of 3 ")
+    expect scenarios.read_file("lost.jsonl") == merged_lines(posts[1..3])
+  })
+}
+
+test "posts that stay apart aren't lost, until the last replay collapses them" {
+  is_collapsed = each(false, true)
+  with_posts(posts, `{"min_mirror_chars": 0}`, () => {
+    if is_collapsed { Peers.during_trials = [(posts[1].url, posts[0].html)] }
+    run = run_command(listing_losses)
+    expect run.exit_code == if is_collapsed { 6 } else { 0 }
+    expect scenarios.read_file("lost.jsonl") == ""
+  })
+}
+
 // ## A crawler that never rests
 
 data Story {
