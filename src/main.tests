@@ -1281,6 +1281,27 @@ test "posts that stay apart aren't lost, until the last replay collapses them" {
   })
 }
 
+type Topic = one | two | three
+type Rewrites = List<(Topic, Topic)> where 1 <= it.size <= 8
+
+test "however a site's posts are reworded, no more texts count as kept than it has entries left" (
+  rewrites: Rewrites,
+) {
+  var published = List<Post>()
+  for at, (was, now) in rewrites {
+    published.push(Post { url: "https://ann.example/{at}", text: was.name, html: now.name })
+  }
+
+  with_posts(published, `{"min_mirror_chars": 0}`, () => {
+    _ = run_command(listing_losses)
+    lost = scenarios.read_file("lost.jsonl") else panic("it counted")
+    kept = published.filter(post => not lost.contains(json.quote(post.url)))
+    [_, name] = Peers.search.indexes.keys() else panic("one index was created")
+    expect Set.of(kept.map(post => copy post.text)).size
+      <= Peers.search.indexes[name].searchable.size
+  })
+}
+
 // ## A crawler that never rests
 
 data Story {
@@ -1520,6 +1541,22 @@ test "if the live index has the crawler's pages, what's lost after the switch ma
   limits: model.Limits,
 ) {
   replay.expect_losses_as_modeled(replay.first.map((address, markup) => (address, markup)), limits)
+}
+
+// Drawn live indexes seldom have two pages of a site in one group. Here `a_tagged` is its own page.
+test "whatever a group's live entries said, what's merged matches a model" {
+  var replay = LastReplay { plan: mirroring(obeys_noindex: false), first: Map(), changes: [] }
+  replay.plan.preferred = each(none, :b)
+  now = each(Markup.short, :only_title)
+  var live = List<(Address, Markup)>()
+  for address in [Address.a_secure, :a_plain, :a_tagged, :b_plain] {
+    replay.first[address] = now
+    was: Markup? = each(none, :short, :long)
+    if was is some(markup) { live.push((address, markup)) }
+  }
+
+  limits = model.Limits { total: 1, site: 2, min_site_entries: 1, excused: none }
+  replay.expect_losses_as_modeled(live, limits)
 }
 
 // ## Failures

@@ -293,27 +293,38 @@ pub fn Model.report(self, live: [Entry]) -> List<Text> {
 
 // ## Lost entries
 
-fn Model.fate(self, entry: Entry) -> Text {
-  words = @says(entry.address) else return "gone"
-  if @stored.get(entry.address) is some(own) and own != words { return "merged" }
-  if entry.words.text != "" and words.text == "" { "emptied" } else { "kept" }
+// Whether this site's entries in the group differ, and the chosen page had none with this text.
+fn Model.is_displaced(self, entry: Entry, live: [Entry]) -> Bool {
+  group = live.filter(other => @are_duplicates(other.address, entry.address))
+  own_site = group.filter(other => other.address.site == entry.address.site)
+  chosen = @entries().first_where(each => @are_duplicates(each.address, entry.address))
+    else panic("a group has an entry")
+  at_chosen = live.filter(other => @plan.page(other.address) == @plan.page(chosen.address))
+  own_site.any(other => other.words.text != entry.words.text)
+    and at_chosen.all(other => other.words.text != entry.words.text)
 }
 
-fn Model.lost(self, live: [Entry]) -> Int { live.count(entry => @fate(entry) != "kept") }
+fn Model.fate(self, entry: Entry, live: [Entry]) -> Text {
+  words = @says(entry.address) else return "gone"
+  if @stored.get(entry.address) is some(own) and own != words { return "merged" }
+  if @is_displaced(entry, live) { return "merged" }
+  if entry.words.text != "" and words.text == "" { "emptied" } else { "kept" }
+}
 
 const over = ", over the limit"
 
 pub fn Model.loss_block(self, live: [Entry], limits: Limits) -> List<Text> {
+  losses = live.filter(entry => @fate(entry, live) != "kept")
   reasons = ["gone", "merged", "emptied"].map(
-    reason => "{live.count(entry => @fate(entry) == reason)} {reason}"
+    reason => "{live.count(entry => @fate(entry, live) == reason)} {reason}"
   )
   var lines: List<Text> = [
-    "Live entries lost: {@lost(live)} of {live.size} ({reasons.join(", ")}).",
+    "Live entries lost: {losses.size} of {live.size} ({reasons.join(", ")}).",
   ]
   for lost in reverse 1..live.size + 1 {
     for site in Site.all {
       own = live.filter(entry => entry.address.site == site)
-      if @lost(own) != lost { continue }
+      if losses.count(entry => entry.address.site == site) != lost { continue }
       is_over = own.size >= limits.min_site_entries and lost > own.size * limits.site / 4
       mark: Str = if site == limits.excused { ", excused" } else if is_over { over } else { "" }
       lines.push("  {site.name}.example: {lost} of {own.size}{mark}")
@@ -321,8 +332,9 @@ pub fn Model.loss_block(self, live: [Entry], limits: Limits) -> List<Text> {
   }
 
   judged = live.filter(entry => entry.address.site != limits.excused)
-  mark: Str = if @lost(judged) > judged.size * limits.total / 4 { over } else { "" }
-  lines + ["  total not excused: {@lost(judged)} of {judged.size}{mark}"]
+  unexcused = losses.count(entry => entry.address.site != limits.excused)
+  mark: Str = if unexcused > judged.size * limits.total / 4 { over } else { "" }
+  lines + ["  total not excused: {unexcused} of {judged.size}{mark}"]
 }
 
 pub fn Model.is_over(self, live: [Entry], limits: Limits) -> Bool {
@@ -331,8 +343,8 @@ pub fn Model.is_over(self, live: [Entry], limits: Limits) -> Bool {
 
 pub fn Model.lost_file(self, live: [Entry]) -> Text {
   live
-    .filter(entry => @fate(entry) != "kept")
+    .filter(entry => @fate(entry, live) != "kept")
     .sorted_by(entry => entry.address.url)
-    .map(entry => "\{\"url\":\"{entry.address.url}\",\"why\":\"{@fate(entry)}\"\}\n")
+    .map(entry => "\{\"url\":\"{entry.address.url}\",\"why\":\"{@fate(entry, live)}\"\}\n")
     .join("")
 }
