@@ -110,10 +110,17 @@ address:
 - **gone**: its page has no group, being removed or never crawled. A promoted mirror doesn't save it.
 - **merged**: the crawler still has that exact address, but its copy's title or text differs from its
   group's entry. **An outdated variant counts too,** even if it's only an older copy of the same page.
+  Or else its site's live entries in that group don't all have exactly the same `text`, and no live
+  entry at the group's chosen address, or a variant of that, has this one's. A `text` that isn't a
+  string counts as empty.
 - **emptied**: its `text` is a string that isn't blank, and its group's entry has no text.
 
 **A page can be replaced without counting as lost.** If `p` is ignored and the crawler only has `?p=2`,
 a live `?p=1` is kept, even if its words are different.
+
+**True mirrors on one site may count as merged,** if their live texts differed, say by a menu that you
+now skip. And **any page of its group still meets an essential result,** so only `loss_limits` notices
+an essential page that was merged into another.
 
 An entry's site is its host, in lowercase, without `www.` or a port. Addresses that aren't valid http
 or https share the site `(other)`. If a site or the total loses more than its percentage, with no

@@ -1,6 +1,7 @@
 // The search server, which speaks Elasticsearch's API.
 import json { Json }
 import settings
+import sha256
 import system
 import tasks
 import web
@@ -176,8 +177,12 @@ pub fn Server.find(self, index: Str, query: Str, fields: [Text], top: Int) -> Li
 
 // ## Reading a whole index
 
-// `has_text` says whether the entry's `text` is a string that isn't blank.
-pub data LiveEntry { url: Text, has_text: Bool }
+// Only a hash of the entry's `text` is kept, since a whole index's words may not fit in memory.
+pub data LiveEntry { url: Text, has_text: Bool, text_hash: [u8; 32] }
+
+pub fn LiveEntry.new(url: Str, text: Str) -> LiveEntry {
+  LiveEntry { url, has_text: not text.is_blank(), text_hash: sha256.sha256(text) }
+}
 
 data ScrollReply { scroll_id: Text? = none, timed_out: Bool, shards: Shards, hits: ScrollHits }
 data ScrollHits { total: Total, hits: List<ScrollHit> }
@@ -264,11 +269,10 @@ fn Server.scroll(self, goal: Str, path: Url, body: Str) -> ScrollReply {
   batch
 }
 
+// A `text` that isn't a string counts as empty.
 fn ScrollSource.entry(self) -> LiveEntry {
-  has_text = @text is some(value)
-    and json.try_decode<Text>(value.text()) is some(text)
-    and not text.is_blank()
-  LiveEntry { url: @url, has_text }
+  value = @text else return LiveEntry(@url, "")
+  LiveEntry(@url, json.try_decode<Text>(value.text()) else "")
 }
 
 // ## The public name

@@ -165,15 +165,27 @@ test "a scroll goes on by its latest id, until a reply is empty" {
   expect read_from([scrolled(0, [])]).is_empty()
 }
 
-fn has_text(source: Str) -> Bool {
-  read_from([scrolled(1, [hit("a", source)]), scrolled(1, [])])[0].has_text
+fn entry_from(source: Str) -> LiveEntry {
+  read_from([scrolled(1, [hit("a", source)]), scrolled(1, [])])[0]
 }
+
+fn has_text(source: Str) -> Bool { entry_from(source).has_text }
 
 test "an entry only has text if that's a string, and isn't blank" {
   expect has_text(`{"url":"u","text":"rye"}`) and has_text(`{"url":"u","text":"\udce9"}`)
   expect not has_text(`{"url":"u"}`)
   text = each(`""`, `" \n\u00a0"`, "null", "7", `["rye"]`, `{"en":"rye"}`)
   expect not has_text("\{\"url\":\"u\",\"text\":{text}\}")
+}
+
+test "texts are compared exactly, and one that isn't a string is empty" {
+  rye = entry_from(`{"url":"u","text":"rye"}`)
+  expect entry_from(`{"url":"u","text":"\u0072ye"}`) == rye
+  expect entry_from(each(`{"url":"u","text":"rye "}`, `{"url":"u","text":"Rye"}`)) != rye
+
+  empty = entry_from(`{"url":"u"}`)
+  expect entry_from("\{\"url\":\"u\",\"text\":{each(`""`, "null", "7", `["rye"]`)}\}") == empty
+  expect entry_from(`{"url":"u","text":" "}`) != empty
 }
 
 test "an entry with no address stops the reading" {

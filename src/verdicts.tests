@@ -6,7 +6,7 @@ const variant = "http://www.ann.example/?p=2"
 const mirror = "https://m.example/"
 
 // Judges a live entry at Ann's address, after these crawls. One with no html is a removal.
-fn loss_after(crawls: [(Str, Str?)], has_text: Bool = true) -> Reason? {
+fn loss_after(crawls: [(Str, Str?)], text: Str = "rye") -> Reason? {
   ignored = Parameters(["p"])
   var known = Catalog()
   for version, (url, html) in crawls {
@@ -29,7 +29,7 @@ fn loss_after(crawls: [(Str, Str?)], has_text: Bool = true) -> Reason? {
     known.apply(:live(Frozen.of(page)))
   }
 
-  why_lost(LiveEntry { url: ann, has_text }, known, groups.collapse(known), ignored)
+  judge_all([LiveEntry(ann, text)], known, groups.collapse(known), ignored)[0].loss
 }
 
 test "an entry is kept at its own address, a variant's or a mirror's" {
@@ -53,11 +53,11 @@ test "an entry is merged if the crawler's copy of it has another title or text t
 test "an entry is emptied if it had text and its group has none, whatever the title" {
   crawls: List<(Str, Str?)> = [(each(ann, variant), each("", "<title>Ann</title>"))]
   expect loss_after(crawls) == :emptied
-  expect loss_after(crawls, has_text: false) is none
+  expect loss_after(crawls, text: "") is none
 }
 
 test "each entry has a verdict, even at the same address or an invalid one" {
-  live = [ann, ann, "gemini://ann.example/", "?"].map(url => LiveEntry { url, has_text: true })
+  live = [ann, ann, "gemini://ann.example/", "?"].map(url => LiveEntry(url, "rye"))
   expect judge_all(live, Catalog(), Groups {}, Parameters([])).map(verdict => copy verdict.site)
     == ["ann.example", "ann.example", "(other)", "(other)"]
 }
