@@ -1189,14 +1189,47 @@ test "a variant that says noindex doesn't take over from a removed page" {
   })
 }
 
-test "a variant with the same words and no tag takes over" {
-  first: List<(Text, Text?)> = [(anns_http, "rye"), (ann, "rye")]
-  expect_left(first, ann, "{noindex}rye", left: ["{anns_http} rye"])
+test "an older variant with the same words doesn't keep a page that gains the tag" {
+  expect_left([(anns_http, "rye"), (ann, "rye")], ann, "{noindex}rye", left: [])
 }
 
-test "a variant is up to date again if a copy that says noindex goes back to its words" {
-  first: List<(Text, Text?)> = [(anns_http, "rye old"), (ann, "rye new")]
-  expect_left(first, ann, "{noindex}rye old", left: ["{anns_http} rye old"])
+test "a copy that says noindex doesn't revive a variant by going back to its words" {
+  expect_left([(anns_http, "rye old"), (ann, "rye new")], ann, "{noindex}rye old", left: [])
+}
+
+const anns_feed = "https://ann.example/rye?utm_source=feed"
+
+const diary: List<(Text, Text?)> = [
+  (anns_feed, "rye diary"),
+  (ann, "{noindex}rye diary"),
+  (bob, "rye bob"),
+]
+
+test "a page whose newest copy says noindex has no duplicates, and is missing if it's essential" {
+  is_essential = each(false, true)
+  scene = Scene { crawls: diary, essential: if is_essential { [ann] } else { [] } }
+  scene.play(() => {
+    run = run_command("plan.json")
+    expect run.exit_code == if is_essential { 1 } else { 0 }
+    expect indexed_urls().join(" ") == if is_essential { "" } else { bob }
+    expect run.stdout.lines()[4..6] == [
+      "Passed over 1 page marked noindex.",
+      "The new index has 1 entry, after collapsing 0 duplicates.",
+    ]
+  })
+}
+
+test "a page that said noindex stays out until a variant is crawled without it, unlike a mirror" {
+  (url, html, left): (Text, Text?, List<Text>) = each(
+    (ann, none, [bob]),
+    (anns_feed, "rye diary", [anns_feed, bob]),
+    (mirror, "rye diary", [bob, mirror]),
+  )
+  scene = Scene { crawls: diary }
+  scene.play(() => {
+    Peers.during_trials = [(url, html)]
+    expect run_command("plan.json").exit_code == 0 and indexed_urls() == left
+  })
 }
 
 test "an address counts as passed over once, by its copy after the replays" {
