@@ -1,13 +1,5 @@
 # Notes
 
-## Open questions for the owner
-- If a page's newest copy says noindex, may an older variant with other words be indexed? The ticket
-  chooses "from the copies that are left", but rule 2 forbids it. For now rule 2 wins, and the page
-  counts as removed.
-- And an older variant with the same title and text, but no tag? For now it's indexed, as it is after
-  a removal, since it's up to date. So a page that only gains the tag stays in the search until each
-  such variant is crawled again or removed.
-
 ## Rules that must always hold
 1. Each group of duplicate pages has exactly one entry in the new index.
 2. An older copy never replaces a newer one, or revives a removed page, under any variant of its
@@ -30,6 +22,7 @@
     0 if the index that it left is within them.
 12. With `obey_noindex`, no entry is ever made from a copy that says noindex. Without it, the tag
     changes no call and no output.
+13. With `obey_noindex`, a page whose newest copy says noindex gets no entry under any variant.
 
 ## Other rules
 - The search server speaks Elasticsearch's or OpenSearch's API, and the crawler has the three routes

@@ -66,6 +66,14 @@ pub fn collapse(known: Catalog) -> Groups {
     }
   }
 
+  // **Rule 13.** A page whose newest copy is passed over has no group, and no entry at any variant.
+  claim every newest in known.copies_read {
+    if newest.is_passed_over and known.is_newest_read(newest) {
+      result.group_of(newest.key) is none
+        and every _, entry in result.entries { entry.key != newest.key }
+    }
+  }
+
   eligible =
     known.live_pages().filter(page => not page.is_passed_over and known.is_up_to_date(page))
   ids_by_key = Map.of(eligible, page => (copy page.key, page.fingerprint))

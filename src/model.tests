@@ -166,7 +166,9 @@ pub fn Model.new(plan: Plan, history: [Crawl], was_read: fn(Int) -> Bool) -> Mod
     markup = crawl.markup else continue
     stored[crawl.address] = plan.words(markup)
     if plan.passes_over(markup) { passed_over.add(crawl.address) }
-    if was_read(at) { page_says[plan.page(crawl.address)] = plan.words(markup) }
+    if not was_read(at) { continue }
+    page_says[plan.page(crawl.address)] = plan.words(markup)
+    if plan.passes_over(markup) { _ = page_says.swap_remove(plan.page(crawl.address)) }
   }
 
   var current = copy stored
