@@ -98,9 +98,10 @@ group is missing if it's essential, and gone for your limits, even if its mirror
 The third line counts the addresses whose copy says noindex at that point. They count as copied, and
 never as duplicates.
 
-A copy that's passed over can still be its page's newest, so an older variant with other words doesn't
-take its place. **A variant with the same title and text, and no tag, is still indexed,** even if it
-was crawled before the tag was added. Crawl it again or remove it to keep the page out.
+A page whose newest copy says noindex counts as removed, whatever its older variants say, and even if
+that copy's address is removed after the run has read it. Once any variant is crawled again without
+the tag, its entry is chosen as usual. **Ignoring a parameter such as `replytocom`, whose pages say
+noindex, can take the plain page out,** since those pages are then its variants.
 
 ## Lost pages
 
@@ -180,9 +181,11 @@ Proved about the entries:
   that was read at any of its variants, even if that copy has since been removed.
 - A copy is passed over just if the plan has `obey_noindex` and the tag was found in it. No entry is
   written from such a copy, or chosen at an address whose current copy is one.
-- A page is in a group just if it has an up-to-date copy left that isn't passed over. Each group has
-  an entry, so a removal promotes a mirror. No two entries are variants or mirrors of each other, and
-  each has the best-ranked address among those copies in its group.
+- If the newest copy that was read of a page is passed over, the page has no group, and no entry is
+  chosen at any of its variants.
+- Any other page is in a group just if it has an up-to-date copy left that isn't passed over. Each
+  group has an entry, so a removal promotes a mirror. No two entries are variants or mirrors of each
+  other, and each has the best-ranked address among those copies in its group.
 - The entries that are picked for writing or deleting are exactly those that changed, and each goes
   into a batch. A write has the chosen address, and the title and text that were read back for its
   group. Each round of writes has a higher version.

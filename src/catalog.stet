@@ -46,7 +46,8 @@ pub type Catalog {
 
   claim every key, newest in @newest_by_key { newest.key == key and @copies_read.has(newest) }
   claim every page in @copies_read {
-    @newest_by_key.get(page.key) is some(newest) and newest.version >= page.version
+    @newest_by_key.get(page.key) is some(newest)
+      and (newest.version, newest.is_passed_over) >= (page.version, page.is_passed_over)
   }
 
   // **Rule 2.** No address is forgotten, and a copy or a removal only gives way to a newer one.
@@ -80,11 +81,15 @@ pub fn Catalog.apply(edit self, record: Record) {
   claim @copies_read
     == if record is :live(page) { old @copies_read + [page] } else { old @copies_read }
 
-  // A copy counts even if its address's removal was read first. The address settles a tie.
+  // A copy counts even if its address's removal was read first. A tie goes to one that's passed
+  // over, and is otherwise settled by the address.
   if record is :live(page) {
     @copies_read = proof_only(@copies_read + [page])
     edit newest = @newest_by_key.get_or_insert(page.key, page)
-    if (page.version, page.url) > (newest.version, newest.url) { newest = page }
+    if (page.version, page.is_passed_over, page.url)
+        > (newest.version, newest.is_passed_over, newest.url) {
+      newest = page
+    }
   }
 
   if @records.get(record.url()) is some(known) and known.version() >= record.version() { return }
@@ -106,6 +111,15 @@ pub fn Catalog.is_up_to_date(self, page: Page) -> Bool {
   }
 
   @newest_by_key.get(page.key)?.fingerprint == page.fingerprint
+}
+
+// Whether the page's newest copy is passed over, even if that copy has been removed since.
+pub fn Catalog.is_private(self, key: Str) -> Bool {
+  claim result == any newest in @copies_read {
+    @is_newest_read(newest) and newest.key == key and newest.is_passed_over
+  }
+
+  @newest_by_key.get(key) is some(newest) and newest.is_passed_over
 }
 
 pub fn Catalog.live_pages(self) -> List<Frozen<Page>> {

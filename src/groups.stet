@@ -4,8 +4,7 @@
 // Groups aren't chained together through outdated copies. If they were, two sites whose http://
 // addresses once showed the same placeholder would become one.
 //
-// A copy that's passed over joins no group, but it can still be the newest. Otherwise an outdated
-// variant would take its place, against rule 2.
+// A copy that's passed over joins no group, and if it's the newest, nor do its variants.
 import ./catalog { Catalog, Page }
 import ./content { Fingerprint }
 
@@ -27,9 +26,9 @@ pub fn collapse(known: Catalog) -> Groups {
   }
 
   // **Rules 1 and 3.** Every up-to-date page is in the group for what it says, unless it's passed
-  // over. That group has an entry, at an address that's at least as good.
+  // over or private. That group has an entry, at an address that's at least as good.
   claim every page in pages {
-    if known.is_up_to_date(page) and not page.is_passed_over {
+    if known.is_up_to_date(page) and not page.is_passed_over and not known.is_private(page.key) {
       result.group_of(page.key) == page.fingerprint
         and result.entries.get(page.fingerprint) is some(entry)
         and entry.rank <= page.rank
@@ -74,8 +73,10 @@ pub fn collapse(known: Catalog) -> Groups {
     }
   }
 
-  eligible =
-    known.live_pages().filter(page => not page.is_passed_over and known.is_up_to_date(page))
+  eligible = known.live_pages().filter(page => {
+    not page.is_passed_over and not known.is_private(page.key) and known.is_up_to_date(page)
+  })
+
   ids_by_key = Map.of(eligible, page => (copy page.key, page.fingerprint))
   Groups { ids_by_key, entries: preferred_mirrors(eligible) }
 }

@@ -1080,9 +1080,10 @@ test "an obey_noindex that isn't true or false is named, before any call" {
   })
 }
 
-test "a mirror or a variant that says noindex is neither the entry nor a duplicate" {
-  marked = each("https://x.example/", anns_http)
-  scene = Scene { crawls: [(ann, "rye loaf"), (mirror, "rye loaf"), (marked, "{noindex}rye loaf")] }
+test "a mirror or an older variant that says noindex is neither the entry nor a duplicate" {
+  (marked, at) = each(("https://x.example/", 2), (anns_http, 0))
+  var scene = Scene { crawls: [(ann, "rye loaf"), (mirror, "rye loaf")] }
+  scene.crawls.insert(at, (marked, "{noindex}rye loaf"))
   scene.play(() => {
     run = run_command("plan.json")
     expect run.exit_code == 0 and indexed() == ["{ann} rye loaf"]
