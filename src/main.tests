@@ -16,6 +16,14 @@ import ./trials
 // A change that the crawler makes right after a call whose method and path end in `after`.
 data Later { after: Text, url: Text, html: Text? = none }
 
+// A shard is offline for the calls of this route that go to an index in this role.
+data Outage { route: Text, role: Role }
+type Role = live | fresh | switched_to
+
+fn role_of(index: Str, server: FakeSearch) -> Role {
+  if index == "live" { :live } else if index == server.public_index { :switched_to } else { :fresh }
+}
+
 shared type Servers {
   crawler: FakeCrawler = FakeCrawler {},
   search: FakeSearch = FakeSearch {},
@@ -24,6 +32,7 @@ shared type Servers {
   requests: List<PeerRequest> = [],
   version_at_switch: Int = 0,
   told_at_trials: Int = 0,
+  outage: Outage? = none,
 }
 
 Servers is Peers {
@@ -35,10 +44,16 @@ Servers is Peers {
       for (url, html) in replace(edit @during_trials, []) { @crawler.crawl(url, html) }
     }
 
-    response = if request.peer == "crawler" {
+    var response = if request.peer == "crawler" {
       @crawler.respond(request)
     } else {
       @search.respond(request)
+    }
+
+    if request.route is [_, index, route]
+        and @outage == (Outage { route, role: role_of(index, @search) }) {
+      response.body =
+        response.body.replace(`"failed":0`, `"total":2,"successful":1,"skipped":0,"failed":0`)
     }
 
     if @later.first() is some(next) and request.route.join("/").ends_with(next.after) {
@@ -729,6 +744,32 @@ test "a deletion that arrives after the run doesn't undo the write that followed
       else panic("an entry was deleted")
     _ = Peers.search.respond(deletion)
     expect stored() == ["{ann} rye loaf", "{bob} rye bob", "{mirror} rye"]
+  })
+}
+
+// ## A shard that's offline
+
+test "a trial or a count that misses a shard of either index stops the switch" {
+  with_servers(() => {
+    Peers.outage = Outage { route: each("_search", "_count"), role: each(:live, :fresh) }
+    run = run_command("plan.json")
+    expect run.exit_code == 3 and run.stderr.contains("part of the index is offline")
+    expect Peers.search.public_index == "live" and not run.stdout.contains("Trial")
+  })
+}
+
+test "a trial or a count that misses a shard after the switch names nothing as missing" {
+  with_last_replay(copies: [], essential: [bob], changes: [(each(cat, bob), "oats")], () => {
+    Peers.outage = Outage { route: each("_search", "_count"), role: :switched_to }
+    run = run_command("plan.json")
+    expect run.exit_code == 5 and warnings(run.stdout).is_empty()
+  })
+}
+
+test "a refresh may miss a replica" {
+  with_servers(() => {
+    Peers.outage = Outage { route: "_refresh", role: :fresh }
+    expect run_command("plan.json").exit_code == 0
   })
 }
 
