@@ -23,6 +23,7 @@
 12. With `obey_noindex`, no entry is ever made from a copy that says noindex. Without it, the tag
     changes no call and no output.
 13. With `obey_noindex`, a page whose newest copy says noindex gets no entry under any variant.
+14. No trial is ever judged on part of an index.
 
 ## Other rules
 - The search server speaks Elasticsearch's or OpenSearch's API, and the crawler has the three routes

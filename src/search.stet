@@ -125,6 +125,9 @@ data CountReply { count: Int, shards: Shards }
 RefreshReply is Json { shards as "_shards" }
 CountReply is Json { shards as "_shards" }
 
+// A shard that's offline may not count as failed.
+spec fn Shards.all_answered(self) -> Bool { @failed <= 0 and @successful == @total }
+
 fn Shards.require_all(self, goal: Str) {
   if @failed > 0 { fail cannot(goal, "part of the index didn't answer") }
 }
@@ -140,6 +143,13 @@ pub fn Server.refresh(self, index: FreshIndex) {
 
 pub fn Server.count(self, index: Str) -> Int {
   claim before web.Client.send(_, path, call) { routes.counts(call.method, path, index) }
+
+  // **Rule 14.** The count is of the whole index.
+  claim if succeeds {
+    any reply<CountReply> returned answer {
+      answer.shards.all_answered() and result == answer.count
+    }
+  }
 
   goal = "count the entries in {index}"
   counted = reply<CountReply>(goal, @send("/{index}/_count", web.Request {}))
@@ -160,6 +170,15 @@ Hit is Json { source as "_source" }
 // invent a loss, so it's a failure.
 pub fn Server.find(self, index: Str, query: Str, fields: [Text], top: Int) -> List<Text> {
   claim before web.Client.send(_, path, call) { routes.searches(call.method, path, index) }
+
+  // **Rule 14.** The results are those of a search that covered the whole index.
+  claim if succeeds {
+    any reply<SearchReply> returned answer {
+      answer.shards.all_answered()
+        and not answer.timed_out
+        and result == answer.hits.hits.map(hit => hit.source.url)
+    }
+  }
 
   goal = "search {index}"
   words = json.object().text("query", query).texts("fields", fields).text("default_operator", "and")
@@ -215,7 +234,7 @@ pub fn Server.read_all(self, index: Str) -> List<LiveEntry> {
 
   // **Rule 10.** No reply was partial, and there are as many entries as the server said.
   claim if succeeds {
-    every reply<ScrollReply> returned batch { batch.shards.failed <= 0 and not batch.timed_out }
+    every reply<ScrollReply> returned batch { batch.shards.all_answered() and not batch.timed_out }
   }
 
   claim if succeeds {

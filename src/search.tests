@@ -96,6 +96,22 @@ test "a partial answer to a search is refused" {
   expect message.starts_with("can't search live: ")
 }
 
+test "a search or a count needs every shard to succeed, and a refresh only needs none to fail" {
+  (total, successful, skipped, failed) = (3, each(0..4), each(0..2), each(0..2))
+  shards = json.object()
+    .int("total", total)
+    .int("successful", successful)
+    .int("skipped", skipped)
+    .int("failed", failed)
+  body = `{"count":0,"timed_out":false,"hits":{"hits":[]},"_shards":` + shards.finish() + `}`
+  is_whole = successful == total and failed == 0
+
+  searched = ending([(200, body)], () => { _ = server().find("live", "rye", ["text"], 10) })
+  expect (searched == "ok") == is_whole
+  expect (ending([(200, body)], () => { _ = server().count("live") }) == "ok") == is_whole
+  expect (ending([(200, body)], () => server().refresh(fresh())) == "ok") == (failed == 0)
+}
+
 test "the public name has to be a plain alias of one index" {
   (status, body, reason) = each(
     (404, `{"error":"alias [pages] missing"}`, "there's no alias called pages"),
