@@ -198,6 +198,8 @@ Proved about the switch:
 - It's only asked for after every trial was searched on the new index, with its query, its `top` and
   the plan's fields. The results must have had each essential page, a variant of it or another page of
   its group. No entry is written between the first trial and the switch.
+- A search's results, or a count, are only used if the reply has no failed shard, and as many
+  successful ones as its total, or gives neither number.
 - It's never asked for with `--dry-run`, or for an empty index: the server has counted one entry for
   each group, and at least one.
 - A run that switched only succeeds if, after its last write, the new index gave each trial's
@@ -241,5 +243,5 @@ calls or rejected writes, are killed, or run two at once.
 
 Checked on every run, which the proofs above rely on: the new index's name isn't the live one's, it
 doesn't have the public name when the copy starts, and before the trials it has as many entries as
-there are groups. A reading of the live index has no failed shard, no entry twice, and as many entries
-as the server said that the scroll had.
+there are groups. A reading of the live index misses no shard, and has no entry twice, and as many
+entries as the server said that the scroll had.

@@ -128,8 +128,13 @@ CountReply is Json { shards as "_shards" }
 // A shard that's offline may not count as failed.
 spec fn Shards.all_answered(self) -> Bool { @failed <= 0 and @successful == @total }
 
-fn Shards.require_all(self, goal: Str) {
+fn Shards.require_none_failed(self, goal: Str) {
   if @failed > 0 { fail cannot(goal, "part of the index didn't answer") }
+}
+
+fn Shards.require_all(self, goal: Str) {
+  @require_none_failed(goal)
+  if @successful != @total { fail cannot(goal, "part of the index is offline") }
 }
 
 // Makes what's been written visible to searches and counts.
@@ -138,7 +143,10 @@ pub fn Server.refresh(self, index: FreshIndex) {
 
   goal = "refresh {index.name}"
   call = web.Request { method: "POST", effect: :repeatable }
-  reply<RefreshReply>(goal, @send("/{index.name}/_refresh", call)).shards.require_all(goal)
+  refreshed = reply<RefreshReply>(goal, @send("/{index.name}/_refresh", call))
+
+  // This total includes replicas, which a small server lacks.
+  refreshed.shards.require_none_failed(goal)
 }
 
 pub fn Server.count(self, index: Str) -> Int {
@@ -278,12 +286,6 @@ fn Server.scroll(self, goal: Str, path: Url, body: Str) -> ScrollReply {
   call = web.Request { method: "POST", body: :json(body), effect: :reads }
   batch = reply<ScrollReply>(goal, @send(path, call))
   batch.shards.require_all(goal)
-
-  // A shard that's offline may not count as failed, and its entries aren't in the total either.
-  if batch.shards.successful != batch.shards.total {
-    fail cannot(goal, "part of the index is offline")
-  }
-
   if batch.timed_out { fail cannot(goal, "the server ran out of time") }
   batch
 }

@@ -143,8 +143,9 @@ test "the rest of a server's reply makes no difference" {
     """
   expect ending([(200, written)], write_two) == "ok"
 
+  searched = `"_shards":{"total":2,"successful":2,"skipped":1,"failed":0}`
   found = """
-    \{"took":5,"timed_out":false,{shards},"hits":\{"total":\{"value":1,"relation":"eq"\},
+    \{"took":5,"timed_out":false,{searched},"hits":\{"total":\{"value":1,"relation":"eq"\},
     "max_score":1.3862942,"hits":[\{"_index":"live","_id":"a","_score":1.3862942,
     "_ignored":["url"],"_source":\{"url":"https://ann.example/"\}\}]\}\}
     """
