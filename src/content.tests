@@ -60,6 +60,24 @@ test "what's left out ends where a browser ends it" {
   expect extract(source, [skipped]).text == expected
 }
 
+fn text_without(skipped: Str, beginning: Str) -> Text {
+  extract("{beginning}<p>rye</p>", [skipped]).text
+}
+
+test text_without {
+  "form", "<h1>Ann</h1><form><input><form><input></form>"              => "Ann rye"
+  "h1", "<h1>Ann<h2>Loaf</h2>"                                         => "Loaf rye"
+  "button", "<button>Menu<button>Search</button>"                      => "rye"
+  "select", "<select><option>Go<input>"                                => "rye"
+  "table", "<table><tr><td>Home</td></tr>"                             => "rye"
+  "li", "<li><div>Home<li>About</li>"                                  => "rye"
+  "nav", "<a><div><svg><g></a>Ann"                                     => "Ann rye"
+  "nav", "<body><nav>Home</body></html>About</nav>"                    => "rye"
+  "nav", "<form><nav><input></form>About</nav>"                        => "rye"
+  "nav", "<div><table><tr><td><nav><div>Home</div></div>About</nav>"   => "rye"
+  "noscript", "<p>Ann<noscript><p>Enable<table><td>scripts</noscript>" => "Ann rye"
+}
+
 test "the title is kept apart, and a picture's title isn't the page's" {
   page = extract("<title> Ann's\n bread </title><svg><title>icon</title></svg>Rye", [])
   expect page == Content { title: "Ann's bread", text: "Rye" }
