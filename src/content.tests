@@ -1,3 +1,6 @@
+import random
+import ./browser { Browser, Name }
+
 fn text_of(source: Str) -> Text { extract(source, ["nav", "hr"]).text }
 
 test text_of {
@@ -210,4 +213,41 @@ test "just the words inside skipped elements are left out, whichever tags the br
   sloppy = page.split('[').map(piece => piece.cut(']').1 else piece).join("")
   expected = words_outside(whole, [one.name, another.name, "svg"])
   expect extract(each(whole, sloppy), [one.name, another.name]).text == expected
+}
+
+// ## Tags in any order
+
+// Each page draws its tags from a few names, so that they often meet.
+test "whatever the tags, just the words that a browser puts in a skipped element are left out" (
+  seed: u64,
+) {
+  var rng = random.new(seed)
+  for _ in 0..100 {
+    names = List.filled_by(6, _ => Name.all[rng.below(Name.all.size)])
+    skipped = names[0]
+    var model = Browser(), page = "", shown = ""
+    for at in 0..rng.below(40) {
+      name = names[rng.below(names.size)]
+      match rng.below(4) {
+        0 => {
+          page.add("w{at}")
+          if not model.word().any(around => around == skipped or around == :svg) {
+            shown.add("w{at}")
+          }
+        }
+        1 => {
+          page.add("</{name.name}>")
+          model.end(name)
+        }
+        else => {
+          page.add("<{name.name}>")
+          model.start(name)
+        }
+      }
+    }
+
+    found = extract(page, [skipped.name]).text.replace(" ", "")
+    if found != shown { Log.line("without {skipped.name}: {page}") }
+    expect found == shown
+  }
 }
