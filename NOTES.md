@@ -38,8 +38,14 @@
 - The report's count of duplicates includes a page's outdated variants, unless the page counts as
   removed.
 - Of several titles in a page, the first that has words is indexed.
-- An element that's left out ends where a browser would end it, by HTML's main rules for missing and
-  misplaced tags. One that nothing ends takes the rest of the page with it.
+- An element that's left out ends where a browser would end it, by HTML's rules for missing and
+  misplaced tags. One that nothing ends takes the rest of the page with it. A skipped `a`, `b` or the
+  like is also left out where a browser reopens it, up to three of a name.
+- A `table` ends a `p`, whatever the doctype. A `</noscript>` ends all that began in its element.
+- To bound a page's time, a `</b>` or the like is ignored if 64 elements, eight of them blocks, are
+  still open inside its element.
+- Words are kept or left out by where a browser first puts them, and stay in the order written.
+  Skipping `head`, `body`, `tbody` or `tr` doesn't leave out one that has no start tag.
 - A robots tag also counts in the fallback markup of an `iframe`, `noframes` or `noembed`. In a
   `style`, `title`, `textarea`, `xmp` or `plaintext` it's only text, as in a script.
 - In a robots tag, tabs, line breaks and Unicode's spaces count as spaces.

@@ -1,12 +1,38 @@
-// Where a browser puts each word of a page's body, by the HTML standard's rules for building a tree.
-// It follows them step by step for a sample of elements, and uses none of the program's code.
+// Where a browser puts each word of a page's body, by the HTML standard's rules for building a
+// tree. It follows them step by step for a sample of elements, and uses none of the program's code.
 //
-// It differs from the standard in the two ways that NOTES.md gives, for a table in a paragraph and
-// for the number of formatting elements that are reopened.
+// As NOTES.md says, a table always ends a paragraph, and at most three of a name are reopened.
 
 pub type Name =
-  | a | b | i | span | br | div | p | nav | h1 | h2 | ul | li | dd | form | button | select | option
-  | optgroup | input | ruby | rt | object | table | caption | tbody | tr | td | svg | foreignobject
+  | a
+  | b
+  | i
+  | span
+  | br
+  | div
+  | p
+  | nav
+  | h1
+  | h2
+  | ul
+  | li
+  | dd
+  | form
+  | button
+  | select
+  | option
+  | optgroup
+  | input
+  | ruby
+  | rt
+  | object
+  | table
+  | caption
+  | tbody
+  | tr
+  | td
+  | svg
+  | foreignobject
 
 data Node { name: Name, is_foreign: Bool = false, is_implied: Bool = false, parent: Int? = none }
 
@@ -123,17 +149,20 @@ pub fn Browser.end(edit self, name: Name) {
 
   match name {
     :a | :b | :i => @adopt(name)
+    :br => @start(:br)
     :form => if @form.take() is some(id) and @is_in_scope(id) {
       @pop_implied()
       @forget(id)
     }
-    :table | :caption | :tbody | :tr | :td =>
-      if @innermost([name, :table]) == name { @pop_through([name]) }
+    :table | :caption | :tbody | :tr | :td => if @innermost([name, :table]) == name {
+      @pop_through([name])
+    }
     :p => if @has_in_scope([:p], [:button]) { @pop_through([:p]) }
     :li => if @has_in_scope([:li], [:ul]) { @pop_through([:li]) }
     :h1 | :h2 => if @has_in_scope([:h1, :h2]) { @pop_through([:h1, :h2]) }
-    :div | :nav | :ul | :dd | :button | :select | :object =>
-      if @has_in_scope([name]) { @pop_through([name]) }
+    :div | :nav | :ul | :dd | :button | :select | :object => if @has_in_scope([name]) {
+      @pop_through([name])
+    }
     else => for _, id in reverse copy @open {
       if @is_one_of(id, [name]) { return @pop_through([name]) }
       if @is_special(id) { return }
@@ -166,7 +195,12 @@ fn Browser.adopt(edit self, name: Name) {
     }
 
     @nodes[block].parent = parent
-    clone = @create(Node { name, parent: block })
+    clone = @create(Node { name })
+    for edit child in @nodes {
+      if child.parent == block { child.parent = clone }
+    }
+
+    @nodes[clone].parent = block
     @active.insert(1 + (@active.find(bookmark) else panic("it's active")), clone)
     @open.insert(1 + (@open.find(block) else panic("it's open")), clone)
     @forget(id)

@@ -12,20 +12,16 @@ pub Content is Bytes
 // Pages with the same fingerprint are duplicates. It's also the id of their entry in the index.
 pub type Fingerprint = [u8; 32]
 
-const never_shown: List<Text> = [
-  "script", "style", "template", "svg", "iframe", "noframes", "noembed",
-]
-
 // Returns the page's title and visible words, without what's inside `skipped_elements`. Of several
 // titles, the first that has words counts.
 pub fn extract(source: Str, skipped_elements: [Text]) -> Content {
-  var titles = List<Text>(), text = "", open = OpenElements()
+  var titles = List<Text>(), text = "", open = OpenElements(skipped_elements)
   for token in html.tokenizer(source) {
     match token {
       :start(tag) => {
         if appearance.separates_words(tag.name) { text.add(" ") }
         if tag.name == "title" { titles.push("") }
-        open.start_tag(tag, never_shown.has(tag.name) or skipped_elements.has(tag.name))
+        open.start_tag(tag)
       }
       :end(name) => {
         if appearance.separates_words(name) { text.add(" ") }

@@ -81,6 +81,11 @@ test text_without {
   "noscript", "<p>Ann<noscript><p>Enable<table><td>scripts</noscript>" => "Ann rye"
 }
 
+test "a misplaced end tag moves eight blocks out of its element at a time" {
+  tangle = "<i>{"<div>".repeat(9)}</i>Home</i>"
+  expect text_without("i", tangle) == "rye"
+}
+
 test "the title is kept apart, and a picture's title isn't the page's" {
   page = extract("<title> Ann's\n bread </title><svg><title>icon</title></svg>Rye", [])
   expect page == Content { title: "Ann's bread", text: "Rye" }

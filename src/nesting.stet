@@ -1,142 +1,324 @@
 // Follows which elements are open as a page is read. Pages leave end tags out and misplace them, so
-// this has a browser's main rules for where an element ends. No tag searches the stack, since a
-// tangled page can have thousands of elements open.
+// this has a browser's rules for where an element ends. No tag searches the stack, since a tangled
+// page can have thousands of elements open.
 import html
+import ./elements { Kind, headings }
+
+// This begins the name of an SVG or MathML element, since HTML's rules don't apply to their <a>.
+const foreign = "foreign "
 
 type Element {
   name: Text,
-  is_skipped: Bool,
-  holds_graphics: Bool,  // its children are SVG or MathML
-  nearest_block: Int?,   // its own position, or that of the innermost block around it
-  has_ended: Bool = false,
+  kind: Kind,
+  is_skipped: Bool,   // the plan skips it, or an element around it
+  skips_words: Bool,  // the same, for wherever its words go
+  nearest: Nearest,
 }
+
+// The position of the innermost element of each sort, which may be the element itself.
+type Nearest { html: Int = 0, block: Int = 0, item_holder: Int = 0, boundary: Int = 0 }
 
 pub type OpenElements {
-  stack: List<Element>,
-  positions: Map<Text, List<Int>>,  // where each name is in `stack`, unless it has ended
-  skipped_count: Int,
+  skipped: [Text],
+  stack: List<Element>,             // begins with the page itself, which nothing ends
+  positions: Map<Text, List<Int>>,  // where each name is in `stack`
+  to_reopen: List<List<Text>>,      // formatting that was cut short, in the page and each open cell
+  form: Int? = none,                // which of the open forms the next </form> is for
+  skips_rest: Bool = false,
 }
 
-pub fn OpenElements.new() -> OpenElements {
-  OpenElements { stack: [], positions: Map(), skipped_count: 0 }
-}
-
-pub fn OpenElements.any_skipped(self) -> Bool { @skipped_count > 0 }
-pub fn OpenElements.has(self, name: Str) -> Bool { @innermost(name) is not none }
-
-pub fn OpenElements.start_tag(edit self, tag: html.Tag, is_skipped: Bool) {
-  while @is_in_graphics() and html.is_breakout_tag(tag) { @close_from(@stack.size - 1) }
-  if not @is_in_graphics() { @close_implied_by(tag.name) }
-
-  is_graphics = @is_in_graphics() or tag.name is "svg" | "math"
-  if html.is_void(tag.name) or (is_graphics and tag.is_self_closing) { return }
-
-  at = @stack.size
-  @stack.push(Element {
-    name: tag.name,
-    is_skipped,
-    holds_graphics: is_graphics and not html.is_integration_tag(tag.name),
-    nearest_block: if is_block(tag.name) { at } else { @nearest_block() },
-  })
-
-  @positions.get_or_insert(tag.name, []).push(at)
-  if is_skipped { @skipped_count += 1 }
-}
-
-pub fn OpenElements.end_tag(edit self, name: Str) {
-  at = (if headings.words().has(name) { @innermost_of(headings) } else { @innermost(name) })
-    else return
-
-  // A misplaced </p> or </font> doesn't end a <nav> that began inside its element.
-  if @nearest_block() is some(block) and block > at {
-    if name == "p" { return }
-    if not is_block(name) and name is not "svg" | "math" { return @end(at) }
+pub fn OpenElements.new(skipped: [Text]) -> OpenElements {
+  page = Element {
+    name: "",
+    kind: :cell,
+    is_skipped: false,
+    skips_words: false,
+    nearest: Nearest {},
   }
 
-  @close_from(at)
+  OpenElements { skipped, stack: [page], positions: Map(), to_reopen: [[]] }
 }
 
-// A page's first words end its head.
+pub fn OpenElements.any_skipped(self) -> Bool { @skips_rest or @current().skips_words }
+pub fn OpenElements.has(self, name: Str) -> Bool { @innermost(name) is not none }
+
 pub fn OpenElements.text(edit self, words: Str) {
-  if @stack.last()?.name == "head" and not words.is_blank() { @end_tag("head") }
+  if @is_in_head() and not words.is_blank() { @end("head") }
+  if @current().kind is not :raw_text | :graphics { @reopen() }
+}
+
+// ## Start tags
+
+pub fn OpenElements.start_tag(edit self, tag: html.Tag) {
+  name = tag.name
+  while @is_in_graphics() and html.is_breakout_tag(tag) { @close_current() }
+  if @is_in_graphics() { return @open_foreign(tag) }
+
+  if @is_in_head() and not elements.belongs_in_head(name) { @end("head") }
+  if elements.table_parents(name) != "" { return @start_table_part(name) }
+  match name {
+    "html" | "body" => if @skipped.has(name) { @skips_rest = true }
+    "head" if @stack.size > 1 => {}
+    "form" if not @has("template") => @start_form()
+    "select" if @is_in_scope("select") => @end("select")
+    else => {
+      @close_implied_by(name)
+      if elements.reopens_formatting(name) { @reopen() }
+      if name is "svg" | "math" {
+        @open_foreign(tag)
+      } else if not html.is_void(name) {
+        @open(name)
+      }
+    }
+  }
 }
 
 fn OpenElements.close_implied_by(edit self, name: Str) {
-  if name == "a" { @end_tag("a") }
-  if @innermost_of(table_parents(name)) is some(at) { @close_from(at + 1) }
-  while @nearest_block() is some(at) and is_ended_by(@stack[at].name, name) { @close_from(at) }
+  holder = @current().nearest.item_holder
+  match name {
+    "a" => {
+      @end("a")
+
+      // A link's start ends the last link even where an end tag wouldn't reach.
+      if @innermost("a") is some(at)
+          and (@innermost_of(elements.cells) else 0) < at < @current().nearest.boundary {
+        @remove(at)
+      }
+    }
+    "button" | "nobr" => @end(name)
+    "input" | "keygen" | "textarea" => @end("select")
+    "table" => if @is_between_cells() { @end("table") }
+    "li" => if @stack[holder].name == "li" { @close_from(holder) }
+    "dd" | "dt" => if @stack[holder].name is "dd" | "dt" { @close_from(holder) }
+    "option" | "optgroup" if @is_in_scope("select") => @close_optional(name)
+    "option" | "optgroup" => if @current().name == "option" { @close_current() }
+    "rb" | "rp" | "rt" | "rtc" => if @is_in_scope("ruby") { @close_optional(name) }
+    else => {}
+  }
+
+  if elements.ends_paragraph(name) and @within_reach("p") is some(at) { @close_from(at) }
+  if elements.is_heading(name) and elements.is_heading(@current().name) { @close_current() }
+}
+
+// A part of a table means nothing outside one.
+fn OpenElements.start_table_part(edit self, name: Str) {
+  parent = @innermost_of(elements.table_parents(name)) else return
+  @close_from(parent + 1)
+  if name is "col" | "colgroup" { return }  // They hold no words.
+
+  if name is "tr" | "td" | "th" and @current().name == "table" { @supply("tbody") }
+  if name is "td" | "th" and @current().name != "tr" { @supply("tr") }
+  @open(name)
+}
+
+// A <form> is ignored until the last one has had its </form>.
+fn OpenElements.start_form(edit self) {
+  if @form is not none { return }
+  @form = @positions.get("form")?.size else 0
+  if @is_between_cells() { return }
+  @close_implied_by("form")
+  @open("form")
+}
+
+// ## End tags
+
+pub fn OpenElements.end_tag(edit self, name: Str) {
+  while @is_in_graphics() and name is "p" | "br" { @close_current() }
+  if @is_in_foreign() and @innermost(foreign + name) is some(at) and at > @current().nearest.html {
+    @close_from(at)
+  } else {
+    @end(name)
+  }
+}
+
+fn OpenElements.end(edit self, name: Str) {
+  if name == "br" { return @reopen() }  // It's read as <br>.
+  if name == "form" and not @has("template") { return @end_form() }
+  if elements.kind_of(name) == :formatting { return @end_formatting(name) }
+  if @within_reach(name) is some(at) { @close_from(at) }
+}
+
+// Returns the element that this end tag is for, unless one that began inside it stands in the way.
+fn OpenElements.within_reach(self, name: Str) -> Int? {
+  if @current().name == name { return @stack.size - 1 }
+  at = try if elements.is_heading(name) { @innermost_of(headings) } else { @innermost(name) }
+  nearest = @current().nearest
+  obstacle = match name {
+    "noscript" | "template" => 0
+    "p" => max(nearest.boundary, @innermost_of("button noscript") else 0)
+    "li" => max(nearest.boundary, @innermost_of("ol ul") else 0)
+    _ if name == "table" or elements.table_parents(name) != "" =>
+      @innermost_of("table template") else 0
+    _ if elements.kind_of(name) == :inline => nearest.block
+    else => nearest.boundary
+  }
+
+  if at >= obstacle { at } else { none }
+}
+
+fn OpenElements.end_form(edit self) {
+  number = @form.take() else return
+  forms = @positions.get("form") else return
+  at = forms.get(number) else return
+  if at < @current().nearest.boundary { return }
+  @close_optional("form")
+  @remove(at)
+}
+
+fn OpenElements.end_formatting(edit self, name: Str) {
+  edit waiting = @to_reopen[@to_reopen.size - 1]
+  if waiting.find_last_where(each => each == name) is some(last) {
+    _ = waiting.remove(last)
+    return
+  }
+
+  at = @within_reach(name) else return
+  if at == @stack.size - 1 { _ = @pop() } else if not @is_too_tangled(at) { @untangle(at) }
+}
+
+// A misplaced </font> doesn't end a <nav> that began inside its element. The <nav> moves out, with
+// the formatting that's closest around it.
+fn OpenElements.untangle(edit self, at: Int) {
+  inner = @pop_from(at + 1)
+  ended = @pop()
+
+  var start = 0
+  for _ in 0..elements.max_moved_blocks {
+    rest = inner[start..]
+    block = rest.find_where(element => element.kind.is_block) else {
+      for _, element in reverse rest { @remember(element) }
+      return
+    }
+
+    for around in rest[..block].last_items(elements.max_reopened) {
+      if around.kind == :formatting { @open(around.name) }
+    }
+
+    @open(rest[block].name)
+    start += block + 1
+  }
+
+  // A browser gives up here, and leaves the element open.
+  @open(ended.name)
+  for element in inner[start..] { @open_as(element.name, element.kind) }
+}
+
+// An end tag that a browser gives up on leaves the stack as deep as it was, so without this limit a
+// page of them could take hours.
+const max_tangled_depth = 64
+
+fn OpenElements.is_too_tangled(self, at: Int) -> Bool {
+  if @stack.size - at <= max_tangled_depth { return false }
+  var block = @stack.size
+  for _ in 0..elements.max_moved_blocks {
+    block = @stack[block - 1].nearest.block
+    if block < at { return false }
+  }
+
+  true
+}
+
+// ## Opening and closing
+
+fn OpenElements.open(edit self, name: Str) { @open_as(name, elements.kind_of(name)) }
+
+fn OpenElements.open_as(edit self, name: Str, kind: Kind) {
+  is_part = elements.table_parents(name) != ""
+  inherited = if is_part { @current().is_skipped } else { @current().skips_words }
+  @push(name, kind, inherited or @skips(name.trim_prefix(foreign)))
+}
+
+// Opens a part of a table that the page has no start tag for.
+fn OpenElements.supply(edit self, name: Str) { @push(name, :frame, @current().is_skipped) }
+
+fn OpenElements.open_foreign(edit self, tag: html.Tag) {
+  if tag.is_self_closing { return }
+  kind: Kind = if html.is_integration_tag(tag.name) { :html_holder } else { :graphics }
+  @open_as(foreign + tag.name, kind)
 }
 
 fn OpenElements.close_from(edit self, at: Int) {
-  for inner in reverse at..@stack.size {
-    if not @stack[inner].has_ended { @end(inner) }
+  while @stack.size > at { @close_current() }
+}
+
+fn OpenElements.close_current(edit self) { @remember(@pop()) }
+
+fn OpenElements.close_optional(edit self, next: Str) {
+  while elements.needs_no_end_tag(@current().name, next) { @close_current() }
+}
+
+// Formatting that's closed by anything but its own end tag begins again with the next words.
+fn OpenElements.remember(edit self, closed: Element) {
+  if closed.kind != :formatting { return }
+  edit waiting = @to_reopen[@to_reopen.size - 1]
+  if waiting.count(name => name == closed.name) < elements.max_reopened {
+    waiting.insert(0, closed.name)
   }
-
-  @stack.truncate(at)
 }
 
-// Ends the innermost element of its name, and leaves open what began inside it.
-fn OpenElements.end(edit self, at: Int) {
-  edit element = @stack[at]
-  element.has_ended = true
+fn OpenElements.reopen(edit self) {
+  for name in replace(edit @to_reopen[@to_reopen.size - 1], []) { @open(name) }
+}
+
+// Ends one element. Those that began inside it stay open, and what they hold is still inside it.
+fn OpenElements.remove(edit self, at: Int) {
+  inner = @pop_from(at + 1)
+  _ = @pop()
+  for element in inner {
+    @push(element.name, element.kind, element.is_skipped)
+    @stack[@stack.size - 1].skips_words = element.skips_words
+  }
+}
+
+// ## The stack
+
+fn OpenElements.push(edit self, name: Str, kind: Kind, is_skipped: Bool) {
+  at = @stack.size
+  var nearest = @current().nearest
+  if kind.is_html { nearest.html = at }
+  if kind.is_block { nearest.block = at }
+  if kind.holds_items { nearest.item_holder = at }
+  if kind.is_boundary { nearest.boundary = at }
+  if kind == :cell { @to_reopen.push([]) }
+
+  skips_words = if kind == :frame { @current().skips_words } else { is_skipped }
+  @stack.push(Element { name, kind, is_skipped, skips_words, nearest })
+  @positions.get_or_insert(name, []).push(at)
+}
+
+fn OpenElements.pop(edit self) -> Element {
+  element = @stack.pop() else panic("the page itself is never closed")
   _ = @positions[element.name].pop()
-  if element.is_skipped { @skipped_count -= 1 }
+  if element.kind == :cell { _ = @to_reopen.pop() }
+  element
 }
 
+fn OpenElements.pop_from(edit self, at: Int) -> List<Element> {
+  var popped = List<Element>()
+  while @stack.size > at { popped.push(@pop()) }
+  popped.reverse()
+  popped
+}
+
+fn OpenElements.current(self) -> read Element { @stack[@stack.size - 1] }
 fn OpenElements.innermost(self, name: Str) -> Int? { (try @positions.get(name)).last() }
 
 fn OpenElements.innermost_of(self, names: Str) -> Int? {
   names.words().filter_map(name => @innermost(name)).max()
 }
 
-fn OpenElements.nearest_block(self) -> Int? { (try @stack.last()).nearest_block }
-fn OpenElements.is_in_graphics(self) -> Bool { @stack.last()?.holds_graphics else false }
-
-// ## HTML's rules
-
-// The end tag of one heading ends any other.
-const headings = "h1 h2 h3 h4 h5 h6"
-
-// Whether the start tag `next` ends an element whose end tag may be left out.
-fn is_ended_by(open: Str, next: Str) -> Bool {
-  match open {
-    "p" => ends_paragraph(next)
-    "li" => next == "li"
-    "dt" | "dd" => next is "dt" | "dd"
-    "option" => next is "option" | "optgroup"
-    "optgroup" => next == "optgroup"
-    "rb" | "rp" | "rt" => next is "rb" | "rp" | "rt"
-    "head" => not belongs_in_head(next)
-    else => false
-  }
+fn OpenElements.skips(self, name: Str) -> Bool {
+  elements.is_never_shown(name) or @skipped.has(name)
 }
 
-// A part of a table ends all that's open inside the nearest of these.
-table table_parents(name: Str) -> Str {
-  "td" or "th" => "template table thead tbody tfoot tr"
-  "tr"         => "template table thead tbody tfoot"
-  "caption" or "colgroup" or "thead" or "tbody" or "tfoot" => "template table"
-  else         => ""
+fn OpenElements.is_in_head(self) -> Bool { @stack[@current().nearest.block].name == "head" }
+fn OpenElements.is_in_graphics(self) -> Bool { @current().kind == :graphics }
+fn OpenElements.is_in_foreign(self) -> Bool { not @current().kind.is_html }
+
+fn OpenElements.is_in_scope(self, name: Str) -> Bool {
+  @innermost(name) is some(at) and at >= @current().nearest.boundary
 }
 
-fn belongs_in_head(name: Str) -> Bool {
-  name is "base" | "basefont" | "bgsound" | "link" | "meta" | "noframes" | "noscript" | "script"
-    | "style" | "template" | "title"
-}
-
-fn ends_paragraph(name: Str) -> Bool {
-  name is "address" | "article" | "aside" | "blockquote" | "center" | "dd" | "details" | "dialog"
-    | "dir" | "div" | "dl" | "dt" | "fieldset" | "figcaption" | "figure" | "footer" | "form" | "h1"
-    | "h2" | "h3" | "h4" | "h5" | "h6" | "header" | "hgroup" | "hr" | "li" | "listing" | "main"
-    | "menu" | "nav" | "ol" | "p" | "plaintext" | "pre" | "search" | "section" | "summary" | "table"
-    | "ul" | "xmp"
-}
-
-// A block gives a page its structure, where an inline element such as <font> only dresses words.
-fn is_block(name: Str) -> Bool {
-  ends_paragraph(name)
-    or table_parents(name) != ""
-    or html.is_integration_tag(name)
-    or name is "applet" | "body" | "button" | "head" | "html" | "marquee" | "noscript" | "object"
-      | "optgroup" | "option" | "rb" | "rp" | "rt" | "ruby" | "select" | "template"
+fn OpenElements.is_between_cells(self) -> Bool {
+  @innermost_of("caption table td template th") is some(at) and @stack[at].name == "table"
 }

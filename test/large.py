@@ -26,6 +26,9 @@ for site in range(int(os.environ.get("SITES", 10_000))):
 for url, html in [
     ("https://huge.example/", "word " * 4_000_000),
     ("https://tangled.example/", "<div>" * 200_000 + "</span>" * 200_000 + "deep"),
+    ("https://crossed.example/", "<b>" * 200_000 + "<div>" * 200_000 + "</b>" * 200_000),
+    ("https://bold.example/", "<p>" + "<b>" * 200_000 + "<p>bold" * 200_000),
+    ("https://forms.example/", "<form><div></form><a><table><a></table>" * 200_000),
     ("https://odd.example/?a=1&b=c d+%#é", "\0 \u2028 \U0001f35e"),
     ("https://misread.example/", "half a surrogate pair: \udce9"),
 ]:
