@@ -1296,6 +1296,25 @@ test "whatever fails, nothing of a copy that says noindex is sent to the search 
   })
 }
 
+// ## Careless markup
+
+const open_picture = `<h1>Ann</h1><a href="/"><svg><use href="#logo"/></a>`
+
+test "a script after a picture that lacks its end tag has no words, and no tag that counts" {
+  script = each("for(i=0;i<n;i++)f(i)", "s='{noindex}'")
+  expect_left([], ann, "{open_picture}<script>{script}</script><p>rye</p>", left: ["{ann} Ann rye"])
+}
+
+test "a script after a picture that lacks its end tag doesn't hide a real tag" {
+  page = open_picture + `<script>s.split("<!--")</script>` + noindex
+  scene = Scene { crawls: [(bob, "rye bob"), (ann, page)] }
+  scene.play(() => {
+    run = run_command("plan.json")
+    expect run.exit_code == 0 and indexed_urls() == [bob]
+    expect run.stdout.contains("Passed over 1 page marked")
+  })
+}
+
 // ## Posts that a plan turns into mirrors
 
 const skipping_main = `{"skipped_elements": ["main"], "min_mirror_chars": 0}`
