@@ -1,5 +1,6 @@
 import random
 import ./browser { Browser, Name }
+import ./robots
 
 fn text_of(source: Str) -> Text { extract(source, ["nav", "hr"]).text }
 
@@ -222,37 +223,58 @@ test "just the words inside skipped elements are left out, whichever tags the br
 
 // ## Tags in any order
 
-// Each page draws its tags from a few names, so that they often meet.
+const noindex = "<meta name=robots content=noindex>"
+
+// Each of these shows nothing where it belongs, and upsets the page if it's read as the other is.
+const html_script = "<script>'<p>word{noindex}<!--'</script>"
+const picture_script = "<script/><![CDATA[><p>word{noindex}<!--]]>"
+
+// `shown` has the words that a browser puts outside pictures and `skipped`, with no spaces.
+data Tangle { page: Text = "", skipped: Name, shown: Text = "" }
+
+// A page draws its tags from a few names, so that they often meet.
+fn draw_tangle(edit rng: random.Rng) -> Tangle {
+  names = List.filled_by(6, _ => Name.all[rng.below(Name.all.size)])
+  var model = Browser(), tangle = Tangle { skipped: names[0] }
+  for at in 0..rng.below(45) {
+    name = names[rng.below(names.size)]
+    match rng.below(9) {
+      0 => tangle.page.add(if model.is_in_picture() { picture_script } else { html_script })
+      1 | 2 => {
+        tangle.page.add("w{at}")
+        around = model.word()
+        if not around.has(tangle.skipped) and not around.has(:svg) { tangle.shown.add("w{at}") }
+      }
+      3 | 4 => {
+        tangle.page.add("</{name.name}>")
+        model.end(name)
+      }
+      else => {
+        tangle.page.add("<{name.name}>")
+        model.start(name)
+      }
+    }
+  }
+
+  tangle
+}
+
 test "whatever the tags, just the words that a browser puts in a skipped element are left out" (
   seed: u64,
 ) {
   var rng = random.new(seed)
   for _ in 0..100 {
-    names = List.filled_by(6, _ => Name.all[rng.below(Name.all.size)])
-    skipped = names[0]
-    var model = Browser(), page = "", shown = ""
-    for at in 0..rng.below(40) {
-      name = names[rng.below(names.size)]
-      match rng.below(4) {
-        0 => {
-          page.add("w{at}")
-          if not model.word().any(around => around == skipped or around == :svg) {
-            shown.add("w{at}")
-          }
-        }
-        1 => {
-          page.add("</{name.name}>")
-          model.end(name)
-        }
-        else => {
-          page.add("<{name.name}>")
-          model.start(name)
-        }
-      }
-    }
+    tangle = draw_tangle(edit rng)
+    found = extract(tangle.page, [tangle.skipped.name]).text.replace(" ", "")
+    if found != tangle.shown { Log.line("without {tangle.skipped.name}: {tangle.page}") }
+    expect found == tangle.shown
+  }
+}
 
-    found = extract(page, [skipped.name]).text.replace(" ", "")
-    if found != shown { Log.line("without {skipped.name}: {page}") }
-    expect found == shown
+test "whatever the tags, a script neither hides a noindex tag nor supplies one" (seed: u64) {
+  var rng = random.new(seed)
+  for _ in 0..100 {
+    page = draw_tangle(edit rng).page
+    expect not robots.says_noindex(page) and robots.says_noindex(page + noindex)
   }
 }
