@@ -1,10 +1,9 @@
 // Turns a page's HTML into the words that are indexed, and recognizes mirrors by those words.
 import bytes { Bytes }
-import html
 import sha256
 import unicode
 import html/appearance
-import ./nesting { OpenElements }
+import ./reading { Reader }
 
 pub data Content { title: Text, text: Text }
 pub Content is Bytes
@@ -15,22 +14,17 @@ pub type Fingerprint = [u8; 32]
 // Returns the page's title and visible words, without what's inside `skipped_elements`. Of several
 // titles, the first that has words counts.
 pub fn extract(source: Str, skipped_elements: [Text]) -> Content {
-  var titles = List<Text>(), text = "", open = OpenElements(skipped_elements)
-  for token in html.tokenizer(source) {
+  var titles = List<Text>(), text = "", page = Reader(source, skipped_elements)
+  while page.next() is some(token) {
     match token {
       :start(tag) => {
         if appearance.separates_words(tag.name) { text.add(" ") }
         if tag.name == "title" { titles.push("") }
-        open.start_tag(tag)
       }
-      :end(name) => {
-        if appearance.separates_words(name) { text.add(" ") }
-        open.end_tag(name)
-      }
+      :end(name) => if appearance.separates_words(name) { text.add(" ") }
       :text(words) => {
-        open.text(words)
-        if open.any_skipped() { continue }
-        if open.has("title") { titles[titles.size - 1].add(words) } else { text.add(words) }
+        if page.open.any_skipped() { continue }
+        if page.open.has("title") { titles[titles.size - 1].add(words) } else { text.add(words) }
       }
       :comment(_) => {}
     }

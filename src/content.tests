@@ -87,6 +87,11 @@ test "a misplaced end tag moves eight blocks out of its element at a time" {
   expect text_without("i", tangle) == "rye"
 }
 
+test "a formula's words are kept as they're written" {
+  expect text_of("<math><mi>x</mi><![CDATA[<y>]]><style/><mo>=</mo></math>z") == "x<y>=z"
+  expect text_of("<math><![CDATA[never closed") == "never closed"
+}
+
 test "the title is kept apart, and a picture's title isn't the page's" {
   page = extract("<title> Ann's\n bread </title><svg><title>icon</title></svg>Rye", [])
   expect page == Content { title: "Ann's bread", text: "Rye" }

@@ -42,6 +42,9 @@ pub fn OpenElements.new(skipped: [Text]) -> OpenElements {
 pub fn OpenElements.any_skipped(self) -> Bool { @skips_rest or @current().skips_words }
 pub fn OpenElements.has(self, name: Str) -> Bool { @innermost(name) is not none }
 
+// Whether the innermost element is SVG or MathML.
+pub fn OpenElements.is_in_foreign(self) -> Bool { not @current().kind.is_html }
+
 pub fn OpenElements.text(edit self, words: Str) {
   if @is_in_head() and not words.is_blank() { @end("head") }
   if @current().kind is not :raw_text | :graphics { @reopen() }
@@ -313,7 +316,6 @@ fn OpenElements.skips(self, name: Str) -> Bool {
 
 fn OpenElements.is_in_head(self) -> Bool { @stack[@current().nearest.block].name == "head" }
 fn OpenElements.is_in_graphics(self) -> Bool { @current().kind == :graphics }
-fn OpenElements.is_in_foreign(self) -> Bool { not @current().kind.is_html }
 
 fn OpenElements.is_in_scope(self, name: Str) -> Bool {
   @innermost(name) is some(at) and at >= @current().nearest.boundary

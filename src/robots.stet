@@ -1,13 +1,14 @@
 // Finds the tag by which a page asks not to be indexed.
 import html
 import unicode
+import ./reading { Reader }
 
 pub fn says_noindex(source: Str) -> Bool {
-  var is_in_fallback = false
-  for token in html.tokenizer(source) {
+  var is_in_fallback = false, page = Reader(source, [])
+  while page.next() is some(token) {
     match token {
       :start(tag) if forbids_indexing(tag) => return true
-      :start(tag) => is_in_fallback = holds_fallback(tag)
+      :start(tag) => is_in_fallback = holds_fallback(tag, page)
       :end(_) => is_in_fallback = false
       :text(markup) if is_in_fallback and fallback_says_noindex(markup) => return true
       :text(_) | :comment(_) => {}
@@ -29,19 +30,19 @@ fn forbids_indexing(tag: html.Tag) -> Bool {
 fn is_word(written: Str, word: Str) -> Bool { unicode.trim(written).equals_no_case_ascii(word) }
 
 // These hold markup for browsers without frames or plugins, which the tokenizer gives as text.
-fn holds_fallback(tag: html.Tag) -> Bool {
-  tag.name is "iframe" | "noframes" | "noembed" and not tag.foreign
+fn holds_fallback(tag: html.Tag, page: Reader) -> Bool {
+  tag.name is "iframe" | "noframes" | "noembed" and not page.open.is_in_foreign()
 }
 
 // Starting afresh inside each inner fallback reads the markup once, however deep they're nested.
 fn fallback_says_noindex(markup: Str) -> Bool {
-  var start = 0, tokens = html.tokenizer(markup)
-  while tokens.next() is some(token) {
+  var start = 0, page = Reader(markup, [])
+  while page.next() is some(token) {
     :start(tag) = token else continue
     if forbids_indexing(tag) { return true }
-    if holds_fallback(tag) {
-      start += tokens.position
-      tokens = html.tokenizer(markup[start..])
+    if holds_fallback(tag, page) {
+      start += page.position()
+      page = Reader(markup[start..], [])
     }
   }
 
