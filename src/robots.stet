@@ -4,6 +4,9 @@ import unicode
 import ./reading { Reader }
 
 pub fn says_noindex(source: Str) -> Bool {
+  // Most pages have no such tag even as text, which is much quicker to see.
+  if not source.split('<').any(may_forbid_indexing) { return false }
+
   var is_in_fallback = false, page = Reader(source, [])
   while page.next() is some(token) {
     match token {
@@ -16,6 +19,13 @@ pub fn says_noindex(source: Str) -> Bool {
   }
 
   false
+}
+
+// `piece` runs from just after one < to the next, so it may be only the start of a tag.
+fn may_forbid_indexing(piece: Str) -> Bool {
+  if not piece.first_bytes(4).equals_no_case_ascii("meta") { return false }
+  [:start(tag), ..] = html.tokens("<{piece}") else return true
+  forbids_indexing(tag)
 }
 
 fn forbids_indexing(tag: html.Tag) -> Bool {
