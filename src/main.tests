@@ -1315,6 +1315,23 @@ test "a script after a picture that lacks its end tag doesn't hide a real tag" {
   })
 }
 
+const rye_loaf = "<title>Rye</title><p>rye loaf</p>"
+
+test "a byte order mark doesn't keep mirrors apart, or make a title" {
+  mirrored = "<!-- Mirrored -->\u{feff}{rye_loaf}<p>&#8203;</p><p>&zwnj;</p>"
+  original = each("\u{feff}", "<title>\u{feff}</title>") + rye_loaf
+  scene = Scene { crawls: [(bob, "rye bob"), (ann, original), (mirror, mirrored)] }
+  scene.play(() => {
+    expect run_command("plan.json").exit_code == 0 and indexed_urls() == [ann, bob]
+    expect public_entries().has(Document { url: ann, title: "Rye", text: "rye loaf" })
+  })
+}
+
+test "a noscript and a zero-width space part words, and a non-joiner doesn't" {
+  page = "<noscript>enable js</noscript>rye&#8203;loaf a&zwnj;b"
+  expect_left([], ann, page, left: ["{ann} enable js rye loaf a\u{200c}b"])
+}
+
 // ## Posts that a plan turns into mirrors
 
 const skipping_main = `{"skipped_elements": ["main"], "min_mirror_chars": 0}`
