@@ -146,6 +146,53 @@ test "any markup gives words on one line" (pieces: List<Piece>) {
   expect not page.title.has('\n') and not page.text.has('\n')
 }
 
+// ## Where words are parted
+
+table Gap          | source: Str {
+  space            | " "
+  no_break_space   | "&nbsp;"
+  zero_width_space | "&#8203;"
+  byte_order_mark  | "\u{feff}"
+}
+
+table Glyph      | written: Str {
+  letter         | "r"
+  accented       | "é"
+  non_joiner     | "\u{200c}"
+  joiner         | "\u{200d}"
+  direction_mark | "\u{200e}"
+  word_joiner    | "\u{2060}"
+}
+
+// Each parts what's at the * from its neighbors.
+table Wrapping | pattern: Str {
+  noscript     | "<noscript>*</noscript>"
+  unclosed     | "<object><noscript>*</object>"
+  formula      | "<math>\u{feff}*<mi>\u{feff}</math>"
+}
+
+fn spelled(glyphs: [Glyph]) -> Text { glyphs.map(glyph => glyph.written).join("") }
+
+fn visible_words(runs: [List<Glyph>]) -> Text {
+  runs.filter(run => run.has(:letter) or run.has(:accented)).map(run => spelled(run)).join(" ")
+}
+
+test "a title's or a text's words are what's between its spaces, if that can be seen" (
+  runs: List<(List<Glyph>, Gap)>,
+) {
+  source = runs.map(((glyphs, gap)) => spelled(glyphs) + gap.source).join("")
+  words = visible_words(runs.map(((glyphs, _)) => copy glyphs))
+  expect extract("<title>{source}</title>{source}", []) == Content { title: words, text: words }
+}
+
+test "words are parted at both ends of a noscript, and by a mark in a formula" (
+  runs: [List<Glyph>; 3],
+  wrapping: Wrapping,
+) {
+  source = spelled(runs[0]) + wrapping.pattern.replace("*", spelled(runs[1])) + spelled(runs[2])
+  expect text_of(source) == visible_words(runs)
+}
+
 // ## Pages that leave tags out
 
 // A browser supplies the tags in brackets. Each # is a word, and the * holds the next layout.
