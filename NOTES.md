@@ -46,6 +46,8 @@
   still open inside its element.
 - Words are kept or left out by where a browser first puts them, and stay in the order written.
   Skipping `head`, `body`, `tbody` or `tr` doesn't leave out one that has no start tag.
+- The zero-width characters that make no word alone include direction marks and variation selectors,
+  but not the soft hyphen.
 - A robots tag also counts in the fallback markup of an `iframe`, `noframes` or `noembed`. In a
   `style`, `title`, `textarea`, `xmp` or `plaintext` it's only text, as in a script.
 - In a robots tag, tabs, line breaks and Unicode's spaces count as spaces.

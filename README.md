@@ -65,6 +65,9 @@ demo/plan.json is an example. Only `public_name` and `trials` are required.
 Words that a page hides by `hidden` or `display: none` are indexed, since tabs and folded sections use
 them. So a search can find text that visitors never see.
 
+In a page's title and text, U+FEFF and U+200B count as spaces. Other zero-width characters stay in a
+word, but make no word alone. A `noscript`'s start and end part words.
+
 Addresses are **variants** if they differ only in such things as http or https, `www.`, a closing
 slash, `index.html`, escapes, a fragment or ignored parameters. Pages are **mirrors** if their titles
 and words are the same. A group's entry has its best address: a preferred host first, then https,

@@ -15,13 +15,21 @@ pub type Fingerprint = [u8; 32]
 // titles, the first that has words counts.
 pub fn extract(source: Str, skipped_elements: [Text]) -> Content {
   var titles = List<Text>(), text = "", page = Reader(source, skipped_elements)
+  var is_in_noscript = false
   while page.next() is some(token) {
+    // Another element's tag may have ended it.
+    if is_in_noscript and not page.open.has("noscript") {
+      is_in_noscript = false
+      text.add(" ")
+    }
+
     match token {
       :start(tag) => {
-        if appearance.separates_words(tag.name) { text.add(" ") }
+        if parts_words(tag.name) { text.add(" ") }
         if tag.name == "title" { titles.push("") }
+        if tag.name == "noscript" { is_in_noscript = true }
       }
-      :end(name) => if appearance.separates_words(name) { text.add(" ") }
+      :end(name) => if parts_words(name) { text.add(" ") }
       :text(words) => {
         if page.open.any_skipped() { continue }
         if page.open.has("title") { titles[titles.size - 1].add(words) } else { text.add(words) }
@@ -34,7 +42,18 @@ pub fn extract(source: Str, skipped_elements: [Text]) -> Content {
   Content { title, text: on_one_line(text) }
 }
 
-fn on_one_line(words: Str) -> Text { unicode.words(words).join(" ") }
+fn parts_words(name: Str) -> Bool { name == "noscript" or appearance.separates_words(name) }
+
+fn on_one_line(words: Str) -> Text {
+  spaced = words.replace("\u{feff}", " ").replace("\u{200b}", " ")
+  var visible = unicode.words(spaced)
+  visible.retain(word => not word.chars.all(is_zero_width))
+  visible.join(" ")
+}
+
+fn is_zero_width(c: Char) -> Bool {
+  unicode.is_default_ignorable(c) and unicode.char_width(c) == 0
+}
 
 // Unrelated sites often say the same few words, such as "Under construction". So a short page's
 // fingerprint includes its `page_key`, and only its own variants can share it.
