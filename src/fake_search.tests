@@ -46,7 +46,7 @@ pub fn FakeSearch.respond(edit self, request: PeerRequest) -> FakeResponse {
       for name in @also_public { named = named.raw(name, public_alias) }
       FakeResponse { body: named.finish() }
     }
-    ["POST", "_aliases"] => @switch(request.body) catch e { panic("bad actions: {e}") }
+    ["POST", "_aliases"] => @change_aliases(request.body) catch e { panic("bad actions: {e}") }
     ["POST", "_search", "scroll"] => {
       asked = json.decode_strict<NextBatch>(request.body) catch e { panic("bad scroll: {e}") }
       next = @scroll_on(asked.scroll_id.to_int() else panic("that's a scroll's id"))
@@ -149,14 +149,28 @@ fn field_score(entry: Document, field: Str, word: Str) -> Int {
 }
 
 // The body can have nothing else, such as an action that deletes an index or a filter on the alias.
-data Switch is Json { actions: List<Action> }
+data AliasChanges is Json { actions: List<Action> }
 data Action { remove: Removal? = none, add: Addition? = none }
 data Removal { index: Text, alias: Text, must_exist: Bool }
 data Addition { index: Text, alias: Text }
 
-fn FakeSearch.switch(edit self, body: Str) -> FakeResponse {
-  [Action { remove: some(remove), add: none }, Action { remove: none, add: some(add) }] =
-    json.decode_strict<Switch>(body).actions else panic("a switch is a removal and an addition")
+fn FakeSearch.change_aliases(edit self, body: Str) -> FakeResponse {
+  match json.decode_strict<AliasChanges>(body).actions {
+    [Action { remove: some(remove), add: none }] => @take_off(remove)
+    [Action { remove: some(remove), add: none }, Action { remove: none, add: some(add) }] =>
+      @switch(remove, add)
+    else => panic("a removal comes alone, or before one addition")
+  }
+}
+
+fn FakeSearch.take_off(edit self, remove: Removal) -> FakeResponse {
+  expect remove.alias == @public_name and remove.index != @public_index  // Rule 5.
+  at = @also_public.find(remove.index) else return refusal(404, "aliases_not_found_exception")
+  _ = @also_public.remove(at)
+  FakeResponse { body: `{"acknowledged":true}` }
+}
+
+fn FakeSearch.switch(edit self, remove: Removal, add: Addition) -> FakeResponse {
   expect remove.must_exist and remove.alias == @public_name and add.alias == @public_name
   if remove.index != @public_index { return refusal(404, "aliases_not_found_exception") }
 

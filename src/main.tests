@@ -168,13 +168,28 @@ test "an index with the wrong number of entries is an error" {
   })
 }
 
-test "nothing is written to a new index that the server itself made public" {
-  with_servers(() => {
+test "a new index that the server itself made public loses the name, and gets no entry" {
+  with_posts(posts, skipping_main, () => {
     Peers.search.has_public_template = true
     run = run_command(each("plan.json", "plan.json --dry-run"))
-    [name] = copy Peers.search.also_public else panic("one index was created")
+    [_, name] = Peers.search.indexes.keys() else panic("one index was created")
     expect run.exit_code == 3 and run.stderr.contains("{name} under pages")
     expect Peers.search.indexes[name].documents.is_empty() and Peers.search.public_index == "live"
+    expect Peers.search.also_public.is_empty()
+    expect run.stderr.ends_with("The name has been taken off it, so mend the template\n")
+  })
+}
+
+test "if the name can't be taken off, the user is told to delete the new index" {
+  with_servers(() => {
+    Peers.search.has_public_template = true
+    set_peer_behavior("search", Behavior { path: "/_aliases", response: each(:status(403), :drop) })
+    run = run_command("plan.json")
+    [name] = copy Peers.search.also_public else panic("one index was created")
+    expect run.exit_code == 3 and Peers.search.indexes[name].documents.is_empty()
+    expect run.stderr
+      == "changeover: not switched: the server put {name} under pages, perhaps by "
+        + "an index template. It's still empty, so delete it and mend the template\n"
   })
 }
 
