@@ -33,6 +33,7 @@ shared type Servers {
   version_at_switch: Int = 0,
   told_at_trials: Int = 0,
   outage: Outage? = none,
+  garbled: Int? = none,  // the reply to the call with this number is unreadable
 }
 
 Servers is Peers {
@@ -56,6 +57,7 @@ Servers is Peers {
         response.body.replace(`"failed":0`, `"total":2,"successful":1,"skipped":0,"failed":0`)
     }
 
+    if @garbled == @requests.size { response.body = "<html>" }
     if @later.first() is some(next) and request.route.join("/").ends_with(next.after) {
       change = @later.remove(0)
       @crawler.crawl(change.url, change.html)
@@ -190,6 +192,29 @@ test "if the name can't be taken off, the user is told to delete the new index" 
     expect run.stderr
       == "changeover: not switched: the server put {name} under pages, perhaps by "
         + "an index template. It's still empty, so delete it and mend the template\n"
+  })
+}
+
+test "whichever reply is unreadable, a run leaves the public name on one index" {
+  with_servers(() => {
+    has_template = each(false, true)
+    Peers.search.has_public_template = has_template
+    Peers.garbled = each(1..=18)
+    run = run_command("plan.json")
+    expect Peers.requests.size <= 18 and Peers.search.also_public.is_empty()
+    if has_template {
+      expect run.exit_code == 3 and Peers.search.public_index == "live"
+    }
+  })
+}
+
+test "whatever fails, a run only says that the name has been taken off if it has" {
+  with_servers(() => {
+    Peers.search.has_public_template = true
+    run = simulate(() => run_command("plan.json"))
+    scenarios.wait(1m)
+    expect Peers.search.public_index == "live"
+    if run.stderr.contains("taken off") { expect Peers.search.also_public.is_empty() }
   })
 }
 
