@@ -79,4 +79,7 @@
 - An entry's version on the search server is the number of the round of writes that made it, and not
   the crawler's version.
 - If the new index's name happens to be the live one's, the run stops before it writes anything.
+- If creating the new index fails, the run still looks for the public name on it, to take it off. If
+  it's created but the name can't be looked up, the run tries to take it off anyway, and reports the
+  failed lookup.
 - Of two runs that start from the same live index, only one switches.

@@ -153,8 +153,9 @@ public name back first if you want the next run to count from the old one.
 The **search server** speaks Elasticsearch's API, including `must_exist` on aliases, and scrolling if
 you set `loss_limits`. The public name must already be an alias of one index, which may be empty, and
 whose entries have a `url`. New entries have `url`, `title` and `text`. If an index template gives the
-new index the public name, the run stops with exit code 3 while that index is still empty. Delete it
-before you run again.
+new index the public name, the run takes the name off it while it's still empty, and stops with exit
+code 3. Mend the template before you run again. If the name couldn't be taken off, the message says to
+delete that index too.
 
 The **crawler** gives each change the next version in one rising sequence. A record is
 `{"url": "…", "version": 7, "html": "…"}` or `{"url": "…", "version": 8, "removed": true}`.
@@ -222,8 +223,11 @@ Proved about lost pages, if the plan has `loss_limits`:
   if they still are after the last replay.
 
 Proved about the live index:
-- By its method and path, every call is a GET, a search, a scroll, the switch, or one that builds an
-  index whose name is neither the live index's nor the public name. The crawler only gets GETs.
+- By its method and path, every call is a GET, a search, a scroll, a change of aliases, or one that
+  builds an index whose name is neither the live index's nor the public name. The crawler only gets
+  GETs.
+- Apart from the switch, the only change of aliases that's asked for is to take a name off the new
+  index. That its body says just that is only tested.
 - No entry is written until a lookup of the public name has come back without the new index. A plan
   whose `index` has keys besides `settings` and `mappings` is refused.
 

@@ -80,12 +80,13 @@ pub fn run(config: Config, crawler: Crawler, server: Server, is_dry_run: Bool, l
   claim if is_dry_run { Server.switch never called }
 
   // **Rule 5.** The live index is left alone. Apart from the switch, all other calls only read.
-  claim before Server.create_index(_, name, _, live) {
+  claim before Server.create_index(_, name, _, live, _) {
     Server.live_index(_, config.public_name) returned live and name != config.public_name
   }
 
   claim before Server.write(_, index, _) { is_beside_live(index, config.public_name) }
   claim before Server.refresh(_, index) { is_beside_live(index, config.public_name) }
+  claim before Server.require_private(_, _, index) { is_beside_live(index, config.public_name) }
 
   // **Rule 5.** The name moves from the live index to one that isn't empty, and in which the server
   // counted an entry for each group.
@@ -287,7 +288,7 @@ fn build(config: Config, crawler: Crawler, server: Server, live: Str) -> Rebuild
 
   name = fresh_name(config.public_name)
   Console.print("Building {name}.")
-  index = server.create_index(name, config.index_definition(), live)
+  index = server.create_index(name, config.index_definition(), live, config.public_name)
   server.require_private(config.public_name, index)
   var fresh = rebuild.start(crawler, server, index, config.processing)
   Console.print("Copied {fresh.page_count().with_noun("page", "pages")}.")

@@ -189,9 +189,11 @@ test "if the name can't be taken off, the user is told to delete the new index" 
     run = run_command("plan.json")
     [name] = copy Peers.search.also_public else panic("one index was created")
     expect run.exit_code == 3 and Peers.search.indexes[name].documents.is_empty()
-    expect run.stderr
+
+    // The HTTP client logs a dropped connection before this.
+    expect run.stderr.lines().last()
       == "changeover: not switched: the server put {name} under pages, perhaps by "
-        + "an index template. It's still empty, so delete it and mend the template\n"
+        + "an index template. It's still empty, so delete it and mend the template"
   })
 }
 

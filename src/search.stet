@@ -33,14 +33,32 @@ pub Definition is Json
 
 // `name` has to be unique, because an index that already has it is taken to be from an earlier
 // attempt whose reply was lost.
-pub fn Server.create_index(self, name: Str, definition: Definition, live: Str) -> FreshIndex {
-  claim before web.Client.send(_, path, call) {
-    name != live and routes.builds(call.method, path, name)
-  }
-
+pub fn Server.create_index(
+  self,
+  name: Str,
+  definition: Definition,
+  live: Str,
+  public_name: Str,
+) -> FreshIndex {
+  claim before Server.set_up(_, index, _) { index == name and name != live }
+  claim before Server.remove_name(_, _, index) { index.name == name and name != live }
   claim if succeeds { result.name == name and name != live }
+  claim never uses network except [Server.set_up, Server.is_public, Server.remove_name]
 
   if name == live { fail cannot("create {name}", "that's the live index's name") }
+
+  fresh = FreshIndex { name }
+  @set_up(name, definition) catch problem {
+    // The index may be there even so.
+    is_seen = @is_public(public_name, fresh) catch _ { fail problem }
+    fail if is_seen { @withdraw(public_name, fresh) } else { problem }
+  }
+
+  fresh
+}
+
+fn Server.set_up(self, name: Str, definition: Definition) {
+  claim before web.Client.send(_, path, call) { routes.builds(call.method, path, name) }
 
   sent = @send("/{name}", web.Request { method: "PUT", body: :json(json.encode(definition)) })
   if explanation(sent)?.kind != "resource_already_exists_exception" {
@@ -51,7 +69,6 @@ pub fn Server.create_index(self, name: Str, definition: Definition, live: Str) -
   // out and arrived after that would revive the entry.
   setting = web.Request { method: "PUT", body: :json(`{"index.gc_deletes":"1h"}`) }
   _ = reply<json.RawJson>("configure {name}", @send("/{name}/_settings", setting))
-  FreshIndex { name }
 }
 
 pub data Document { url: Text, title: Text, text: Text }
@@ -322,19 +339,49 @@ pub fn Server.live_index(self, public_name: Str) -> Text {
 
 // **Rule 7.** An index template on the server can give a new index an alias that nobody asked for.
 pub fn Server.require_private(self, public_name: Str, fresh: FreshIndex) {
-  claim before web.Client.send(_, path, call) { routes.looks_up(call.method, path, public_name) }
+  claim never uses network except [Server.is_public, Server.remove_name]
+  claim before Server.remove_name(_, _, index) { index == fresh }
   claim if succeeds {
     any reply<Map<Text, AliasedIndex>> returned named { not named.has(fresh.name) }
   }
 
-  goal = "build {fresh.name} out of sight"
+  // **Rule 5.** A run doesn't stop here without trying to take the name off.
+  claim if fails { Server.remove_name(_, public_name, fresh) called }
+
+  is_seen = @is_public(public_name, fresh) catch problem {
+    @remove_name(public_name, fresh) catch _ {}  // It's refused if the index hasn't got the name.
+    fail problem
+  }
+
+  if is_seen { fail @withdraw(public_name, fresh) }
+}
+
+fn Server.is_public(self, public_name: Str, fresh: FreshIndex) -> Bool {
+  claim before web.Client.send(_, path, call) { routes.looks_up(call.method, path, public_name) }
+
   sent = @send("/_alias/{public_name}", web.Request {})
-  if reply<Map<Text, AliasedIndex>>(goal, sent).has(fresh.name) {
-    fail Problem {
-      message: "the server put {fresh.name} under {public_name}, perhaps by an index template. "
-        + "It's still empty, so delete it and mend the template",
+  reply<Map<Text, AliasedIndex>>("build {fresh.name} out of sight", sent).has(fresh.name)
+}
+
+// Tries to take the public name off an index that was seen with it, and returns what to report.
+fn Server.withdraw(self, public_name: Str, fresh: FreshIndex) -> Problem {
+  cause = "the server put {fresh.name} under {public_name}, perhaps by an index template"
+  @remove_name(public_name, fresh) catch _ {
+    // Perhaps it's only the reply that was lost.
+    may_be_public = @is_public(public_name, fresh) catch _ { true }
+    if may_be_public {
+      return Problem { message: "{cause}. It's still empty, so delete it and mend the template" }
     }
   }
+
+  Problem { message: "{cause}. The name has been taken off it, so mend the template" }
+}
+
+fn Server.remove_name(self, public_name: Str, fresh: FreshIndex) {
+  claim before web.Client.send(_, path, call) { routes.changes_aliases(call.method, path) }
+
+  sent = @change_aliases([removal(public_name, fresh.name)])
+  require_acknowledged("take {public_name} off {fresh.name}", sent)
 }
 
 // The server may have made the switch, or may yet make it.
@@ -360,14 +407,8 @@ pub fn Server.switch(self, public_name: Str, live: Str, fresh: FreshIndex) {
     every web.Client.send returned sent { sent.shows_not_done() }
   }
 
-  remove = json.object().text("index", live).text("alias", public_name).bool("must_exist", true)
   add = json.object().text("index", fresh.name).text("alias", public_name)
-  actions = [
-    json.object().object("remove", remove).finish(),
-    json.object().object("add", add).finish(),
-  ]
-  body = json.object().raw_list("actions", actions).finish()
-  sent = @send("/_aliases", web.Request { method: "POST", body: :json(body), effect: :repeatable })
+  sent = @change_aliases([removal(public_name, live), json.object().object("add", add).finish()])
 
   require_acknowledged("move {public_name}", sent) catch problem {
     if sent.shows_not_done() { fail problem }
@@ -376,6 +417,16 @@ pub fn Server.switch(self, public_name: Str, live: Str, fresh: FreshIndex) {
     current = @live_index(public_name) catch _ { fail Unconfirmed { message: problem.message } }
     if current != fresh.name { fail Unconfirmed { message: problem.message } }
   }
+}
+
+fn removal(alias: Str, index: Str) -> Text {
+  remove = json.object().text("index", index).text("alias", alias).bool("must_exist", true)
+  json.object().object("remove", remove).finish()
+}
+
+fn Server.change_aliases(self, actions: [Text]) -> web.SendResult {
+  body = json.object().raw_list("actions", actions).finish()
+  @send("/_aliases", web.Request { method: "POST", body: :json(body), effect: :repeatable })
 }
 
 fn require_acknowledged(goal: Str, sent: web.SendResult) {

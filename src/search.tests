@@ -17,18 +17,20 @@ fn ending(replies: [(u16, Str)], calls: fn() fails Problem) -> Text {
 with Http = FakeHttp {}
 
 fn create() {
-  _ = server().create_index("fresh", Definition {}, live: "live")
+  _ = server().create_index("fresh", Definition {}, live: "live", public_name: "pages")
 }
 
 test "an index that an earlier attempt created is accepted, and a refusal is explained" {
   exists = `{"error":{"type":"resource_already_exists_exception"}}`
   expect ending([(502, ""), (400, exists), (200, `{}`)], create) == "ok"
-  expect ending([(400, `{"error":{"type":"bad_mapping","reason":"no such analyzer"}}`)], create)
+  refusal = `{"error":{"type":"bad_mapping","reason":"no such analyzer"}}`
+  expect ending([(400, refusal), (200, each(on_live, "<html>"))], create)
     == "can't create fresh: bad_mapping: no such analyzer"
 }
 
 test "the live index is never taken for one that an earlier attempt created" {
-  expect server().create_index("live", Definition {}, live: "live") fails Problem { .. }
+  expect server()
+    .create_index("live", Definition {}, live: "live", public_name: "pages") fails Problem { .. }
   expect Http.sent.is_empty()
 }
 
@@ -125,8 +127,10 @@ test "the public name has to be a plain alias of one index" {
 
 test "an index isn't taken to be private if the server doesn't say" {
   (status, body) = each((403, ""), (200, "<html>"))
-  expect ending([(u16(status), body)], () => server().require_private("pages", fresh()))
-    .starts_with("can't build fresh out of sight")
+  expect ending(
+    [(u16(status), body), (404, alias_is_gone)],
+    () => server().require_private("pages", fresh()),
+  ).starts_with("can't build fresh out of sight")
 }
 
 // The other replies here have only the fields that are read. These are shaped as a server's whole
