@@ -16,6 +16,9 @@ const other_site = "(other)"
 data Placed { entry: LiveEntry, site: Text, key: Text, group: Fingerprint? }
 
 fn place(entry: LiveEntry, groups: Groups, ignored: Parameters) -> Placed {
+  claim result.entry == entry and result.key == addresses.page_key(entry.url, ignored)
+  claim result.group == groups.group_of(result.key)
+
   key = addresses.page_key(entry.url, ignored)
   group = groups.group_of(key)
   Placed { entry, site: addresses.site_of(entry.url) else other_site, key, group }

@@ -56,3 +56,11 @@ run = run_with("other indexer")
 assert run.returncode == 0 and search.public != "pages-old", run
 assert f"\nLive entries lost: 1 of {count:,} (1 gone, 0 merged, 0 emptied).\n" in run.stdout, run
 assert json.loads(pathlib.Path("lost.jsonl").read_text()) == {"url": urls[-1], "why": "gone"}
+
+# With their titles left out, all of the site's pages are mirrors. Only the first keeps its text.
+search.__init__()
+search.indexes["pages-old"] = {url: {"url": url, "text": url + text} for url in urls}
+plan["processing"] = {"skipped_elements": ["title"]}
+pathlib.Path("plan.json").write_text(json.dumps(plan))
+run = run_with(None)
+assert run.returncode == 1 and f" (1 gone, {count - 2:,} merged, 0 emptied).\n" in run.stdout, run

@@ -52,6 +52,20 @@ expect_complaint processing '{
   "obey_noindex": false, "skipped_elements": ["nav", "head"]
 }' CRAWLER_URL --dry-run
 
+expect_complaint processing '{"skipped_elements": ["form", "H1"]}' skipped_elements
+expect_complaint processing '{"min_mirror_chars": -1}' min_mirror_chars
+expect_complaint processing '{
+  "skipped_elements": ["main", "form", "h1", "button", "noscript"], "min_mirror_chars": 0
+}, "loss_limits": {"total_percent": 0}' CRAWLER_URL
+
+echo '{
+  "public_name": "pages",
+  "trials": [{"query": "rye", "top": 1, "essential": ["https://bob.example/"]}],
+  "processing": {"obey_noindex": true, "ignored_parameters": ["replytocom"]}
+}' > plan.json
+expect_exit 2 env -u CRAWLER_URL -u SEARCH_URL "$PROGRAM" plan.json
+expect_text err CRAWLER_URL
+
 expect_complaint loss_limits '{"site_percent": 101}' site_percent
 expect_complaint loss_limits '{"excused_hosts": ["https://ann.example/"]}' excused_hosts
 expect_complaint processing '{}' loss_limits --lost lost.jsonl
