@@ -43,7 +43,7 @@
   like is also left out where a browser reopens it, up to three of a name.
 - A `table` ends a `p`, whatever the doctype. A `</noscript>` ends all that began in its element.
 - To bound a page's time, a `</b>` or the like is ignored if 64 elements, eight of them blocks, are
-  still open inside its element.
+  still open inside its element. A second `<a>` may then not end the first.
 - Words are kept or left out by where a browser first puts them, and stay in the order written.
   Skipping `head`, `body`, `tbody` or `tr` doesn't leave out one that has no start tag.
 - The zero-width characters that make no word alone include direction marks and variation selectors,

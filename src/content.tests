@@ -146,6 +146,16 @@ test "any markup gives words on one line" (pieces: List<Piece>) {
   expect not page.title.has('\n') and not page.text.has('\n')
 }
 
+test "no order of any of HTML's tags stops a page from being read" (seed: u64) {
+  var rng = random.new(seed)
+  all = (all_elements + " desc foreignobject mi").words().list()
+  for _ in 0..20 {
+    names = List.filled_by(10, _ => all[rng.below(all.size)])
+    tags = List.filled_by(50, _ => ["<", "x<", "</"][rng.below(3)] + names[rng.below(10)] + ">")
+    expect text_of("rye {tags.join("")}").starts_with("rye")
+  }
+}
+
 // ## Where words are parted
 
 table Gap          | source: Str {

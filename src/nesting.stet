@@ -7,6 +7,10 @@ import ./elements { Kind, headings }
 // This begins the name of an SVG or MathML element, since HTML's rules don't apply to their <a>.
 const foreign = "foreign "
 
+// Mending misplaced formatting can leave the stack as deep as it was, so without this limit a
+// hostile page could take hours.
+const max_tangled_depth = 64
+
 type Element {
   name: Text,
   kind: Kind,
@@ -84,6 +88,7 @@ fn OpenElements.close_implied_by(edit self, name: Str) {
 
       // A link's start ends the last link even where an end tag wouldn't reach.
       if @innermost("a") is some(at)
+          and @stack.size - at <= max_tangled_depth
           and (@innermost_of(elements.cells) else 0) < at < @current().nearest.boundary {
         @remove(at)
       }
@@ -205,10 +210,6 @@ fn OpenElements.untangle(edit self, at: Int) {
   @open(ended.name)
   for element in inner[start..] { @open_as(element.name, element.kind) }
 }
-
-// An end tag that a browser gives up on leaves the stack as deep as it was, so without this limit a
-// page of them could take hours.
-const max_tangled_depth = 64
 
 fn OpenElements.is_too_tangled(self, at: Int) -> Bool {
   if @stack.size - at <= max_tangled_depth { return false }

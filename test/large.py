@@ -29,6 +29,7 @@ for url, html in [
     ("https://crossed.example/", "<b>" * 200_000 + "<div>" * 200_000 + "</b>" * 200_000),
     ("https://bold.example/", "<p>" + "<b>" * 200_000 + "<p>bold" * 200_000),
     ("https://forms.example/", "<form><div></form><a><table><a></table>" * 200_000),
+    ("https://links.example/", ("<a>" + "<ul>" * 8) * 50_000 + "<table>" + "<a></a>" * 50_000),
     ("https://odd.example/?a=1&b=c d+%#é", "\0 \u2028 \U0001f35e"),
     ("https://misread.example/", "half a surrogate pair: \udce9"),
 ]:
