@@ -32,7 +32,7 @@ pub fn extract(source: Str, skipped_elements: [Text]) -> Content {
       :end(name) => if parts_words(name) { text.add(" ") }
       :text(words) => {
         if page.open.any_skipped() { continue }
-        if page.open.has("title") { titles[titles.size - 1].add(words) } else { text.add(words) }
+        if page.open.is_in_title() { titles[titles.size - 1].add(words) } else { text.add(words) }
       }
       :comment(_) => {}
     }
@@ -45,11 +45,19 @@ pub fn extract(source: Str, skipped_elements: [Text]) -> Content {
 fn parts_words(name: Str) -> Bool { name == "noscript" or appearance.separates_words(name) }
 
 fn on_one_line(words: Str) -> Text {
-  spaced = words.replace("\u{feff}", " ").replace("\u{200b}", " ")
-  var visible = unicode.words(spaced)
-  visible.retain(word => not word.chars.all(is_zero_width))
-  visible.join(" ")
+  var line = "", rest = words
+  while not rest.is_empty() {
+    (word, after) = unicode.split_prefix_where(rest, c => not is_space(c))
+    rest = unicode.split_prefix_where(after, is_space).1
+    if word.chars.all(is_zero_width) { continue }
+    if not line.is_empty() { line.push(' ') }
+    line.add(word)
+  }
+
+  line
 }
+
+fn is_space(c: Char) -> Bool { c.is_space() or c is '\u{feff}' | '\u{200b}' }
 
 fn is_zero_width(c: Char) -> Bool {
   unicode.is_default_ignorable(c) and unicode.char_width(c) == 0

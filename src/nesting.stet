@@ -44,6 +44,7 @@ pub fn OpenElements.new(skipped: [Text]) -> OpenElements {
 }
 
 pub fn OpenElements.any_skipped(self) -> Bool { @skips_rest or @current().skips_words }
+pub fn OpenElements.is_in_title(self) -> Bool { @current().name == "title" }
 pub fn OpenElements.has(self, name: Str) -> Bool { @innermost(name) is not none }
 
 // Whether the innermost element is SVG or MathML.
@@ -261,7 +262,9 @@ fn OpenElements.remember(edit self, closed: Element) {
 }
 
 fn OpenElements.reopen(edit self) {
-  for name in replace(edit @to_reopen[@to_reopen.size - 1], []) { @open(name) }
+  edit waiting = @to_reopen[@to_reopen.size - 1]
+  if waiting.is_empty() { return }
+  for name in replace(edit waiting, []) { @open(name) }
 }
 
 // Ends one element. Those that began inside it stay open, and what they hold is still inside it.

@@ -13,7 +13,7 @@ pub data Verdict { url: Text, site: Text, loss: Reason? }
 const other_site = "(other)"
 
 // A live entry, with its site, its page, and that page's group in the fresh index.
-data Placed { entry: LiveEntry, site: Text, key: Text, group: Fingerprint? }
+data Placed { entry: read LiveEntry, site: Text, key: Text, group: Fingerprint? }
 
 fn place(entry: LiveEntry, groups: Groups, ignored: Parameters) -> Placed {
   claim result.entry == entry and result.key == addresses.page_key(entry.url, ignored)
@@ -92,7 +92,7 @@ fn find_displaced(live: [Placed], groups: Groups) -> List<Bool> {
   samples = Map.of(live, one => ((copy one.site, one.group), one.entry.text_hash))
   odd = live.filter(one => samples.get((one.site, one.group)) != one.entry.text_hash)
   mixed = Set.of(odd.map(one => (copy one.site, one.group)))
-  page_texts = Set.of(live.map(one => (copy one.key, one.entry.text_hash)))
+  page_texts = Set.of(live.map(one => (one.key[..], one.entry.text_hash)))
   live.map(one => {
     one.group is some(id)
       and groups.entries.get(id) is some(indexed)
