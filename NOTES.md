@@ -1,10 +1,16 @@
 # Notes
 
+## Open questions for the owner
+- If a copy that says noindex is removed before a run reads it, should its page still stay out? The
+  crawler no longer lists it and runs share no memory, so for now an older variant is indexed. That
+  includes the run after the one that saw the removal.
+
 ## Rules that must always hold
 1. Each group of duplicate pages has exactly one entry in the new index.
 2. An older copy never replaces a newer one, or revives a removed page, under any variant of its
    address.
-3. When the preferred page is removed, an up-to-date variant or mirror takes its place.
+3. When the preferred page is removed, an up-to-date variant or mirror takes its place, unless rule
+   13 keeps it out.
 4. The switch is refused if a trial search loses a result that I marked essential.
 5. My search never goes offline: the live index is left alone, and the public name always points at
    one whole index.
@@ -68,6 +74,9 @@
 - Live entries that have the same address are each counted, and each has a line in the `--lost` file.
 - A text of nothing but spaces, including Unicode's and zero-width ones, is blank. A new entry with
   such a text has no text.
+- An entry that's both merged, by its live text, and emptied counts as merged.
+- A reply whose `_shards` has only one of `total` and `successful` counts as partial. One with neither
+  is believed, if no shard failed.
 - `(other)` can be excused like a host.
 - The live index is read by one scroll, which is left to expire after ten minutes. If a reply is lost
   after the server has moved on, the run stops with exit code 3 and doesn't read again.

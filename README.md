@@ -19,7 +19,7 @@ live entry that the switch would lose, and stops at your limits.
 If your servers need them, set `CRAWLER_TOKEN` (a bearer token), and `SEARCH_USER` with
 `SEARCH_PASSWORD`. The pages' words are kept in `TMPDIR` during a run. Half a million pages of 5 KB
 took a minute and 365 MB of memory against the demo's servers. With `loss_limits` and as many live
-entries, they took 97 s and 382 MB. With just `obey_noindex`, they took 85 s and 368 MB.
+entries, they took 78 s and 483 MB. With just `obey_noindex`, they took 85 s and 368 MB.
 
 | Exit code | Meaning |
 |-|-|
@@ -202,8 +202,8 @@ Proved about the switch:
 - It's only asked for after every trial was searched on the new index, with its query, its `top` and
   the plan's fields. The results must have had each essential page, a variant of it or another page of
   its group. No entry is written between the first trial and the switch.
-- A search's results, or a count, are only used if the reply has no failed shard, and as many
-  successful ones as its total, or gives neither number.
+- A search's results, or a count, are never used if the reply has a failed shard, or fewer successful
+  ones than its total.
 - It's never asked for with `--dry-run`, or for an empty index: the server has counted one entry for
   each group, and at least one.
 - A run that switched only succeeds if, after its last write, the new index gave each trial's
@@ -218,6 +218,8 @@ Proved about lost pages, if the plan has `loss_limits`:
 - Each entry that was read is counted once in all and once for its site, as kept or lost. It's kept
   just if none of the three reasons fits. That the check for merged entries is given the crawler's
   copies to compare is only tested.
+- If two entries of one site are kept in one group with different texts, each has the text of a live
+  entry at the chosen address or a variant. Texts are compared by their SHA-256.
 - A count is over just if it breaks one of the limits, and never if nothing is lost.
 - The switch is only asked for if the chosen entries are within the limits, and the run only succeeds
   if they still are after the last replay.
@@ -236,17 +238,20 @@ Only tested:
   including its lines after the switch.
 - Finding the tag that says noindex, and the counts of pages copied, passed over and collapsed.
 - Finding an entry's site, matching it with an excused host, telling merged from emptied, what the
-  `--lost` file holds, and that a reading has each live entry's address and whether it has text.
+  `--lost` file holds, and that a reading has each live entry's address, its text's hash and whether
+  it has text.
 - That all of the crawler's pages and changes are taken in, that the temporary file gives a page's
   words back, and that every batch is sent, so that the index ends up with the chosen entries.
 - That a round of writes only starts once the server has taken all of the last one and made it
   visible, so that no page is ever public twice.
 - That a search's body has the trial's settings and requires all words, that the switch's moves the
   name in one step and does nothing else, and that a write up to an hour late does no harm.
+- That a public name which a template gave the new index ends up off it.
 - That a good plan is accepted, and that a run whose trials pass does switch.
 
 Whole runs are compared with a model, on drawn plans, limits, pages and changes. Others have failing
-calls or rejected writes, are killed, or run two at once.
+calls or rejected writes, are killed, or run two at once. Drawn tangles of tags are compared with a
+model of the HTML standard's rules for 29 elements, but not with a real browser.
 
 Checked on every run, which the proofs above rely on: the new index's name isn't the live one's, it
 doesn't have the public name when the copy starts, and before the trials it has as many entries as
