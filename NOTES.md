@@ -1,35 +1,30 @@
 # Notes
 
-## Open questions for the owner
-- If a copy that says noindex is removed before a run reads it, should its page still stay out? The
-  crawler no longer lists it and runs share no memory, so for now an older variant is indexed. That
-  includes the run after the one that saw the removal.
-
 ## Rules that must always hold
-1. Each group of duplicate pages has exactly one entry in the new index.
+The claims and tests cite these by number.
+
+1. Each group of duplicate pages has exactly one entry in the new index. So when the preferred page
+   is removed, an up-to-date variant or mirror takes its place, unless rule 9 keeps it out.
 2. An older copy never replaces a newer one, or revives a removed page, under any variant of its
    address.
-3. When the preferred page is removed, an up-to-date variant or mirror takes its place, unless rule
-   13 keeps it out.
-4. The switch is refused if a trial search loses a result that I marked essential.
+3. No trial is ever judged on part of an index.
+4. The switch is refused if a trial search loses a result that I marked essential. A run that
+   switched only exits with 0 if the index that it left has entries, and every essential result was
+   found in it.
 5. My search never goes offline: the live index is left alone, and the public name always points at
    one whole index.
 6. I'm never told that the switch happened when it didn't, or that it didn't when it did.
 7. Nothing from a new index can be found under the public name until its trials have passed and the
    switch is made.
 8. No page is ever left in my search twice, even by a run that fails. To keep this, the last replay
-   may leave a changed page missing, despite rules 1, 3 and 5. An entry that it has no reason to
-   change stays throughout.
-9. If a run that switched exits with 0, every essential result was found in the index as the run left
-   it, and that index isn't empty.
+   may leave a changed page missing, despite rules 1 and 5. An entry that it has no reason to change
+   stays throughout.
+9. With `obey_noindex`, and only then, a copy that says noindex is never made into an entry. If it's
+   the newest copy that the run has read of its page, the page gets no entry under any variant.
 10. With `loss_limits`, every live entry is counted exactly once, as kept or lost, or nothing is
     switched.
 11. The switch is never made while a loss is over my limits, and a run that switched only exits with
     0 if the index that it left is within them.
-12. With `obey_noindex`, no entry is ever made from a copy that says noindex. Without it, the tag
-    changes no call and no output.
-13. With `obey_noindex`, a page whose newest copy says noindex gets no entry under any variant.
-14. No trial is ever judged on part of an index.
 
 ## Other rules
 - The search server speaks Elasticsearch's or OpenSearch's API, and the crawler has the three routes

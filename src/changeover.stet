@@ -104,7 +104,7 @@ pub fn run(config: Config, crawler: Crawler, server: Server, is_dry_run: Bool, l
   claim if succeeds and not is_dry_run { Server.switch returned _ }
   claim if fails Problem(_) { Server.switch never returned _ }
 
-  // **Rule 9.** The index that's left under the public name had entries and passed every trial.
+  // **Rule 4.** The index that's left under the public name had entries and passed every trial.
   claim if succeeds and not is_dry_run {
     any finish(_, _, _, _, left) returned _ {
       Server.switch(fresh: left.index) returned _
@@ -214,7 +214,7 @@ fn finish(
 ) {
   spec name = (old fresh).index.name
 
-  // **Rule 9.** Either the index is as it was tried, or it has passed again since its last write.
+  // **Rule 4.** Either the index is as it was tried, or it has passed again since its last write.
   claim before Server.write(_, _, _) { Server.find never called and Server.count never called }
   claim if succeeds {
     (Server.write never called and identical(fresh.groups, (old fresh).groups))

@@ -25,7 +25,7 @@ pub fn collapse(known: Catalog) -> Groups {
     }
   }
 
-  // **Rules 1 and 3.** Every up-to-date page is in the group for what it says, unless it's passed
+  // **Rule 1.** Every up-to-date page is in the group for what it says, unless it's passed
   // over or private. That group has an entry, at an address that's at least as good.
   claim every page in pages {
     if known.is_up_to_date(page) and not page.is_passed_over and not known.is_private(page.key) {
@@ -58,14 +58,14 @@ pub fn collapse(known: Catalog) -> Groups {
     pages.has(entry) and entry.fingerprint == id and result.group_of(entry.key) == id
   }
 
-  // **Rule 12.** No entry is at an address whose current copy is passed over.
+  // **Rule 9.** No entry is at an address whose current copy is passed over.
   claim every url, record in known.records {
     if record is :live(page) and page.is_passed_over {
       every _, entry in result.entries { entry.url != url }
     }
   }
 
-  // **Rule 13.** A page whose newest copy is passed over has no group, and no entry at any variant.
+  // **Rule 9.** A page whose newest copy is passed over has no group, and no entry at any variant.
   claim every newest in known.copies_read {
     if newest.is_passed_over and known.is_newest_read(newest) {
       result.group_of(newest.key) is none

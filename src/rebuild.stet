@@ -25,7 +25,7 @@ pub type Rebuild {
   claim every method { @index == old @index and @processing == old @processing }
   claim every method { @round >= old @round }
 
-  // **Rule 12.** Nothing is passed over unless the plan asks for it.
+  // **Rule 9.** Nothing is passed over unless the plan asks for it.
   claim @processing.obey_noindex or every page in @catalog.copies_read { not page.is_passed_over }
 
   // **Rule 2.** A replay forgets no copy and no removal that was read before it.
@@ -237,7 +237,7 @@ fn Rebuild.write_differences(edit self, take wanted: Groups) {
       and document.text == words.text
   }
 
-  // **Rule 12.** No entry is written from a copy that's passed over.
+  // **Rule 9.** No entry is written from a copy that's passed over.
   claim before Batch.put(_, _, _, document) {
     any _, page in chosen { page.url == document.url and not page.is_passed_over }
   }

@@ -169,7 +169,7 @@ pub fn Server.refresh(self, index: FreshIndex) {
 pub fn Server.count(self, index: Str) -> Int {
   claim before web.Client.send(_, path, call) { routes.counts(call.method, path, index) }
 
-  // **Rule 14.** The count is of the whole index.
+  // **Rule 3.** The count is of the whole index.
   claim if succeeds {
     any reply<CountReply> returned answer {
       answer.shards.all_answered() and result == answer.count
@@ -196,7 +196,7 @@ Hit is Json { source as "_source" }
 pub fn Server.find(self, index: Str, query: Str, fields: [Text], top: Int) -> List<Text> {
   claim before web.Client.send(_, path, call) { routes.searches(call.method, path, index) }
 
-  // **Rule 14.** The results are those of a search that covered the whole index.
+  // **Rule 3.** The results are those of a search that covered the whole index.
   claim if succeeds {
     any reply<SearchReply> returned answer {
       answer.shards.all_answered()
