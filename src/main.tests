@@ -1,85 +1,22 @@
 // These tests run the real main against a fake crawler and a fake search server.
 import json
 import tasks
-import server/scenarios {
-  Behavior, FakeResponse, PeerRequest, Peers, peer_address, run_command, set_peer,
-  set_peer_behavior,
-}
+import server/scenarios { Behavior, PeerRequest, Peers, run_command, set_peer, set_peer_behavior }
 import ./fake_crawler { FakeCrawler, Misnaming }
-import ./fake_search { FakeSearch, Fate }
+import ./fake_search { Fate }
 import ./model { Address, Crawl, Entry, Markup, Model, Plan, Words }
+import ./scenes {
+  Later, Outage, Scene, Servers, ann, anns_http, anns_variant, any_mirrors, bob, cat, differences,
+  gone, indexed, indexed_urls, is_scroll, loss_block, mirror, plan, public_entries, small_web,
+  stored, trial, untitled, warnings,
+}
 import ./search { Document }
 import ./trials
-
-// ## The servers
-
-// A change that the crawler makes right after a call whose method and path end in `after`.
-data Later { after: Text, url: Text, html: Text? = none }
-
-// A shard is offline for the calls of this route that go to an index in this role.
-data Outage { route: Text, role: Role }
-type Role = live | fresh | switched_to
-
-fn role_of(index: Str, server: FakeSearch) -> Role {
-  if index == "live" { :live } else if index == server.public_index { :switched_to } else { :fresh }
-}
-
-shared type Servers {
-  crawler: FakeCrawler = FakeCrawler {},
-  search: FakeSearch = FakeSearch {},
-  later: List<Later> = [],
-  during_trials: List<(Text, Text?)> = [],  // addresses to crawl, each with its html
-  requests: List<PeerRequest> = [],
-  version_at_switch: Int = 0,
-  told_at_trials: Int = 0,
-  outage: Outage? = none,
-  garbled: Int? = none,  // the reply to the call with this number is unreadable
-}
-
-Servers is Peers {
-  fn respond(edit self, request: PeerRequest) -> FakeResponse {
-    @requests.push(request)
-    if request.route is [_, "_aliases"] { @version_at_switch = @crawler.log.size }
-    if request.route is [_, "live", "_search"] and not is_scroll(request) {
-      @told_at_trials = @crawler.told
-      for (url, html) in replace(edit @during_trials, []) { @crawler.crawl(url, html) }
-    }
-
-    var response = if request.peer == "crawler" {
-      @crawler.respond(request)
-    } else {
-      @search.respond(request)
-    }
-
-    if request.route is [_, index, route]
-        and @outage == (Outage { route, role: role_of(index, @search) }) {
-      response.body =
-        response.body.replace(`"failed":0`, `"total":2,"successful":1,"skipped":0,"failed":0`)
-    }
-
-    if @garbled == @requests.size { response.body = "<html>" }
-    if @later.first() is some(next) and request.route.join("/").ends_with(next.after) {
-      change = @later.remove(0)
-      @crawler.crawl(change.url, change.html)
-    }
-
-    response
-  }
-}
 
 with scenarios
 with Peers = Servers {}
 
-// ## The scene
-
-const ann = "https://ann.example/rye"
-const anns_variant = "http://www.ann.example/rye/?utm_source=feed"
-const mirror = "https://mirror.example/ann/rye"
-const bob = "https://bob.example/"
-const cat = "https://cat.example/"
-const gone = "https://gone.example/"
-
-const plan = """
+const usual_plan = """
   \{
     "public_name": "pages",
     "processing": \{"min_mirror_chars": 0\},
@@ -87,52 +24,22 @@ const plan = """
   \}
   """
 
-fn with_servers(story: fn()) {
-  Peers.crawler.crawl(ann, "<nav>Home</nav>rye bread")
-  Peers.crawler.crawl(anns_variant, "<nav>Home</nav>rye bread")
-  Peers.crawler.crawl(mirror, "<p>rye bread<footer>A mirror</footer>")
-  Peers.crawler.crawl(bob, "rye whisky")
-  Peers.search.indexes["live"].searchable =
-    [mirror, bob, gone].map(url => { Document { url, title: "", text: "rye" } })
-
-  variables: [Str] = [
-    "CRAWLER_URL={peer_address("crawler")}",
-    "SEARCH_URL={peer_address("search")}",
-  ]
-  scenarios.run(main, autostart: false, settings: variables, files: [("plan.json", plan)], story)
-}
-
 // Replaces the plan with one that has these members, besides the public name.
 fn write_plan(members: Str) {
   scenarios.write_file("plan.json", "\{\"public_name\": \"pages\", {members}\}")
 }
 
-// What the public can find.
-fn public_entries() -> List<Document> {
-  name = Peers.search.public_index
-  copy Peers.search.indexes[name].searchable
-}
-
-fn indexed() -> List<Text> {
-  public_entries().map(entry => "{entry.url} {entry.text}").sorted()
-}
-
-// The report's lines about single results.
-fn differences(stdout: Str) -> List<Text> {
-  stdout.lines().filter(line => line.starts_with("  ")).map(line => line.words().list().join(" "))
-}
-
 // ## Building
 
 test "each group of duplicates gets one entry" {
-  with_servers(() => {
+  small_web.play(() => {
     expect run_command("plan.json").exit_code == 0
     expect indexed() == ["{ann} rye bread", "{bob} rye whisky"]
   })
 }
 
 test "changes behind the copy's cursor are replayed" {
-  with_servers(() => {
+  small_web.play(() => {
     Peers.later = [
       Later { after: "GET/pages", url: ann, html: "rye rolls" },
       Later { after: "GET/pages", url: cat, html: "rye grass" },
@@ -144,7 +51,7 @@ test "changes behind the copy's cursor are replayed" {
 }
 
 test "removing a page that's been copied promotes its mirror" {
-  with_servers(() => {
+  small_web.play(() => {
     Peers.later = [
       Later { after: "GET/pages", url: ann },
       Later { after: "_bulk", url: anns_variant },
@@ -155,7 +62,7 @@ test "removing a page that's been copied promotes its mirror" {
 }
 
 test "a crawler that keeps changing gets three replays before the trials, and one after" {
-  with_servers(() => {
+  small_web.play(() => {
     Peers.later = List.filled_by(9, n => Later { after: "_refresh", url: cat, html: "rye {n + 1}" })
     expect run_command("plan.json").stdout.contains("Replayed 3 changes.")
     expect indexed().has("{cat} rye 4")
@@ -163,7 +70,7 @@ test "a crawler that keeps changing gets three replays before the trials, and on
 }
 
 test "an index with the wrong number of entries is an error" {
-  with_servers(() => {
+  small_web.play(() => {
     Peers.search.loses_writes = true
     run = run_command("plan.json")
     expect run.exit_code == 3 and run.stderr.contains("has 0 entries, but should have 2")
@@ -183,7 +90,7 @@ test "a new index that the server itself made public loses the name, and gets no
 }
 
 test "if the name can't be taken off, the user is told to delete the new index" {
-  with_servers(() => {
+  small_web.play(() => {
     Peers.search.has_public_template = true
     set_peer_behavior("search", Behavior { path: "/_aliases", response: each(:status(403), :drop) })
     run = run_command("plan.json")
@@ -198,7 +105,7 @@ test "if the name can't be taken off, the user is told to delete the new index" 
 }
 
 test "whichever reply is unreadable, a run leaves the public name on one index" {
-  with_servers(() => {
+  small_web.play(() => {
     has_template = each(false, true)
     Peers.search.has_public_template = has_template
     Peers.garbled = each(1..=18)
@@ -211,7 +118,7 @@ test "whichever reply is unreadable, a run leaves the public name on one index" 
 }
 
 test "whatever fails, a run only says that the name has been taken off if it has" {
-  with_servers(() => {
+  small_web.play(() => {
     Peers.search.has_public_template = true
     run = simulate(() => run_command("plan.json"))
     scenarios.wait(1m)
@@ -221,7 +128,7 @@ test "whatever fails, a run only says that the name has been taken off if it has
 }
 
 test "a crawler that has forgotten its changes is an error" {
-  with_servers(() => {
+  small_web.play(() => {
     Peers.later = [Later { after: "GET/pages", url: ann }]
     set_peer_behavior("crawler", Behavior { path: "/changes", response: :status(410) })
     run = run_command("plan.json")
@@ -233,7 +140,7 @@ test "whichever field one of the crawler's replies lacks, the run names it and d
   // Each comes with the number of replies before the trials that have it.
   (field, replies) =
     each(("version", 8), ("pages", 3), ("next", 3), ("changes", 2), ("url", 5), ("html", 5))
-  with_servers(() => {
+  small_web.play(() => {
     Peers.crawler.crawl(cat, "rye grass")
     Peers.later =
       ["rolls", "buns", "cake"].map(html => Later { after: "GET/pages", url: ann, html })
@@ -245,7 +152,7 @@ test "whichever field one of the crawler's replies lacks, the run names it and d
 }
 
 test "an entry has its page's address, title and text" {
-  with_servers(() => {
+  small_web.play(() => {
     Peers.crawler.crawl(cat, "<title>Cat's \"lawn\"</title><p>rye<p>grass")
     expect run_command("plan.json").exit_code == 0
     expect public_entries().has(Document { url: cat, title: "Cat's \"lawn\"", text: "rye grass" })
@@ -253,9 +160,9 @@ test "an entry has its page's address, title and text" {
 }
 
 test "the plan's public name is the one that's moved" {
-  with_servers(() => {
+  small_web.play(() => {
     Peers.search.public_name = "sites"
-    scenarios.write_file("plan.json", plan.replace("pages", "sites"))
+    scenarios.write_file("plan.json", usual_plan.replace("pages", "sites"))
     expect run_command("plan.json").exit_code == 0
     expect Peers.search.public_index.starts_with("sites-")
   })
@@ -265,7 +172,7 @@ test "the plan's public name is the one that's moved" {
 
 // Runs a changeover on just these pages, which arrive in the copy or else in the replay.
 fn expect_processed(processing: Str, pages: [(Str, Str)], expected: [Text]) {
-  with_servers(() => {
+  small_web.play(() => {
     Peers.crawler = FakeCrawler {}
     is_replayed = each(false, true)
     for (url, html) in pages {
@@ -325,9 +232,9 @@ test "the plan's preferred hosts choose among mirrors, best first" {
 
 test "an essential address is read with the plan's ignored parameters" {
   (parameter, exit_code) = each(("ref", 0), ("utm_source", 1))
-  with_servers(() => {
-    trial = json.encode(trials.Trial { query: "rye", essential: ["{bob}?{parameter}=1"] })
-    write_plan(`"processing": {"ignored_parameters": ["ref"]}, ` + "\"trials\": [{trial}]")
+  small_web.play(() => {
+    saved = json.encode(trials.Trial { query: "rye", essential: ["{bob}?{parameter}=1"] })
+    write_plan(`"processing": {"ignored_parameters": ["ref"]}, ` + "\"trials\": [{saved}]")
     expect run_command("plan.json").exit_code == exit_code
   })
 }
@@ -335,7 +242,7 @@ test "an essential address is read with the plan's ignored parameters" {
 // ## The plan's index
 
 fn plan_with_index(index: Str) -> Text {
-  plan.replace(`"trials"`, "\"index\": {index}, \"trials\"")
+  usual_plan.replace(`"trials"`, "\"index\": {index}, \"trials\"")
 }
 
 test "an index with anything but settings and mappings is refused before any call" {
@@ -350,7 +257,7 @@ test "an index with anything but settings and mappings is refused before any cal
     ("[]", "plan.json", "index"),
     (`{"aliases": {}}`, "STET_UNKNOWN_KEYS=warn plan.json", "aliases"),
   )
-  with_servers(() => {
+  small_web.play(() => {
     scenarios.write_file("plan.json", plan_with_index(index))
     run = run_command(arguments)
     expect run.exit_code == 2 and run.stdout == "" and run.stderr.contains(named)
@@ -361,7 +268,7 @@ test "an index with anything but settings and mappings is refused before any cal
 test "what's inside settings and mappings is passed on as written" {
   index =
     `{"settings":{"b": 1.50,"a":null},"mappings":{"properties": {"aliases": {"type": "text"}}}}`
-  with_servers(() => {
+  small_web.play(() => {
     scenarios.write_file("plan.json", plan_with_index(index))
     expect run_command("plan.json").exit_code == 0
     expect definition_sent() == index.replace(" ", "")  // Spacing means nothing in JSON.
@@ -369,7 +276,7 @@ test "what's inside settings and mappings is passed on as written" {
 }
 
 test "a null index means the default" {
-  with_servers(() => {
+  small_web.play(() => {
     scenarios.write_file("plan.json", plan_with_index("null"))
     expect run_command("plan.json").exit_code == 0
     expect definition_sent().contains(`"title":{"type":"text"}`)
@@ -388,7 +295,7 @@ test "whatever keys an index has, only the switch changes what the public name s
   written = index.finish()
   is_allowed = drawn.all(key => key is :settings | :mappings)
 
-  with_servers(() => {
+  small_web.play(() => {
     scenarios.write_file("plan.json", plan_with_index(written))
     if ending is :refused { Peers.crawler.crawl(bob, none) }
     run = run_command(if ending is :dry_run { "plan.json --dry-run" } else { "plan.json" })
@@ -412,7 +319,7 @@ fn definition_sent() -> Text {
 // ## Trials
 
 test "losing an essential result is refused, however it's lost" {
-  with_servers(() => {
+  small_web.play(() => {
     match each("removed", "reworded", "outranked") {
       "removed" => Peers.later = [Later { after: "_bulk", url: bob }]
       "reworded" => Peers.crawler.crawl(bob, "<nav>rye</nav>whisky")
@@ -428,24 +335,24 @@ test "losing an essential result is refused, however it's lost" {
 }
 
 test "an essential result is still found under the address that it was collapsed into" {
-  with_servers(() => {
-    scenarios.write_file("plan.json", plan.replace(bob, each(mirror, anns_variant)))
+  small_web.play(() => {
+    scenarios.write_file("plan.json", usual_plan.replace(bob, each(mirror, anns_variant)))
     expect run_command("plan.json").exit_code == 0
   })
 }
 
 test "an essential result has to be within its own trial's top" {
   top = each(1, 11, 12)
-  with_servers(() => {
+  small_web.play(() => {
     for n in 0..10 { Peers.crawler.crawl("https://a{n}.example/", "rye {n}") }  // Bob is now 12th.
-    trial = trials.Trial { query: "rye", top, essential: [bob] }
-    write_plan(`"trials": [{"query": "whisky", "top": 50}, ` + json.encode(trial) + "]")
+    saved = trials.Trial { query: "rye", top, essential: [bob] }
+    write_plan(`"trials": [{"query": "whisky", "top": 50}, ` + json.encode(saved) + "]")
     expect run_command("plan.json").exit_code == if top == 12 { 0 } else { 1 }
   })
 }
 
 test "the live index is searched with the same top" {
-  with_servers(() => {
+  small_web.play(() => {
     write_plan(`"trials": [{"query": "rye", "top": 1}]`)
     expect differences(run_command("plan.json").stdout) == ["gained {ann}", "lost {bob}"]
   })
@@ -457,7 +364,7 @@ test "both indexes are searched by the plan's fields, with their boosts" {
     (`"search_fields": ["title"],`, "gained {cat}"),
     (`"search_fields": ["title", "text^2"],`, "gained {ann}, lost {bob}"),
   )
-  with_servers(() => {
+  small_web.play(() => {
     Peers.crawler.crawl(cat, "<title>rye</title>grass")
     write_plan(member + `"trials": [{"query": "rye", "top": 1}]`)
     expect differences(run_command("plan.json").stdout).join(", ") == expected
@@ -466,15 +373,15 @@ test "both indexes are searched by the plan's fields, with their boosts" {
 
 test "a trial only finds a page that has all of its words" {
   (query, exit_code) = each(("whisky rye", 0), ("bread rye", 1))
-  with_servers(() => {
-    scenarios.write_file("plan.json", plan.replace("rye", query))
+  small_web.play(() => {
+    scenarios.write_file("plan.json", usual_plan.replace("rye", query))
     expect run_command("plan.json").exit_code == exit_code
   })
 }
 
 test "a misspelled list of essential results is a mistake, and not a trial that needs nothing" {
-  with_servers(() => {
-    scenarios.write_file("plan.json", plan.replace("essential", "essentials"))
+  small_web.play(() => {
+    scenarios.write_file("plan.json", usual_plan.replace("essential", "essentials"))
     run = run_command("plan.json")
     expect run.exit_code == 2 and run.stderr.contains("essentials") and Peers.requests.is_empty()
   })
@@ -483,7 +390,7 @@ test "a misspelled list of essential results is a mistake, and not a trial that 
 // ## Switching
 
 test "it switches, and reports what was gained and lost" {
-  with_servers(() => {
+  small_web.play(() => {
     Peers.later = [Later { after: "_bulk", url: cat, html: "rye grass" }]
     run = run_command("plan.json")
     expect run.exit_code == 0 and run.stderr == ""
@@ -505,7 +412,7 @@ test "it switches, and reports what was gained and lost" {
 }
 
 test "a page that's removed during the trials doesn't stay in the new index" {
-  with_servers(() => {
+  small_web.play(() => {
     Peers.crawler.crawl(cat, "rye grass")
     Peers.later = [Later { after: "_search", url: cat }]
     expect run_command("plan.json").exit_code == 0
@@ -514,16 +421,16 @@ test "a page that's removed during the trials doesn't stay in the new index" {
 }
 
 test "a dry run doesn't switch" {
-  with_servers(() => {
+  small_web.play(() => {
     expect run_command("plan.json --dry-run").exit_code == 0
     expect Peers.search.public_index == "live"
   })
 }
 
 test "an empty index is refused, even if nothing is essential" {
-  with_servers(() => {
+  small_web.play(() => {
     Peers.crawler = FakeCrawler {}
-    scenarios.write_file("plan.json", plan.replace("\"{bob}\"", ""))
+    scenarios.write_file("plan.json", usual_plan.replace("\"{bob}\"", ""))
     run = run_command("plan.json")
     expect run.exit_code == 1 and run.stderr.contains("the new index is empty")
   })
@@ -535,7 +442,7 @@ test "the exit code tells what's known about a switch that went badly" {
     (scenarios.PeerResponse.drop, 4, false),
     (scenarios.PeerResponse.late(1ms), 0, true),
   )
-  with_servers(() => {
+  small_web.play(() => {
     set_peer_behavior("search", Behavior { path: "/_aliases", response })
     expect run_command("plan.json").exit_code == exit_code
     expect (Peers.search.public_index != "live") == is_switched
@@ -543,7 +450,7 @@ test "the exit code tells what's known about a switch that went badly" {
 }
 
 test "a failure after the switch says that it switched" {
-  with_servers(() => {
+  small_web.play(() => {
     Peers.later = [Later { after: "_search", url: ann }]
     set_peer_behavior("crawler", Behavior { path: "/changes", response: :status(503) })
     run = run_command("plan.json")
@@ -553,7 +460,7 @@ test "a failure after the switch says that it switched" {
 }
 
 test "each credential goes only to its own server" {
-  with_servers(() => {
+  small_web.play(() => {
     since = scenarios.checkpoint()
     run = run_command("CRAWLER_TOKEN=placeholder SEARCH_USER=ann SEARCH_PASSWORD=example plan.json")
     expect run.exit_code == 0
@@ -570,18 +477,16 @@ test "each credential goes only to its own server" {
 
 // ## A page whose newest copy is removed
 
-const anns_http = "http://ann.example/rye"
-
 // Ann has rewritten her page, and its http address was last crawled when it said `http_says`.
 fn with_rewritten_page(http_says: Str, essential: Str, story: fn()) {
-  with_servers(() => {
+  small_web.play(() => {
     Peers.crawler = FakeCrawler {}
     Peers.crawler.crawl(anns_http, http_says)
     Peers.crawler.crawl(ann, "rye new")
     Peers.crawler.crawl(bob, "rye bob")
     Peers.search.indexes["live"].searchable =
       [ann, bob].map(url => Document { url, title: "", text: "rye" })
-    scenarios.write_file("plan.json", plan.replace("\"{bob}\"", essential))
+    scenarios.write_file("plan.json", usual_plan.replace("\"{bob}\"", essential))
     Peers.later = [Later { after: "_bulk", url: ann }]
     story()
   })
@@ -604,7 +509,7 @@ test "an outdated variant doesn't bring back a page that's removed during the tr
 }
 
 test "an outdated variant doesn't bring a page back by escaping its query" {
-  with_servers(() => {
+  small_web.play(() => {
     Peers.crawler.crawl("{cat}?user=%7Ecat", "rye old")
     Peers.crawler.crawl("{cat}?user=~cat", "rye new")
     Peers.later = [Later { after: "_bulk", url: "{cat}?user=~cat" }]
@@ -614,7 +519,7 @@ test "an outdated variant doesn't bring a page back by escaping its query" {
 }
 
 test "an outdated variant doesn't bring a page back by an ignored parameter that needs escapes" {
-  with_servers(() => {
+  small_web.play(() => {
     Peers.crawler.crawl("{cat}?réf=feed", "rye old")
     Peers.crawler.crawl(cat, "rye new")
     Peers.later = [Later { after: "_bulk", url: cat }]
@@ -660,29 +565,16 @@ test "a variant that's crawled again is the newest copy" {
 
 // The crawler starts with Ann's page, Bob's, and a copy of Ann's at each of `copies`.
 fn with_last_replay(copies: [Str], essential: [Text], changes: [(Text, Text?)], story: fn()) {
-  with_servers(() => {
+  small_web.play(() => {
     Peers.crawler = FakeCrawler {}
     Peers.crawler.crawl(ann, "rye")
     Peers.crawler.crawl(bob, "rye bob")
     for url in copies { Peers.crawler.crawl(url, "rye") }
     Peers.during_trials = copy changes
-    trial = json.encode(trials.Trial { query: "rye", essential })
-    write_plan(`"processing": {"min_mirror_chars": 0}, ` + "\"trials\": [{trial}]")
+    saved = json.encode(trials.Trial { query: "rye", essential })
+    write_plan(`"processing": {"min_mirror_chars": 0}, ` + "\"trials\": [{saved}]")
     story()
   })
-}
-
-// What the public can find once the server has refreshed the index by itself.
-fn stored() -> List<Text> {
-  name = Peers.search.public_index
-  Peers.search.indexes[name].documents.map((_, entry) => "{entry.url} {entry.text}").sorted()
-}
-
-// The lines after the one that gives the crawler's version.
-fn warnings(stdout: Str) -> List<Text> {
-  lines = stdout.lines()
-  at = lines.find_where(line => line.starts_with("It's up to date")) else panic("it caught up")
-  lines[at + 1..].map(line => copy line)
 }
 
 const ann_is_missing = "After the switch, \"rye\" no longer finds {ann}, which is essential."
@@ -792,7 +684,7 @@ test "a deletion that arrives after the run doesn't undo the write that followed
 // ## A shard that's offline
 
 test "a trial or a count that misses a shard of either index stops the switch" {
-  with_servers(() => {
+  small_web.play(() => {
     Peers.outage = Outage { route: each("_search", "_count"), role: each(:live, :fresh) }
     run = run_command("plan.json")
     expect run.exit_code == 3 and run.stderr.contains("part of the index is offline")
@@ -809,7 +701,7 @@ test "a trial or a count that misses a shard after the switch names nothing as m
 }
 
 test "a refresh may miss a replica" {
-  with_servers(() => {
+  small_web.play(() => {
     Peers.outage = Outage { route: "_refresh", role: :fresh }
     expect run_command("plan.json").exit_code == 0
   })
@@ -823,7 +715,7 @@ const cys_oats = "https://cy.example/a"
 
 // Of five live entries, one is merged, one is emptied and one is gone.
 fn with_losses(limits: Str, essential: [Text] = [], story: fn()) {
-  with_servers(() => {
+  small_web.play(() => {
     Peers.search.indexes["live"].searchable = [
       (post_one, "rye one"),
       (post_two, "rye two"),
@@ -838,19 +730,11 @@ fn with_losses(limits: Str, essential: [Text] = [], story: fn()) {
     Peers.crawler.crawl(bob, "<form>moss</form>")
     Peers.crawler.crawl(cys_oats, "oats")
 
-    trial = json.encode(trials.Trial { query: "rye", essential })
+    saved = json.encode(trials.Trial { query: "rye", essential })
     processing = `{"ignored_parameters": ["p"], "skipped_elements": ["form"]}`
-    write_plan("\"trials\": [{trial}], \"processing\": {processing}, \"loss_limits\": {limits}")
+    write_plan("\"trials\": [{saved}], \"processing\": {processing}, \"loss_limits\": {limits}")
     story()
   })
-}
-
-// The block that follows the trials' totals.
-fn loss_block(stdout: Str) -> List<Text> {
-  lines = stdout.lines()
-  before = lines.find_where(line => line.starts_with("In all")) else panic("the trials ran")
-  end = lines.find_where(line => line.starts_with("  total")) else panic("it counted")
-  lines[before + 1..end + 1].map(line => copy line)
 }
 
 const three_lost: List<Text> = [
@@ -930,10 +814,6 @@ test "a page that's left with only a byte order mark is emptied" {
   })
 }
 
-fn is_scroll(request: PeerRequest) -> Bool {
-  request.query.has("scroll") or request.route.has("scroll")
-}
-
 test "the live entries are read before the copy, and judged after its replays" {
   with_losses(three_allowed, () => {
     Peers.later = [Later { after: "_bulk", url: cys_oats }]
@@ -947,7 +827,7 @@ test "the live entries are read before the copy, and judged after its replays" {
 }
 
 test "without limits, the live entries aren't read" {
-  with_servers(() => {
+  small_web.play(() => {
     expect run_command("plan.json").exit_code == 0 and not Peers.requests.any(is_scroll)
   })
 }
@@ -1013,7 +893,7 @@ test "a file that can't be written stops the switch" {
 }
 
 test "--lost needs limits" {
-  with_servers(() => {
+  small_web.play(() => {
     run = run_command(listing_losses)
     expect run.exit_code == 2 and run.stderr.contains("loss_limits") and Peers.requests.is_empty()
     expect scenarios.read_file("lost.jsonl") is none
@@ -1108,30 +988,12 @@ fn crawls_of(samples: [Sample]) -> List<(Text, Text?)> {
   samples.map(sample => (sample.url(), some(copy sample.html)))
 }
 
-// The live index starts empty, and the crawler with just these crawls.
-data Scene {
-  crawls: List<(Text, Text?)>,
-  processing: Text = obeying,
-  essential: List<Text> = [],
-  limits: Text? = none,
+fn obeying_noindex(crawls: [(Text, Text?)], essential: [Text] = []) -> Scene {
+  Scene { crawls: copy crawls, plan: plan([trial(essential)], obeying) }
 }
-
-fn Scene.play(self, story: fn()) {
-  with_servers(() => {
-    Peers.search.indexes["live"].searchable = []
-    Peers.crawler = FakeCrawler {}
-    for (url, html) in @crawls { Peers.crawler.crawl(url, html) }
-    trial = json.encode(trials.Trial { query: "rye", essential: @essential })
-    limits = @limits.map(given => ", \"loss_limits\": {given}") else ""
-    write_plan("\"trials\": [{trial}], \"processing\": {@processing}{limits}")
-    story()
-  })
-}
-
-fn indexed_urls() -> List<Text> { public_entries().map(entry => copy entry.url).sorted() }
 
 test "pages that say noindex are copied, counted and left out" {
-  scene = Scene { crawls: crawls_of(Sample.all), processing: `{"obey_noindex": true}` }
+  scene = Scene { crawls: crawls_of(Sample.all), plan: plan(processing: `{"obey_noindex": true}`) }
   scene.play(() => {
     run = run_command("plan.json")
     expect run.exit_code == 0 and indexed_urls() == [Sample.d, :e, :f].map(sample => sample.url())
@@ -1145,7 +1007,8 @@ test "pages that say noindex are copied, counted and left out" {
 }
 
 test "noindex means nothing unless the plan obeys it" {
-  scene = Scene { crawls: crawls_of(Sample.all), processing: each(`{}`, `{"obey_noindex": false}`) }
+  processing = each(`{}`, `{"obey_noindex": false}`)
+  scene = Scene { crawls: crawls_of(Sample.all), plan: plan(processing: processing) }
   scene.play(() => {
     run = run_command("plan.json")
     expect run.exit_code == 0 and indexed_urls() == Sample.all.map(sample => sample.url())
@@ -1155,7 +1018,7 @@ test "noindex means nothing unless the plan obeys it" {
 
 test "an obey_noindex that isn't true or false is named, before any call" {
   value = each(`"yes"`, `"true"`, "null", "1", "[]", `{}`)
-  scene = Scene { crawls: [], processing: "\{\"obey_noindex\": {value}\}" }
+  scene = Scene { plan: plan(processing: "\{\"obey_noindex\": {value}\}") }
   scene.play(() => {
     run = run_command("plan.json")
     expect run.exit_code == 2 and run.stdout == "" and run.stderr.contains("obey_noindex")
@@ -1165,7 +1028,7 @@ test "an obey_noindex that isn't true or false is named, before any call" {
 
 test "a mirror or an older variant that says noindex is neither the entry nor a duplicate" {
   (marked, at) = each(("https://x.example/", 2), (anns_http, 0))
-  var scene = Scene { crawls: [(ann, "rye loaf"), (mirror, "rye loaf")] }
+  var scene = obeying_noindex([(ann, "rye loaf"), (mirror, "rye loaf")])
   scene.crawls.insert(at, (marked, "{noindex}rye loaf"))
   scene.play(() => {
     run = run_command("plan.json")
@@ -1184,10 +1047,13 @@ test "a page that's passed over is gone for the limits, and missing if it's esse
     (excused, [], none),
     (excused, [Sample.a.url()], "an essential result is missing"),
   )
-  scene = Scene { crawls: crawls_of([:a, :d]), essential, limits }
+  scene = Scene {
+    crawls: crawls_of([:a, :d]),
+    live: [Sample.a, :d].map(sample => untitled(sample.url(), "rye")),
+    plan: plan([trial(essential)], obeying, limits),
+  }
+
   scene.play(() => {
-    Peers.search.indexes["live"].searchable =
-      [Sample.a, :d].map(sample => Document { url: sample.url(), title: "", text: "rye" })
     run = run_command("plan.json")
     expect run.exit_code == if refusal is none { 0 } else { 1 }
     expect run.stderr == (refusal.map(reason => "changeover: not switched: {reason}\n") else "")
@@ -1196,7 +1062,7 @@ test "a page that's passed over is gone for the limits, and missing if it's esse
 }
 
 test "a mirror doesn't stand in for an essential page that says noindex" {
-  scene = Scene { crawls: [(ann, "{noindex}rye"), (mirror, "rye")], essential: [ann] }
+  scene = obeying_noindex([(ann, "{noindex}rye"), (mirror, "rye")], essential: [ann])
   scene.play(() => {
     expect run_command("plan.json").exit_code == 1 and Peers.search.public_index == "live"
   })
@@ -1204,16 +1070,20 @@ test "a mirror doesn't stand in for an essential page that says noindex" {
 
 test "a live entry that's passed over is merged if a newer variant has other words" {
   (words, merged) = each(("rye", 0), ("rye loaf", 1))
-  scene = Scene { crawls: [(ann, "{noindex}rye"), (anns_http, words)], limits: `{}` }
+  scene = Scene {
+    crawls: [(ann, "{noindex}rye"), (anns_http, words)],
+    live: [untitled(ann, "rye")],
+    plan: plan(processing: obeying, limits: `{}`),
+  }
+
   scene.play(() => {
-    Peers.search.indexes["live"].searchable = [Document { url: ann, title: "", text: "rye" }]
     expect loss_block(run_command("plan.json").stdout)[0]
       == "Live entries lost: {merged} of 1 (0 gone, {merged} merged, 0 emptied)."
   })
 }
 
 test "the last replay passes over a new page that says noindex" {
-  scene = Scene { crawls: crawls_of([:d]) }
+  scene = obeying_noindex(crawls_of([:d]))
   scene.play(() => {
     Peers.during_trials = crawls_of([:a, :e])
     run = run_command("plan.json")
@@ -1223,7 +1093,7 @@ test "the last replay passes over a new page that says noindex" {
 }
 
 test "an essential page that gains the tag during the trials is taken out, and reported" {
-  scene = Scene { crawls: [(ann, "rye"), (bob, "rye bob")], essential: [ann] }
+  scene = obeying_noindex([(ann, "rye"), (bob, "rye bob")], essential: [ann])
   scene.play(() => {
     Peers.during_trials = [(ann, "{noindex}rye")]
     run = run_command("plan.json")
@@ -1236,7 +1106,7 @@ type Stage = before_copy | after_copy | during_trials
 
 // The crawler has Bob's page and `first`, and makes one more change, at any stage of the run.
 fn expect_left(first: [(Text, Text?)], url: Str, html: Text?, left: [Text]) {
-  scene = Scene { crawls: copy first }
+  scene = obeying_noindex(first)
   scene.play(() => {
     Peers.crawler.crawl(bob, "rye bob")
     match each(Stage.all) {
@@ -1266,7 +1136,7 @@ test "an outdated variant doesn't take the place of a newer copy that says noind
 
 test "a variant that says noindex doesn't take over from a removed page" {
   removed: List<(Text, Text?)> = [(anns_http, "rye old"), (ann, "rye new"), (bob, "rye bob")]
-  scene = Scene { crawls: removed }
+  scene = obeying_noindex(removed)
   scene.play(() => {
     Peers.during_trials = [(ann, none), (anns_variant, "{noindex}rye new")]
     expect run_command("plan.json").exit_code == 0 and indexed_urls() == [bob]
@@ -1291,7 +1161,7 @@ const diary: List<(Text, Text?)> = [
 
 test "a page whose newest copy says noindex has no duplicates, and is missing if it's essential" {
   is_essential = each(false, true)
-  scene = Scene { crawls: diary, essential: if is_essential { [ann] } else { [] } }
+  scene = obeying_noindex(diary, essential: if is_essential { [ann] } else { [] })
   scene.play(() => {
     run = run_command("plan.json")
     expect run.exit_code == if is_essential { 1 } else { 0 }
@@ -1309,7 +1179,7 @@ test "a page that said noindex stays out until a variant is crawled without it, 
     (anns_feed, "rye diary", [anns_feed, bob]),
     (mirror, "rye diary", [bob, mirror]),
   )
-  scene = Scene { crawls: diary }
+  scene = obeying_noindex(diary)
   scene.play(() => {
     Peers.during_trials = [(url, html)]
     expect run_command("plan.json").exit_code == 0 and indexed_urls() == left
@@ -1319,7 +1189,7 @@ test "a page that said noindex stays out until a variant is crawled without it, 
 test "an address counts as passed over once, by its copy after the replays" {
   (html, counted): (Text?, Str) =
     each(("{noindex}oats", "2 pages"), ("oats", "1 page"), (none, "1 page"))
-  scene = Scene { crawls: [(anns_http, "{noindex}old"), (ann, "{noindex}rye"), (bob, "rye bob")] }
+  scene = obeying_noindex([(anns_http, "{noindex}old"), (ann, "{noindex}rye"), (bob, "rye bob")])
   scene.play(() => {
     Peers.later = [Later { after: "_bulk", url: ann, html }]
     expect run_command("plan.json").stdout.lines()[3..5]
@@ -1328,7 +1198,7 @@ test "an address counts as passed over once, by its copy after the replays" {
 }
 
 test "whatever fails, nothing of a copy that says noindex is sent to the search server" {
-  scene = Scene { crawls: [(ann, "rye"), (bob, "rye bob"), (cat, "{noindex}rye diary")] }
+  scene = obeying_noindex([(ann, "rye"), (bob, "rye bob"), (cat, "{noindex}rye diary")])
   scene.play(() => {
     Peers.during_trials = [(ann, "{noindex}diary")]
     run = simulate(() => run_command("plan.json"))
@@ -1349,7 +1219,7 @@ test "a script after a picture that lacks its end tag has no words, and no tag t
 
 test "a script after a picture that lacks its end tag doesn't hide a real tag" {
   page = open_picture + `<script>s.split("<!--")</script>` + noindex
-  scene = Scene { crawls: [(bob, "rye bob"), (ann, page)] }
+  scene = obeying_noindex([(bob, "rye bob"), (ann, page)])
   scene.play(() => {
     run = run_command("plan.json")
     expect run.exit_code == 0 and indexed_urls() == [bob]
@@ -1362,7 +1232,7 @@ const rye_loaf = "<title>Rye</title><p>rye loaf</p>"
 test "a byte order mark doesn't keep mirrors apart, or make a title" {
   mirrored = "<!-- Mirrored -->\u{feff}{rye_loaf}<p>&#8203;</p><p>&zwnj;</p>"
   original = each("\u{feff}", "<title>\u{feff}</title>") + rye_loaf
-  scene = Scene { crawls: [(bob, "rye bob"), (ann, original), (mirror, mirrored)] }
+  scene = obeying_noindex([(bob, "rye bob"), (ann, original), (mirror, mirrored)])
   scene.play(() => {
     expect run_command("plan.json").exit_code == 0 and indexed_urls() == [ann, bob]
     expect public_entries().has(Document { url: ann, title: "Rye", text: "rye loaf" })
@@ -1389,13 +1259,13 @@ const posts: List<Post> = [
 ]
 
 fn with_posts(published: [Post], processing: Str, story: fn()) {
-  crawls = published.map(post => (copy post.url, some(copy post.html)))
-  scene = Scene { crawls, processing, limits: `{"total_percent": 0}` }
-  scene.play(() => {
-    Peers.search.indexes["live"].searchable =
-      published.map(post => Document { url: post.url, title: "", text: post.text })
-    story()
-  })
+  scene = Scene {
+    crawls: published.map(post => (copy post.url, some(copy post.html))),
+    live: published.map(post => untitled(post.url, post.text)),
+    plan: plan(processing: processing, limits: `{"total_percent": 0}`),
+  }
+
+  scene.play(story)
 }
 
 fn merged_lines(merged: [Post]) -> Text {
@@ -1483,7 +1353,7 @@ fn expect_checked_as_modeled(run: scenarios.CommandResult, left: Model) {
 
 fn Story.expect_as_modeled(self, is_dry_run: Bool) {
   live = @live.map((address, markup) => Entry { address, words: @plan.words(markup) })
-  with_servers(() => {
+  small_web.play(() => {
     Peers.search.indexes["live"].searchable = live.map(document)
     Peers.crawler = FakeCrawler {}
     for crawl in @before { Peers.crawler.crawl(crawl.address.url, crawl.markup?.html) }
@@ -1557,7 +1427,7 @@ fn LastReplay.run(self, fates: [Fate], check: fn(scenarios.CommandResult, Model,
   history = @first.map((address, markup) => Crawl { address, markup })
   passing = Model(@plan, history, _ => true).plan_that_passes()
   before = Model(passing, history, _ => true)
-  with_servers(() => {
+  small_web.play(() => {
     Peers.crawler = FakeCrawler {}
     for crawl in history { Peers.crawler.crawl(crawl.address.url, crawl.markup?.html) }
     Peers.during_trials = @changes.map(crawl => (copy crawl.address.url, crawl.markup?.html))
@@ -1653,7 +1523,7 @@ fn LastReplay.expect_losses_as_modeled(
   before = Model(lenient, history, _ => true)
   after = Model(lenient, history + @changes, _ => true)
 
-  with_servers(() => {
+  small_web.play(() => {
     Peers.search.indexes["live"].searchable = live.map(document)
     Peers.crawler = FakeCrawler {}
     for crawl in history { Peers.crawler.crawl(crawl.address.url, crawl.markup?.html) }
@@ -1715,7 +1585,7 @@ test "whatever a group's live entries said, what's merged matches a model" {
 // ## Failures
 
 test "a write that arrives after the run doesn't revive a page or undo a promotion" {
-  with_servers(() => {
+  small_web.play(() => {
     Peers.crawler.crawl(cat, "rye grass")
     Peers.later = [Later { after: "_bulk", url: cat }, Later { after: "", url: ann }]
     expect run_command("plan.json").exit_code == 0
@@ -1730,7 +1600,7 @@ test "a write that arrives after the run doesn't revive a page or undo a promoti
 }
 
 test "whatever fails, the public sees a whole index and the exit code is true" {
-  with_servers(() => {
+  small_web.play(() => {
     Peers.later = [Later { after: "_bulk", url: ann }]
     run = simulate(() => run_command("plan.json"))
     scenarios.wait(1m)  // Calls may still take effect.
@@ -1747,7 +1617,7 @@ test "whatever fails, the public sees a whole index and the exit code is true" {
 }
 
 test "whatever fails, success means that the last replay is in the index" {
-  with_servers(() => {
+  small_web.play(() => {
     Peers.later = [Later { after: "_search", url: bob, html: "rye gin" }]
     run = simulate(() => run_command("plan.json"))
     scenarios.wait(1m)
@@ -1785,7 +1655,7 @@ test "whatever fails, a run whose last replay loses an essential result doesn't 
 }
 
 test "flaky servers don't let a failed trial through" {
-  with_servers(() => {
+  small_web.play(() => {
     Peers.later = [Later { after: "_bulk", url: bob }]
     set_peer("crawler", :flaky(30))
     set_peer("search", :flaky(30))
@@ -1795,7 +1665,7 @@ test "flaky servers don't let a failed trial through" {
 }
 
 test "of two runs at once, one switches and the other says that it didn't" {
-  with_servers(() => {
+  small_web.play(() => {
     // The delay makes sure that both have looked up the live index before either switches.
     set_peer_behavior("crawler", Behavior { path: "/head", response: :slow(10s) })
     runs = simulate(only: [], () => tasks.map_index(2, _ => run_command("plan.json")))
