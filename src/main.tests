@@ -2,7 +2,7 @@
 import json
 import tasks
 import server/scenarios { Behavior, PeerRequest, Peers, run_command, set_peer, set_peer_behavior }
-import ./fake_crawler { FakeCrawler, Misnaming }
+import ./fake_crawler { Misnaming }
 import ./fake_search { Fate }
 import ./model { Address, Crawl, Entry, Markup, Model, Plan, Words }
 import ./scenes {
@@ -78,7 +78,8 @@ test "an index with the wrong number of entries is an error" {
 }
 
 test "a new index that the server itself made public loses the name, and gets no entry" {
-  with_posts(posts, skipping_main, () => {
+  scene = Scene { ..small_web, plan: plan(limits: `{"total_percent": 0}`) }
+  scene.play(() => {
     Peers.search.has_public_template = true
     run = run_command(each("plan.json", "plan.json --dry-run"))
     [_, name] = Peers.search.indexes.keys() else panic("one index was created")
@@ -172,18 +173,17 @@ test "the plan's public name is the one that's moved" {
 
 // Runs a changeover on just these pages, which arrive in the copy or else in the replay.
 fn expect_processed(processing: Str, pages: [(Str, Str)], expected: [Text]) {
-  small_web.play(() => {
-    Peers.crawler = FakeCrawler {}
-    is_replayed = each(false, true)
-    for (url, html) in pages {
-      Peers.crawler.crawl(url, if is_replayed { "draft" } else { html })
-    }
+  is_replayed = each(false, true)
+  var scene = Scene { live: small_web.live, plan: plan(processing: processing) }
+  for (url, html) in pages {
+    scene.crawls.push((url, if is_replayed { "draft" } else { html }))
+  }
 
+  scene.play(() => {
     if is_replayed {
       Peers.later = pages.map(((url, html)) => Later { after: "_refresh", url, html })
     }
 
-    write_plan(`"trials": [{"query": "rye"}], "processing": ` + processing)
     expect run_command("plan.json").exit_code == 0
     expect indexed() == expected
   })
@@ -428,9 +428,8 @@ test "a dry run doesn't switch" {
 }
 
 test "an empty index is refused, even if nothing is essential" {
-  small_web.play(() => {
-    Peers.crawler = FakeCrawler {}
-    scenarios.write_file("plan.json", usual_plan.replace("\"{bob}\"", ""))
+  scene = Scene { live: small_web.live, plan: plan(processing: any_mirrors) }
+  scene.play(() => {
     run = run_command("plan.json")
     expect run.exit_code == 1 and run.stderr.contains("the new index is empty")
   })
@@ -478,22 +477,19 @@ test "each credential goes only to its own server" {
 // ## A page whose newest copy is removed
 
 // Ann has rewritten her page, and its http address was last crawled when it said `http_says`.
-fn with_rewritten_page(http_says: Str, essential: Str, story: fn()) {
-  small_web.play(() => {
-    Peers.crawler = FakeCrawler {}
-    Peers.crawler.crawl(anns_http, http_says)
-    Peers.crawler.crawl(ann, "rye new")
-    Peers.crawler.crawl(bob, "rye bob")
-    Peers.search.indexes["live"].searchable =
-      [ann, bob].map(url => Document { url, title: "", text: "rye" })
-    scenarios.write_file("plan.json", usual_plan.replace("\"{bob}\"", essential))
-    Peers.later = [Later { after: "_bulk", url: ann }]
-    story()
-  })
+fn rewritten_page(http_says: Str, essential: [Text] = []) -> Scene {
+  Scene {
+    crawls: [(anns_http, http_says), (ann, "rye new"), (bob, "rye bob")],
+    live: [untitled(ann, "rye"), untitled(bob, "rye")],
+    plan: plan([trial(essential)], any_mirrors),
+  }
 }
 
+const removal_after_copy = Later { after: "_bulk", url: ann }
+
 test "an outdated variant doesn't bring a removed page back" {
-  with_rewritten_page("rye old", essential: "", () => {
+  rewritten_page("rye old").play(() => {
+    Peers.later = [removal_after_copy]
     run = run_command("plan.json")
     expect run.exit_code == 0 and indexed() == ["{bob} rye bob"]
     expect differences(run.stdout) == ["lost {ann}"]
@@ -502,7 +498,7 @@ test "an outdated variant doesn't bring a removed page back" {
 }
 
 test "an outdated variant doesn't bring back a page that's removed during the trials" {
-  with_rewritten_page("rye old", essential: "", () => {
+  rewritten_page("rye old").play(() => {
     Peers.later = [Later { after: "_search", url: ann }]
     expect run_command("plan.json").exit_code == 0 and indexed() == ["{bob} rye bob"]
   })
@@ -530,14 +526,16 @@ test "an outdated variant doesn't bring a page back by an ignored parameter that
 }
 
 test "neither an outdated variant nor a mirror stands in for a removed essential page" {
-  with_rewritten_page("rye old", essential: json.quote(each(ann, anns_http)), () => {
+  rewritten_page("rye old", essential: [each(ann, anns_http)]).play(() => {
+    Peers.later = [removal_after_copy]
     if each(false, true) { Peers.crawler.crawl(mirror, "rye new") }
     expect run_command("plan.json").exit_code == 1 and Peers.search.public_index == "live"
   })
 }
 
 test "a variant with the same words takes over" {
-  with_rewritten_page("rye new", essential: json.quote(ann), () => {
+  rewritten_page("rye new", essential: [ann]).play(() => {
+    Peers.later = [removal_after_copy]
     run = run_command("plan.json")
     expect run.exit_code == 0 and indexed() == ["{anns_http} rye new", "{bob} rye bob"]
     expect differences(run.stdout) == ["moved {ann} -> {anns_http}"]
@@ -545,7 +543,8 @@ test "a variant with the same words takes over" {
 }
 
 test "a mirror takes over, and an outdated variant doesn't" {
-  with_rewritten_page("rye old", essential: "", () => {
+  rewritten_page("rye old").play(() => {
+    Peers.later = [removal_after_copy]
     Peers.crawler.crawl(mirror, "rye new")
     run = run_command("plan.json")
     expect run.exit_code == 0 and indexed() == ["{bob} rye bob", "{mirror} rye new"]
@@ -554,8 +553,9 @@ test "a mirror takes over, and an outdated variant doesn't" {
 }
 
 test "a variant that's crawled again is the newest copy" {
-  with_rewritten_page("rye old", essential: "", () => {
-    Peers.later.push(Later { after: each("", "_bulk"), url: anns_http, html: "rye old" })
+  rewritten_page("rye old").play(() => {
+    recrawl = Later { after: each("", "_bulk"), url: anns_http, html: "rye old" }
+    Peers.later = [removal_after_copy, recrawl]
     expect run_command("plan.json").exit_code == 0
     expect indexed() == ["{anns_http} rye old", "{bob} rye bob"]
   })
@@ -564,17 +564,10 @@ test "a variant that's crawled again is the newest copy" {
 // ## The last replay
 
 // The crawler starts with Ann's page, Bob's, and a copy of Ann's at each of `copies`.
-fn with_last_replay(copies: [Str], essential: [Text], changes: [(Text, Text?)], story: fn()) {
-  small_web.play(() => {
-    Peers.crawler = FakeCrawler {}
-    Peers.crawler.crawl(ann, "rye")
-    Peers.crawler.crawl(bob, "rye bob")
-    for url in copies { Peers.crawler.crawl(url, "rye") }
-    Peers.during_trials = copy changes
-    saved = json.encode(trials.Trial { query: "rye", essential })
-    write_plan(`"processing": {"min_mirror_chars": 0}, ` + "\"trials\": [{saved}]")
-    story()
-  })
+fn ann_and_bob(copies: [Str] = [], essential: [Text] = []) -> Scene {
+  var crawls: List<(Text, Text?)> = [(ann, "rye"), (bob, "rye bob")]
+  for url in copies { crawls.push((url, "rye")) }
+  Scene { crawls, live: small_web.live, plan: plan([trial(essential)], any_mirrors) }
 }
 
 const ann_is_missing = "After the switch, \"rye\" no longer finds {ann}, which is essential."
@@ -586,7 +579,8 @@ test "an essential result that the last replay takes away is reported" {
     ([], "oats", ["{ann} oats", "{bob} rye bob"]),
     ([mirror], none, ["{bob} rye bob", "{mirror} rye"]),
   )
-  with_last_replay(copies, essential: [ann], changes: [(ann, html)], () => {
+  ann_and_bob(copies, essential: [ann]).play(() => {
+    Peers.during_trials = [(ann, html)]
     run = run_command("plan.json")
     expect run.exit_code == 6 and warnings(run.stdout) == [ann_is_missing]
     expect run.stderr == "changeover: switched, but an essential result is missing\n"
@@ -595,7 +589,8 @@ test "an essential result that the last replay takes away is reported" {
 }
 
 test "an essential result isn't missing if its variant takes over in the last replay" {
-  with_last_replay(copies: [anns_http], essential: [ann], changes: [(ann, none)], () => {
+  ann_and_bob(copies: [anns_http], essential: [ann]).play(() => {
+    Peers.during_trials = [(ann, none)]
     run = run_command("plan.json")
     expect run.exit_code == 0 and warnings(run.stdout).is_empty() and run.stderr == ""
     expect indexed() == ["{anns_http} rye", "{bob} rye bob"]
@@ -607,7 +602,8 @@ test "an index that the last replay empties is reported, after any essential res
     ([], [index_is_empty], "the index is empty"),
     ([ann], [ann_is_missing, index_is_empty], "an essential result is missing"),
   )
-  with_last_replay(copies: [], essential, changes: [(ann, none), (bob, none)], () => {
+  ann_and_bob(essential: essential).play(() => {
+    Peers.during_trials = [(ann, none), (bob, none)]
     run = run_command("plan.json")
     expect run.exit_code == 6 and warnings(run.stdout) == lines
     expect run.stderr == "changeover: switched, but {reason}\n"
@@ -616,7 +612,8 @@ test "an index that the last replay empties is reported, after any essential res
 }
 
 test "the last replay may remove a page that isn't essential" {
-  with_last_replay(copies: [], essential: [], changes: [(ann, none)], () => {
+  ann_and_bob().play(() => {
+    Peers.during_trials = [(ann, none)]
     run = run_command("plan.json")
     expect run.exit_code == 0 and warnings(run.stdout).is_empty() and run.stderr == ""
   })
@@ -624,8 +621,8 @@ test "the last replay may remove a page that isn't essential" {
 
 test "a switch that can't be checked is reported, unless the crawler had no change" {
   has_change = each(true, false)
-  changes: List<(Text, Text?)> = if has_change { [(ann, none)] } else { [] }
-  with_last_replay(copies: [], essential: [], changes, () => {
+  ann_and_bob().play(() => {
+    if has_change { Peers.during_trials = [(ann, none)] }
     Peers.search.trouble = :calls_of(each("_search", "_count"))
     run = run_command("plan.json")
     expect warnings(run.stdout).is_empty()
@@ -639,7 +636,8 @@ test "a switch that can't be checked is reported, unless the crawler had no chan
 }
 
 test "a page whose old entry can't be deleted doesn't get a second one" {
-  with_last_replay(copies: [], essential: [], changes: [(ann, "rye loaf")], () => {
+  ann_and_bob().play(() => {
+    Peers.during_trials = [(ann, "rye loaf")]
     Peers.search.trouble = :deletions
     expect run_command("plan.json").exit_code == 5
     expect stored() == ["{ann} rye", "{bob} rye bob"]
@@ -647,7 +645,8 @@ test "a page whose old entry can't be deleted doesn't get a second one" {
 }
 
 test "a page whose mirror can't take over its old entry isn't there twice" {
-  with_last_replay(copies: [mirror], essential: [], changes: [(ann, "rye loaf")], () => {
+  ann_and_bob(copies: [mirror]).play(() => {
+    Peers.during_trials = [(ann, "rye loaf")]
     Peers.search.trouble = :writes_of(mirror)
     expect run_command("plan.json").exit_code == 5
     expect stored() == ["{ann} rye loaf", "{bob} rye bob"]
@@ -655,7 +654,8 @@ test "a page whose mirror can't take over its old entry isn't there twice" {
 }
 
 test "a page that's reworded during the trials leaves its old entry to its mirror" {
-  with_last_replay(copies: [mirror], essential: [], changes: [(ann, "rye loaf")], () => {
+  ann_and_bob(copies: [mirror]).play(() => {
+    Peers.during_trials = [(ann, "rye loaf")]
     expect run_command("plan.json").exit_code == 0
     expect indexed() == ["{ann} rye loaf", "{bob} rye bob", "{mirror} rye"]
   })
@@ -664,7 +664,8 @@ test "a page that's reworded during the trials leaves its old entry to its mirro
 test "two pages that swap their words are never there twice" {
   (rejected, expected) =
     each((ann, "{bob} rye"), (bob, "{ann} rye bob"), (cat, "{ann} rye bob, {bob} rye"))
-  with_last_replay(copies: [], essential: [], changes: [(ann, "rye bob"), (bob, "rye")], () => {
+  ann_and_bob().play(() => {
+    Peers.during_trials = [(ann, "rye bob"), (bob, "rye")]
     Peers.search.trouble = :writes_of(rejected)
     expect run_command("plan.json").exit_code == if rejected == cat { 0 } else { 5 }
     expect stored().join(", ") == expected
@@ -672,7 +673,8 @@ test "two pages that swap their words are never there twice" {
 }
 
 test "a deletion that arrives after the run doesn't undo the write that followed it" {
-  with_last_replay(copies: [mirror], essential: [], changes: [(ann, "rye loaf")], () => {
+  ann_and_bob(copies: [mirror]).play(() => {
+    Peers.during_trials = [(ann, "rye loaf")]
     expect run_command("plan.json").exit_code == 0
     deletion = Peers.requests.first_where(request => request.body.contains("\"delete\""))
       else panic("an entry was deleted")
@@ -693,7 +695,8 @@ test "a trial or a count that misses a shard of either index stops the switch" {
 }
 
 test "a trial or a count that misses a shard after the switch names nothing as missing" {
-  with_last_replay(copies: [], essential: [bob], changes: [(each(cat, bob), "oats")], () => {
+  ann_and_bob(essential: [bob]).play(() => {
+    Peers.during_trials = [(each(cat, bob), "oats")]
     Peers.outage = Outage { route: each("_search", "_count"), role: :switched_to }
     run = run_command("plan.json")
     expect run.exit_code == 5 and warnings(run.stdout).is_empty()
@@ -714,27 +717,24 @@ const post_two = "https://ann.example/?p=2"
 const cys_oats = "https://cy.example/a"
 
 // Of five live entries, one is merged, one is emptied and one is gone.
-fn with_losses(limits: Str, essential: [Text] = [], story: fn()) {
-  small_web.play(() => {
-    Peers.search.indexes["live"].searchable = [
+fn three_losses(limits: Str, essential: [Text] = []) -> Scene {
+  processing = `{"ignored_parameters": ["p"], "skipped_elements": ["form"]}`
+  Scene {
+    crawls: [
       (post_one, "rye one"),
       (post_two, "rye two"),
-      (bob, "moss"),
-      ("http://www.cy.example/a", "oats"),
-      ("https://cy.example/b", "barley"),
-    ].map(((url, text)) => Document { url, title: "", text })
-
-    Peers.crawler = FakeCrawler {}
-    Peers.crawler.crawl(post_one, "rye one")
-    Peers.crawler.crawl(post_two, "rye two")
-    Peers.crawler.crawl(bob, "<form>moss</form>")
-    Peers.crawler.crawl(cys_oats, "oats")
-
-    saved = json.encode(trials.Trial { query: "rye", essential })
-    processing = `{"ignored_parameters": ["p"], "skipped_elements": ["form"]}`
-    write_plan("\"trials\": [{saved}], \"processing\": {processing}, \"loss_limits\": {limits}")
-    story()
-  })
+      (bob, "<form>moss</form>"),
+      (cys_oats, "oats"),
+    ],
+    live: [
+      untitled(post_one, "rye one"),
+      untitled(post_two, "rye two"),
+      untitled(bob, "moss"),
+      untitled("http://www.cy.example/a", "oats"),
+      untitled("https://cy.example/b", "barley"),
+    ],
+    plan: plan([trial(essential)], processing, limits),
+  }
 }
 
 const three_lost: List<Text> = [
@@ -756,7 +756,7 @@ const listing_losses = "plan.json --lost lost.jsonl"
 const three_allowed = `{"total_percent": 60}`
 
 test "a loss that's just at the limit is reported, and the switch is made" {
-  with_losses(three_allowed, () => {
+  three_losses(three_allowed).play(() => {
     run = run_command(listing_losses)
     expect run.exit_code == 0 and loss_block(run.stdout) == three_lost
     expect Peers.search.public_index != "live" and scenarios.read_file("lost.jsonl") == lost_file
@@ -768,7 +768,7 @@ test "a total or a site that's over its limit refuses the switch, in a dry run t
     each((`{"total_percent": 59}`, 4), (`{"total_percent": 100, "min_site_entries": 1}`, 2))
   var expected = copy three_lost
   expected[marked].add(", over the limit")
-  with_losses(limits, () => {
+  three_losses(limits).play(() => {
     run = run_command(listing_losses + each("", " --dry-run"))
     expect run.exit_code == 1 and loss_block(run.stdout) == expected
     expect scenarios.read_file("lost.jsonl") == lost_file
@@ -784,14 +784,14 @@ test "an excused site is reported, but left out of the total" {
   var expected = copy three_lost
   expected[2] = "  bob.example: 1 of 1, excused"
   expected[4] = "  total not excused: 2 of 4"
-  with_losses(bob_excused, () => {
+  three_losses(bob_excused).play(() => {
     run = run_command("plan.json")
     expect run.exit_code == 0 and loss_block(run.stdout) == expected
   })
 }
 
 test "a missing essential result isn't excused, and is named before a loss that's over" {
-  with_losses(each(bob_excused, `{}`), essential: [bob], () => {
+  three_losses(each(bob_excused, `{}`), essential: [bob]).play(() => {
     run = run_command("plan.json")
     expect run.exit_code == 1 and loss_block(run.stdout)[0] == three_lost[0]
     expect run.stderr == "changeover: not switched: an essential result is missing\n"
@@ -799,8 +799,8 @@ test "a missing essential result isn't excused, and is named before a loss that'
 }
 
 test "an empty index is named before a loss that's over" {
-  with_losses(`{}`, () => {
-    Peers.crawler = FakeCrawler {}
+  scene = Scene { ..three_losses(`{}`), crawls: [] }
+  scene.play(() => {
     run = run_command("plan.json")
     expect loss_block(run.stdout).last() == "  total not excused: 5 of 5, over the limit"
     expect run.exit_code == 1 and run.stderr == "changeover: not switched: the new index is empty\n"
@@ -808,14 +808,14 @@ test "an empty index is named before a loss that's over" {
 }
 
 test "a page that's left with only a byte order mark is emptied" {
-  with_losses(three_allowed, () => {
+  three_losses(three_allowed).play(() => {
     Peers.crawler.crawl(bob, "<p>\u{feff}<form>moss</form>")
     expect loss_block(run_command("plan.json").stdout) == three_lost
   })
 }
 
 test "the live entries are read before the copy, and judged after its replays" {
-  with_losses(three_allowed, () => {
+  three_losses(three_allowed).play(() => {
     Peers.later = [Later { after: "_bulk", url: cys_oats }]
     run = run_command("plan.json")
     expect run.exit_code == 1 and run.stdout.contains("4 of 5 (2 gone,")
@@ -833,7 +833,7 @@ test "without limits, the live entries aren't read" {
 }
 
 test "a reading that skips entries or breaks off stops the run before it builds anything" {
-  with_losses(`{"total_percent": 100}`, () => {
+  three_losses(`{"total_percent": 100}`).play(() => {
     if each(true, false) {
       Peers.search.loses_scroll_reply = true
     } else {
@@ -847,7 +847,7 @@ test "a reading that skips entries or breaks off stops the run before it builds 
 }
 
 test "whatever fails, a count is of all the live entries, and one that's over never switches" {
-  with_losses(`{"total_percent": 59}`, () => {
+  three_losses(`{"total_percent": 59}`).play(() => {
     run = simulate(() => run_command("plan.json"))
     scenarios.wait(1m)
     expect run.exit_code != 0 and Peers.search.public_index == "live"
@@ -869,7 +869,7 @@ test "a mistake in the limits is named, before any call" {
     ("null", "loss_limits"),
     ("5", "loss_limits"),
   )
-  with_losses(limits, () => {
+  three_losses(limits).play(() => {
     run = run_command(each("plan.json", "STET_UNKNOWN_KEYS=warn plan.json"))
     expect run.exit_code == 2 and run.stdout == "" and run.stderr.contains(named)
     expect Peers.requests.is_empty()
@@ -877,15 +877,15 @@ test "a mistake in the limits is named, before any call" {
 }
 
 test "with no losses, the file is replaced by an empty one" {
-  with_losses(`{}`, () => {
-    Peers.search.indexes["live"].searchable.retain(entry => entry.url == post_two)
+  scene = Scene { ..three_losses(`{}`), live: [untitled(post_two, "rye two")] }
+  scene.play(() => {
     scenarios.write_file("lost.jsonl", lost_file)
     expect run_command(listing_losses).exit_code == 0 and scenarios.read_file("lost.jsonl") == ""
   })
 }
 
 test "a file that can't be written stops the switch" {
-  with_losses(three_allowed, () => {
+  three_losses(three_allowed).play(() => {
     run = run_command("plan.json --lost missing/lost.jsonl")
     expect run.exit_code == 3 and run.stderr.contains("missing/lost.jsonl")
     expect loss_block(run.stdout) == three_lost and Peers.search.public_index == "live"
@@ -910,7 +910,7 @@ const four_lost: List<Text> = [
 ]
 
 test "a last replay that goes over the limit is reported, and the file isn't rewritten" {
-  with_losses(three_allowed, () => {
+  three_losses(three_allowed).play(() => {
     Peers.during_trials = [(cys_oats, none)]
     run = run_command(listing_losses)
     expect run.exit_code == 6 and warnings(run.stdout) == four_lost
@@ -921,7 +921,7 @@ test "a last replay that goes over the limit is reported, and the file isn't rew
 }
 
 test "a last replay that stays within the limits has no second block" {
-  with_losses(`{"total_percent": 80}`, () => {
+  three_losses(`{"total_percent": 80}`).play(() => {
     Peers.during_trials = [(cys_oats, none)]
     run = run_command("plan.json")
     expect run.exit_code == 0 and warnings(run.stdout).is_empty()
@@ -929,7 +929,7 @@ test "a last replay that stays within the limits has no second block" {
 }
 
 test "a last replay can go over the limit without changing any entry" {
-  with_losses(three_allowed, () => {
+  three_losses(three_allowed).play(() => {
     Peers.during_trials = [("http://www.cy.example/a", "spelt"), (cys_oats, "oats")]
     run = run_command("plan.json")
     expect run.exit_code == 6 and warnings(run.stdout)[1].contains("2 merged")
@@ -942,7 +942,7 @@ test "after the switch, the other losses come first, and give the message" {
     ([], "the index is empty.", "the index is empty"),
     ([post_two], "which is essential.", "an essential result is missing"),
   )
-  with_losses(three_allowed, essential, () => {
+  three_losses(three_allowed, essential).play(() => {
     for url in [post_two, bob, cys_oats] { Peers.during_trials.push((url, none)) }
     run = run_command("plan.json")
     expect run.exit_code == 6 and run.stderr == "changeover: switched, but {reason}\n"
@@ -954,7 +954,7 @@ test "after the switch, the other losses come first, and give the message" {
 
 test "a check that fails after the switch doesn't hide a loss that's over" {
   limits = each(three_allowed, `{"total_percent": 80}`)
-  with_losses(limits, () => {
+  three_losses(limits).play(() => {
     Peers.during_trials = [(cys_oats, none)]
     Peers.search.trouble = :calls_of(each("_search", "_count"))
     run = run_command("plan.json")
@@ -1258,14 +1258,12 @@ const posts: List<Post> = [
   Post { url: mirror, text: "copy of rye", html: "<main>copy of</main>rye" },
 ]
 
-fn with_posts(published: [Post], processing: Str, story: fn()) {
-  scene = Scene {
+fn blog(published: [Post], processing: Str) -> Scene {
+  Scene {
     crawls: published.map(post => (copy post.url, some(copy post.html))),
     live: published.map(post => untitled(post.url, post.text)),
     plan: plan(processing: processing, limits: `{"total_percent": 0}`),
   }
-
-  scene.play(story)
 }
 
 fn merged_lines(merged: [Post]) -> Text {
@@ -1273,7 +1271,7 @@ fn merged_lines(merged: [Post]) -> Text {
 }
 
 test "a post that's collapsed into another is merged, unless it had the chosen one's text" {
-  with_posts(posts, skipping_main, () => {
+  blog(posts, skipping_main).play(() => {
     run = run_command(listing_losses)
     expect run.exit_code == 1 and Peers.search.public_index == "live"
     expect scenarios.read_file("lost.jsonl") == merged_lines(posts[1..2])
@@ -1286,8 +1284,9 @@ test "a post that's collapsed into another is merged, unless it had the chosen o
 }
 
 test "posts that differed are all merged if the chosen address had no live entry" {
-  with_posts(posts, skipping_main, () => {
-    _ = Peers.search.indexes["live"].searchable.remove(0)
+  var scene = blog(posts, skipping_main)
+  _ = scene.live.remove(0)
+  scene.play(() => {
     run = run_command(listing_losses)
     expect run.exit_code == 1 and run.stdout.contains("Live entries lost: 2 of 3 ")
     expect scenarios.read_file("lost.jsonl") == merged_lines(posts[1..3])
@@ -1296,7 +1295,7 @@ test "posts that differed are all merged if the chosen address had no live entry
 
 test "posts that stay apart aren't lost, until the last replay collapses them" {
   is_collapsed = each(false, true)
-  with_posts(posts, `{"min_mirror_chars": 0}`, () => {
+  blog(posts, any_mirrors).play(() => {
     if is_collapsed { Peers.during_trials = [(posts[1].url, posts[0].html)] }
     run = run_command(listing_losses)
     expect run.exit_code == if is_collapsed { 6 } else { 0 }
@@ -1315,7 +1314,7 @@ test "however a site's posts are reworded, no more texts count as kept than it h
     published.push(Post { url: "https://ann.example/{at}", text: was.name, html: now.name })
   }
 
-  with_posts(published, `{"min_mirror_chars": 0}`, () => {
+  blog(published, any_mirrors).play(() => {
     _ = run_command(listing_losses)
     lost = scenarios.read_file("lost.jsonl") else panic("it counted")
     kept = published.filter(post => not lost.contains(json.quote(post.url)))
@@ -1338,6 +1337,10 @@ fn document(entry: Entry) -> Document {
   Document { url: entry.address.url, title: entry.words.title, text: entry.words.text }
 }
 
+fn as_html(crawls: [Crawl]) -> List<(Text, Text?)> {
+  crawls.map(crawl => (copy crawl.address.url, crawl.markup?.html))
+}
+
 fn Story.model_at(self, version: Int) -> Model {
   history = @before + @during
   sent = copy Peers.crawler.sent
@@ -1353,14 +1356,9 @@ fn expect_checked_as_modeled(run: scenarios.CommandResult, left: Model) {
 
 fn Story.expect_as_modeled(self, is_dry_run: Bool) {
   live = @live.map((address, markup) => Entry { address, words: @plan.words(markup) })
-  small_web.play(() => {
-    Peers.search.indexes["live"].searchable = live.map(document)
-    Peers.crawler = FakeCrawler {}
-    for crawl in @before { Peers.crawler.crawl(crawl.address.url, crawl.markup?.html) }
-    Peers.later =
-      @during.map(crawl => Later { after: "", url: crawl.address.url, html: crawl.markup?.html })
-    scenarios.write_file("plan.json", @plan.written())
-
+  scene = Scene { crawls: as_html(@before), live: live.map(document), plan: @plan.written() }
+  scene.play(() => {
+    Peers.later = as_html(@during).map(((url, html)) => Later { after: "", url, html })
     run = run_command(if is_dry_run { "plan.json --dry-run" } else { "plan.json" })
     var expected = @model_at(Peers.told_at_trials)
     report = expected.report(live)
@@ -1427,12 +1425,10 @@ fn LastReplay.run(self, fates: [Fate], check: fn(scenarios.CommandResult, Model,
   history = @first.map((address, markup) => Crawl { address, markup })
   passing = Model(@plan, history, _ => true).plan_that_passes()
   before = Model(passing, history, _ => true)
-  small_web.play(() => {
-    Peers.crawler = FakeCrawler {}
-    for crawl in history { Peers.crawler.crawl(crawl.address.url, crawl.markup?.html) }
-    Peers.during_trials = @changes.map(crawl => (copy crawl.address.url, crawl.markup?.html))
+  scene = Scene { crawls: as_html(history), live: small_web.live, plan: passing.written() }
+  scene.play(() => {
+    Peers.during_trials = as_html(@changes)
     Peers.search.trouble = :in_turn(copy fates)
-    scenarios.write_file("plan.json", passing.written())
     run = run_command("plan.json")
     if before.entries().is_empty() {
       expect run.exit_code == 1
@@ -1523,13 +1519,14 @@ fn LastReplay.expect_losses_as_modeled(
   before = Model(lenient, history, _ => true)
   after = Model(lenient, history + @changes, _ => true)
 
-  small_web.play(() => {
-    Peers.search.indexes["live"].searchable = live.map(document)
-    Peers.crawler = FakeCrawler {}
-    for crawl in history { Peers.crawler.crawl(crawl.address.url, crawl.markup?.html) }
-    Peers.during_trials = @changes.map(crawl => (copy crawl.address.url, crawl.markup?.html))
-    scenarios.write_file("plan.json", lenient.written(limits))
+  scene = Scene {
+    crawls: as_html(history),
+    live: live.map(document),
+    plan: lenient.written(limits),
+  }
 
+  scene.play(() => {
+    Peers.during_trials = as_html(@changes)
     run = run_command(listing_losses)
     expect loss_block(run.stdout) == before.loss_block(live, limits)
     expect scenarios.read_file("lost.jsonl") == before.lost_file(live)
@@ -1638,7 +1635,8 @@ test "whatever fails, success means that the last replay is in the index" {
 }
 
 test "whatever fails, a run whose last replay loses an essential result doesn't exit with 0" {
-  with_last_replay(copies: [mirror], essential: [ann], changes: [(ann, "oats")], () => {
+  ann_and_bob(copies: [mirror], essential: [ann]).play(() => {
+    Peers.during_trials = [(ann, "oats")]
     run = simulate(() => run_command("plan.json"))
     scenarios.wait(1m)
 
