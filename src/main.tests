@@ -11,23 +11,9 @@ import ./scenes {
   stored, trial, untitled, warnings,
 }
 import ./search { Document }
-import ./trials
 
 with scenarios
 with Peers = Servers {}
-
-const usual_plan = """
-  \{
-    "public_name": "pages",
-    "processing": \{"min_mirror_chars": 0\},
-    "trials": [\{"query": "rye", "essential": ["https://bob.example/"]\}]
-  \}
-  """
-
-// Replaces the plan with one that has these members, besides the public name.
-fn write_plan(members: Str) {
-  scenarios.write_file("plan.json", "\{\"public_name\": \"pages\", {members}\}")
-}
 
 // ## Building
 
@@ -78,8 +64,7 @@ test "an index with the wrong number of entries is an error" {
 }
 
 test "a new index that the server itself made public loses the name, and gets no entry" {
-  scene = Scene { ..small_web, plan: plan(limits: `{"total_percent": 0}`) }
-  scene.play(() => {
+  small_web.with_plan(plan(limits: `{"total_percent": 0}`)).play(() => {
     Peers.search.has_public_template = true
     run = run_command(each("plan.json", "plan.json --dry-run"))
     [_, name] = Peers.search.indexes.keys() else panic("one index was created")
@@ -161,9 +146,9 @@ test "an entry has its page's address, title and text" {
 }
 
 test "the plan's public name is the one that's moved" {
-  small_web.play(() => {
+  written = plan([trial(essential: [bob])], any_mirrors, public_name: "sites")
+  small_web.with_plan(written).play(() => {
     Peers.search.public_name = "sites"
-    scenarios.write_file("plan.json", usual_plan.replace("pages", "sites"))
     expect run_command("plan.json").exit_code == 0
     expect Peers.search.public_index.starts_with("sites-")
   })
@@ -232,17 +217,15 @@ test "the plan's preferred hosts choose among mirrors, best first" {
 
 test "an essential address is read with the plan's ignored parameters" {
   (parameter, exit_code) = each(("ref", 0), ("utm_source", 1))
-  small_web.play(() => {
-    saved = json.encode(trials.Trial { query: "rye", essential: ["{bob}?{parameter}=1"] })
-    write_plan(`"processing": {"ignored_parameters": ["ref"]}, ` + "\"trials\": [{saved}]")
-    expect run_command("plan.json").exit_code == exit_code
-  })
+  written = plan([trial(essential: ["{bob}?{parameter}=1"])], `{"ignored_parameters": ["ref"]}`)
+  scene = small_web.with_plan(written)
+  scene.play(() => { expect run_command("plan.json").exit_code == exit_code })
 }
 
 // ## The plan's index
 
-fn plan_with_index(index: Str) -> Text {
-  usual_plan.replace(`"trials"`, "\"index\": {index}, \"trials\"")
+fn with_index(index: Str) -> Scene {
+  small_web.with_plan(plan([trial(essential: [bob])], any_mirrors, index: index))
 }
 
 test "an index with anything but settings and mappings is refused before any call" {
@@ -257,8 +240,7 @@ test "an index with anything but settings and mappings is refused before any cal
     ("[]", "plan.json", "index"),
     (`{"aliases": {}}`, "STET_UNKNOWN_KEYS=warn plan.json", "aliases"),
   )
-  small_web.play(() => {
-    scenarios.write_file("plan.json", plan_with_index(index))
+  with_index(index).play(() => {
     run = run_command(arguments)
     expect run.exit_code == 2 and run.stdout == "" and run.stderr.contains(named)
     expect Peers.requests.is_empty()
@@ -268,16 +250,14 @@ test "an index with anything but settings and mappings is refused before any cal
 test "what's inside settings and mappings is passed on as written" {
   index =
     `{"settings":{"b": 1.50,"a":null},"mappings":{"properties": {"aliases": {"type": "text"}}}}`
-  small_web.play(() => {
-    scenarios.write_file("plan.json", plan_with_index(index))
+  with_index(index).play(() => {
     expect run_command("plan.json").exit_code == 0
     expect definition_sent() == index.replace(" ", "")  // Spacing means nothing in JSON.
   })
 }
 
 test "a null index means the default" {
-  small_web.play(() => {
-    scenarios.write_file("plan.json", plan_with_index("null"))
+  with_index("null").play(() => {
     expect run_command("plan.json").exit_code == 0
     expect definition_sent().contains(`"title":{"type":"text"}`)
   })
@@ -295,8 +275,7 @@ test "whatever keys an index has, only the switch changes what the public name s
   written = index.finish()
   is_allowed = drawn.all(key => key is :settings | :mappings)
 
-  small_web.play(() => {
-    scenarios.write_file("plan.json", plan_with_index(written))
+  with_index(written).play(() => {
     if ending is :refused { Peers.crawler.crawl(bob, none) }
     run = run_command(if ending is :dry_run { "plan.json --dry-run" } else { "plan.json" })
     expect Peers.search.also_public.is_empty()
@@ -335,53 +314,46 @@ test "losing an essential result is refused, however it's lost" {
 }
 
 test "an essential result is still found under the address that it was collapsed into" {
-  small_web.play(() => {
-    scenarios.write_file("plan.json", usual_plan.replace(bob, each(mirror, anns_variant)))
-    expect run_command("plan.json").exit_code == 0
-  })
+  written = plan([trial(essential: [each(mirror, anns_variant)])], any_mirrors)
+  small_web.with_plan(written).play(() => { expect run_command("plan.json").exit_code == 0 })
 }
 
 test "an essential result has to be within its own trial's top" {
   top = each(1, 11, 12)
-  small_web.play(() => {
+  written = plan([trial(query: "whisky", top: 50), trial(essential: [bob], top: top)])
+  small_web.with_plan(written).play(() => {
     for n in 0..10 { Peers.crawler.crawl("https://a{n}.example/", "rye {n}") }  // Bob is now 12th.
-    saved = trials.Trial { query: "rye", top, essential: [bob] }
-    write_plan(`"trials": [{"query": "whisky", "top": 50}, ` + json.encode(saved) + "]")
     expect run_command("plan.json").exit_code == if top == 12 { 0 } else { 1 }
   })
 }
 
 test "the live index is searched with the same top" {
-  small_web.play(() => {
-    write_plan(`"trials": [{"query": "rye", "top": 1}]`)
+  small_web.with_plan(plan([trial(top: 1)])).play(() => {
     expect differences(run_command("plan.json").stdout) == ["gained {ann}", "lost {bob}"]
   })
 }
 
 test "both indexes are searched by the plan's fields, with their boosts" {
-  (member, expected) = each(
-    ("", "gained {cat}, lost {bob}"),
-    (`"search_fields": ["title"],`, "gained {cat}"),
-    (`"search_fields": ["title", "text^2"],`, "gained {ann}, lost {bob}"),
+  (fields, expected): (Str?, Str) = each(
+    (none, "gained {cat}, lost {bob}"),
+    (`["title"]`, "gained {cat}"),
+    (`["title", "text^2"]`, "gained {ann}, lost {bob}"),
   )
-  small_web.play(() => {
+  small_web.with_plan(plan([trial(top: 1)], fields: fields)).play(() => {
     Peers.crawler.crawl(cat, "<title>rye</title>grass")
-    write_plan(member + `"trials": [{"query": "rye", "top": 1}]`)
     expect differences(run_command("plan.json").stdout).join(", ") == expected
   })
 }
 
 test "a trial only finds a page that has all of its words" {
   (query, exit_code) = each(("whisky rye", 0), ("bread rye", 1))
-  small_web.play(() => {
-    scenarios.write_file("plan.json", usual_plan.replace("rye", query))
-    expect run_command("plan.json").exit_code == exit_code
-  })
+  scene = small_web.with_plan(plan([trial(essential: [bob], query)], any_mirrors))
+  scene.play(() => { expect run_command("plan.json").exit_code == exit_code })
 }
 
 test "a misspelled list of essential results is a mistake, and not a trial that needs nothing" {
-  small_web.play(() => {
-    scenarios.write_file("plan.json", usual_plan.replace("essential", "essentials"))
+  misspelled = `{"query": "rye", "essentials": ["https://bob.example/"]}`
+  small_web.with_plan(plan([misspelled], any_mirrors)).play(() => {
     run = run_command("plan.json")
     expect run.exit_code == 2 and run.stderr.contains("essentials") and Peers.requests.is_empty()
   })
@@ -515,11 +487,10 @@ test "an outdated variant doesn't bring a page back by escaping its query" {
 }
 
 test "an outdated variant doesn't bring a page back by an ignored parameter that needs escapes" {
-  small_web.play(() => {
+  small_web.with_plan(plan(processing: `{"ignored_parameters": ["réf"]}`)).play(() => {
     Peers.crawler.crawl("{cat}?réf=feed", "rye old")
     Peers.crawler.crawl(cat, "rye new")
     Peers.later = [Later { after: "_bulk", url: cat }]
-    write_plan(`"trials": [{"query": "rye"}], "processing": {"ignored_parameters": ["réf"]}`)
     expect run_command("plan.json").exit_code == 0
     expect not indexed().any(entry => entry.starts_with(cat))
   })

@@ -35,6 +35,8 @@ pub fn Scene.play(self, story: fn()) {
   )
 }
 
+pub fn Scene.with_plan(self, written: Str) -> Scene { Scene { ..self, plan: written } }
+
 pub fn untitled(url: Str, text: Str) -> Document { Document { url, title: "", text } }
 
 // The parts are given as JSON, so that a test can make a mistake in one. Any that's none is left
