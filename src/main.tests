@@ -1,363 +1,18 @@
 // These tests run the real main against a fake crawler and a fake search server.
 import json
 import tasks
-import server/scenarios { Behavior, PeerRequest, Peers, run_command, set_peer, set_peer_behavior }
-import ./fake_crawler { Misnaming }
+import server/scenarios { Behavior, Peers, run_command, set_peer, set_peer_behavior }
 import ./fake_search { Fate }
 import ./model { Address, Crawl, Entry, Markup, Model, Plan, Words }
 import ./scenes {
-  Later, Outage, Scene, Servers, ann, anns_http, anns_variant, any_mirrors, bob, cat, differences,
-  gone, indexed, indexed_urls, is_scroll, loss_block, mirror, plan, public_entries, small_web,
-  stored, trial, untitled, warnings,
+  Later, Outage, Scene, Servers, Stage, ann, anns_http, anns_variant, any_mirrors, bob, cat,
+  crawl_at, gone, indexed, indexed_urls, is_scroll, loss_block, mirror, obeying, plan,
+  public_entries, small_web, stored, trial, untitled, warnings,
 }
 import ./search { Document }
 
 with scenarios
 with Peers = Servers {}
-
-// ## Building
-
-test "each group of duplicates gets one entry" {
-  small_web.play(() => {
-    expect run_command("plan.json").exit_code == 0
-    expect indexed() == ["{ann} rye bread", "{bob} rye whisky"]
-  })
-}
-
-test "changes behind the copy's cursor are replayed" {
-  small_web.play(() => {
-    Peers.later = [
-      Later { after: "GET/pages", url: ann, html: "rye rolls" },
-      Later { after: "GET/pages", url: cat, html: "rye grass" },
-    ]
-    expect run_command("plan.json").stdout.contains("Replayed 2 changes.")
-    expect indexed()
-      == ["{ann} rye rolls", "{bob} rye whisky", "{cat} rye grass", "{mirror} rye bread"]
-  })
-}
-
-test "removing a page that's been copied promotes its mirror" {
-  small_web.play(() => {
-    Peers.later = [
-      Later { after: "GET/pages", url: ann },
-      Later { after: "_bulk", url: anns_variant },
-    ]
-    expect run_command("plan.json").exit_code == 0
-    expect indexed() == ["{bob} rye whisky", "{mirror} rye bread"]
-  })
-}
-
-test "a crawler that keeps changing gets three replays before the trials, and one after" {
-  small_web.play(() => {
-    Peers.later = List.filled_by(9, n => Later { after: "_refresh", url: cat, html: "rye {n + 1}" })
-    expect run_command("plan.json").stdout.contains("Replayed 3 changes.")
-    expect indexed().has("{cat} rye 4")
-  })
-}
-
-test "an index with the wrong number of entries is an error" {
-  small_web.play(() => {
-    Peers.search.loses_writes = true
-    run = run_command("plan.json")
-    expect run.exit_code == 3 and run.stderr.contains("has 0 entries, but should have 2")
-  })
-}
-
-test "a new index that the server itself made public loses the name, and gets no entry" {
-  small_web.with_plan(plan(limits: `{"total_percent": 0}`)).play(() => {
-    Peers.search.has_public_template = true
-    run = run_command(each("plan.json", "plan.json --dry-run"))
-    [_, name] = Peers.search.indexes.keys() else panic("one index was created")
-    expect run.exit_code == 3 and run.stderr.contains("{name} under pages")
-    expect Peers.search.indexes[name].documents.is_empty() and Peers.search.public_index == "live"
-    expect Peers.search.also_public.is_empty()
-    expect run.stderr.ends_with("The name has been taken off it, so mend the template\n")
-  })
-}
-
-test "if the name can't be taken off, the user is told to delete the new index" {
-  small_web.play(() => {
-    Peers.search.has_public_template = true
-    set_peer_behavior("search", Behavior { path: "/_aliases", response: each(:status(403), :drop) })
-    run = run_command("plan.json")
-    [name] = copy Peers.search.also_public else panic("one index was created")
-    expect run.exit_code == 3 and Peers.search.indexes[name].documents.is_empty()
-
-    // The HTTP client logs a dropped connection before this.
-    expect run.stderr.lines().last()
-      == "changeover: not switched: the server put {name} under pages, perhaps by "
-        + "an index template. It's still empty, so delete it and mend the template"
-  })
-}
-
-test "whichever reply is unreadable, a run leaves the public name on one index" {
-  small_web.play(() => {
-    has_template = each(false, true)
-    Peers.search.has_public_template = has_template
-    Peers.garbled = each(1..=18)
-    run = run_command("plan.json")
-    expect Peers.requests.size <= 18 and Peers.search.also_public.is_empty()
-    if has_template {
-      expect run.exit_code == 3 and Peers.search.public_index == "live"
-    }
-  })
-}
-
-test "whatever fails, a run only says that the name has been taken off if it has" {
-  small_web.play(() => {
-    Peers.search.has_public_template = true
-    run = simulate(() => run_command("plan.json"))
-    scenarios.wait(1m)
-    expect Peers.search.public_index == "live"
-    if run.stderr.contains("taken off") { expect Peers.search.also_public.is_empty() }
-  })
-}
-
-test "a crawler that has forgotten its changes is an error" {
-  small_web.play(() => {
-    Peers.later = [Later { after: "GET/pages", url: ann }]
-    set_peer_behavior("crawler", Behavior { path: "/changes", response: :status(410) })
-    run = run_command("plan.json")
-    expect run.exit_code == 3 and run.stderr.contains("410")
-  })
-}
-
-test "whichever field one of the crawler's replies lacks, the run names it and doesn't switch" {
-  // Each comes with the number of replies before the trials that have it.
-  (field, replies) =
-    each(("version", 8), ("pages", 3), ("next", 3), ("changes", 2), ("url", 5), ("html", 5))
-  small_web.play(() => {
-    Peers.crawler.crawl(cat, "rye grass")
-    Peers.later =
-      ["rolls", "buns", "cake"].map(html => Later { after: "GET/pages", url: ann, html })
-    Peers.crawler.misnaming = Misnaming { field, spared: each(0..replies) }
-    run = run_command("plan.json")
-    expect run.exit_code == 3 and run.stderr.contains(field)
-    expect Peers.search.public_index == "live"
-  })
-}
-
-test "an entry has its page's address, title and text" {
-  small_web.play(() => {
-    Peers.crawler.crawl(cat, "<title>Cat's \"lawn\"</title><p>rye<p>grass")
-    expect run_command("plan.json").exit_code == 0
-    expect public_entries().has(Document { url: cat, title: "Cat's \"lawn\"", text: "rye grass" })
-  })
-}
-
-test "the plan's public name is the one that's moved" {
-  written = plan([trial(essential: [bob])], any_mirrors, public_name: "sites")
-  small_web.with_plan(written).play(() => {
-    Peers.search.public_name = "sites"
-    expect run_command("plan.json").exit_code == 0
-    expect Peers.search.public_index.starts_with("sites-")
-  })
-}
-
-// ## The plan's processing
-
-// Runs a changeover on just these pages, which arrive in the copy or else in the replay.
-fn expect_processed(processing: Str, pages: [(Str, Str)], expected: [Text]) {
-  is_replayed = each(false, true)
-  var scene = Scene { live: small_web.live, plan: plan(processing: processing) }
-  for (url, html) in pages {
-    scene.crawls.push((url, if is_replayed { "draft" } else { html }))
-  }
-
-  scene.play(() => {
-    if is_replayed {
-      Peers.later = pages.map(((url, html)) => Later { after: "_refresh", url, html })
-    }
-
-    expect run_command("plan.json").exit_code == 0
-    expect indexed() == expected
-  })
-}
-
-test "the plan's skipped elements replace the usual ones" {
-  pages: [(Str, Str)] = [(ann, "<nav>home</nav>rye<aside>links</aside><footer>2027</footer>")]
-  (processing, text) =
-    each((`{}`, "rye links"), (`{"skipped_elements": ["aside"]}`, "home rye 2027"))
-  expect_processed(processing, pages, ["{ann} {text}"])
-}
-
-test "the plan's ignored parameters replace the usual ones" {
-  (processing, parameter, is_ignored) = each(
-    (`{}`, "fbclid", true),
-    (`{}`, "gclid", true),
-    (`{}`, "ref", false),
-    (`{"ignored_parameters": ["ref"]}`, "ref", true),
-    (`{"ignored_parameters": ["ref"]}`, "utm_source", false),
-  )
-  tagged = "{ann}?{parameter}=1"
-  var expected: List<Text> = if is_ignored { [] } else { ["{ann} old"] }
-  expected.push("{tagged} new")
-  expect_processed(processing, [(ann, "old"), (tagged, "new")], expected)
-}
-
-test "a page has mirrors just if its text has as many characters as the plan asks" {
-  (processing, least) = each((`{}`, 100), (`{"min_mirror_chars": 7}`, 7))
-  size = each(least - 1, least)
-  text = "é".repeat(size)
-  html = "<title>The title doesn't count</title>{text}"
-  var expected: List<Text> = ["{ann} {text}"]
-  if size < least { expected.push("{mirror} {text}") }
-  expect_processed(processing, [(ann, html), (mirror, html)], expected)
-}
-
-test "the plan's preferred hosts choose among mirrors, best first" {
-  (hosts, chosen) = each(
-    (`["mirror.example"]`, mirror),
-    (`["mirror.example", "ann.example"]`, mirror),
-    (`["ann.example", "mirror.example"]`, ann),
-  )
-  processing = "\{\"min_mirror_chars\": 0, \"preferred_hosts\": {hosts}\}"
-  expect_processed(processing, [(ann, "rye"), (mirror, "rye")], ["{chosen} rye"])
-}
-
-test "an essential address is read with the plan's ignored parameters" {
-  (parameter, exit_code) = each(("ref", 0), ("utm_source", 1))
-  written = plan([trial(essential: ["{bob}?{parameter}=1"])], `{"ignored_parameters": ["ref"]}`)
-  scene = small_web.with_plan(written)
-  scene.play(() => { expect run_command("plan.json").exit_code == exit_code })
-}
-
-// ## The plan's index
-
-fn with_index(index: Str) -> Scene {
-  small_web.with_plan(plan([trial(essential: [bob])], any_mirrors, index: index))
-}
-
-test "an index with anything but settings and mappings is refused before any call" {
-  (index, arguments, named) = each(
-    (`{"aliases": {"pages": {}}, "mappings": {}}`, "plan.json --dry-run", "aliases"),
-    (
-      `{"pages-old": {"aliases": {"pages": {}}, "settings": {}, "mappings": {}}}`,
-      "plan.json",
-      "pages-old",
-    ),
-    ("3", "plan.json", "index"),
-    ("[]", "plan.json", "index"),
-    (`{"aliases": {}}`, "STET_UNKNOWN_KEYS=warn plan.json", "aliases"),
-  )
-  with_index(index).play(() => {
-    run = run_command(arguments)
-    expect run.exit_code == 2 and run.stdout == "" and run.stderr.contains(named)
-    expect Peers.requests.is_empty()
-  })
-}
-
-test "what's inside settings and mappings is passed on as written" {
-  index =
-    `{"settings":{"b": 1.50,"a":null},"mappings":{"properties": {"aliases": {"type": "text"}}}}`
-  with_index(index).play(() => {
-    expect run_command("plan.json").exit_code == 0
-    expect definition_sent() == index.replace(" ", "")  // Spacing means nothing in JSON.
-  })
-}
-
-test "a null index means the default" {
-  with_index("null").play(() => {
-    expect run_command("plan.json").exit_code == 0
-    expect definition_sent().contains(`"title":{"type":"text"}`)
-  })
-}
-
-type IndexKey = settings | mappings | aliases | pages_old
-type Ending = dry_run | refused | switched
-
-test "whatever keys an index has, only the switch changes what the public name stands for" (
-  drawn: Set<IndexKey>,
-  ending: Ending,
-) {
-  var index = json.object()
-  for key in drawn { index = index.raw(key.name, `{"pages":{}}`) }
-  written = index.finish()
-  is_allowed = drawn.all(key => key is :settings | :mappings)
-
-  with_index(written).play(() => {
-    if ending is :refused { Peers.crawler.crawl(bob, none) }
-    run = run_command(if ending is :dry_run { "plan.json --dry-run" } else { "plan.json" })
-    expect Peers.search.also_public.is_empty()
-    expect (Peers.search.public_index != "live") == (is_allowed and ending is :switched)
-    if is_allowed {
-      expect run.exit_code == if ending is :refused { 1 } else { 0 }
-      expect json.normalize(definition_sent()) == json.normalize(written)
-    } else {
-      expect run.exit_code == 2 and run.stdout == "" and Peers.requests.is_empty()
-    }
-  })
-}
-
-fn definition_sent() -> Text {
-  creation = Peers.requests.first_where(request => request.route is ["PUT", _])
-    else panic("an index was created")
-  creation.body
-}
-
-// ## Trials
-
-test "losing an essential result is refused, however it's lost" {
-  small_web.play(() => {
-    match each("removed", "reworded", "outranked") {
-      "removed" => Peers.later = [Later { after: "_bulk", url: bob }]
-      "reworded" => Peers.crawler.crawl(bob, "<nav>rye</nav>whisky")
-      else => for n in 0..9 { Peers.crawler.crawl("https://a{n}.example/", "rye {n}") }
-    }
-
-    run = run_command("plan.json")
-    expect run.exit_code == 1
-    expect run.stdout.contains("  lost    {bob}\n") and run.stdout.contains("  FAILED  {bob} is")
-    expect run.stderr == "changeover: not switched: an essential result is missing\n"
-    expect Peers.search.public_index == "live"
-  })
-}
-
-test "an essential result is still found under the address that it was collapsed into" {
-  written = plan([trial(essential: [each(mirror, anns_variant)])], any_mirrors)
-  small_web.with_plan(written).play(() => { expect run_command("plan.json").exit_code == 0 })
-}
-
-test "an essential result has to be within its own trial's top" {
-  top = each(1, 11, 12)
-  written = plan([trial(query: "whisky", top: 50), trial(essential: [bob], top: top)])
-  small_web.with_plan(written).play(() => {
-    for n in 0..10 { Peers.crawler.crawl("https://a{n}.example/", "rye {n}") }  // Bob is now 12th.
-    expect run_command("plan.json").exit_code == if top == 12 { 0 } else { 1 }
-  })
-}
-
-test "the live index is searched with the same top" {
-  small_web.with_plan(plan([trial(top: 1)])).play(() => {
-    expect differences(run_command("plan.json").stdout) == ["gained {ann}", "lost {bob}"]
-  })
-}
-
-test "both indexes are searched by the plan's fields, with their boosts" {
-  (fields, expected): (Str?, Str) = each(
-    (none, "gained {cat}, lost {bob}"),
-    (`["title"]`, "gained {cat}"),
-    (`["title", "text^2"]`, "gained {ann}, lost {bob}"),
-  )
-  small_web.with_plan(plan([trial(top: 1)], fields: fields)).play(() => {
-    Peers.crawler.crawl(cat, "<title>rye</title>grass")
-    expect differences(run_command("plan.json").stdout).join(", ") == expected
-  })
-}
-
-test "a trial only finds a page that has all of its words" {
-  (query, exit_code) = each(("whisky rye", 0), ("bread rye", 1))
-  scene = small_web.with_plan(plan([trial(essential: [bob], query)], any_mirrors))
-  scene.play(() => { expect run_command("plan.json").exit_code == exit_code })
-}
-
-test "a misspelled list of essential results is a mistake, and not a trial that needs nothing" {
-  misspelled = `{"query": "rye", "essentials": ["https://bob.example/"]}`
-  small_web.with_plan(plan([misspelled], any_mirrors)).play(() => {
-    run = run_command("plan.json")
-    expect run.exit_code == 2 and run.stderr.contains("essentials") and Peers.requests.is_empty()
-  })
-}
 
 // ## Switching
 
@@ -389,6 +44,15 @@ test "a page that's removed during the trials doesn't stay in the new index" {
     Peers.later = [Later { after: "_search", url: cat }]
     expect run_command("plan.json").exit_code == 0
     expect indexed() == ["{ann} rye bread", "{bob} rye whisky"]
+  })
+}
+
+test "the plan's public name is the one that's moved" {
+  written = plan([trial(essential: [bob])], any_mirrors, public_name: "sites")
+  small_web.with_plan(written).play(() => {
+    Peers.search.public_name = "sites"
+    expect run_command("plan.json").exit_code == 0
+    expect Peers.search.public_index.starts_with("sites-")
   })
 }
 
@@ -443,92 +107,6 @@ test "each credential goes only to its own server" {
       expect not calls.is_empty()
         and calls.all(call => call.contains(own) and not call.contains(other))
     }
-  })
-}
-
-// ## A page whose newest copy is removed
-
-// Ann has rewritten her page, and its http address was last crawled when it said `http_says`.
-fn rewritten_page(http_says: Str, essential: [Text] = []) -> Scene {
-  Scene {
-    crawls: [(anns_http, http_says), (ann, "rye new"), (bob, "rye bob")],
-    live: [untitled(ann, "rye"), untitled(bob, "rye")],
-    plan: plan([trial(essential)], any_mirrors),
-  }
-}
-
-const removal_after_copy = Later { after: "_bulk", url: ann }
-
-test "an outdated variant doesn't bring a removed page back" {
-  rewritten_page("rye old").play(() => {
-    Peers.later = [removal_after_copy]
-    run = run_command("plan.json")
-    expect run.exit_code == 0 and indexed() == ["{bob} rye bob"]
-    expect differences(run.stdout) == ["lost {ann}"]
-    expect run.stdout.contains("The new index has 1 entry, after collapsing 0 duplicates.")
-  })
-}
-
-test "an outdated variant doesn't bring back a page that's removed during the trials" {
-  rewritten_page("rye old").play(() => {
-    Peers.later = [Later { after: "_search", url: ann }]
-    expect run_command("plan.json").exit_code == 0 and indexed() == ["{bob} rye bob"]
-  })
-}
-
-test "an outdated variant doesn't bring a page back by escaping its query" {
-  small_web.play(() => {
-    Peers.crawler.crawl("{cat}?user=%7Ecat", "rye old")
-    Peers.crawler.crawl("{cat}?user=~cat", "rye new")
-    Peers.later = [Later { after: "_bulk", url: "{cat}?user=~cat" }]
-    expect run_command("plan.json").exit_code == 0
-    expect indexed() == ["{ann} rye bread", "{bob} rye whisky"]
-  })
-}
-
-test "an outdated variant doesn't bring a page back by an ignored parameter that needs escapes" {
-  small_web.with_plan(plan(processing: `{"ignored_parameters": ["réf"]}`)).play(() => {
-    Peers.crawler.crawl("{cat}?réf=feed", "rye old")
-    Peers.crawler.crawl(cat, "rye new")
-    Peers.later = [Later { after: "_bulk", url: cat }]
-    expect run_command("plan.json").exit_code == 0
-    expect not indexed().any(entry => entry.starts_with(cat))
-  })
-}
-
-test "neither an outdated variant nor a mirror stands in for a removed essential page" {
-  rewritten_page("rye old", essential: [each(ann, anns_http)]).play(() => {
-    Peers.later = [removal_after_copy]
-    if each(false, true) { Peers.crawler.crawl(mirror, "rye new") }
-    expect run_command("plan.json").exit_code == 1 and Peers.search.public_index == "live"
-  })
-}
-
-test "a variant with the same words takes over" {
-  rewritten_page("rye new", essential: [ann]).play(() => {
-    Peers.later = [removal_after_copy]
-    run = run_command("plan.json")
-    expect run.exit_code == 0 and indexed() == ["{anns_http} rye new", "{bob} rye bob"]
-    expect differences(run.stdout) == ["moved {ann} -> {anns_http}"]
-  })
-}
-
-test "a mirror takes over, and an outdated variant doesn't" {
-  rewritten_page("rye old").play(() => {
-    Peers.later = [removal_after_copy]
-    Peers.crawler.crawl(mirror, "rye new")
-    run = run_command("plan.json")
-    expect run.exit_code == 0 and indexed() == ["{bob} rye bob", "{mirror} rye new"]
-    expect differences(run.stdout) == ["gained {mirror}", "lost {ann}"]
-  })
-}
-
-test "a variant that's crawled again is the newest copy" {
-  rewritten_page("rye old").play(() => {
-    recrawl = Later { after: each("", "_bulk"), url: anns_http, html: "rye old" }
-    Peers.later = [removal_after_copy, recrawl]
-    expect run_command("plan.json").exit_code == 0
-    expect indexed() == ["{anns_http} rye old", "{bob} rye bob"]
   })
 }
 
@@ -656,28 +234,12 @@ test "a deletion that arrives after the run doesn't undo the write that followed
 
 // ## A shard that's offline
 
-test "a trial or a count that misses a shard of either index stops the switch" {
-  small_web.play(() => {
-    Peers.outage = Outage { route: each("_search", "_count"), role: each(:live, :fresh) }
-    run = run_command("plan.json")
-    expect run.exit_code == 3 and run.stderr.contains("part of the index is offline")
-    expect Peers.search.public_index == "live" and not run.stdout.contains("Trial")
-  })
-}
-
 test "a trial or a count that misses a shard after the switch names nothing as missing" {
   ann_and_bob(essential: [bob]).play(() => {
     Peers.during_trials = [(each(cat, bob), "oats")]
     Peers.outage = Outage { route: each("_search", "_count"), role: :switched_to }
     run = run_command("plan.json")
     expect run.exit_code == 5 and warnings(run.stdout).is_empty()
-  })
-}
-
-test "a refresh may miss a replica" {
-  small_web.play(() => {
-    Peers.outage = Outage { route: "_refresh", role: :fresh }
-    expect run_command("plan.json").exit_code == 0
   })
 }
 
@@ -942,7 +504,6 @@ test "a check that fails after the switch doesn't hide a loss that's over" {
 // ## Pages that say noindex
 
 const noindex = `<meta name="robots" content="noindex">`
-const obeying = `{"obey_noindex": true, "min_mirror_chars": 0}`
 
 table Sample | html: Str {
   a          | `<meta name="robots" content="noindex">rye a`
@@ -1073,19 +634,12 @@ test "an essential page that gains the tag during the trials is taken out, and r
   })
 }
 
-type Stage = before_copy | after_copy | during_trials
-
 // The crawler has Bob's page and `first`, and makes one more change, at any stage of the run.
 fn expect_left(first: [(Text, Text?)], url: Str, html: Text?, left: [Text]) {
   scene = obeying_noindex(first)
   scene.play(() => {
     Peers.crawler.crawl(bob, "rye bob")
-    match each(Stage.all) {
-      :before_copy => Peers.crawler.crawl(url, html)
-      :after_copy => Peers.later = [Later { after: "_bulk", url, html }]
-      :during_trials => Peers.during_trials = [(url, html)]
-    }
-
+    crawl_at(each(Stage.all), url, html)
     expect run_command("plan.json").exit_code == 0
     expect indexed() == (left + ["{bob} rye bob"]).sorted()
   })
@@ -1196,23 +750,6 @@ test "a script after a picture that lacks its end tag doesn't hide a real tag" {
     expect run.exit_code == 0 and indexed_urls() == [bob]
     expect run.stdout.contains("Passed over 1 page marked")
   })
-}
-
-const rye_loaf = "<title>Rye</title><p>rye loaf</p>"
-
-test "a byte order mark doesn't keep mirrors apart, or make a title" {
-  mirrored = "<!-- Mirrored -->\u{feff}{rye_loaf}<p>&#8203;</p><p>&zwnj;</p>"
-  original = each("\u{feff}", "<title>\u{feff}</title>") + rye_loaf
-  scene = obeying_noindex([(bob, "rye bob"), (ann, original), (mirror, mirrored)])
-  scene.play(() => {
-    expect run_command("plan.json").exit_code == 0 and indexed_urls() == [ann, bob]
-    expect public_entries().has(Document { url: ann, title: "Rye", text: "rye loaf" })
-  })
-}
-
-test "a noscript and a zero-width space part words, and a non-joiner doesn't" {
-  page = "<noscript>enable js</noscript>rye&#8203;loaf a&zwnj;b"
-  expect_left([], ann, page, left: ["{ann} enable js rye loaf a\u{200c}b"])
 }
 
 // ## Posts that a plan turns into mirrors
@@ -1551,21 +1088,6 @@ test "whatever a group's live entries said, what's merged matches a model" {
 }
 
 // ## Failures
-
-test "a write that arrives after the run doesn't revive a page or undo a promotion" {
-  small_web.play(() => {
-    Peers.crawler.crawl(cat, "rye grass")
-    Peers.later = [Later { after: "_bulk", url: cat }, Later { after: "", url: ann }]
-    expect run_command("plan.json").exit_code == 0
-
-    var server = copy Peers.search
-    first_write = Peers.requests.first_where(request => request.route is [_, _, "_bulk"])
-      else panic("there was a write")
-    _ = server.respond(PeerRequest { ..first_write, at: first_write.at + each(0s, 59m) })
-    documents = server.indexes[server.public_index].documents.values()
-    expect documents.map(entry => copy entry.url).sorted() == [bob, mirror]
-  })
-}
 
 test "whatever fails, the public sees a whole index and the exit code is true" {
   small_web.play(() => {

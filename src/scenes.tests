@@ -64,8 +64,9 @@ pub fn trial(essential: [Text] = [], query: Str = "rye", top: Int? = none) -> Te
   written.finish()
 }
 
-// With this processing, even the tests' short pages can be mirrors.
+// With either processing, even the tests' short pages can be mirrors.
 pub const any_mirrors = `{"min_mirror_chars": 0}`
+pub const obeying = `{"obey_noindex": true, "min_mirror_chars": 0}`
 
 pub const ann = "https://ann.example/rye"
 pub const anns_http = "http://ann.example/rye"
@@ -146,6 +147,17 @@ pub Servers is Peers {
 
 pub fn is_scroll(request: PeerRequest) -> Bool {
   request.query.has("scroll") or request.route.has("scroll")
+}
+
+pub type Stage = before_copy | after_copy | during_trials
+
+// Has the crawler make one change, at this stage of the run that follows.
+pub fn crawl_at(stage: Stage, url: Str, html: Text?) {
+  match stage {
+    :before_copy => Peers.crawler.crawl(url, html)
+    :after_copy => Peers.later = [Later { after: "_bulk", url, html }]
+    :during_trials => Peers.during_trials = [(url, html)]
+  }
 }
 
 // ## What a run leaves
