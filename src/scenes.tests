@@ -68,6 +68,9 @@ pub fn trial(essential: [Text] = [], query: Str = "rye", top: Int? = none) -> Te
 pub const any_mirrors = `{"min_mirror_chars": 0}`
 pub const obeying = `{"obey_noindex": true, "min_mirror_chars": 0}`
 
+// The arguments that save the lost entries, for a plan that has limits.
+pub const listing_losses = "plan.json --lost lost.jsonl"
+
 pub const ann = "https://ann.example/rye"
 pub const anns_http = "http://ann.example/rye"
 pub const anns_variant = "http://www.ann.example/rye/?utm_source=feed"
@@ -201,3 +204,5 @@ pub fn warnings(stdout: Str) -> List<Text> {
   at = lines.find_where(line => line.starts_with("It's up to date")) else panic("it caught up")
   lines[at + 1..].map(line => copy line)
 }
+
+pub const ann_is_missing = "After the switch, \"rye\" no longer finds {ann}, which is essential."
