@@ -19,6 +19,7 @@ pub data FakeSearch {
   also_public: List<Text> = [],       // indexes that got the public name as they were created
   has_public_template: Bool = false,  // a template gives every new index the public name
   loses_writes: Bool = false,
+  ignores_switch: Bool = false,  // it neither moves the name nor acknowledges the call
   trouble: Trouble? = none,
   has_rejected: Bool = false,
   times_busy: Int = 0,
@@ -173,6 +174,7 @@ fn FakeSearch.take_off(edit self, remove: Removal) -> FakeResponse {
 fn FakeSearch.switch(edit self, remove: Removal, add: Addition) -> FakeResponse {
   expect remove.must_exist and remove.alias == @public_name and add.alias == @public_name
   if remove.index != @public_index { return refusal(404, "aliases_not_found_exception") }
+  if @ignores_switch { return FakeResponse { body: `{"acknowledged":false}` } }
 
   @public_index = add.index
   expect not @indexes[@public_index].searchable.is_empty()  // Rule 5.

@@ -70,6 +70,21 @@ test "the exit code tells what's known about a switch that went badly" {
   })
 }
 
+test "after a switch that isn't confirmed, the name is looked up once, and there's no last replay" {
+  scene = Scene { crawls: [(ann, "rye ann"), (bob, "rye bob")] }
+  scene.play(() => {
+    Peers.later = [Later { after: "_aliases", url: ann }]
+    Peers.search.ignores_switch = true
+    run = run_command("plan.json")
+    expect run.exit_code == 4 and not run.stdout.contains("Switched")
+    expect Peers.search.public_index == "live" and Peers.later.is_empty()
+
+    calls = Peers.requests.map(request => request.route.join(" "))
+    switch = calls.find("POST _aliases") else panic("it asked for the switch")
+    expect calls[switch + 1..] == ["GET _alias pages"]
+  })
+}
+
 test "each credential goes only to its own server" {
   small_web.play(() => {
     since = scenarios.checkpoint()

@@ -1,4 +1,6 @@
 // Whole runs: what the copy and the replays put in the new index.
+import codec
+import sha256
 import server/scenarios { Behavior, PeerRequest, Peers, run_command, set_peer_behavior }
 import ../fake_crawler { Misnaming }
 import ../scenes {
@@ -25,6 +27,24 @@ test "an entry has its page's address, title and text" {
     Peers.crawler.crawl(cat, "<title>Cat's \"lawn\"</title><p>rye<p>grass")
     expect run_command("plan.json").exit_code == 0
     expect public_entries().has(Document { url: cat, title: "Cat's \"lawn\"", text: "rye grass" })
+  })
+}
+
+// README.md gives this recipe, so that another indexer can go on from a run.
+test "an entry's id is the hash of its title and text, and of its address too if it's short" {
+  (processing, hashed): (Str?, Str) = each(
+    (any_mirrors, "Rye\nrye loaf\nanywhere"),
+    (none, "Rye\nrye loaf\npage https://ann.example/rye"),
+  )
+  scene = Scene {
+    crawls: [("http://www.ann.example/rye/", "<title>Rye</title>rye loaf")],
+    plan: plan(processing: processing),
+  }
+
+  scene.play(() => {
+    expect run_command("plan.json").exit_code == 0
+    name = Peers.search.public_index
+    expect Peers.search.indexes[name].documents.keys() == [codec.hex(sha256.sha256(hashed))]
   })
 }
 

@@ -2,8 +2,8 @@
 import json
 import server/scenarios { Behavior, Peers, run_command, set_peer_behavior }
 import ../scenes {
-  Later, Scene, Servers, any_mirrors, bob, is_scroll, listing_losses, loss_block, mirror, plan,
-  small_web, trial, untitled, warnings,
+  Later, Scene, Servers, ann, any_mirrors, bob, indexed, is_scroll, listing_losses, loss_block,
+  mirror, plan, small_web, trial, untitled, warnings,
 }
 
 with scenarios
@@ -109,6 +109,20 @@ test "a page that's left with only a byte order mark is emptied" {
   three_losses(three_allowed).play(() => {
     Peers.crawler.crawl(bob, "<p>\u{feff}<form>moss</form>")
     expect loss_block(run_command("plan.json").stdout) == three_lost
+  })
+}
+
+test "a page that's left with one word is kept" {
+  scene = Scene {
+    crawls: [(ann, "<h1>rye</h1><nav>Home<p>How I bake it")],
+    live: [untitled(ann, "rye How I bake it")],
+    plan: plan(limits: `{"total_percent": 0}`),
+  }
+
+  scene.play(() => {
+    run = run_command("plan.json")
+    expect run.exit_code == 0 and indexed() == ["{ann} rye"]
+    expect loss_block(run.stdout)[0] == "Live entries lost: 0 of 1 (0 gone, 0 merged, 0 emptied)."
   })
 }
 

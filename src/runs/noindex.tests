@@ -246,6 +246,19 @@ test "a page that said noindex stays out until a variant is crawled without it, 
   })
 }
 
+test "an older variant is indexed if the copy that said noindex was removed before the run" {
+  scene = Scene {
+    crawls: [(anns_feed, "rye diary"), (ann, "{noindex}rye diary"), (ann, none)],
+    plan: plan(processing: `{"obey_noindex": true}`),
+  }
+
+  scene.play(() => {
+    run = run_command("plan.json")
+    expect run.exit_code == 0 and indexed_urls() == [anns_feed]
+    expect run.stdout.lines().has("Passed over 0 pages marked noindex.")
+  })
+}
+
 // ## Careless markup
 
 const open_picture = `<h1>Ann</h1><a href="/"><svg><use href="#logo"/></a>`
