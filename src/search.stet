@@ -24,7 +24,7 @@ pub fn from_settings() -> Server {
   Server(url, web.basic_from_env(user, "SEARCH_PASSWORD", url))
 }
 
-// ## Replies
+// ## Calls and replies
 
 fn Server.send(self, path: Url, call: web.Request) -> web.SendResult {
   @api.send(path, web.Request { ..call, max_body: system.no_limit })
@@ -71,4 +71,10 @@ fn Shards.require_none_failed(self, goal: Str) {
 fn Shards.require_all(self, goal: Str) {
   @require_none_failed(goal)
   if @successful != @total { fail cannot(goal, "part of the index is offline") }
+}
+
+// A search or a scroll can also be cut short by the server's time limit.
+fn require_all_searched(goal: Str, shards: Shards, timed_out: Bool) {
+  shards.require_all(goal)
+  if timed_out { fail cannot(goal, "the server ran out of time") }
 }

@@ -82,8 +82,7 @@ pub fn Server.read_all(self, index: Str) -> List<LiveEntry> {
 fn Server.scroll(self, goal: Str, path: Url, body: Str) -> ScrollReply {
   call = web.Request { method: "POST", body: :json(body), effect: :reads }
   batch = reply<ScrollReply>(goal, @send(path, call))
-  batch.shards.require_all(goal)
-  if batch.timed_out { fail cannot(goal, "the server ran out of time") }
+  require_all_searched(goal, batch.shards, batch.timed_out)
   batch
 }
 

@@ -31,8 +31,7 @@ pub fn Server.find(self, index: Str, query: Str, fields: [Text], top: Int) -> Li
     .finish()
   call = web.Request { method: "POST", body: :json(body), effect: :reads }
   found = reply<SearchReply>(goal, @send("/{index}/_search", call))
-  found.shards.require_all(goal)
-  if found.timed_out { fail cannot(goal, "the server ran out of time") }
+  require_all_searched(goal, found.shards, found.timed_out)
   found.hits.hits.map(hit => copy hit.source.url)
 }
 

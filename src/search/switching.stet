@@ -26,8 +26,6 @@ pub fn Server.live_index(self, public_name: Str) -> Text {
 // The server may have made the switch, or may yet make it.
 pub data Unconfirmed { message: Text }
 
-data SwitchReply is Json { acknowledged: Bool, errors: Bool = false }
-
 // Moves the public name in one step. `must_exist` makes the server refuse all of it unless the name
 // is still on `live`, so it's safe to repeat, and only one of two runs can win. If this fails with
 // a Problem, the name wasn't moved.
@@ -38,7 +36,7 @@ pub fn Server.switch(self, public_name: Str, live: Str, fresh: FreshIndex) {
 
   // **Rule 6.** It only succeeds on the server's word, and only a sure refusal is a Problem.
   claim if succeeds {
-    (any reply<SwitchReply> returned answer { answer.acknowledged and not answer.errors })
+    (any reply<AliasChangeReply> returned answer { answer.acknowledged and not answer.errors })
       or Server.live_index(_, public_name) returned fresh.name
   }
 
@@ -58,6 +56,12 @@ pub fn Server.switch(self, public_name: Str, live: Str, fresh: FreshIndex) {
   }
 }
 
+// ## Changes of aliases
+//
+// These also serve to take the public name off a new index.
+
+data AliasChangeReply is Json { acknowledged: Bool, errors: Bool = false }
+
 fn removal(alias: Str, index: Str) -> Text {
   remove = json.object().text("index", index).text("alias", alias).bool("must_exist", true)
   json.object().object("remove", remove).finish()
@@ -69,7 +73,7 @@ fn Server.change_aliases(self, actions: [Text]) -> web.SendResult {
 }
 
 fn require_acknowledged(goal: Str, sent: web.SendResult) {
-  answer = reply<SwitchReply>(goal, sent)
+  answer = reply<AliasChangeReply>(goal, sent)
   if not answer.acknowledged or answer.errors {
     fail cannot(goal, "the server didn't acknowledge it")
   }
