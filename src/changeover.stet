@@ -86,7 +86,7 @@ pub fn run(config: Config, crawler: Crawler, server: Server, is_dry_run: Bool, l
 
   claim before Server.write(_, index, _) { is_beside_live(index, config.public_name) }
   claim before Server.refresh(_, index) { is_beside_live(index, config.public_name) }
-  claim before Server.require_private(_, _, index) { is_beside_live(index, config.public_name) }
+  claim before Server.remove_name(_, _, index) { is_beside_live(index, config.public_name) }
 
   // **Rule 5.** The name moves from the live index to one that isn't empty, and in which the server
   // counted an entry for each group.
@@ -117,7 +117,7 @@ pub fn run(config: Config, crawler: Crawler, server: Server, is_dry_run: Bool, l
 
   // **Rule 7.** No entry is written until the index is known not to have the public name.
   claim before Server.write(_, filled, _) {
-    Server.require_private(_, config.public_name, filled) returned _
+    Server.create_index(public_name: config.public_name) returned filled
   }
 
   // **Rule 8.** Every write after the switch is made with the care that a public index needs.
@@ -271,7 +271,7 @@ fn print_excess(census: Census) {
 fn build(config: Config, crawler: Crawler, server: Server, live: Str) -> Rebuild {
   // **Rule 7.** An index is only filled once it's known not to have the public name.
   claim before rebuild.start(_, _, filled, _) {
-    Server.require_private(_, config.public_name, filled) returned _
+    Server.create_index(public_name: config.public_name) returned filled
   }
 
   claim before rebuild.start(_, _, _, processing) { processing == config.processing }
@@ -289,7 +289,6 @@ fn build(config: Config, crawler: Crawler, server: Server, live: Str) -> Rebuild
   name = fresh_name(config.public_name)
   Console.print("Building {name}.")
   index = server.create_index(name, config.index_definition(), live, config.public_name)
-  server.require_private(config.public_name, index)
   var fresh = rebuild.start(crawler, server, index, config.processing)
   Console.print("Copied {fresh.page_count().with_noun("page", "pages")}.")
 

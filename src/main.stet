@@ -22,7 +22,6 @@ claim never uses network except [crawler.Crawler.get, web.Client.send]
 claim never uses network except [
   crawler.Crawler.get,
   search.Server.live_index,
-  search.Server.require_private,
   search.Server.count,
   search.Server.find,
   search.Server.read_all,

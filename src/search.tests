@@ -22,7 +22,7 @@ fn create() {
 
 test "an index that an earlier attempt created is accepted, and a refusal is explained" {
   exists = `{"error":{"type":"resource_already_exists_exception"}}`
-  expect ending([(502, ""), (400, exists), (200, `{}`)], create) == "ok"
+  expect ending([(502, ""), (400, exists), (200, `{}`), (200, on_live)], create) == "ok"
   refusal = `{"error":{"type":"bad_mapping","reason":"no such analyzer"}}`
   expect ending([(400, refusal), (200, each(on_live, "<html>"))], create)
     == "can't create fresh: bad_mapping: no such analyzer"
@@ -32,6 +32,23 @@ test "the live index is never taken for one that an earlier attempt created" {
   expect server()
     .create_index("live", Definition {}, live: "live", public_name: "pages") fails Problem { .. }
   expect Http.sent.is_empty()
+}
+
+const set_up_replies: List<(u16, Str)> = [(200, `{}`), (200, `{}`)]
+
+test "if the name can't be looked up, it's taken off anyway, and the lookup's failure is reported" {
+  (status, body) = each((403, ""), (200, "<html>"))
+  expect ending(set_up_replies + [(u16(status), body), (404, alias_is_gone)], create)
+    .starts_with("can't build fresh out of sight")
+  expect Http.replies.is_empty()
+}
+
+test "a removal of the name that isn't acknowledged only counts if the name is seen to be off" {
+  (lookup, remedy) =
+    each((on_live, "taken off it"), (on_fresh, "delete it"), ("<html>", "delete it"))
+  before = each(set_up_replies, [(403, "")])
+  replies: [(u16, Str)] = [(200, on_fresh), (200, `{"acknowledged":false}`), (200, lookup)]
+  expect ending(before + replies, create).contains(remedy) and Http.replies.is_empty()
 }
 
 fn write_two() {
@@ -123,14 +140,6 @@ test "the public name has to be a plain alias of one index" {
     (200, `{"a":{"aliases":{"pages":{"index_routing":"1"}}}}`, "has a filter or routing"),
   )
   expect ending([(u16(status), body)], () => { _ = server().live_index("pages") }).contains(reason)
-}
-
-test "an index isn't taken to be private if the server doesn't say" {
-  (status, body) = each((403, ""), (200, "<html>"))
-  expect ending(
-    [(u16(status), body), (404, alias_is_gone)],
-    () => server().require_private("pages", fresh()),
-  ).starts_with("can't build fresh out of sight")
 }
 
 // The other replies here have only the fields that are read. These are shaped as a server's whole

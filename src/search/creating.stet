@@ -9,6 +9,9 @@ pub type FreshIndex { pub readonly name: Text }
 pub data Definition { settings: json.RawJson? = none, mappings: json.RawJson? = none }
 pub Definition is Json
 
+// Creates an empty index that hasn't got the public name. An index template on the server can give
+// it that name unasked, and then this tries to take the name off, and fails.
+//
 // `name` has to be unique, because an index that already has it is taken to be from an earlier
 // attempt whose reply was lost.
 pub fn Server.create_index(
@@ -18,21 +21,50 @@ pub fn Server.create_index(
   live: Str,
   public_name: Str,
 ) -> FreshIndex {
+  // **Rule 5.** Only the new index is changed, and it isn't the live one.
   claim before Server.set_up(_, index, _) { index == name and name != live }
   claim before Server.remove_name(_, _, index) { index.name == name and name != live }
   claim if succeeds { result.name == name and name != live }
-  claim never uses network except [Server.set_up, Server.is_public, Server.remove_name]
+  claim never uses network except [Server.set_up, Server.look_for_name, Server.remove_name]
+
+  // **Rule 7.** After the set-up, a lookup of the public name came back without the new index.
+  claim before Server.look_for_name(_, _, _) { Server.set_up called }
+  claim before Server.set_up(_, _, _) { Server.look_for_name never called }
+  claim if succeeds {
+    any reply<Map<Text, AliasedIndex>> returned named { not named.has(name) }
+  }
+
+  // **Rule 5.** Once the index is set up, a run doesn't stop here without trying to take the name
+  // off.
+  claim if fails {
+    Server.set_up never returned _ or Server.remove_name(_, public_name, FreshIndex { name }) called
+  }
 
   if name == live { fail cannot("create {name}", "that's the live index's name") }
 
-  fresh = FreshIndex { name }
-  @set_up(name, definition) catch problem {
-    // The index may be there even so.
-    is_seen = @is_public(public_name, fresh) catch _ { fail problem }
-    fail if is_seen { @withdraw(public_name, fresh) } else { problem }
-  }
+  // A set-up that fails may have created the index even so, so the name is looked for either way.
+  var set_up_problem: Problem? = none
+  @set_up(name, definition) catch problem { set_up_problem = problem }
 
-  fresh
+  fresh = FreshIndex { name }
+  match (@look_for_name(public_name, fresh), set_up_problem) {
+    (:absent, none) => fresh
+
+    // The template has to be mended before any run can work, so it's named before another problem.
+    (:present, _) => {
+      is_withdrawn = @withdraw(public_name, fresh)
+      fail template_problem(public_name, fresh, is_withdrawn)
+    }
+
+    // Nothing shows that the index has the name, or even that it exists.
+    (:absent | :unknown(_), some(problem)) => fail problem
+
+    // The index exists and may have the name. If it hasn't, the server just refuses the removal.
+    (:unknown(problem), none) => {
+      @remove_name(public_name, fresh) catch _ {}
+      fail problem
+    }
+  }
 }
 
 fn Server.set_up(self, name: Str, definition: Definition) {
@@ -49,44 +81,28 @@ fn Server.set_up(self, name: Str, definition: Definition) {
   _ = reply<json.RawJson>("configure {name}", @send("/{name}/_settings", setting))
 }
 
-// **Rule 7.** An index template on the server can give a new index an alias that nobody asked for.
-pub fn Server.require_private(self, public_name: Str, fresh: FreshIndex) {
-  claim never uses network except [Server.is_public, Server.remove_name]
-  claim before Server.remove_name(_, _, index) { index == fresh }
-  claim if succeeds {
-    any reply<Map<Text, AliasedIndex>> returned named { not named.has(fresh.name) }
-  }
+// Whether the new index has the public name. It's unknown if the lookup failed.
+type Sighting = present | absent | unknown(Problem)
 
-  // **Rule 5.** A run doesn't stop here without trying to take the name off.
-  claim if fails { Server.remove_name(_, public_name, fresh) called }
-
-  is_seen = @is_public(public_name, fresh) catch problem {
-    @remove_name(public_name, fresh) catch _ {}  // It's refused if the index hasn't got the name.
-    fail problem
-  }
-
-  if is_seen { fail @withdraw(public_name, fresh) }
-}
-
-fn Server.is_public(self, public_name: Str, fresh: FreshIndex) -> Bool {
+fn Server.look_for_name(self, public_name: Str, fresh: FreshIndex) -> Sighting {
   claim before web.Client.send(_, path, call) { routes.looks_up(call.method, path, public_name) }
 
   sent = @send("/_alias/{public_name}", web.Request {})
-  reply<Map<Text, AliasedIndex>>("build {fresh.name} out of sight", sent).has(fresh.name)
-}
-
-// Tries to take the public name off an index that was seen with it, and returns what to report.
-fn Server.withdraw(self, public_name: Str, fresh: FreshIndex) -> Problem {
-  cause = "the server put {fresh.name} under {public_name}, perhaps by an index template"
-  @remove_name(public_name, fresh) catch _ {
-    // Perhaps it's only the reply that was lost.
-    may_be_public = @is_public(public_name, fresh) catch _ { true }
-    if may_be_public {
-      return Problem { message: "{cause}. It's still empty, so delete it and mend the template" }
-    }
+  named = reply<Map<Text, AliasedIndex>>("build {fresh.name} out of sight", sent) catch problem {
+    return :unknown(problem)
   }
 
-  Problem { message: "{cause}. The name has been taken off it, so mend the template" }
+  if named.has(fresh.name) { :present } else { :absent }
+}
+
+// Tries to take the public name off the new index, and returns whether it's known to be off.
+fn Server.withdraw(self, public_name: Str, fresh: FreshIndex) -> Bool {
+  @remove_name(public_name, fresh) catch _ {
+    // Perhaps it's only the reply that was lost.
+    return @look_for_name(public_name, fresh) is :absent
+  }
+
+  true
 }
 
 fn Server.remove_name(self, public_name: Str, fresh: FreshIndex) {
@@ -94,4 +110,15 @@ fn Server.remove_name(self, public_name: Str, fresh: FreshIndex) {
 
   sent = @change_aliases([removal(public_name, fresh.name)])
   require_acknowledged("take {public_name} off {fresh.name}", sent)
+}
+
+fn template_problem(public_name: Str, fresh: FreshIndex, is_withdrawn: Bool) -> Problem {
+  cause = "the server put {fresh.name} under {public_name}, perhaps by an index template"
+  remedy = if is_withdrawn {
+    "The name has been taken off it, so mend the template"
+  } else {
+    "It's still empty, so delete it and mend the template"
+  }
+
+  Problem { message: "{cause}. {remedy}" }
 }
