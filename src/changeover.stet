@@ -161,10 +161,10 @@ pub fn run(config: Config, crawler: Crawler, server: Server, is_dry_run: Bool, l
   var fresh = build(config, crawler, server, live)
 
   outcomes = compare_all(config, server, live, fresh)
-  for line in report.lines(outcomes) { Console.print(line) }
+  print_all(report.lines(outcomes))
   census = count_losses(config, live_entries, fresh)
   if census is some(counted) {
-    for line in report.census_lines(counted) { Console.print(line) }
+    print_all(report.census_lines(counted))
     if lost_file is some(file) { save_losses(file, counted) }
   }
 
@@ -187,6 +187,14 @@ fn count_losses(config: Config, live_entries: [LiveEntry], fresh: Rebuild) -> Ce
 
   limits = try config.limits()
   losses.count(fresh.judge(live_entries), limits)
+}
+
+// Returns the count only if it's over the plan's limits.
+fn excess_losses(config: Config, live_entries: [LiveEntry], fresh: Rebuild) -> Census? {
+  claim (result is none) == is_within_limits(config, live_entries, fresh)
+
+  census = try count_losses(config, live_entries, fresh)
+  if census.is_over() { census } else { none }
 }
 
 fn save_losses(file: Path, census: Census) {
@@ -240,32 +248,21 @@ fn finish(
   Console.print("It's up to date with the crawler's version {fresh.position}.")
   if changes == 0 { return }
 
-  census = count_losses(config, live_entries, fresh)
+  excess = excess_losses(config, live_entries, fresh)
   (outcomes, count) = {
     (compare_all(config, server, live: none, fresh), server.count(fresh.index.name))
   } catch problem {
-    // Counting needs no server, and another run would only count from the new index.
-    if census is some(counted) and counted.is_over() {
-      Console.print(report.unchecked_after_switch(problem.message))
-      print_excess(counted)
-      fail Setback.switched_but_too_many_lost
-    }
-
-    fail Setback.switched_but_unchecked(problem)
+    // A loss needs no server to count it, and another run would only count from the new index.
+    census = excess else fail Setback.switched_but_unchecked(problem)
+    print_all(report.unchecked_after_switch(problem.message, census))
+    fail Setback.switched_but_too_many_lost
   }
 
-  for line in report.losses_after_switch(outcomes) { Console.print(line) }
   is_empty = count <= 0
-  if is_empty { Console.print("After the switch, the index is empty.") }
-  if census is some(counted) and counted.is_over() { print_excess(counted) }
+  print_all(report.after_switch(outcomes, is_empty, excess))
   if not trials.all_pass(outcomes) { fail Setback.switched_but_essential_missing }
   if is_empty { fail Setback.switched_but_empty }
-  if census is some(counted) and counted.is_over() { fail Setback.switched_but_too_many_lost }
-}
-
-fn print_excess(census: Census) {
-  Console.print("After the switch:")
-  for line in report.census_lines(census) { Console.print(line) }
+  if excess is not none { fail Setback.switched_but_too_many_lost }
 }
 
 fn build(config: Config, crawler: Crawler, server: Server, live: Str) -> Rebuild {
@@ -386,3 +383,7 @@ fn fresh_name(public_name: Str) -> Text {
 }
 
 fn entries(count: Int) -> Text { count.with_noun("entry", "entries") }
+
+fn print_all(lines: [Text]) {
+  for line in lines { Console.print(line) }
+}

@@ -7,6 +7,8 @@ import ./verdicts { Reason }
 // Beyond these, a site is only listed if it's over the limit.
 const listed_sites = 20
 
+// ## The trials
+
 pub fn lines(outcomes: [Outcome]) -> List<Text> {
   var all = outcomes.flat_map(outcome => trial_lines(outcome))
   gained = outcomes.sum(outcome => outcome.gained().size)
@@ -16,21 +18,6 @@ pub fn lines(outcomes: [Outcome]) -> List<Text> {
 
   // The addresses come from other people's pages, and mustn't be able to drive the terminal.
   all.map(line => printf.replace_control_chars(line))
-}
-
-// Returns a line for each essential result that the last replay took away.
-pub fn losses_after_switch(outcomes: [Outcome]) -> List<Text> {
-  outcomes.flat_map(outcome => {
-    outcome.missing_essentials().map(hit => {
-      printf.replace_control_chars(
-        "After the switch, \"{outcome.query}\" no longer finds {hit.url}, which is essential."
-      )
-    })
-  })
-}
-
-pub fn unchecked_after_switch(reason: Str) -> Text {
-  printf.replace_control_chars("After the switch, the index couldn't be checked: {reason}")
 }
 
 fn trial_lines(outcome: Outcome) -> List<Text> {
@@ -43,6 +30,8 @@ fn trial_lines(outcome: Outcome) -> List<Text> {
   for hit in outcome.missing_essentials() { all.push("  FAILED  {hit.url} is essential") }
   all
 }
+
+// ## Lost entries
 
 pub fn census_lines(census: Census) -> List<Text> {
   reasons = Reason.all.map(reason => {
@@ -72,3 +61,30 @@ fn share(tally: Tally) -> Text {
 fn limit_mark(is_over: Bool) -> Str {
   if is_over { ", over the limit" } else { "" }
 }
+
+// ## After the switch
+
+// Says what's wrong with the index that the last replay left, if anything is. `excess` is the count
+// of lost entries, if that's over the limits.
+pub fn after_switch(outcomes: [Outcome], is_empty: Bool, excess: Census?) -> List<Text> {
+  var all = outcomes.flat_map(outcome => missing_essential_lines(outcome))
+  if is_empty { all.push("After the switch, the index is empty.") }
+  if excess is some(census) { all += excess_lines(census) }
+  all
+}
+
+// The same, if the server couldn't be asked but the loss is known to be over the limits.
+pub fn unchecked_after_switch(reason: Str, excess: Census) -> List<Text> {
+  [printf.replace_control_chars("After the switch, the index couldn't be checked: {reason}")]
+    + excess_lines(excess)
+}
+
+fn missing_essential_lines(outcome: Outcome) -> List<Text> {
+  outcome.missing_essentials().map(hit => {
+    printf.replace_control_chars(
+      "After the switch, \"{outcome.query}\" no longer finds {hit.url}, which is essential."
+    )
+  })
+}
+
+fn excess_lines(excess: Census) -> List<Text> { ["After the switch:"] + census_lines(excess) }

@@ -20,14 +20,14 @@ test "each kind of difference has a line, with nothing that could drive a termin
   ]
 }
 
-test "losses after the switch are in the plan's order, with nothing that could drive a terminal" {
+test "missing essentials are in the plan's order, with nothing that could drive a terminal" {
   essential = [hit("c\n", 3), hit("a", 1), hit("b", 2)]
   outcomes = [
     Outcome { query: "rye\u{1b}", essential, live: [], fresh: [hit("a2", 1)] },
     Outcome { query: "oats", essential: [hit("b", 2)], live: [], fresh: [] },
   ]
 
-  expect losses_after_switch(outcomes) == [
+  expect after_switch(outcomes, is_empty: false, excess: none) == [
     "After the switch, \"rye\u{fffd}\" no longer finds c\u{fffd}, which is essential.",
     "After the switch, \"rye\u{fffd}\" no longer finds b, which is essential.",
     "After the switch, \"oats\" no longer finds b, which is essential.",
