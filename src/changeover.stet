@@ -11,7 +11,7 @@ import ./rebuild { Rebuild }
 import ./report
 import ./search { FreshIndex, LiveEntry, Server }
 import ./service { Problem }
-import ./trials { Hit, Outcome, Trial }
+import ./trials { Comparison, Hit, Outcome, Trial }
 
 // Each replay is shorter than the last, but a busy crawler may never leave one empty.
 const max_replays = 3
@@ -160,14 +160,15 @@ pub fn run(config: Config, crawler: Crawler, server: Server, is_dry_run: Bool, l
   live_entries = if config.limits() is none { [] } else { server.read_all(live) }
   var fresh = build(config, crawler, server, live)
 
-  outcomes = compare_all(config, server, live, fresh)
-  print_all(report.lines(outcomes))
+  comparisons = compare_all(config, server, live, fresh)
+  print_all(report.lines(comparisons))
   census = count_losses(config, live_entries, fresh)
   if census is some(counted) {
     print_all(report.census_lines(counted))
     if lost_file is some(file) { save_losses(file, counted) }
   }
 
+  outcomes = comparisons.map(trial => trial.fresh)
   if not trials.all_pass(outcomes) { fail Setback.essential_missing }
   if fresh.groups.entries.is_empty() { fail Setback.empty_index }
   if census is some(counted) and counted.is_over() { fail Setback.too_many_lost }
@@ -250,7 +251,7 @@ fn finish(
 
   excess = excess_losses(config, live_entries, fresh)
   (outcomes, count) = {
-    (compare_all(config, server, live: none, fresh), server.count(fresh.index.name))
+    (try_all(config, server, fresh), server.count(fresh.index.name))
   } catch problem {
     // A loss needs no server to count it, and another run would only count from the new index.
     census = excess else fail Setback.switched_but_unchecked(problem)
@@ -315,26 +316,68 @@ fn build(config: Config, crawler: Crawler, server: Server, live: Str) -> Rebuild
   fresh
 }
 
-// With no `live` index, only the fresh one is searched.
-fn compare_all(config: Config, server: Server, live: Str?, fresh: Rebuild) -> List<Outcome> {
+// Runs every trial on both indexes.
+fn compare_all(config: Config, server: Server, live: Str, fresh: Rebuild) -> List<Comparison> {
   claim if succeeds {
-    result.size == config.trials.size and every at, trial in config.trials {
-      result[at].essential.map(hit => hit.url) == trial.essential
-    }
+    result.size == config.trials.size
+      and every at, trial in config.trials { is_outcome_of(result[at].fresh, trial, config, fresh) }
   }
 
-  claim if succeeds and trials.all_pass(result) {
-    every trial in config.trials { has_passed(trial, config, fresh.index.name, fresh.groups) }
+  var comparisons = List<Comparison>()
+  for done, trial in config.trials {
+    invariant comparisons.size == done
+
+    comparisons.push(compare(trial, config, server, live, fresh))
+  }
+
+  comparisons
+}
+
+fn compare(trial: Trial, config: Config, server: Server, live: Str, fresh: Rebuild) -> Comparison {
+  claim if succeeds { was_found(result.live, trial, config, live, fresh.groups) }
+  claim if succeeds { is_outcome_of(result.fresh, trial, config, fresh) }
+
+  before = find_hits(trial, config, server, live, fresh.groups)
+  Comparison { live: before, fresh: try_one(trial, config, server, fresh) }
+}
+
+// Runs every trial on the fresh index alone.
+fn try_all(config: Config, server: Server, fresh: Rebuild) -> List<Outcome> {
+  claim if succeeds {
+    result.size == config.trials.size
+      and every at, trial in config.trials { is_outcome_of(result[at], trial, config, fresh) }
   }
 
   var outcomes = List<Outcome>()
   for done, trial in config.trials {
     invariant outcomes.size == done
 
-    outcomes.push(compare(trial, config, server, live, fresh))
+    outcomes.push(try_one(trial, config, server, fresh))
   }
 
   outcomes
+}
+
+// Whether `outcome` has all of the trial's essential addresses, and only passes if the index gave
+// them.
+spec fn is_outcome_of(outcome: Outcome, trial: Trial, config: Config, fresh: Rebuild) -> Bool {
+  outcome.essential.map(hit => hit.url) == trial.essential
+    and (not outcome.missing_essentials().is_empty()
+      or has_passed(trial, config, fresh.index.name, fresh.groups))
+}
+
+fn try_one(trial: Trial, config: Config, server: Server, fresh: Rebuild) -> Outcome {
+  claim if succeeds { is_outcome_of(result, trial, config, fresh) }
+  claim if succeeds {
+    was_found(result.found, trial, config, fresh.index.name, fresh.groups)
+  }
+
+  ignored = config.processing.ignored_parameters
+  Outcome {
+    query: trial.query,
+    essential: trial.essential.map(url => trials.identify(url, fresh.groups, ignored)),
+    found: find_hits(trial, config, server, fresh.index.name, fresh.groups),
+  }
 }
 
 // Whether `hits` is what a search of `index` returned, when it was made as the plan says.
@@ -349,29 +392,17 @@ spec fn was_found(hits: [Hit], trial: Trial, config: Config, index: Str, groups:
   }
 }
 
-fn compare(trial: Trial, config: Config, server: Server, live: Str?, fresh: Rebuild) -> Outcome {
-  claim if succeeds { result.essential.map(hit => hit.url) == trial.essential }
-  claim if succeeds and live is some(name) {
-    was_found(result.live, trial, config, name, fresh.groups)
-  }
+fn find_hits(
+  trial: Trial,
+  config: Config,
+  server: Server,
+  index: Str,
+  groups: Groups,
+) -> List<Hit> {
+  claim if succeeds { was_found(result, trial, config, index, groups) }
 
-  claim if succeeds {
-    was_found(result.fresh, trial, config, fresh.index.name, fresh.groups)
-  }
-
-  claim if succeeds and result.missing_essentials().is_empty() {
-    has_passed(trial, config, fresh.index.name, fresh.groups)
-  }
-
-  before = live.map(name => server.find(name, trial.query, config.search_fields, trial.top)) else []
-  after = server.find(fresh.index.name, trial.query, config.search_fields, trial.top)
-  ignored = config.processing.ignored_parameters
-  Outcome {
-    query: trial.query,
-    essential: trial.essential.map(url => trials.identify(url, fresh.groups, ignored)),
-    live: before.map(url => trials.identify(url, fresh.groups, ignored)),
-    fresh: after.map(url => trials.identify(url, fresh.groups, ignored)),
-  }
+  found = server.find(index, trial.query, config.search_fields, trial.top)
+  found.map(url => trials.identify(url, groups, config.processing.ignored_parameters))
 }
 
 // The time makes the names sort by age, and the random part keeps two runs apart.

@@ -1,7 +1,7 @@
 // Words the trials' outcomes and the count of lost entries for the user.
 import printf
 import ./losses { Census, Tally }
-import ./trials { Outcome }
+import ./trials { Comparison, Outcome }
 import ./verdicts { Reason }
 
 // Beyond these, a site is only listed if it's over the limit.
@@ -9,25 +9,25 @@ const listed_sites = 20
 
 // ## The trials
 
-pub fn lines(outcomes: [Outcome]) -> List<Text> {
-  var all = outcomes.flat_map(outcome => trial_lines(outcome))
-  gained = outcomes.sum(outcome => outcome.gained().size)
-  lost = outcomes.sum(outcome => outcome.lost().size)
-  moved = outcomes.sum(outcome => outcome.moved().size)
+pub fn lines(comparisons: [Comparison]) -> List<Text> {
+  var all = comparisons.flat_map(trial => trial_lines(trial))
+  gained = comparisons.sum(trial => trial.gained().size)
+  lost = comparisons.sum(trial => trial.lost().size)
+  moved = comparisons.sum(trial => trial.moved().size)
   all.push("In all: {gained} gained, {lost} lost, {moved} moved.")
 
   // The addresses come from other people's pages, and mustn't be able to drive the terminal.
   all.map(line => printf.replace_control_chars(line))
 }
 
-fn trial_lines(outcome: Outcome) -> List<Text> {
+fn trial_lines(trial: Comparison) -> List<Text> {
   var all: List<Text> = [
-    "Trial \"{outcome.query}\": {outcome.live.size} found before, {outcome.fresh.size} now",
+    "Trial \"{trial.fresh.query}\": {trial.live.size} found before, {trial.fresh.found.size} now",
   ]
-  for hit in outcome.gained() { all.push("  gained  {hit.url}") }
-  for hit in outcome.lost() { all.push("  lost    {hit.url}") }
-  for (before, after) in outcome.moved() { all.push("  moved   {before} -> {after}") }
-  for hit in outcome.missing_essentials() { all.push("  FAILED  {hit.url} is essential") }
+  for hit in trial.gained() { all.push("  gained  {hit.url}") }
+  for hit in trial.lost() { all.push("  lost    {hit.url}") }
+  for (before, after) in trial.moved() { all.push("  moved   {before} -> {after}") }
+  for hit in trial.fresh.missing_essentials() { all.push("  FAILED  {hit.url} is essential") }
   all
 }
 

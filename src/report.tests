@@ -3,14 +3,16 @@ import ./addresses { Hosts }
 fn hit(url: Str, group: u8) -> trials.Hit { trials.Hit { url, identity: :group([group; 32]) } }
 
 test "each kind of difference has a line, with nothing that could drive a terminal" {
-  outcome = Outcome {
-    query: "rye",
-    essential: [hit("c", 3)],
+  comparison = Comparison {
     live: [hit("a", 1), hit("b", 2), hit("c", 3), hit("b2", 2)],
-    fresh: [hit("a", 1), hit("b2", 2), hit("d\u{1b}\n", 4)],
+    fresh: Outcome {
+      query: "rye",
+      essential: [hit("c", 3)],
+      found: [hit("a", 1), hit("b2", 2), hit("d\u{1b}\n", 4)],
+    },
   }
 
-  expect lines([outcome]) == [
+  expect lines([comparison]) == [
     "Trial \"rye\": 4 found before, 3 now",
     "  gained  d\u{fffd}\u{fffd}",
     "  lost    c",
@@ -23,8 +25,8 @@ test "each kind of difference has a line, with nothing that could drive a termin
 test "missing essentials are in the plan's order, with nothing that could drive a terminal" {
   essential = [hit("c\n", 3), hit("a", 1), hit("b", 2)]
   outcomes = [
-    Outcome { query: "rye\u{1b}", essential, live: [], fresh: [hit("a2", 1)] },
-    Outcome { query: "oats", essential: [hit("b", 2)], live: [], fresh: [] },
+    Outcome { query: "rye\u{1b}", essential, found: [hit("a2", 1)] },
+    Outcome { query: "oats", essential: [hit("b", 2)], found: [] },
   ]
 
   expect after_switch(outcomes, is_empty: false, excess: none) == [

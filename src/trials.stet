@@ -40,27 +40,33 @@ pub fn identify(url: Str, groups: Groups, ignored_parameters: Parameters) -> Hit
   }
 }
 
-pub data Outcome { query: Text, essential: List<Hit>, live: List<Hit>, fresh: List<Hit> }
+// What a trial had to find in the fresh index, and what it found there.
+pub data Outcome { query: Text, essential: List<Hit>, found: List<Hit> }
 
-pub fn Outcome.gained(self) -> List<Hit> { without(@fresh, @live) }
-pub fn Outcome.lost(self) -> List<Hit> { without(@live, @fresh) }
-pub fn Outcome.missing_essentials(self) -> List<Hit> { without(@essential, @fresh) }
-
-// Returns the old and the new address of each result that's now found under another.
-pub fn Outcome.moved(self) -> List<(Text, Text)> {
-  @live.filter_map(before => {
-    after = try @fresh.first_where(hit => hit.identity == before.identity and hit.url != before.url)
-    (copy before.url, copy after.url)
-  })
-}
+pub fn Outcome.missing_essentials(self) -> List<Hit> { without(@essential, @found) }
 
 pub fn all_pass(outcomes: [Outcome]) -> Bool {
   // **Rule 4.** The trials pass just if each finds all of its essential pages in the fresh index.
   claim result == every outcome in outcomes {
-    every needed in outcome.essential { outcome.fresh.any(hit => hit.identity == needed.identity) }
+    every needed in outcome.essential { outcome.found.any(hit => hit.identity == needed.identity) }
   }
 
   outcomes.all(outcome => outcome.missing_essentials().is_empty())
+}
+
+// What a trial found in the live index, beside its outcome in the fresh one.
+pub data Comparison { live: List<Hit>, fresh: Outcome }
+
+pub fn Comparison.gained(self) -> List<Hit> { without(@fresh.found, @live) }
+pub fn Comparison.lost(self) -> List<Hit> { without(@live, @fresh.found) }
+
+// Returns the old and the new address of each result that's now found under another.
+pub fn Comparison.moved(self) -> List<(Text, Text)> {
+  @live.filter_map(before => {
+    after =
+      try @fresh.found.first_where(hit => hit.identity == before.identity and hit.url != before.url)
+    (copy before.url, copy after.url)
+  })
 }
 
 fn without(hits: [Hit], others: [Hit]) -> List<Hit> {

@@ -20,27 +20,31 @@ fn hits(urls: [Str]) -> List<Hit> {
   urls.map(url => identify(url, collapsed, Parameters([])))
 }
 
-fn outcome(essential: [Str], live: [Str], fresh: [Str]) -> Outcome {
-  Outcome { query: "rye", essential: hits(essential), live: hits(live), fresh: hits(fresh) }
+fn compared(essential: [Str], live: [Str], fresh: [Str]) -> Comparison {
+  outcome = Outcome { query: "rye", essential: hits(essential), found: hits(fresh) }
+  Comparison { live: hits(live), fresh: outcome }
 }
 
 test "a page that's found under a variant or a mirror has only moved" {
   before = each("http://www.ann.example/index.html", "https://mirror.example/")
-  found = outcome([before], live: [before], fresh: ["https://ann.example/"])
-  expect all_pass([found]) and found.lost().is_empty() and found.gained().is_empty()
+  found = compared([before], live: [before], fresh: ["https://ann.example/"])
+  expect all_pass([found.fresh]) and found.lost().is_empty() and found.gained().is_empty()
   expect found.moved() == [(before, "https://ann.example/")]
 }
 
 test "an ordinary result may be lost" {
-  found = outcome([], live: ["https://gone.example/"], fresh: ["https://bob.example/"])
-  expect all_pass([found]) and found.moved().is_empty()
+  found = compared([], live: ["https://gone.example/"], fresh: ["https://bob.example/"])
+  expect all_pass([found.fresh]) and found.moved().is_empty()
   expect found.lost() == hits(["https://gone.example/"])
   expect found.gained() == hits(["https://bob.example/"])
 }
 
 test "an essential result has to be found by its own trial, whatever the live index finds" {
   ann = "https://ann.example/"
-  passing = outcome([ann], live: [ann], fresh: [ann])
-  expect not all_pass([passing, outcome([ann], live: [ann], fresh: ["https://bob.example/"])])
-  expect not all_pass([passing, outcome([ann], live: [], fresh: [])])
+  passing = compared([ann], live: [ann], fresh: [ann]).fresh
+  expect not all_pass([
+    passing,
+    compared([ann], live: [ann], fresh: ["https://bob.example/"]).fresh,
+  ])
+  expect not all_pass([passing, compared([ann], live: [], fresh: []).fresh])
 }
