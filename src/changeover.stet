@@ -27,21 +27,6 @@ pub type Setback =
   | switched_but_empty
   | switched_but_too_many_lost
 
-// Whether `index` was searched as the plan says for this trial, and gave every essential page.
-spec fn has_passed(trial: Trial, config: Config, index: Str, groups: Groups) -> Bool {
-  any Server.find(_, searched, query, fields, top) returned found {
-    searched == index
-      and query == trial.query
-      and fields == config.search_fields
-      and top == trial.top
-      and every needed in trial.essential {
-        any url in found {
-          trials.is_same_page(url, needed, groups, config.processing.ignored_parameters)
-        }
-      }
-  }
-}
-
 // Whether the live index was looked up, and `index` has neither its name nor the public one.
 spec fn is_beside_live(index: FreshIndex, public_name: Str) -> Bool {
   any Server.live_index(_, alias) returned live {
@@ -49,17 +34,18 @@ spec fn is_beside_live(index: FreshIndex, public_name: Str) -> Bool {
   }
 }
 
-// Whether `fresh` loses no more of these entries than the plan allows.
-spec fn is_within_limits(config: Config, live_entries: [LiveEntry], fresh: Rebuild) -> Bool {
-  limits = config.limits() else return true
-  losses.is_within(fresh.judge(live_entries), limits)
-}
-
+// Its claims are in the order of the rules in NOTES.md.
 pub fn run(config: Config, crawler: Crawler, server: Server, is_dry_run: Bool, lost_file: Path?) {
+  // The command's options are obeyed: a dry run never switches, and a --lost file is saved first.
+  claim if is_dry_run { Server.switch never called }
+  claim before Server.switch(_, _, _, _) {
+    config.limits() is none or lost_file is none or io.save_or_print returned _
+  }
+
   // **Rule 4.** The switch is only asked for once the trials have passed.
   claim before Server.switch(_, _, _, _) { last trials.all_pass returned true }
 
-  // Every saved trial is judged, with all of its essential addresses.
+  // **Rule 4.** Every saved trial is judged, with all of its essential addresses.
   claim before trials.all_pass(outcomes) {
     outcomes.size == config.trials.size and every at, trial in config.trials {
       outcomes[at].essential.map(hit => hit.url) == trial.essential
@@ -73,11 +59,24 @@ pub fn run(config: Config, crawler: Crawler, server: Server, is_dry_run: Bool, l
     }
   }
 
-  // The index doesn't change between its first trial and the switch.
+  // **Rule 4.** The index doesn't change between its first trial and the switch.
   claim before Server.write(_, _, _) { Server.find never called or Server.switch returned _ }
 
+  // **Rule 4.** The switch is only refused for a missing result if a trial failed.
   claim if fails Setback(:essential_missing) { last trials.all_pass returned false }
-  claim if is_dry_run { Server.switch never called }
+
+  // **Rule 4.** The index that's left under the public name had entries and passed every trial.
+  claim if succeeds and not is_dry_run {
+    any finish(_, _, _, _, left) returned _ {
+      Server.switch(fresh: left.index) returned _
+        and has_entries(left.index.name)
+        and every trial in config.trials { has_passed(trial, config, left.index.name, left.groups) }
+    }
+  }
+
+  // **Rules 4 and 11.** `finish` checks the index that it leaves. A later write would make that
+  // check, and the claims here that rest on it, say nothing about what's public.
+  claim before Server.write(_, _, _) { finish never returned _ }
 
   // **Rule 5.** The live index is left alone. Apart from the switch, all other calls only read.
   claim before Server.create_index(_, name, _, live, _) {
@@ -104,17 +103,6 @@ pub fn run(config: Config, crawler: Crawler, server: Server, is_dry_run: Bool, l
   claim if succeeds and not is_dry_run { Server.switch returned _ }
   claim if fails Problem(_) { Server.switch never returned _ }
 
-  // **Rule 4.** The index that's left under the public name had entries and passed every trial.
-  claim if succeeds and not is_dry_run {
-    any finish(_, _, _, _, left) returned _ {
-      Server.switch(fresh: left.index) returned _
-        and has_entries(left.index.name)
-        and every trial in config.trials { has_passed(trial, config, left.index.name, left.groups) }
-    }
-  }
-
-  claim before Server.write(_, _, _) { finish never returned _ }
-
   // **Rule 7.** No entry is written until the index is known not to have the public name.
   claim before Server.write(_, filled, _) {
     Server.create_index(public_name: config.public_name) returned filled
@@ -138,10 +126,6 @@ pub fn run(config: Config, crawler: Crawler, server: Server, is_dry_run: Bool, l
           built.index == target and is_within_limits(config, found, built)
         }
       }
-  }
-
-  claim before Server.switch(_, _, _, _) {
-    config.limits() is none or lost_file is none or io.save_or_print returned _
   }
 
   // **Rule 11.** The index that's left under the public name is within them too.
@@ -181,6 +165,186 @@ pub fn run(config: Config, crawler: Crawler, server: Server, is_dry_run: Bool, l
   finish(config, crawler, server, live_entries, edit fresh)
 }
 
+fn print_all(lines: [Text]) {
+  for line in lines { Console.print(line) }
+}
+
+fn entries(count: Int) -> Text { count.with_noun("entry", "entries") }
+
+// ## Building the new index
+
+fn build(config: Config, crawler: Crawler, server: Server, live: Str) -> Rebuild {
+  // **Rule 7.** An index is only filled once it's known not to have the public name.
+  claim before rebuild.start(_, _, filled, _) {
+    Server.create_index(public_name: config.public_name) returned filled
+  }
+
+  claim before rebuild.start(_, _, _, processing) { processing == config.processing }
+  claim if succeeds { result.is_collapsed() }
+  claim if succeeds {
+    result.index.name != live and result.index.name != config.public_name
+  }
+
+  claim if succeeds {
+    any Server.count(_, index) returned count {
+      index == result.index.name and count == result.groups.entries.size
+    }
+  }
+
+  name = fresh_name(config.public_name)
+  Console.print("Building {name}.")
+  index = server.create_index(name, config.index_definition(), live, config.public_name)
+  var fresh = rebuild.start(crawler, server, index, config.processing)
+  Console.print("Copied {fresh.page_count().with_noun("page", "pages")}.")
+
+  var replayed = 0
+  for _ in 0..max_replays {
+    invariant fresh.is_collapsed()
+
+    count = fresh.catch_up(crawler, is_public: false)
+    if count == 0 { break }
+    replayed += count
+  }
+
+  Console.print("Replayed {replayed.with_noun("change", "changes")}.")
+  if config.processing.obey_noindex {
+    passed_over = fresh.passed_over_count().with_noun("page", "pages")
+    Console.print("Passed over {passed_over} marked noindex.")
+  }
+
+  expected = fresh.groups.entries.size
+  actual = server.count(name)
+  if actual != expected {
+    fail Problem { message: "{name} has {entries(actual)}, but should have {expected}" }
+  }
+
+  duplicates = fresh.duplicate_count().with_noun("duplicate", "duplicates")
+  Console.print("The new index has {entries(expected)}, after collapsing {duplicates}.")
+  fresh
+}
+
+// The time makes the names sort by age, and the random part keeps two runs apart.
+fn fresh_name(public_name: Str) -> Text {
+  claim result != public_name
+
+  stamp = time.format(Clock.now()).cut('.').0.replace("-", "").replace(":", "").replace("T", "-")
+  "{public_name}-{stamp}-{codec.hex(Random.bytes(4))}"
+}
+
+// ## Running the trials
+
+// Whether `index` was searched as the plan says for this trial, and gave every essential page.
+spec fn has_passed(trial: Trial, config: Config, index: Str, groups: Groups) -> Bool {
+  any Server.find(_, searched, query, fields, top) returned found {
+    searched == index
+      and query == trial.query
+      and fields == config.search_fields
+      and top == trial.top
+      and every needed in trial.essential {
+        any url in found {
+          trials.is_same_page(url, needed, groups, config.processing.ignored_parameters)
+        }
+      }
+  }
+}
+
+// Whether `hits` is what a search of `index` returned, when it was made as the plan says.
+spec fn was_found(hits: [Hit], trial: Trial, config: Config, index: Str, groups: Groups) -> Bool {
+  any Server.find(_, searched, query, fields, top) returned found {
+    searched == index
+      and query == trial.query
+      and fields == config.search_fields
+      and top == trial.top
+      and hits
+        == found.map(url => trials.identify(url, groups, config.processing.ignored_parameters))
+  }
+}
+
+// Whether `outcome` has all of the trial's essential addresses, and only passes if the index gave
+// them.
+spec fn is_outcome_of(outcome: Outcome, trial: Trial, config: Config, fresh: Rebuild) -> Bool {
+  outcome.essential.map(hit => hit.url) == trial.essential
+    and (not outcome.missing_essentials().is_empty()
+      or has_passed(trial, config, fresh.index.name, fresh.groups))
+}
+
+// Runs every trial on both indexes.
+fn compare_all(config: Config, server: Server, live: Str, fresh: Rebuild) -> List<Comparison> {
+  claim if succeeds {
+    result.size == config.trials.size
+      and every at, trial in config.trials { is_outcome_of(result[at].fresh, trial, config, fresh) }
+  }
+
+  var comparisons = List<Comparison>()
+  for done, trial in config.trials {
+    invariant comparisons.size == done
+
+    comparisons.push(compare(trial, config, server, live, fresh))
+  }
+
+  comparisons
+}
+
+fn compare(trial: Trial, config: Config, server: Server, live: Str, fresh: Rebuild) -> Comparison {
+  claim if succeeds { was_found(result.live, trial, config, live, fresh.groups) }
+  claim if succeeds { is_outcome_of(result.fresh, trial, config, fresh) }
+
+  before = find_hits(trial, config, server, live, fresh.groups)
+  Comparison { live: before, fresh: try_one(trial, config, server, fresh) }
+}
+
+// Runs every trial on the fresh index alone.
+fn try_all(config: Config, server: Server, fresh: Rebuild) -> List<Outcome> {
+  claim if succeeds {
+    result.size == config.trials.size
+      and every at, trial in config.trials { is_outcome_of(result[at], trial, config, fresh) }
+  }
+
+  var outcomes = List<Outcome>()
+  for done, trial in config.trials {
+    invariant outcomes.size == done
+
+    outcomes.push(try_one(trial, config, server, fresh))
+  }
+
+  outcomes
+}
+
+fn try_one(trial: Trial, config: Config, server: Server, fresh: Rebuild) -> Outcome {
+  claim if succeeds { is_outcome_of(result, trial, config, fresh) }
+  claim if succeeds {
+    was_found(result.found, trial, config, fresh.index.name, fresh.groups)
+  }
+
+  ignored = config.processing.ignored_parameters
+  Outcome {
+    query: trial.query,
+    essential: trial.essential.map(url => trials.identify(url, fresh.groups, ignored)),
+    found: find_hits(trial, config, server, fresh.index.name, fresh.groups),
+  }
+}
+
+fn find_hits(
+  trial: Trial,
+  config: Config,
+  server: Server,
+  index: Str,
+  groups: Groups,
+) -> List<Hit> {
+  claim if succeeds { was_found(result, trial, config, index, groups) }
+
+  found = server.find(index, trial.query, config.search_fields, trial.top)
+  found.map(url => trials.identify(url, groups, config.processing.ignored_parameters))
+}
+
+// ## Counting the lost entries
+
+// Whether `fresh` loses no more of these entries than the plan allows.
+spec fn is_within_limits(config: Config, live_entries: [LiveEntry], fresh: Rebuild) -> Bool {
+  limits = config.limits() else return true
+  losses.is_within(fresh.judge(live_entries), limits)
+}
+
 // Returns none if the plan sets no limits.
 fn count_losses(config: Config, live_entries: [LiveEntry], fresh: Rebuild) -> Census? {
   claim (result is some(census) and census.is_over())
@@ -206,6 +370,8 @@ fn save_losses(file: Path, census: Census) {
     fail Problem { message: "can't list the lost entries: {e}" }
   }
 }
+
+// ## After the switch
 
 // Whether the server counted at least one entry in `index`.
 spec fn has_entries(index: Str) -> Bool {
@@ -264,157 +430,4 @@ fn finish(
   if not trials.all_pass(outcomes) { fail Setback.switched_but_essential_missing }
   if is_empty { fail Setback.switched_but_empty }
   if excess is not none { fail Setback.switched_but_too_many_lost }
-}
-
-fn build(config: Config, crawler: Crawler, server: Server, live: Str) -> Rebuild {
-  // **Rule 7.** An index is only filled once it's known not to have the public name.
-  claim before rebuild.start(_, _, filled, _) {
-    Server.create_index(public_name: config.public_name) returned filled
-  }
-
-  claim before rebuild.start(_, _, _, processing) { processing == config.processing }
-  claim if succeeds { result.is_collapsed() }
-  claim if succeeds {
-    result.index.name != live and result.index.name != config.public_name
-  }
-
-  claim if succeeds {
-    any Server.count(_, index) returned count {
-      index == result.index.name and count == result.groups.entries.size
-    }
-  }
-
-  name = fresh_name(config.public_name)
-  Console.print("Building {name}.")
-  index = server.create_index(name, config.index_definition(), live, config.public_name)
-  var fresh = rebuild.start(crawler, server, index, config.processing)
-  Console.print("Copied {fresh.page_count().with_noun("page", "pages")}.")
-
-  var replayed = 0
-  for _ in 0..max_replays {
-    invariant fresh.is_collapsed()
-
-    count = fresh.catch_up(crawler, is_public: false)
-    if count == 0 { break }
-    replayed += count
-  }
-
-  Console.print("Replayed {replayed.with_noun("change", "changes")}.")
-  if config.processing.obey_noindex {
-    passed_over = fresh.passed_over_count().with_noun("page", "pages")
-    Console.print("Passed over {passed_over} marked noindex.")
-  }
-
-  expected = fresh.groups.entries.size
-  actual = server.count(name)
-  if actual != expected {
-    fail Problem { message: "{name} has {entries(actual)}, but should have {expected}" }
-  }
-
-  duplicates = fresh.duplicate_count().with_noun("duplicate", "duplicates")
-  Console.print("The new index has {entries(expected)}, after collapsing {duplicates}.")
-  fresh
-}
-
-// Runs every trial on both indexes.
-fn compare_all(config: Config, server: Server, live: Str, fresh: Rebuild) -> List<Comparison> {
-  claim if succeeds {
-    result.size == config.trials.size
-      and every at, trial in config.trials { is_outcome_of(result[at].fresh, trial, config, fresh) }
-  }
-
-  var comparisons = List<Comparison>()
-  for done, trial in config.trials {
-    invariant comparisons.size == done
-
-    comparisons.push(compare(trial, config, server, live, fresh))
-  }
-
-  comparisons
-}
-
-fn compare(trial: Trial, config: Config, server: Server, live: Str, fresh: Rebuild) -> Comparison {
-  claim if succeeds { was_found(result.live, trial, config, live, fresh.groups) }
-  claim if succeeds { is_outcome_of(result.fresh, trial, config, fresh) }
-
-  before = find_hits(trial, config, server, live, fresh.groups)
-  Comparison { live: before, fresh: try_one(trial, config, server, fresh) }
-}
-
-// Runs every trial on the fresh index alone.
-fn try_all(config: Config, server: Server, fresh: Rebuild) -> List<Outcome> {
-  claim if succeeds {
-    result.size == config.trials.size
-      and every at, trial in config.trials { is_outcome_of(result[at], trial, config, fresh) }
-  }
-
-  var outcomes = List<Outcome>()
-  for done, trial in config.trials {
-    invariant outcomes.size == done
-
-    outcomes.push(try_one(trial, config, server, fresh))
-  }
-
-  outcomes
-}
-
-// Whether `outcome` has all of the trial's essential addresses, and only passes if the index gave
-// them.
-spec fn is_outcome_of(outcome: Outcome, trial: Trial, config: Config, fresh: Rebuild) -> Bool {
-  outcome.essential.map(hit => hit.url) == trial.essential
-    and (not outcome.missing_essentials().is_empty()
-      or has_passed(trial, config, fresh.index.name, fresh.groups))
-}
-
-fn try_one(trial: Trial, config: Config, server: Server, fresh: Rebuild) -> Outcome {
-  claim if succeeds { is_outcome_of(result, trial, config, fresh) }
-  claim if succeeds {
-    was_found(result.found, trial, config, fresh.index.name, fresh.groups)
-  }
-
-  ignored = config.processing.ignored_parameters
-  Outcome {
-    query: trial.query,
-    essential: trial.essential.map(url => trials.identify(url, fresh.groups, ignored)),
-    found: find_hits(trial, config, server, fresh.index.name, fresh.groups),
-  }
-}
-
-// Whether `hits` is what a search of `index` returned, when it was made as the plan says.
-spec fn was_found(hits: [Hit], trial: Trial, config: Config, index: Str, groups: Groups) -> Bool {
-  any Server.find(_, searched, query, fields, top) returned found {
-    searched == index
-      and query == trial.query
-      and fields == config.search_fields
-      and top == trial.top
-      and hits
-        == found.map(url => trials.identify(url, groups, config.processing.ignored_parameters))
-  }
-}
-
-fn find_hits(
-  trial: Trial,
-  config: Config,
-  server: Server,
-  index: Str,
-  groups: Groups,
-) -> List<Hit> {
-  claim if succeeds { was_found(result, trial, config, index, groups) }
-
-  found = server.find(index, trial.query, config.search_fields, trial.top)
-  found.map(url => trials.identify(url, groups, config.processing.ignored_parameters))
-}
-
-// The time makes the names sort by age, and the random part keeps two runs apart.
-fn fresh_name(public_name: Str) -> Text {
-  claim result != public_name
-
-  stamp = time.format(Clock.now()).cut('.').0.replace("-", "").replace(":", "").replace("T", "-")
-  "{public_name}-{stamp}-{codec.hex(Random.bytes(4))}"
-}
-
-fn entries(count: Int) -> Text { count.with_noun("entry", "entries") }
-
-fn print_all(lines: [Text]) {
-  for line in lines { Console.print(line) }
 }
