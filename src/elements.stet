@@ -19,12 +19,15 @@ pub table Kind | is_html: Bool | is_block: Bool | holds_items: Bool | is_boundar
 }
 
 // The end tag of one heading ends any other.
-pub const headings = "h1 h2 h3 h4 h5 h6"
-pub const cells = "applet caption marquee object td template th"
+pub const headings: [Str] = ["h1", "h2", "h3", "h4", "h5", "h6"]
+
+// The elements of the kind `cell`.
+pub const cells: [Str] = ["applet", "caption", "marquee", "object", "td", "template", "th"]
 
 // These are a browser's own limits on mending misplaced formatting.
-pub const max_reopened = 3
-pub const max_moved_blocks = 8
+pub const max_reopened = 3          // formatting elements of one name that wait to begin again
+pub const max_moved_blocks = 8      // blocks that one end tag moves out of its element
+pub const max_moved_formatting = 3  // elements around such a block whose formatting moves with it
 
 pub fn kind_of(name: Str) -> Kind {
   match name {
@@ -34,9 +37,9 @@ pub fn kind_of(name: Str) -> Kind {
     "iframe" | "noembed" | "noframes" | "script" | "style" | "textarea" | "title" | "xmp" =>
       :raw_text
     "select" => :select
-    "applet" | "caption" | "marquee" | "object" | "td" | "template" | "th" => :cell
     "table" | "tbody" | "tfoot" | "thead" | "tr" => :frame
     "button" | "head" | "noscript" => :block
+    _ if cells.has(name) => :cell
     else => if ends_paragraph(name) { :block } else { :inline }
   }
 }
@@ -45,7 +48,7 @@ pub fn is_never_shown(name: Str) -> Bool {
   name is "script" | "style" | "template" | "svg" | "iframe" | "noframes" | "noembed"
 }
 
-pub fn is_heading(name: Str) -> Bool { name is "h1" | "h2" | "h3" | "h4" | "h5" | "h6" }
+pub fn is_heading(name: Str) -> Bool { headings.has(name) }
 
 // Whether formatting that was cut short begins again at this start tag.
 pub fn reopens_formatting(name: Str) -> Bool {
@@ -65,12 +68,14 @@ pub fn needs_no_end_tag(open: Str, next: Str) -> Bool {
 }
 
 // A part of a table ends all that's open inside the nearest of these.
-pub table table_parents(name: Str) -> Str {
-  "td" or "th" => "template table thead tbody tfoot tr"
-  "tr"         => "template table thead tbody tfoot"
-  "caption" or "col" or "colgroup" or "thead" or "tbody" or "tfoot" => "template table"
-  else         => ""
+pub table table_parents(name: Str) -> [Str] {
+  "td" or "th" => ["template", "table", "thead", "tbody", "tfoot", "tr"]
+  "tr"         => ["template", "table", "thead", "tbody", "tfoot"]
+  "caption" or "col" or "colgroup" or "thead" or "tbody" or "tfoot" => ["template", "table"]
+  else         => []
 }
+
+pub fn is_table_part(name: Str) -> Bool { not table_parents(name).is_empty() }
 
 pub fn belongs_in_head(name: Str) -> Bool {
   name is "base" | "basefont" | "bgsound" | "link" | "meta" | "noframes" | "noscript" | "script"
@@ -78,9 +83,9 @@ pub fn belongs_in_head(name: Str) -> Bool {
 }
 
 pub fn ends_paragraph(name: Str) -> Bool {
-  name is "address" | "article" | "aside" | "blockquote" | "center" | "dd" | "details" | "dialog"
-    | "dir" | "div" | "dl" | "dt" | "fieldset" | "figcaption" | "figure" | "footer" | "form" | "h1"
-    | "h2" | "h3" | "h4" | "h5" | "h6" | "header" | "hgroup" | "hr" | "li" | "listing" | "main"
-    | "menu" | "nav" | "ol" | "p" | "plaintext" | "pre" | "search" | "section" | "summary" | "table"
-    | "ul" | "xmp"
+  is_heading(name)
+    or name is "address" | "article" | "aside" | "blockquote" | "center" | "dd" | "details"
+      | "dialog" | "dir" | "div" | "dl" | "dt" | "fieldset" | "figcaption" | "figure" | "footer"
+      | "form" | "header" | "hgroup" | "hr" | "li" | "listing" | "main" | "menu" | "nav" | "ol"
+      | "p" | "plaintext" | "pre" | "search" | "section" | "summary" | "table" | "ul" | "xmp"
 }

@@ -63,7 +63,7 @@ pub fn OpenElements.start_tag(edit self, tag: html.Tag) {
   if @is_in_graphics() { return @open_foreign(tag) }
 
   if @is_in_head() and not elements.belongs_in_head(name) { @end("head") }
-  if elements.table_parents(name) != "" { return @start_table_part(name) }
+  if elements.is_table_part(name) { return @start_table_part(name) }
   match name {
     "html" | "body" => if @skipped.has(name) { @skips_rest = true }
     "head" if @stack.size > 1 => {}
@@ -105,7 +105,8 @@ fn OpenElements.close_implied_by(edit self, name: Str) {
     else => {}
   }
 
-  if elements.ends_paragraph(name) and @within_reach("p") is some(at) { @close_from(at) }
+  if not elements.ends_paragraph(name) { return }
+  if @within_reach("p") is some(at) { @close_from(at) }
   if elements.is_heading(name) and elements.is_heading(@current().name) { @close_current() }
 }
 
@@ -154,10 +155,10 @@ fn OpenElements.within_reach(self, name: Str) -> Int? {
   nearest = @current().nearest
   obstacle = match name {
     "noscript" | "template" => 0
-    "p" => max(nearest.boundary, @innermost_of("button noscript") else 0)
-    "li" => max(nearest.boundary, @innermost_of("ol ul") else 0)
-    _ if name == "table" or elements.table_parents(name) != "" =>
-      @innermost_of("table template") else 0
+    "p" => max(nearest.boundary, @innermost_of(["button", "noscript"]) else 0)
+    "li" => max(nearest.boundary, @innermost_of(["ol", "ul"]) else 0)
+    _ if name == "table" or elements.is_table_part(name) =>
+      @innermost_of(["table", "template"]) else 0
     _ if elements.kind_of(name) == :inline => nearest.block
     else => nearest.boundary
   }
@@ -199,7 +200,7 @@ fn OpenElements.untangle(edit self, at: Int) {
       return
     }
 
-    for around in rest[..block].last_items(elements.max_reopened) {
+    for around in rest[..block].last_items(elements.max_moved_formatting) {
       if around.kind == :formatting { @open(around.name) }
     }
 
@@ -228,7 +229,7 @@ fn OpenElements.is_too_tangled(self, at: Int) -> Bool {
 fn OpenElements.open(edit self, name: Str) { @open_as(name, elements.kind_of(name)) }
 
 fn OpenElements.open_as(edit self, name: Str, kind: Kind) {
-  is_part = elements.table_parents(name) != ""
+  is_part = elements.is_table_part(name)
   inherited = if is_part { @current().is_skipped } else { @current().skips_words }
   @push(name, kind, inherited or @skips(name.trim_prefix(foreign)))
 }
@@ -310,8 +311,8 @@ fn OpenElements.pop_from(edit self, at: Int) -> List<Element> {
 fn OpenElements.current(self) -> read Element { @stack[@stack.size - 1] }
 fn OpenElements.innermost(self, name: Str) -> Int? { (try @positions.get(name)).last() }
 
-fn OpenElements.innermost_of(self, names: Str) -> Int? {
-  names.words().filter_map(name => @innermost(name)).max()
+fn OpenElements.innermost_of(self, names: [Str]) -> Int? {
+  names.filter_map(name => @innermost(name)).max()
 }
 
 fn OpenElements.skips(self, name: Str) -> Bool {
@@ -326,5 +327,6 @@ fn OpenElements.is_in_scope(self, name: Str) -> Bool {
 }
 
 fn OpenElements.is_between_cells(self) -> Bool {
-  @innermost_of("caption table td template th") is some(at) and @stack[at].name == "table"
+  @innermost_of(["caption", "table", "td", "template", "th"]) is some(at)
+    and @stack[at].name == "table"
 }
