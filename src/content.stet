@@ -31,7 +31,7 @@ pub fn extract(source: Str, skipped_elements: [Text]) -> Content {
       }
       :end(name) => if parts_words(name) { text.add(" ") }
       :text(words) => {
-        if page.open.any_skipped() { continue }
+        if page.open.skips_words() { continue }
         if page.open.is_in_title() { titles[titles.size - 1].add(words) } else { text.add(words) }
       }
       :comment(_) => {}

@@ -11,12 +11,14 @@ const foreign = "foreign "
 // hostile page could take hours.
 const max_tangled_depth = 64
 
-type Element {
-  name: Text,
-  kind: Kind,
-  is_skipped: Bool,   // the plan skips it, or an element around it
-  skips_words: Bool,  // the same, for wherever its words go
-  nearest: Nearest,
+type Element { name: Text, kind: Kind, skips: Skips, nearest: Nearest }
+
+// What's left out of an element, because the plan skips it or an element around it. The two only
+// differ in a table's frame. A browser moves all but the table's own parts out of it, so a skipped
+// table leaves out its cells, but not the words between them.
+type Skips {
+  table_parts: Bool = false,  // the rows, cells and the like that begin directly inside it
+  words: Bool = false,        // its own words, and any other element that begins directly inside it
 }
 
 // The position of the innermost element of each sort, which may be the element itself.
@@ -28,22 +30,19 @@ pub type OpenElements {
   positions: Map<Text, List<Int>>,  // where each name is in `stack`
   to_reopen: List<List<Text>>,      // formatting that was cut short, in the page and each open cell
   form: Int? = none,                // which of the open forms the next </form> is for
-  skips_rest: Bool = false,
+
+  // Whether a skipped <html> or <body> has begun. Nothing ends those, so they aren't in `stack`.
+  is_in_skipped_body: Bool = false,
 }
 
 pub fn OpenElements.new(skipped: [Text]) -> OpenElements {
-  page = Element {
-    name: "",
-    kind: :cell,
-    is_skipped: false,
-    skips_words: false,
-    nearest: Nearest {},
-  }
-
+  page = Element { name: "", kind: :cell, skips: Skips {}, nearest: Nearest {} }
   OpenElements { skipped, stack: [page], positions: Map(), to_reopen: [[]] }
 }
 
-pub fn OpenElements.any_skipped(self) -> Bool { @skips_rest or @current().skips_words }
+// Whether words that come now are left out.
+pub fn OpenElements.skips_words(self) -> Bool { @is_in_skipped_body or @current().skips.words }
+
 pub fn OpenElements.is_in_title(self) -> Bool { @current().name == "title" }
 pub fn OpenElements.has(self, name: Str) -> Bool { @innermost(name) is not none }
 
@@ -51,7 +50,7 @@ pub fn OpenElements.has(self, name: Str) -> Bool { @innermost(name) is not none 
 pub fn OpenElements.is_in_foreign(self) -> Bool { not @current().kind.is_html }
 
 pub fn OpenElements.text(edit self, words: Str) {
-  if @is_in_head() and not words.is_blank() { @end("head") }
+  if @is_in_head() and not words.is_blank() { @apply_end_tag("head") }
   if @current().kind is not :raw_text | :graphics { @reopen() }
 }
 
@@ -62,13 +61,13 @@ pub fn OpenElements.start_tag(edit self, tag: html.Tag) {
   while @is_in_graphics() and html.is_breakout_tag(tag) { @close_current() }
   if @is_in_graphics() { return @open_foreign(tag) }
 
-  if @is_in_head() and not elements.belongs_in_head(name) { @end("head") }
+  if @is_in_head() and not elements.belongs_in_head(name) { @apply_end_tag("head") }
   if elements.is_table_part(name) { return @start_table_part(name) }
   match name {
-    "html" | "body" => if @skipped.has(name) { @skips_rest = true }
+    "html" | "body" => if @skipped.has(name) { @is_in_skipped_body = true }
     "head" if @stack.size > 1 => {}
     "form" if not @has("template") => @start_form()
-    "select" if @is_in_scope("select") => @end("select")
+    "select" if @is_in_scope("select") => @apply_end_tag("select")
     else => {
       @close_implied_by(name)
       if elements.reopens_formatting(name) { @reopen() }
@@ -85,20 +84,20 @@ fn OpenElements.close_implied_by(edit self, name: Str) {
   holder = @current().nearest.item_holder
   match name {
     "a" => {
-      @end("a")
+      @apply_end_tag("a")
 
       // A link's start ends the last link even where an end tag wouldn't reach.
       if @innermost("a") is some(at)
           and @stack.size - at <= max_tangled_depth
           and (@innermost_of(elements.cells) else 0) < at < @current().nearest.boundary {
-        @remove(at)
+        @close_without_inner(at)
       }
     }
-    "button" | "nobr" => @end(name)
-    "input" | "keygen" | "textarea" => @end("select")
-    "table" => if @is_between_cells() { @end("table") }
-    "li" => if @stack[holder].name == "li" { @close_from(holder) }
-    "dd" | "dt" => if @stack[holder].name is "dd" | "dt" { @close_from(holder) }
+    "button" | "nobr" => @apply_end_tag(name)
+    "input" | "keygen" | "textarea" => @apply_end_tag("select")
+    "table" => if @is_between_cells() { @apply_end_tag("table") }
+    "li" => if @stack[holder].name == "li" { @close_with_inner(holder) }
+    "dd" | "dt" => if @stack[holder].name is "dd" | "dt" { @close_with_inner(holder) }
     "option" | "optgroup" if @is_in_scope("select") => @close_optional(name)
     "option" | "optgroup" => if @current().name == "option" { @close_current() }
     "rb" | "rp" | "rt" | "rtc" => if @is_in_scope("ruby") { @close_optional(name) }
@@ -106,14 +105,14 @@ fn OpenElements.close_implied_by(edit self, name: Str) {
   }
 
   if not elements.ends_paragraph(name) { return }
-  if @within_reach("p") is some(at) { @close_from(at) }
+  if @within_reach("p") is some(at) { @close_with_inner(at) }
   if elements.is_heading(name) and elements.is_heading(@current().name) { @close_current() }
 }
 
 // A part of a table means nothing outside one.
 fn OpenElements.start_table_part(edit self, name: Str) {
   parent = @innermost_of(elements.table_parents(name)) else return
-  @close_from(parent + 1)
+  @close_inner(parent)
   if name is "col" | "colgroup" { return }  // They hold no words.
 
   if name is "tr" | "td" | "th" and @current().name == "table" { @supply("tbody") }
@@ -135,17 +134,19 @@ fn OpenElements.start_form(edit self) {
 pub fn OpenElements.end_tag(edit self, name: Str) {
   while @is_in_graphics() and name is "p" | "br" { @close_current() }
   if @is_in_foreign() and @innermost(foreign + name) is some(at) and at > @current().nearest.html {
-    @close_from(at)
+    @close_with_inner(at)
   } else {
-    @end(name)
+    @apply_end_tag(name)
   }
 }
 
-fn OpenElements.end(edit self, name: Str) {
+// Does what this HTML end tag does, whether the page has it or another tag implies it. That may be
+// nothing, if its element isn't open or is out of reach.
+fn OpenElements.apply_end_tag(edit self, name: Str) {
   if name == "br" { return @reopen() }  // It's read as <br>.
   if name == "form" and not @has("template") { return @end_form() }
   if elements.kind_of(name) == :formatting { return @end_formatting(name) }
-  if @within_reach(name) is some(at) { @close_from(at) }
+  if @within_reach(name) is some(at) { @close_with_inner(at) }
 }
 
 // Returns the element that this end tag is for, unless one that began inside it stands in the way.
@@ -172,7 +173,7 @@ fn OpenElements.end_form(edit self) {
   at = forms.get(number) else return
   if at < @current().nearest.boundary { return }
   @close_optional("form")
-  @remove(at)
+  @close_without_inner(at)
 }
 
 fn OpenElements.end_formatting(edit self, name: Str) {
@@ -189,7 +190,7 @@ fn OpenElements.end_formatting(edit self, name: Str) {
 // A misplaced </font> doesn't end a <nav> that began inside its element. The <nav> moves out, with
 // the formatting that's closest around it.
 fn OpenElements.untangle(edit self, at: Int) {
-  inner = @pop_from(at + 1)
+  inner = @pop_inner(at)
   ended = @pop()
 
   var start = 0
@@ -225,17 +226,22 @@ fn OpenElements.is_too_tangled(self, at: Int) -> Bool {
 }
 
 // ## Opening and closing
+//
+// These go by position, once a tag's rules have chosen the element. An element's inner elements are
+// those that began inside it and are still open.
 
 fn OpenElements.open(edit self, name: Str) { @open_as(name, elements.kind_of(name)) }
 
 fn OpenElements.open_as(edit self, name: Str, kind: Kind) {
-  is_part = elements.is_table_part(name)
-  inherited = if is_part { @current().is_skipped } else { @current().skips_words }
-  @push(name, kind, inherited or @skips(name.trim_prefix(foreign)))
+  around = @current().skips
+  inherited = if elements.is_table_part(name) { around.table_parts } else { around.words }
+  is_skipped = inherited or @is_skipped_name(name.trim_prefix(foreign))
+  words = if kind == :frame { around.words } else { is_skipped }
+  @push(name, kind, Skips { table_parts: is_skipped, words })
 }
 
 // Opens a part of a table that the page has no start tag for.
-fn OpenElements.supply(edit self, name: Str) { @push(name, :frame, @current().is_skipped) }
+fn OpenElements.supply(edit self, name: Str) { @push(name, :frame, @current().skips) }
 
 fn OpenElements.open_foreign(edit self, tag: html.Tag) {
   if tag.is_self_closing { return }
@@ -243,11 +249,24 @@ fn OpenElements.open_foreign(edit self, tag: html.Tag) {
   @open_as(foreign + tag.name, kind)
 }
 
-fn OpenElements.close_from(edit self, at: Int) {
-  while @stack.size > at { @close_current() }
+fn OpenElements.close_current(edit self) { @remember(@pop()) }
+
+fn OpenElements.close_inner(edit self, at: Int) {
+  while @stack.size > at + 1 { @close_current() }
 }
 
-fn OpenElements.close_current(edit self) { @remember(@pop()) }
+fn OpenElements.close_with_inner(edit self, at: Int) {
+  @close_inner(at)
+  @close_current()
+}
+
+// The inner elements stay open. A browser leaves them where they are on the page, inside the closed
+// one, so they go on leaving out whatever they did.
+fn OpenElements.close_without_inner(edit self, at: Int) {
+  inner = @pop_inner(at)
+  _ = @pop()
+  for element in inner { @push(element.name, element.kind, element.skips) }
+}
 
 fn OpenElements.close_optional(edit self, next: Str) {
   while elements.needs_no_end_tag(@current().name, next) { @close_current() }
@@ -268,19 +287,11 @@ fn OpenElements.reopen(edit self) {
   for name in replace(edit waiting, []) { @open(name) }
 }
 
-// Ends one element. Those that began inside it stay open, and what they hold is still inside it.
-fn OpenElements.remove(edit self, at: Int) {
-  inner = @pop_from(at + 1)
-  _ = @pop()
-  for element in inner {
-    @push(element.name, element.kind, element.is_skipped)
-    @stack[@stack.size - 1].skips_words = element.skips_words
-  }
-}
-
 // ## The stack
+//
+// Popping only takes an element off. Unlike closing, it doesn't remember formatting to reopen.
 
-fn OpenElements.push(edit self, name: Str, kind: Kind, is_skipped: Bool) {
+fn OpenElements.push(edit self, name: Str, kind: Kind, skips: Skips) {
   at = @stack.size
   var nearest = @current().nearest
   if kind.is_html { nearest.html = at }
@@ -289,8 +300,7 @@ fn OpenElements.push(edit self, name: Str, kind: Kind, is_skipped: Bool) {
   if kind.is_boundary { nearest.boundary = at }
   if kind == :cell { @to_reopen.push([]) }
 
-  skips_words = if kind == :frame { @current().skips_words } else { is_skipped }
-  @stack.push(Element { name, kind, is_skipped, skips_words, nearest })
+  @stack.push(Element { name, kind, skips, nearest })
   @positions.get_or_insert(name, []).push(at)
 }
 
@@ -301,9 +311,10 @@ fn OpenElements.pop(edit self) -> Element {
   element
 }
 
-fn OpenElements.pop_from(edit self, at: Int) -> List<Element> {
+// Returns the elements inside this one, outermost first.
+fn OpenElements.pop_inner(edit self, at: Int) -> List<Element> {
   var popped = List<Element>()
-  while @stack.size > at { popped.push(@pop()) }
+  while @stack.size > at + 1 { popped.push(@pop()) }
   popped.reverse()
   popped
 }
@@ -315,7 +326,7 @@ fn OpenElements.innermost_of(self, names: [Str]) -> Int? {
   names.filter_map(name => @innermost(name)).max()
 }
 
-fn OpenElements.skips(self, name: Str) -> Bool {
+fn OpenElements.is_skipped_name(self, name: Str) -> Bool {
   elements.is_never_shown(name) or @skipped.has(name)
 }
 
