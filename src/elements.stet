@@ -51,9 +51,9 @@ pub fn is_never_shown(name: Str) -> Bool {
 pub fn is_heading(name: Str) -> Bool { headings.has(name) }
 
 // Whether formatting that was cut short begins again at this start tag.
-pub fn reopens_formatting(name: Str) -> Bool {
+pub fn reopens_formatting(name: Str, kind: Kind) -> Bool {
   name is "applet" | "button" | "marquee" | "noscript" | "object" | "select" | "xmp"
-    or not (kind_of(name).is_block
+    or not (kind.is_block
       or belongs_in_head(name)
       or name is "param" | "rb" | "rp" | "rt" | "rtc" | "source" | "track")
 }

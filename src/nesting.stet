@@ -70,11 +70,12 @@ pub fn OpenElements.start_tag(edit self, tag: html.Tag) {
     "select" if @is_in_scope("select") => @apply_end_tag("select")
     else => {
       @close_implied_by(name)
-      if elements.reopens_formatting(name) { @reopen() }
+      kind = elements.kind_of(name)
+      if elements.reopens_formatting(name, kind) { @reopen() }
       if name is "svg" | "math" {
         @open_foreign(tag)
       } else if not html.is_void(name) {
-        @open(name)
+        @open_as(name, kind)
       }
     }
   }
