@@ -1,27 +1,13 @@
 #!/usr/bin/env python3
 """Runs the built program over real sockets, on the demo's web and SITES more sites."""
-import os
-import pathlib
-import subprocess
-import sys
+import json
 
-demo = pathlib.Path(__file__).resolve().parent.parent / "demo"
-sys.path.insert(0, str(demo))
-import servers
+import harness
+from harness import servers
 
 crawler, search = servers.small_web()
-expected = {"https://ann.example/rye", "https://archive.example/bob/scope"}
-
-# Each site has a 5 KB page and a mirror. One in ten is removed during the copy.
-for site in range(int(os.environ.get("SITES", 10_000))):
-    original, mirror = f"https://s{site:07}.example/", f"https://s{site:07}.mirror.example/"
-    html = f"<title>Site {site}</title>" + "<p>Notes on <b>moss</b> &amp; lichen from the garden" * 100
-    crawler.crawl(original, html)
-    crawler.crawl(mirror, html)
-    is_removed = site % 10 == 0
-    if is_removed:
-        crawler.after_copy.append((original, None))
-    expected.add(mirror if is_removed else original)
+expected, _ = harness.crawl_mirrored_sites(crawler, change=lambda html: None)  # None is a removal.
+expected |= {"https://ann.example/rye", "https://archive.example/bob/scope"}
 
 for url, html in [
     ("https://huge.example/", "word " * 4_000_000),
@@ -36,10 +22,7 @@ for url, html in [
     crawler.crawl(url, html)
     expected.add(url)
 
-servers.serve(int(os.environ["PORT"]), crawler, search)
-base = f"http://127.0.0.1:{os.environ['PORT']}"
-settings = {**os.environ, "CRAWLER_URL": f"{base}/crawler", "SEARCH_URL": f"{base}/search"}
-subprocess.run([os.environ["PROGRAM"], demo / "plan.json"], env=settings, check=True, timeout=300)
-
-indexed = [entry["url"] for entry in search.indexes[search.public].values()]
-assert sorted(indexed) == sorted(expected), set(indexed) ^ expected
+harness.serve(crawler, search)
+run = harness.run(json.loads((harness.DEMO / "plan.json").read_text()))
+assert run.returncode == 0, run
+harness.expect_indexed(search, expected)

@@ -1,31 +1,22 @@
 #!/usr/bin/env python3
 """Checks that a long list in the plan doesn't multiply the work for each page."""
-import json
-import os
-import pathlib
 import resource
-import subprocess
-import sys
 
-sys.path.insert(0, str(pathlib.Path(__file__).resolve().parent.parent / "demo"))
-import servers
+import harness
+from harness import servers
 
 crawler = servers.Crawler()
 for page in range(20_000):
     html = f"<title>Page {page}</title>" + "<p>Notes on <b>moss</b> from the garden" * 10
     crawler.crawl(f"https://s{page // 4:04}.example/?page={page}&sort=date&lang=en", html)
 
-servers.serve(int(os.environ["PORT"]), crawler, servers.Search())
-base = f"http://127.0.0.1:{os.environ['PORT']}"
-settings = {**os.environ, "CRAWLER_URL": f"{base}/crawler", "SEARCH_URL": f"{base}/search"}
+harness.serve(crawler, servers.Search())
 
 
 def cpu_seconds(processing):
-    plan = {"public_name": "pages", "trials": [{"query": "moss"}], "processing": processing}
-    pathlib.Path("plan.json").write_text(json.dumps(plan))
     before = resource.getrusage(resource.RUSAGE_CHILDREN).ru_utime
-    command = [os.environ["PROGRAM"], "plan.json", "--dry-run"]
-    subprocess.run(command, env=settings, check=True, timeout=300, stdout=subprocess.DEVNULL)
+    run = harness.run(harness.plan("moss", processing=processing), "--dry-run")
+    assert run.returncode == 0, run
     return resource.getrusage(resource.RUSAGE_CHILDREN).ru_utime - before
 
 

@@ -3,11 +3,9 @@
 import json
 import os
 import pathlib
-import subprocess
-import sys
 
-sys.path.insert(0, str(pathlib.Path(__file__).resolve().parent.parent / "demo"))
-import servers
+import harness
+from harness import servers
 
 count = int(os.environ.get("ENTRIES", 25_000))
 urls = [f"https://ann.example/{page:07}" for page in range(count)]
@@ -34,17 +32,12 @@ search.indexes["pages-old"] = {url: {"url": url, "text": text} for url in urls}
 for url in urls[:-1]:
     crawler.crawl(url, f"<title>{url}</title>{text}")
 
-servers.serve(int(os.environ["PORT"]), crawler, search)
-base = f"http://127.0.0.1:{os.environ['PORT']}"
-settings = {**os.environ, "CRAWLER_URL": f"{base}/crawler", "SEARCH_URL": f"{base}/search"}
-plan = {"public_name": "pages", "trials": [{"query": "rye"}], "loss_limits": {}}
-pathlib.Path("plan.json").write_text(json.dumps(plan))
+harness.serve(crawler, search)
 
 
-def run_with(trouble):
+def run_with(trouble, **members):
     search.trouble = trouble
-    command = [os.environ["PROGRAM"], "plan.json", "--lost", "lost.jsonl"]
-    return subprocess.run(command, env=settings, timeout=300, capture_output=True, text=True)
+    return harness.run(harness.plan("rye", loss_limits={}, **members), "--lost", "lost.jsonl")
 
 
 for trouble, reason in [("lost reply", f"of {count:,} entries"), ("failed shard", "didn't answer")]:
@@ -60,7 +53,5 @@ assert json.loads(pathlib.Path("lost.jsonl").read_text()) == {"url": urls[-1], "
 # With their titles left out, all of the site's pages are mirrors. Only the first keeps its text.
 search.__init__()
 search.indexes["pages-old"] = {url: {"url": url, "text": url + text} for url in urls}
-plan["processing"] = {"skipped_elements": ["title"]}
-pathlib.Path("plan.json").write_text(json.dumps(plan))
-run = run_with(None)
+run = run_with(None, processing={"skipped_elements": ["title"]})
 assert run.returncode == 1 and f" (1 gone, {count - 2:,} merged, 0 emptied).\n" in run.stdout, run
