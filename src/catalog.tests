@@ -1,12 +1,9 @@
-fn stored(url: Str, version: Version) -> Record {
-  rank = addresses.rank(url, addresses.Hosts.empty())
-  :live(Frozen.of(Page { url, version, key: url, fingerprint: [0; 32], has_text: true, rank }))
-}
+import ./sample_pages { catalog_of }
+
+fn stored(url: Str, version: Version) -> Record { :live(sample_pages.page(url, version, says: 0)) }
 
 fn live_after(records: [Record]) -> List<Text> {
-  var catalog = Catalog()
-  for record in records { catalog.apply(record) }
-  catalog.live_pages().map(page => "{page.url}@{page.version}").sorted()
+  catalog_of(records).live_pages().map(page => "{page.url}@{page.version}").sorted()
 }
 
 test "an older copy doesn't replace a newer one" {

@@ -1,27 +1,8 @@
 import random
-import ./addresses
 import ./catalog { Record }
+import ./sample_pages { catalog_of, page }
 
-// `says` stands for the page's words.
-fn page(url: Str, version: catalog.Version, says: u8) -> Frozen<Page> {
-  key = addresses.page_key(url, addresses.Parameters([]))
-  Frozen.of(Page {
-    url,
-    version,
-    key,
-    fingerprint: [says; 32],
-    has_text: true,
-    rank: addresses.rank(url, addresses.Hosts.empty()),
-  })
-}
-
-fn grouped(pages: [Frozen<Page>]) -> Groups { after_reading(pages.map(each => :live(each))) }
-
-fn after_reading(records: [Record]) -> Groups {
-  var known = Catalog()
-  for record in records { known.apply(record) }
-  collapse(known)
-}
+fn grouped(pages: [Frozen<Page>]) -> Groups { collapse(catalog_of(pages.map(each => :live(each)))) }
 
 fn indexed(pages: [Frozen<Page>]) -> List<Text> {
   grouped(pages).entries.map((_, entry) => copy entry.url).sorted()
@@ -97,7 +78,7 @@ test "in any order of reading, a page is there just if an address still has its 
 
   var rng = random.new(seed)
   rng.shuffle(edit records)
-  found = after_reading(records)
+  found = collapse(catalog_of(records))
   for site, says in newest_words {
     is_there = store.any((_, crawl) => crawl.site == site and crawl.says == says)
     expected: Fingerprint? = if is_there { [says; 32] } else { none }

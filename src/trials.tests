@@ -1,22 +1,12 @@
-import ./catalog { Catalog, Page }
+import ./sample_pages { catalog_of, page }
 
 // The crawler holds Ann's page, a mirror of it, and Bob's page.
 fn hits(urls: [Str]) -> List<Hit> {
-  var known = Catalog()
-  for (site, says) in [("ann", u8(1)), ("mirror", u8(1)), ("bob", u8(2))] {
-    url = "https://{site}.example/"
-    rank = addresses.rank(url, addresses.Hosts.empty())
-    known.apply(:live(Frozen.of(Page {
-      url,
-      version: 1,
-      key: url,
-      fingerprint: [says; 32],
-      has_text: true,
-      rank,
-    })))
-  }
-
-  collapsed = groups.collapse(known)
+  collapsed = groups.collapse(catalog_of([
+    :live(page("https://ann.example/", 1, says: 1)),
+    :live(page("https://mirror.example/", 1, says: 1)),
+    :live(page("https://bob.example/", 1, says: 2)),
+  ]))
   urls.map(url => identify(url, collapsed, Parameters([])))
 }
 

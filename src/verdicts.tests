@@ -1,5 +1,4 @@
-import ./catalog { Page }
-import ./content
+import ./sample_pages { page_from_html }
 
 const ann = "https://ann.example/"
 const variant = "http://www.ann.example/?p=2"
@@ -10,23 +9,11 @@ fn loss_after(crawls: [(Str, Str?)], text: Str = "rye") -> Reason? {
   ignored = Parameters(["p"])
   var known = Catalog()
   for version, (url, html) in crawls {
-    source = html else {
+    if html is some(source) {
+      known.apply(:live(page_from_html(url, version, source, ignored)))
+    } else {
       known.apply(:removed(url, version))
-      continue
     }
-
-    words = content.extract(source, [])
-    key = addresses.page_key(url, ignored)
-    page = Page {
-      url,
-      version,
-      key,
-      fingerprint: words.fingerprint(key, 1),
-      has_text: words.text != "",
-      rank: addresses.rank(url, addresses.Hosts.empty()),
-    }
-
-    known.apply(:live(Frozen.of(page)))
   }
 
   judge_all([LiveEntry(ann, text)], known, groups.collapse(known), ignored)[0].loss
