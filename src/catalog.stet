@@ -114,7 +114,7 @@ pub fn Catalog.is_up_to_date(self, page: Page) -> Bool {
 }
 
 // Whether the page's newest copy is passed over, even if that copy has been removed since.
-pub fn Catalog.is_private(self, key: Str) -> Bool {
+pub fn Catalog.is_newest_passed_over(self, key: Str) -> Bool {
   claim result == any newest in @copies_read {
     @is_newest_read(newest) and newest.key == key and newest.is_passed_over
   }

@@ -11,8 +11,9 @@ pub Content is Bytes
 // Pages with the same fingerprint are duplicates. It's also the id of their entry in the index.
 pub type Fingerprint = [u8; 32]
 
-// Returns the page's title and visible words, without what's inside `skipped_elements`. Of several
-// titles, the first that has words counts.
+// Returns the page's title and words, without those of scripts, styles and the like, or of
+// `skipped_elements`. Words that an attribute or a style hides are kept. Of several titles, the
+// first that has words counts.
 pub fn extract(source: Str, skipped_elements: [Text]) -> Content {
   var titles = List<Text>(), text = "", page = Reader(source, skipped_elements)
   var is_in_noscript = false

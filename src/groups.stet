@@ -25,10 +25,12 @@ pub fn collapse(known: Catalog) -> Groups {
     }
   }
 
-  // **Rule 1.** Every up-to-date page is in the group for what it says, unless it's passed
-  // over or private. That group has an entry, at an address that's at least as good.
+  // **Rule 1.** Every up-to-date page is in the group for what it says, unless this copy or its
+  // newest one is passed over. That group has an entry, at an address that's at least as good.
   claim every page in pages {
-    if known.is_up_to_date(page) and not page.is_passed_over and not known.is_private(page.key) {
+    if known.is_up_to_date(page)
+        and not page.is_passed_over
+        and not known.is_newest_passed_over(page.key) {
       result.group_of(page.key) == page.fingerprint
         and result.entries.get(page.fingerprint) is some(entry)
         and entry.rank <= page.rank
@@ -74,15 +76,17 @@ pub fn collapse(known: Catalog) -> Groups {
   }
 
   eligible = known.live_pages().filter(page => {
-    not page.is_passed_over and not known.is_private(page.key) and known.is_up_to_date(page)
+    not page.is_passed_over
+      and not known.is_newest_passed_over(page.key)
+      and known.is_up_to_date(page)
   })
 
   ids_by_key = Map.of(eligible, page => (copy page.key, page.fingerprint))
   Groups { ids_by_key, entries: preferred_mirrors(eligible) }
 }
 
-// Returns the group that an address was collapsed into, or none if no variant of it is live, up to
-// date and not passed over.
+// Returns the group that a page was collapsed into. It has none if its newest copy is passed over
+// for saying noindex, or if none of its variants is live, up to date and not passed over.
 pub fn Groups.group_of(self, key: Str) -> Fingerprint? { @ids_by_key.get(key) }
 
 // Whether each entry is under its group's id, none is passed over, and no two are variants.

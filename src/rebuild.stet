@@ -248,7 +248,7 @@ fn Rebuild.write_differences(edit self, take wanted: Groups) {
       and any id, _ in old @groups.entries { name == codec.hex(id) and not chosen.has(id) }
   }
 
-  // No entry that changed is passed over.
+  // Every entry that changed goes into a batch.
   claim if succeeds {
     every id in groups.changed_ids(old @groups.entries, chosen) { is_batched(id) }
   }

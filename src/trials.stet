@@ -12,7 +12,8 @@ pub data Trial { query: Query, top: ResultCount = 10, essential: List<Text> = []
 pub Trial is Json
 
 // Results are compared by this, so that a page isn't lost just because its address has changed.
-pub type Identity = group(Fingerprint) | not_crawled(key: Text)
+// A page is ungrouped if it was never crawled, counts as removed or is passed over for noindex.
+pub type Identity = group(Fingerprint) | ungrouped(key: Text)
 
 pub data Hit { url: Text, identity: Identity }
 
@@ -30,14 +31,11 @@ pub fn identify(url: Str, groups: Groups, ignored_parameters: Parameters) -> Hit
   claim result.url == url
   claim match result.identity {
     :group(id) => groups.group_of(page) == id
-    :not_crawled(key) => groups.group_of(page) is none and key == page
+    :ungrouped(key) => groups.group_of(page) is none and key == page
   }
 
   key = addresses.page_key(url, ignored_parameters)
-  Hit {
-    url,
-    identity: if groups.group_of(key) is some(id) { :group(id) } else { :not_crawled(key) },
-  }
+  Hit { url, identity: if groups.group_of(key) is some(id) { :group(id) } else { :ungrouped(key) } }
 }
 
 // What a trial had to find in the fresh index, and what it found there.

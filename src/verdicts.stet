@@ -89,14 +89,16 @@ fn find_displaced(live: [Placed], groups: Groups) -> List<Bool> {
   claim result.size == live.size
   claim every at, one in live { result[at] == is_displaced(one, live, groups) }
 
-  samples = Map.of(live, one => ((copy one.site, one.group), one.entry.text_hash))
-  odd = live.filter(one => samples.get((one.site, one.group)) != one.entry.text_hash)
-  mixed = Set.of(odd.map(one => (copy one.site, one.group)))
+  // Any one text is picked for each site in each group. The site's texts in that group differ just
+  // if some entry has another text than the picked one.
+  picked_texts = Map.of(live, one => ((copy one.site, one.group), one.entry.text_hash))
+  unlike_picked = live.filter(one => picked_texts.get((one.site, one.group)) != one.entry.text_hash)
+  differing_sites = Set.of(unlike_picked.map(one => (copy one.site, one.group)))
   page_texts = Set.of(live.map(one => (one.key[..], one.entry.text_hash)))
   live.map(one => {
     one.group is some(id)
       and groups.entries.get(id) is some(indexed)
-      and mixed.has((one.site, one.group))
+      and differing_sites.has((one.site, one.group))
       and not page_texts.has((indexed.key, one.entry.text_hash))
   })
 }
