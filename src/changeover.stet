@@ -303,6 +303,9 @@ fn try_all(config: Config, server: Server, fresh: Rebuild) -> List<Outcome> {
   var outcomes = List<Outcome>()
   for done, trial in config.trials {
     invariant outcomes.size == done
+    invariant every at in 0..done {
+      is_outcome_of(outcomes[at], config.trials[at], config, fresh)
+    }
 
     outcomes.push(try_one(trial, config, server, fresh))
   }
