@@ -303,6 +303,8 @@ fn try_all(config: Config, server: Server, fresh: Rebuild) -> List<Outcome> {
   var outcomes = List<Outcome>()
   for done, trial in config.trials {
     invariant outcomes.size == done
+
+    // Later searches don't undo an earlier outcome. The prover is slow to find that by itself.
     invariant every at in 0..done {
       is_outcome_of(outcomes[at], config.trials[at], config, fresh)
     }
