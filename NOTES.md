@@ -27,17 +27,9 @@ The claims and tests cite these by number.
     0 if the index that it left is within them.
 
 ## Other rules
-- The search server speaks Elasticsearch's or OpenSearch's API, and the crawler has the three routes
-  in README.md.
-- The switch is refused if an essential result is in neither index, so that a mistyped address
-  doesn't go unnoticed.
-- A promoted mirror doesn't stand in for an essential page that was removed. The page is reported as
-  lost and the mirror as gained, and the user has to edit the trial to switch.
-- Updates after the command ends are left to another indexer. The command reports the crawler's
-  version that it reached, so that the indexer can go on from there.
-- A mirror that lags behind its original says something else, so it gets an entry of its own.
-- The report's count of duplicates includes a page's outdated variants, unless the page counts as
-  removed.
+These are the rules that neither SPEC.md nor README.md gives.
+
+### A page's words and tags
 - Of several titles in a page, the first that has words is indexed.
 - An element that's left out ends where a browser would end it, by HTML's rules for missing and
   misplaced tags. One that nothing ends takes the rest of the page with it. A skipped `a`, `b` or the
@@ -52,38 +44,40 @@ The claims and tests cite these by number.
 - A robots tag also counts in the fallback markup of an `iframe`, `noframes` or `noembed`. In a
   `style`, `title`, `textarea`, `xmp` or `plaintext` it's only text, as in a script.
 - In a robots tag, tabs, line breaks and Unicode's spaces count as spaces.
-- A copy that's passed over is still the crawler's copy of its address. So a live entry there is
-  merged if a newer variant with other words is indexed.
-- A fragment that begins with `/` or `!` names a page of its own.
-- In a query or such a fragment, `%7E` is `~` and `%c3` is `%C3`. But punctuation that may have a
-  meaning there, such as `+`, `&` or `/`, differs from its escape.
-- An address that isn't valid http or https is indexed as it is, and has no variants. That goes
-  for a non-ASCII host too, unless the crawler gives it in its `xn--` form. It can still have mirrors.
+
+### Addresses and duplicates
+- In a query or a fragment, punctuation that may have a meaning there, such as `+`, `&` or `/`,
+  differs from its escape.
+- An address that isn't valid http or https is indexed as it is, and can have mirrors. A non-ASCII
+  host isn't valid, unless the crawler gives it in its `xn--` form.
 - Ties between addresses are settled by their spelling.
-- Changes are replayed until there are none, or three times, before the trials.
-- After a last replay that had any change, every trial is searched again, even one with nothing
-  essential, and the server's count says whether the index is empty. If any of those calls fails, the
-  exit code is 5, or 6 if the loss is over the limits, and no missing result is named.
-- If the last replay fails, the exit code is 5 and the live entries aren't judged again.
+- The report's count of duplicates includes a page's outdated variants, unless the page counts as
+  removed.
+
+### Lost pages
 - `"loss_limits": null` is a mistake, since it could mean the defaults or no limits.
+- `(other)` can be excused like a host.
 - Live entries that have the same address are each counted, and each has a line in the `--lost` file.
 - A text of nothing but spaces, including Unicode's and zero-width ones, is blank. A new entry with
   such a text has no text.
-- An entry that's both merged, by its live text, and emptied counts as merged.
+- A live entry whose own copy is passed over is merged if a newer variant with other words is indexed.
+- The live index is read by one scroll, which expires after ten minutes. If a reply is lost after the
+  server has moved on, the run stops with exit code 3 and doesn't read again.
+- A `--lost` file that can't be written gives exit code 3 even if the switch would have been refused.
+
+### The search server and the switch
+- A call to either server is tried up to eight times, with 60 seconds for each. One page that the
+  search server rejects stops the run, and is named.
 - A reply whose `_shards` has only one of `total` and `successful` counts as partial. One with neither
   is believed, if no shard failed.
-- `(other)` can be excused like a host.
-- The live index is read by one scroll, which is left to expire after ten minutes. If a reply is lost
-  after the server has moved on, the run stops with exit code 3 and doesn't read again.
-- A `--lost` file that can't be written gives exit code 3 even if the switch would have been refused.
-- A call is tried up to eight times, with 60 seconds for each. One page that the search server
-  rejects stops the run, and is named.
 - An alias with a filter or routing is refused, since the switch would drop it.
-- The new index's `gc_deletes` is set to an hour, so that a late write can't revive an entry.
 - An entry's version on the search server is the number of the round of writes that made it, and not
-  the crawler's version.
-- If the new index's name happens to be the live one's, the run stops before it writes anything.
+  the crawler's version. The new index's `gc_deletes` is set to an hour, so that a late write can't
+  revive an entry.
 - If creating the new index fails, the run still looks for the public name on it, to take it off. If
   it's created but the name can't be looked up, the run tries to take it off anyway, and reports the
   failed lookup.
 - Of two runs that start from the same live index, only one switches.
+- If the last replay fails, the live entries aren't judged again. If it had any change, even a trial
+  with nothing essential is searched again, and the server's count says whether the index is empty.
+  If any of those calls fails, no missing result is named.
