@@ -287,6 +287,10 @@ fn compare_all(config: Config, server: Server, live: Str, fresh: Rebuild) -> Lis
 
 fn compare(trial: Trial, config: Config, server: Server, live: Str, fresh: Rebuild) -> Comparison {
   claim if succeeds { was_found(result.live, trial, config, live, fresh.groups) }
+  claim if succeeds {
+    was_found(result.fresh.found, trial, config, fresh.index.name, fresh.groups)
+  }
+
   claim if succeeds { is_outcome_of(result.fresh, trial, config, fresh) }
 
   before = find_hits(trial, config, server, live, fresh.groups)
